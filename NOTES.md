@@ -1,0 +1,43 @@
+# Notes
+
+## Open questions
+- **Is "furthest below their fraction" measured in pounds?** We assume so: it's whoever is the most pounds short of their fraction of everything hauled. Measuring against each owner's own share would favor small owners.
+- **Who gets a tie, such as the first load?** The larger fraction, and then whoever is listed first.
+- **What if the last load is too small to even everyone up?** Owners who are over get none of it, the rest share it by how short they are, and the field says what's still owed.
+- **May an owner see the other owners' totals?** We assume so, within a field that they share, since a fraction can't be checked without them.
+- **Do moisture and dockage count?** Not here. Grain is divided by the net pounds on the ticket, and bushels are only shown, at the crop's standard weight. There are no metric units.
+
+## Rules that always hold
+
+### Who may see and do what
+| Person | Sees | Does |
+|-|-|-|
+| A crew's boss | The crew, its fields, and the email addresses that they entered | Adds and removes drivers. Enters, edits, finishes and reopens fields. Takes loads, and weighs, corrects or cancels anyone's |
+| A driver | The fields of each crew that they drive for | Takes loads, weighs and corrects their own, and cancels their own until they're weighed |
+| An owner | Only the fields in which they have a share | Changes nothing |
+| The site's admins and staff | Accounts, and no more fields than anyone else | Invite and disable accounts |
+| Anyone else | No field, nor whether one exists | May start a crew of their own |
+
+### Grain
+1. The next load goes to the owner furthest below their fraction, counting loads that other drivers have already taken.
+2. A real weight replaces its estimate. No load counts twice, and a weighed load never goes back to an estimate.
+3. A field's fractions add up to exactly the whole crop.
+4. Every pound that counts is under the name of one of the field's owners.
+5. Splitting the last load neither makes nor loses a pound, gives nothing to an owner who already has their share, and evens everyone up whenever one load can.
+6. No load is ever erased. A canceled one stays in the list, and counts for nobody.
+7. Nobody takes a load from a finished field.
+
+## Other rules that a user would notice
+- Anyone with an account may run one crew, and may also drive for others and own shares.
+- Drivers and owners are matched to accounts by email address, ignoring case, whether they join before or after they're entered. The app doesn't mail them. An owner needs no address, and then can't sign in to see the field.
+- A driver who is removed loses the crew's fields at once. Their loads stay, and the boss can weigh them.
+- A field has 1 to 12 owners with different names. A share is typed as 1/3 or 40%, and is kept exactly, so 33.33% three times is refused.
+- The boss may change fractions at any time, and the change covers loads already hauled. An owner whose name is on a load that counts can't be removed, and a field that has had a load can't be deleted.
+- The name is settled when the load is taken. If another driver got in first, it can differ from the one that was showing, and the driver is told.
+- A driver has one load on the road from a field at a time. The boss may have several, for drivers without a phone.
+- A load's estimate starts as that driver's latest whole ticket from the field, or else the field's usual load, and the driver can change it. It counts until the load is weighed or canceled, however long that takes.
+- A load weighs 1 to 200,000 lb.
+- A ticket records the name that the load was really delivered under, even if the app asked for another, and for a split load the pounds that the elevator really wrote.
+- A ticket number is optional, and can be used once in a field, ignoring case.
+- A load that was hauled without being taken in the app can be added from its ticket, even to a finished field. A driver can't do that while their own load is on the road.
+- Taking the last load finishes the field, and canceling that load reopens it. If the boss finishes a field, its newest load counts as the last.
