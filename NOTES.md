@@ -30,7 +30,7 @@
 ## Other rules that a user would notice
 - Anyone with an account may run one crew, and may also drive for others and own shares.
 - Drivers and owners are matched to accounts by email address, ignoring case, whether they join before or after they're entered. The app doesn't mail them. An owner needs no address, and then can't sign in to see the field.
-- A driver who is removed loses the crew's fields at once. Their loads stay, and the boss can weigh them.
+- A driver may leave a crew. One who leaves or is removed loses the crew's fields at once. Their loads stay, and the boss can weigh them.
 - A field has 1 to 12 owners with different names. A share is typed as 1/3 or 40%, and is kept exactly, so 33.33% three times is refused.
 - The boss may change fractions at any time, and the change covers loads already hauled. An owner whose name is on a load that counts can't be removed, and a field that has had a load can't be deleted.
 - The name is settled when the load is taken. If another driver got in first, it can differ from the one that was showing, and the driver is told.

@@ -2,10 +2,12 @@
 // would notice if a rule were weakened or removed.
 
 // Returns whether the rules let `user_id` make this edit, starting from a State in which Ann runs
-// a crew.
+// a crew, and Bo drives for it.
 fn is_allowed(user_id: Str, role: Int = 0, make_edit: fn(edit State)) -> Bool {
   var before = State {}
   before.crews.insert("ann", Crew { name: "Ann's" })
+  for name in ["ann", "bo", "cy"] { before.addresses.insert(name, "{name}@example.com") }
+  before.drivers.insert(("ann", "bo@example.com"), "Bo")
   var after = copy before, tx = saved_state.fake_tx(user_id, Moment.epoch(), role)
   make_edit(edit after)
   saved_state.run_rules(before, after, edit tx)
@@ -22,4 +24,18 @@ test "only its boss can change a crew" {
   expect is_allowed("ann", current => current.crews.put("ann", Crew { name: "Renamed" }))
   expect not is_allowed("bo", current => current.crews.put("ann", Crew { name: "Renamed" }))
   expect not is_allowed("bo", current => current.crews.remove("ann"))
+}
+
+test "nobody can take over someone else's address" {
+  expect not is_allowed("cy", current => current.addresses.put("cy", "bo@example.com"))
+}
+
+test "the boss chooses the drivers, who may leave" {
+  expect is_allowed("ann", current => current.drivers.put(("ann", "cy@example.com"), "Cy"))
+  expect not is_allowed(
+    each("bo", "cy"),
+    current => current.drivers.put(("ann", "cy@example.com"), "Cy"),
+  )
+  expect is_allowed(each("ann", "bo"), current => current.drivers.remove(("ann", "bo@example.com")))
+  expect not is_allowed("cy", current => current.drivers.remove(("ann", "bo@example.com")))
 }

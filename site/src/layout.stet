@@ -35,6 +35,9 @@ pub view Shell(children: view()) in Layout {
         <a href="/" aria-current={if @section == "fields" { "page" }}>
           <Icon name={icons.land_plot}/>"Fields"
         </a>
+        <a href="/crew" aria-current={if @section == "crew" { "page" }}>
+          <Icon name={icons.users}/>"Crew"
+        </a>
         <a href="/account" aria-current={if @section == "account" { "page" }}>
           <Icon name={icons.circle_user}/>"Account"
         </a>
