@@ -2,7 +2,9 @@
 // test the user themselves.
 import calls
 import server/backend { User }
+import server/private_rows { Reader }
 import ./address { Address }
+import ./field { Field, Share }
 import ./state { Crew, Name, State }
 
 // ## Crews
@@ -22,3 +24,70 @@ pub fn employers(db: State, user: User) -> List<Text> {
   address = db.addresses.get(user.id) else return []
   db.drivers.all_with_key(it => it.address, address).keys().map(((crew_id, _)) => crew_id)
 }
+
+// ## Fields
+
+type Role = boss | driver | owner
+
+// Someone who has been let in to one field. Only this module can make one.
+pub check Viewer {
+  pub readonly field: Field,
+  pub readonly crew_id: Text,
+  role: Role,
+  user_id: Text,
+  address: Address,
+  reader: Reader,  // for the rows that are private to the field
+}
+
+// A field that the user may not see gets the same answer as one that doesn't exist.
+pub fn field_to_see(db: State, user: User, id: Str) -> Viewer {
+  claim if succeeds {
+    result.reader.owner == id and db.fields.row(id)?.owner == result.crew_id
+  }
+
+  // Apart from its crew, only those who have a share in a field see it.
+  claim if succeeds {
+    user.id == result.crew_id
+      or (db.addresses.row(user.id) is some(own)
+        and (db.drivers.row((result.crew_id, own)) is not none
+          or any share in result.field.shares { share.address == own }))
+  }
+
+  missing = calls.not_found("There's no such field, or it isn't shared with you.")
+  stored = db.fields.get(id) else fail missing
+  saved = stored.read(private_rows.read_as(stored.owner)) else fail missing
+  address = db.addresses.get(user.id) else fail missing
+  role: Role = if stored.owner == user.id {
+    :boss
+  } else if db.drives_for(user.id, stored.owner) {
+    :driver
+  } else if saved.has_owner(address) {
+    :owner
+  } else {
+    fail missing
+  }
+
+  reader = private_rows.read_as(id)
+  Viewer { field: saved, crew_id: stored.owner, role, user_id: user.id, address, reader }
+}
+
+pub fn field_to_manage(db: State, user: User, id: Str) -> Viewer {
+  viewer = field_to_see(db, user, id)
+  if not viewer.may_manage() { fail calls.forbidden("Only the crew's boss can do that.") }
+  viewer
+}
+
+// Gives the newest first.
+pub fn visible_fields(db: State, user: User) -> List<Viewer> {
+  address = db.addresses.get(user.id) else return []
+  var ids = db.fields.all_with_key(it => it.owner, address).keys()
+  for crew_id in employers(db, user) + [user.id] {
+    for id in db.fields.all_with_key(it => it.crew, crew_id).keys() { ids.push_unique(id) }
+  }
+
+  ids.sorted().reversed().map(id => field_to_see(db, user, id))
+}
+
+pub fn Viewer.field_id(self) -> Str { @reader.owner }
+pub fn Viewer.may_manage(self) -> Bool { @role is :boss }
+pub fn Viewer.holds(self, share: Share) -> Bool { share.address == @address }

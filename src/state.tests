@@ -1,17 +1,28 @@
 // These tests break each rule in `State.rules` on purpose. The mutations never do, so nothing else
 // would notice if a rule were weakened or removed.
+import ./field { Share }
 
 // Returns whether the rules let `user_id` make this edit, starting from a State in which Ann runs
-// a crew, and Bo drives for it.
+// a crew, Bo drives for it, and Cy has a third of its field.
 fn is_allowed(user_id: Str, role: Int = 0, make_edit: fn(edit State)) -> Bool {
   var before = State {}
   before.crews.insert("ann", Crew { name: "Ann's" })
   for name in ["ann", "bo", "cy"] { before.addresses.insert(name, "{name}@example.com") }
   before.drivers.insert(("ann", "bo@example.com"), "Bo")
+  before.fields.insert("north", Private("ann", north()))
   var after = copy before, tx = saved_state.fake_tx(user_id, Moment.epoch(), role)
   make_edit(edit after)
   saved_state.run_rules(before, after, edit tx)
   tx.broken_rule is none  // It's an Error, whose text() is the rule's message, or else its name.
+}
+
+fn north() -> Field {
+  shares: List<Share> = [
+    Share { id: 10, name: "Tom", parts: 2, address: none, deliver_to: "" },
+    Share { id: 20, name: "Cy", parts: 1, address: "cy@example.com", deliver_to: "" },
+  ]
+
+  Field { name: "North", crop: :wheat, usual_load: 50_000, shares }
 }
 
 test "only staff can set someone else's name" {
@@ -38,4 +49,15 @@ test "the boss chooses the drivers, who may leave" {
   )
   expect is_allowed(each("ann", "bo"), current => current.drivers.remove(("ann", "bo@example.com")))
   expect not is_allowed("cy", current => current.drivers.remove(("ann", "bo@example.com")))
+}
+
+test "only the boss can change a field's terms" {
+  var edited = north()
+  edited.shares[1].parts = 9
+  expect is_allowed("ann", current => current.fields.put("north", Private("ann", edited)))
+  other = each("bo", "cy")
+  expect not is_allowed(other, current => current.fields.put("north", Private("ann", edited)))
+  expect not is_allowed(other, current => current.fields.put("north", Private(other, north())))
+  expect not is_allowed(other, current => current.fields.put("south", Private("ann", north())))
+  expect not is_allowed(other, current => current.fields.remove("north"))
 }

@@ -1,0 +1,22 @@
+// A field and its owners, as they're saved.
+import ../share/crops { Crop }
+import ../share/fractions { Parts }
+import ./address { Address }
+import ./state { Name }
+
+pub type Weight = Int where 1 <= it <= 200_000, "Enter a weight from 1 to 200,000 lb."
+pub type Directions = Text where it.char_count() <= 200, "Keep this to 200 characters."
+
+// Loads refer to a share by its id, so an owner's name can be corrected at any time.
+pub data Share { id: Int, name: Name, parts: Parts, address: Address?, deliver_to: Directions }
+
+pub data Field { name: Name, crop: Crop, usual_load: Weight, shares: List<Share> }
+  where 1 <= shares.size <= max_owners
+
+pub const max_owners = 12
+
+pub fn Field.has_owner(self, address: Str) -> Bool {
+  @shares.any(share => share.address == address)
+}
+
+pub fn Field.whole(self) -> Int { @shares.sum(share => share.parts) }

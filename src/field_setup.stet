@@ -1,0 +1,92 @@
+// How a boss enters a field and its owners.
+import calls { Edit, Seen }
+import unicode
+import server/backend { Tx, User }
+import server/private_rows { Private }
+import ../share/crops { Crop }
+import ../share/fractions { FractionText }
+import ./access
+import ./address { TypedAddress }
+import ./field { Directions, Field, Share, Weight, max_owners }
+import ./state { Name, State }
+
+pub data OwnerDetails {
+  key id: Int,
+  name: Name,
+  share: FractionText,
+  email: TypedAddress? = none,
+  deliver_to: Directions = "",
+}
+
+pub data Details { name: Name, crop: Crop, usual_load: Weight, owners: List<OwnerDetails> }
+
+export query details(user: User, db: State, id: Text) -> Details {
+  details_of(access.field_to_manage(db, user, id).field)
+}
+
+export mutation add(user: User, edit db: State, edit tx: Tx, entered: Details) -> Text {
+  access.check_runs_a_crew(db, user)
+  id = tx.new_id()
+  db.fields.insert(id, Private(user.id, field_from(entered)))
+  id
+}
+
+export mutation update(user: User, edit db: State, id: Text, change: Edit<Details>) -> Details {
+  viewer = access.field_to_manage(db, user, id)
+  edited = field_from(change.over(details_of(viewer.field)))
+  db.fields.put(id, Private(viewer.crew_id, edited))
+  details_of(edited)
+}
+
+export mutation delete(user: User, edit db: State, id: Text, seen: Seen<Details>) {
+  viewer = access.field_to_manage(db, user, id)
+  seen.check_unchanged(details_of(viewer.field))
+  db.fields.remove(id)
+}
+
+fn details_of(saved: Field) -> Details {
+  owners = saved.shares.map(share => OwnerDetails {
+    id: share.id,
+    name: share.name,
+    share: fractions.written(share.parts, saved.whole()),
+    email: share.address,
+    deliver_to: share.deliver_to,
+  })
+
+  Details { name: saved.name, crop: saved.crop, usual_load: saved.usual_load, owners }
+}
+
+fn field_from(entered: Details) -> Field {
+  Details { name, crop, usual_load, owners } = entered
+  Field { name, crop, usual_load, shares: shares_from(owners) }
+}
+
+fn shares_from(owners: [OwnerDetails]) -> List<Share> {
+  check_owners(owners)
+  typed = owners.map(owner => fractions.parse(owner.share) else panic("its type says it's a share"))
+  parts = fractions.to_parts(typed) catch misfit { fail calls.invalid(misfit.message()) }
+  List.filled_by(owners.size, i => Share {
+    id: owners[i].id,
+    name: owners[i].name,
+    parts: parts[i],
+    address: owners[i].email.map(email => address.of(email)),
+    deliver_to: owners[i].deliver_to,
+  })
+}
+
+fn check_owners(owners: [OwnerDetails]) {
+  if not (1 <= owners.size <= max_owners) {
+    fail calls.invalid("A field has from 1 to {max_owners} owners.")
+  }
+
+  var names = Set<Text>(), ids = Set<Int>()
+  for owner in owners {
+    name = unicode.name_key(owner.name)
+    if names.has(name) or ids.has(owner.id) {
+      fail calls.invalid("{owner.name} is listed twice, and drivers have to tell the names apart.")
+    }
+
+    names.add(name)
+    ids.add(owner.id)
+  }
+}

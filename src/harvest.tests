@@ -1,0 +1,32 @@
+// The people and the field that most scenes start from.
+import server/scenarios { TestClient }
+import ./account { joined }
+import ./crews
+import ./field_setup { Details, OwnerDetails }
+
+// Ann is the boss, and Bo and Cy drive. Tom farms the field for two thirds of its crop, and Lena
+// owns the land.
+pub data Harvest { ann: TestClient, bo: TestClient, cy: TestClient, lena: TestClient, id: Text }
+
+pub const toms_share = 10
+pub const lenas_share = 20
+
+pub fn start_harvest() -> Harvest {
+  ann = joined("Ann")
+  ann.send(Server.crews.start("Ann's Harvesting"))
+  for name in ["Bo", "Cy"] {
+    ann.send(Server.crews.add_driver(name, "{name}@example.com"))
+  }
+
+  id = ann.send(Server.field_setup.add(north_quarter()))
+  Harvest { ann, bo: joined("Bo"), cy: joined("Cy"), lena: joined("Lena"), id }
+}
+
+pub fn north_quarter() -> Details {
+  owners: List<OwnerDetails> = [
+    OwnerDetails { id: toms_share, name: "Tom", share: "2/3", deliver_to: "Farmers Co-op" },
+    OwnerDetails { id: lenas_share, name: "Lena", share: "1/3", email: "lena@example.com" },
+  ]
+
+  Details { name: "North Quarter", crop: :wheat, usual_load: 50_000, owners }
+}

@@ -1,0 +1,47 @@
+// The rules that every change to the saved data has to follow.
+part of state
+
+pub State is saved_state.Stored {
+  keeps_members = true
+  keeps_jobs = true
+  staff_role = Role.staff.rank()  // The lowest rank for an export that takes `Staff`.
+
+  // This runs after every change, whichever mutation, job or sign-up made it. If a rule is broken,
+  // nothing is saved. Those with `proved require` are also proved for every mutation.
+  fn rules(before: State, after: State, edit tx: saved_state.Tx) {
+    // A new table won't compile until it's listed here. Give it a rule, or write `name: _`.
+    State { names, addresses, crews, drivers, fields } = after
+
+    only_own_name = names.all_changes(before.names, (member_id, _, _) => member_id == tx.user_id)
+    tx.guard_rule(
+      "only staff can set someone else's name",
+      only_own_name or tx.role >= Role.staff.rank(),
+    )
+
+    // An address is the key to someone's fields.
+    are_genuine = addresses.all_changes(before.addresses, (user_id, _, new_address) => {
+      new_address is none
+        or new_address == tx.members.get(user_id).map(account => address.of(account.name))
+    })
+
+    tx.guard_rule("a person's address is the one that they sign in with", are_genuine)
+
+    only_own_crew = crews.all_changes(before.crews, (crew_id, _, _) => crew_id == tx.user_id)
+    kept_crews = tx.keeps_rule("only its boss can change a crew", only_own_crew)
+    proved require kept_crews
+
+    only_own_drivers = drivers.all_changes(before.drivers, (key, _, name) => {
+      key.0 == tx.user_id or (name is none and before.addresses.get(tx.user_id) == key.1)
+    })
+
+    kept_drivers = tx.keeps_rule("the boss chooses the drivers, who may leave", only_own_drivers)
+    proved require kept_drivers
+
+    only_own_fields = fields.all_changes(before.fields, (_, was, now) => {
+      (was?.owner else tx.user_id) == tx.user_id and (now?.owner else tx.user_id) == tx.user_id
+    })
+
+    kept_fields = tx.keeps_rule("only the boss can change a field's terms", only_own_fields)
+    proved require kept_fields
+  }
+}
