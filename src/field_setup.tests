@@ -1,3 +1,4 @@
+import test_tabs { css }
 import server/scenarios { anonymous }
 import ./account { joined, signed_in }
 import ./fields
@@ -72,4 +73,45 @@ test "a field needs owners with different names, whose shares make a whole" {
   expect field_from(twice) fails e and e.message.starts_with("Lena is listed twice")
   expect field_from(Details { ..north_quarter(), owners: [] }) fails e
     and e.message == "A field has from 1 to 12 owners."
+}
+
+// ## Through the page
+
+test "a boss enters a field with three owners, once their shares add up" with test_tabs {
+  play(() => {
+    tab = start_harvest().ann.open_tab("/")
+    tab.click("Add a field")
+    tab.type("Field name", "Home Place")
+    tab.click("Add an owner")
+    for i, (name, share) in [("Tom", "60%"), ("Max", "1/4"), ("Ida", "a bit")] {
+      tab.type("Name of owner {i + 1}", name)
+      tab.type("Share of owner {i + 1}", share)
+    }
+
+    tab.click("Save field")
+    expect tab.is_visible("Write a share such as 1/3 or 40%.")
+    tab.type("Share of owner 3", "10%")
+    expect tab.texts(css("output")) == ["These shares leave 5% of the crop to nobody."]
+    tab.click("Save field")
+    expect tab.address() == "/fields/new"
+    tab.type("Share of owner 3", "15%")
+    tab.click("Save field")
+    expect tab.texts(css(".owner-name")) == ["Tom 60%", "Max 25%", "Ida 15%"]
+  })
+}
+
+test "a boss changes a field's shares, and then deletes it" with test_tabs {
+  play(() => {
+    tab = start_harvest().ann.open_tab("/")
+    tab.click("North Quarter")
+    tab.click("Edit")
+    tab.type("Share of owner 1", "75%")
+    tab.type("Share of owner 2", "25%")
+    tab.click("Save field")
+    expect tab.texts(css(".owner-name")) == ["Tom 3/4", "Lena 1/4"]
+    tab.click("Edit")
+    tab.click("Delete field")
+    tab.click("Delete")
+    expect tab.address() == "/" and not tab.is_visible("North Quarter")
+  })
 }

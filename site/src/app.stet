@@ -4,9 +4,12 @@ import calls { CallError }
 import site
 import ./layout { Layout }
 import ./account_screen
+import ./crew_screen
+import ./field_screen
 import ./home_screen
 import ./people_screen
 import ./reset_screens
+import ./setup_screens
 import ./sign_in { Welcome }
 
 // The page's settings, which an ordinary app leaves as they are.
