@@ -5,6 +5,7 @@ import server/backend { User }
 import server/private_rows { Reader }
 import ./address { Address }
 import ./field { Field, Share }
+import ./load { Load }
 import ./state { Crew, Name, State }
 
 // ## Crews
@@ -71,6 +72,12 @@ pub fn field_to_see(db: State, user: User, id: Str) -> Viewer {
   Viewer { field: saved, crew_id: stored.owner, role, user_id: user.id, address, reader }
 }
 
+pub fn field_to_haul(db: State, user: User, id: Str) -> Viewer {
+  viewer = field_to_see(db, user, id)
+  if not viewer.may_haul() { fail calls.forbidden("Only the crew can do that.") }
+  viewer
+}
+
 pub fn field_to_manage(db: State, user: User, id: Str) -> Viewer {
   viewer = field_to_see(db, user, id)
   if not viewer.may_manage() { fail calls.forbidden("Only the crew's boss can do that.") }
@@ -89,5 +96,29 @@ pub fn visible_fields(db: State, user: User) -> List<Viewer> {
 }
 
 pub fn Viewer.field_id(self) -> Str { @reader.owner }
+pub fn Viewer.may_haul(self) -> Bool { @role is :boss | :driver }
 pub fn Viewer.may_manage(self) -> Bool { @role is :boss }
 pub fn Viewer.holds(self, share: Share) -> Bool { share.address == @address }
+
+// ## Loads
+
+// Whoever sees a field sees all of its loads. These are oldest first.
+pub fn Viewer.loads(self, db: State) -> List<Load> { db.loads_for(@reader) }
+
+pub fn Viewer.took(self, hauled: Load) -> Bool { hauled.taken_by == @user_id }
+
+// The number of a load that keeps the viewer from taking another. The boss may have several out.
+pub fn Viewer.load_to_weigh_first(self, loads: [Load]) -> Int? {
+  if @role is :boss { return none }
+  loads.first_where(it => it.status is :on_road and @took(it))?.number
+}
+
+// Who to list as a new load's driver. That's the viewer, unless the boss names someone else.
+pub fn Viewer.driver_name(self, db: State, other: Name?) -> Name {
+  name = other else return db.names.get(@user_id) else panic("every account has a name")
+  if @role is not :boss {
+    fail calls.forbidden("Only the boss can enter a load for someone else.")
+  }
+
+  name
+}

@@ -1,11 +1,23 @@
-// What a crew and the owners see of a field.
+// What a crew and the owners see of a field's totals.
 import server/backend { User }
 import ../share/crops { Crop }
+import ../share/dividing { Stake }
 import ../share/fractions
 import ./access { Viewer }
+import ./load { Load }
 import ./state { State }
 
-pub data Owner { key id: Int, name: Text, share: Text, deliver_to: Text, is_you: Bool }
+// An owner's standing. `stake` and `fair_share` count the trucks that are on the road.
+pub data Owner {
+  key id: Int,
+  name: Text,
+  share: Text,
+  deliver_to: Text,
+  is_you: Bool,
+  stake: Stake,
+  weighed: Int,
+  fair_share: Int,
+}
 
 pub data Summary {
   key id: Text,
@@ -13,6 +25,10 @@ pub data Summary {
   crop: Crop,
   crew: Text,
   owners: List<Owner>,
+  next_owner: Size,  // a position in `owners`
+  loads_weighed: Int,
+  loads_on_road: Int,
+  may_haul: Bool,
   may_manage: Bool,
 }
 
@@ -26,21 +42,38 @@ export query summary(user: User, db: State, id: Text) -> Summary {
 }
 
 fn summarize(db: State, viewer: Viewer) -> Summary {
-  field = viewer.field
-  owners = field.shares.map(share => Owner {
-    id: share.id,
-    name: share.name,
-    share: fractions.written(share.parts, field.whole()),
-    deliver_to: share.deliver_to,
-    is_you: viewer.holds(share),
-  })
-
+  loads = viewer.loads(db)
+  owners = standings(viewer, loads)
   Summary {
     id: viewer.field_id(),
-    name: field.name,
-    crop: field.crop,
+    name: viewer.field.name,
+    crop: viewer.field.crop,
     crew: db.crew_name(viewer.crew_id),
+    next_owner: dividing.furthest_below(owners.map(owner => owner.stake)),
     owners,
+    loads_weighed: loads.count(it => it.status is :weighed),
+    loads_on_road: loads.count(it => it.status is :on_road),
+    may_haul: viewer.may_haul(),
     may_manage: viewer.may_manage(),
   }
+}
+
+fn standings(viewer: Viewer, loads: [Load]) -> List<Owner> {
+  field = viewer.field
+  counted = load.stakes(field, loads)
+  weighed = load.stakes(field, loads.filter(it => it.status is :weighed))
+  fair_shares = dividing.fair_shares(counted, dividing.all_pounds(counted))
+  List.filled_by(field.shares.size, i => {
+    share = field.shares[i]
+    Owner {
+      id: share.id,
+      name: share.name,
+      share: fractions.written(share.parts, field.whole()),
+      deliver_to: share.deliver_to,
+      is_you: viewer.holds(share),
+      stake: counted[i],
+      weighed: weighed[i].pounds,
+      fair_share: fair_shares[i],
+    }
+  })
 }

@@ -3,6 +3,7 @@ import server/scenarios { TestClient }
 import ./account { joined }
 import ./crews
 import ./field_setup { Details, OwnerDetails }
+import ./fields
 
 // Ann is the boss, and Bo and Cy drive. Tom farms the field for two thirds of its crop, and Lena
 // owns the land.
@@ -29,4 +30,9 @@ pub fn north_quarter() -> Details {
   ]
 
   Details { name: "North Quarter", crop: :wheat, usual_load: 50_000, owners }
+}
+
+// The pounds under each owner's name, counting the trucks on the road.
+pub fn totals(person: TestClient, id: Str) -> List<Int> {
+  person.send(Server.fields.summary(id)).owners.map(owner => Int(owner.stake.pounds))
 }

@@ -18,7 +18,7 @@ import ./routes
 import ./state { database }
 
 // No query can look inside a saved field or load, unless access.field_to_see has let its user in.
-claim never uses private_rows.read_as except [access.field_to_see]
+claim never uses private_rows.read_as except [access.field_to_see, state.State.rules]
 
 fn main() {
   system.private_file_modes()  // so that this machine's other users can't read what it saves

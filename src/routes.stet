@@ -6,6 +6,7 @@ import ./account_mail
 import ./crews
 import ./field_setup
 import ./fields
+import ./hauling
 import ./people
 import ./reset
 import ./state { database }
@@ -23,6 +24,7 @@ pub fn add(edit router: backend.Router) {
   crews.add_routes(edit router)
   field_setup.add_routes(edit router)
   fields.add_routes(edit router)
+  hauling.add_routes(edit router)
   people.add_routes(edit router)
   reset.add_routes(edit router)
   backend.add_sign_out(edit router, database)

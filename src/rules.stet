@@ -10,7 +10,7 @@ pub State is saved_state.Stored {
   // nothing is saved. Those with `proved require` are also proved for every mutation.
   fn rules(before: State, after: State, edit tx: saved_state.Tx) {
     // A new table won't compile until it's listed here. Give it a rule, or write `name: _`.
-    State { names, addresses, crews, drivers, fields } = after
+    State { names, addresses, crews, drivers, fields, loads } = after
 
     only_own_name = names.all_changes(before.names, (member_id, _, _) => member_id == tx.user_id)
     tx.guard_rule(
@@ -43,5 +43,40 @@ pub State is saved_state.Stored {
 
     kept_fields = tx.keeps_rule("only the boss can change a field's terms", only_own_fields)
     proved require kept_fields
+
+    by_the_crew = loads.all_changes(before.loads, (key, was, now) => {
+      before.may_handle(tx.user_id, key.0, was) and before.may_handle(tx.user_id, key.0, now)
+    })
+
+    kept_crew = tx.keeps_rule("only its driver or the boss can enter or change a load", by_the_crew)
+    proved require kept_crew
+
+    are_steered = loads.all_changes(before.loads, (key, was, now) => {
+      was is not none or (now is some(added) and before.is_steered(key.0, opened(added)))
+    })
+
+    kept_steering =
+      tx.keeps_rule("the next load goes to the owner who is furthest below", are_steered)
+    proved require kept_steering
   }
+}
+
+// The rules see every row. A claim in main.stet keeps anything else from calling this.
+fn opened<T>(stored: Private<T>) -> read T {
+  stored.read(private_rows.read_as(stored.owner)) else panic("that's its owner's reader")
+}
+
+// `stored` is none for a load that isn't there yet.
+fn State.may_handle(self, user_id: Str, field_id: Str, stored: Private<Load>?) -> Bool {
+  crew_id = @fields.get(field_id)?.owner else return false
+  is_own = if stored is some(row) { opened(row).taken_by == user_id } else { true }
+  user_id == crew_id or (@drives_for(user_id, crew_id) and is_own)
+}
+
+// Whether a new load has the name that's due, given every load before it.
+fn State.is_steered(self, field_id: Str, added: Load) -> Bool {
+  stored = @fields.get(field_id) else return false
+  earlier = @loads_for(private_rows.read_as(field_id))
+  estimate = field.Weight.of(added.pounds()) else return false
+  added.portions == load.next_portions(opened(stored), earlier, estimate)
 }

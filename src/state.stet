@@ -3,11 +3,12 @@
 part rules
 
 import server/members
-import server/private_rows { Private }
+import server/private_rows { Private, Reader }
 import server/saved_state
 import server/store
 import ./address { Address }
 import ./field { Field }
+import ./load { Load }
 import ./roles { Role }
 
 // A form shows the message that follows each `where`.
@@ -44,6 +45,9 @@ pub type State {
 
   // By id. Each is private to its crew, and only access.stet opens it for anyone.
   pub fields: store.Table<Text, Private<Field>, store.InMemory, FieldIndexes> = store.Table(),
+
+  // By field and number. Each is private to its field.
+  pub loads: store.Table<(Text, Int), Private<Load>> = store.Table(),
 }
 
 pub State is store.Tables
@@ -54,6 +58,23 @@ pub fn State.crew_name(self, crew_id: Str) -> Name {
 
 pub fn State.drives_for(self, user_id: Str, crew_id: Str) -> Bool {
   @addresses.get(user_id) is some(driver) and @drivers.has((crew_id, driver))
+}
+
+// The loads of the field that `reader` is for, oldest first.
+pub fn State.loads_for(self, reader: Reader) -> List<Load> {
+  @loads.all().under(reader.owner).values().map(stored => {
+    copy (stored.read(reader) else panic("a load is private to its own field"))
+  })
+}
+
+pub fn State.next_load_number(self, field_id: Str) -> Int {
+  number = @loads.count_under(field_id) + 1
+  if @loads.has((field_id, number)) { panic("loads are numbered in order, and never removed") }
+  number
+}
+
+pub fn State.put_load(edit self, field_id: Str, take hauled: Load) {
+  @loads.put((field_id, hauled.number), Private(field_id, hauled))
 }
 
 // Records who has a new account.

@@ -1,15 +1,20 @@
 // These tests break each rule in `State.rules` on purpose. The mutations never do, so nothing else
 // would notice if a rule were weakened or removed.
 import ./field { Share }
+import ./load { Portion }
+
+const toms_share = 10
+const cys_share = 20
 
 // Returns whether the rules let `user_id` make this edit, starting from a State in which Ann runs
-// a crew, Bo drives for it, and Cy has a third of its field.
+// a crew, Bo drives for it, and Cy has a third of its field. Bo has load 1 on the road.
 fn is_allowed(user_id: Str, role: Int = 0, make_edit: fn(edit State)) -> Bool {
   var before = State {}
   before.crews.insert("ann", Crew { name: "Ann's" })
   for name in ["ann", "bo", "cy"] { before.addresses.insert(name, "{name}@example.com") }
   before.drivers.insert(("ann", "bo@example.com"), "Bo")
   before.fields.insert("north", Private("ann", north()))
+  before.put_load("north", on_road(1, "bo", toms_share))
   var after = copy before, tx = saved_state.fake_tx(user_id, Moment.epoch(), role)
   make_edit(edit after)
   saved_state.run_rules(before, after, edit tx)
@@ -18,11 +23,20 @@ fn is_allowed(user_id: Str, role: Int = 0, make_edit: fn(edit State)) -> Bool {
 
 fn north() -> Field {
   shares: List<Share> = [
-    Share { id: 10, name: "Tom", parts: 2, address: none, deliver_to: "" },
-    Share { id: 20, name: "Cy", parts: 1, address: "cy@example.com", deliver_to: "" },
+    Share { id: toms_share, name: "Tom", parts: 2, address: none, deliver_to: "" },
+    Share { id: cys_share, name: "Cy", parts: 1, address: "cy@example.com", deliver_to: "" },
   ]
 
   Field { name: "North", crop: :wheat, usual_load: 50_000, shares }
+}
+
+fn on_road(number: Int, taken_by: Str, share_id: Int) -> Load {
+  portions: List<Portion> = [Portion { share_id, pounds: 50_000 }]
+  Load { number, taken_by, driver: "Someone", taken_at: Moment.epoch(), status: :on_road, portions }
+}
+
+fn may_save(user_id: Str, saved: Load) -> Bool {
+  is_allowed(user_id, current => current.put_load("north", saved))
 }
 
 test "only staff can set someone else's name" {
@@ -60,4 +74,18 @@ test "only the boss can change a field's terms" {
   expect not is_allowed(other, current => current.fields.put("north", Private(other, north())))
   expect not is_allowed(other, current => current.fields.put("south", Private("ann", north())))
   expect not is_allowed(other, current => current.fields.remove("north"))
+}
+
+test "only its driver or the boss can enter or change a load" {
+  expect may_save("bo", on_road(2, "bo", cys_share))
+  expect not may_save("bo", on_road(2, "ann", cys_share))
+  expect not may_save("cy", on_road(2, "cy", cys_share))
+
+  weighed = Load { ..on_road(1, "bo", toms_share), status: :weighed }
+  expect may_save(each("ann", "bo"), weighed) and not may_save("cy", weighed)
+}
+
+test "the next load goes to the owner who is furthest below" {
+  expect may_save("ann", on_road(2, "ann", cys_share))
+  expect not may_save("ann", on_road(2, "ann", toms_share))
 }

@@ -1,0 +1,44 @@
+// A truckload as it's saved, and how loads add up. No total is ever saved. A load has one set of
+// weights, whether estimated or real, so there's nothing to count twice.
+import ../share/dividing { Stake }
+import ./field { Field, Weight }
+import ./state { Name }
+
+pub type Status = on_road | weighed | canceled
+
+// The pounds of a load that are under one owner's name.
+pub data Portion { share_id: Int, pounds: Weight }
+
+// A whole load has one portion. Its pounds are an estimate while it's on the road.
+pub data Load {
+  number: Int,
+  taken_by: Text,  // A user's id. The boss may take a load for a driver who has no account.
+  driver: Name,
+  taken_at: Moment,
+  status: Status,
+  portions: List<Portion>,
+}
+
+pub fn Load.pounds(self) -> Size { @portions.sum(portion => portion.pounds) }
+
+// What this load adds to one owner's total.
+pub fn Load.pounds_for(self, share_id: Int) -> Size {
+  if @status is :canceled { return 0 }
+  @portions.sum(portion => if portion.share_id == share_id { portion.pounds } else { 0 })
+}
+
+// What's under each owner's name in these loads, in the order of the field's shares.
+pub fn stakes(field: Field, loads: [Load]) -> List<Stake> {
+  claim result.size == field.shares.size
+
+  field.shares.map(share => Stake {
+    parts: share.parts,
+    pounds: loads.sum(load => load.pounds_for(share.id)),
+  })
+}
+
+// Puts the whole of the next load under the name of the owner who is furthest below their fraction.
+pub fn next_portions(field: Field, earlier: [Load], estimate: Weight) -> List<Portion> {
+  next = dividing.furthest_below(stakes(field, earlier))
+  [Portion { share_id: field.shares[next].id, pounds: estimate }]
+}
