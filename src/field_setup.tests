@@ -4,6 +4,7 @@ import ./account { joined, signed_in }
 import ./fields
 import ./harvest { Harvest, north_quarter, start_harvest }
 import ./main { play }
+import ./board
 import ./crews
 
 with scenarios
@@ -16,7 +17,7 @@ test "an owner sees only the fields in which they have a share, and a driver see
     other_id = ann.send(Server.field_setup.add(other))
 
     expect lena.send(Server.fields.list()).map(it => it.name) == ["North Quarter"]
-    expect lena.send(Server.fields.summary(other_id)) fails e and e.kind is :not_found
+    expect lena.send(Server.board.get(other_id)) fails e and e.kind is :not_found
     expect bo.send(Server.fields.list()).map(it => it.name) == ["Creek Bottom", "North Quarter"]
   })
 }
@@ -26,10 +27,10 @@ test "a stranger and the site's admin see no field" {
     id = start_harvest().id
     for outsider in [joined("mal"), signed_in("admin")] {
       expect outsider.send(Server.fields.list()).is_empty()
-      expect outsider.send(Server.fields.summary(id)) fails e and e.kind is :not_found
+      expect outsider.send(Server.board.get(id)) fails e and e.kind is :not_found
     }
 
-    expect anonymous().send(Server.fields.summary(id)) fails e and e.kind is :signed_out
+    expect anonymous().send(Server.board.get(id)) fails e and e.kind is :signed_out
   })
 }
 
@@ -42,7 +43,7 @@ test "an owner whose address is taken off, and a driver who is removed, lose the
     ann.send(Server.crews.remove_driver("bo@example.com"))
     for leaver in [lena, bo] {
       expect leaver.send(Server.fields.list()).is_empty()
-      expect leaver.send(Server.fields.summary(id)) fails e and e.kind is :not_found
+      expect leaver.send(Server.board.get(id)) fails e and e.kind is :not_found
     }
   })
 }
@@ -96,7 +97,7 @@ test "a boss enters a field with three owners, once their shares add up" with te
     expect tab.address() == "/fields/new"
     tab.type("Share of owner 3", "15%")
     tab.click("Save field")
-    expect tab.texts(css(".owner-name")) == ["Tom 60%", "Max 25%", "Ida 15%"]
+    expect tab.texts(css(".standing h3")) == ["Tom 60%", "Max 25%", "Ida 15%"]
   })
 }
 
@@ -108,7 +109,7 @@ test "a boss changes a field's shares, and then deletes it" with test_tabs {
     tab.type("Share of owner 1", "75%")
     tab.type("Share of owner 2", "25%")
     tab.click("Save field")
-    expect tab.texts(css(".owner-name")) == ["Tom 3/4", "Lena 1/4"]
+    expect tab.texts(css(".standing h3")) == ["Tom 3/4", "Lena 1/4"]
     tab.click("Edit")
     tab.click("Delete field")
     tab.click("Delete")

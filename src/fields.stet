@@ -34,15 +34,10 @@ pub data Summary {
 
 // Gives the newest first.
 export query list(user: User, db: State) -> List<Summary> {
-  access.visible_fields(db, user).map(viewer => summarize(db, viewer))
+  access.visible_fields(db, user).map(viewer => summarize(db, viewer, viewer.loads(db)))
 }
 
-export query summary(user: User, db: State, id: Text) -> Summary {
-  summarize(db, access.field_to_see(db, user, id))
-}
-
-fn summarize(db: State, viewer: Viewer) -> Summary {
-  loads = viewer.loads(db)
+pub fn summarize(db: State, viewer: Viewer, loads: [Load]) -> Summary {
   owners = standings(viewer, loads)
   Summary {
     id: viewer.field_id(),

@@ -1,9 +1,9 @@
 // The people and the field that most scenes start from.
 import server/scenarios { TestClient }
 import ./account { joined }
+import ./board
 import ./crews
 import ./field_setup { Details, OwnerDetails }
-import ./fields
 
 // Ann is the boss, and Bo and Cy drive. Tom farms the field for two thirds of its crop, and Lena
 // owns the land.
@@ -34,5 +34,5 @@ pub fn north_quarter() -> Details {
 
 // The pounds under each owner's name, counting the trucks on the road.
 pub fn totals(person: TestClient, id: Str) -> List<Int> {
-  person.send(Server.fields.summary(id)).owners.map(owner => Int(owner.stake.pounds))
+  person.send(Server.board.get(id)).field.owners.map(owner => Int(owner.stake.pounds))
 }

@@ -1,0 +1,55 @@
+// Whose load is next, and the button with which a driver takes it.
+import icons { Icon }
+import widgets/toasts
+import ../../src/board { Board }
+import ../../src/field { Weight }
+import ../../src/hauling
+import ../../src/crews { Name }
+import ./layout { Input }
+
+pub view NextLoad(board: Board) {
+  live next = board.field.owners[board.field.next_owner]
+
+  <div class="card stack next-load owner-{board.field.next_owner % 6}">
+    <hgroup>
+      <p class="eyebrow">"The next load goes to"</p>
+      <h2 class="big-name">{@next.name}</h2>
+    </hgroup>
+    if board.may_take { <TakeForm board={board}/> }
+  </div>
+}
+
+view TakeForm(board: Board) {
+  fn take_load(estimate: Weight, driver: Name?) {
+    expected = board.field.owners[board.field.next_owner].id
+    given = await Server.hauling.take_next(board.field.id, estimate, driver)
+    if given != expected {
+      toasts.show(
+        "The totals had just changed, so your load has a different name.",
+        kind: :warning,
+        duration: 20s,
+      )
+    }
+  }
+
+  <form
+    on.submit={
+      await take_load(form)
+      form.reset()
+    }
+  >
+    <div class="input-pair">
+      <Input
+        label="Estimated weight (lb)"
+        name="estimate"
+        inputmode="numeric"
+        value={board.estimate}
+        required
+      />
+      <fieldset name="driver">
+        if board.field.may_manage { <Input label="Driver, if not you" name="driver"/> }
+      </fieldset>
+    </div>
+    <button class="primary big-button"><Icon name={icons.truck}/>"Take this load"</button>
+  </form>
+}

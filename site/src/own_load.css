@@ -1,0 +1,10 @@
+/* A driver holds this up at the scale house, so it's the boldest thing on the screen. */
+.placard {
+  display: grid;
+  gap: .375rem;
+  padding: 1.25rem;
+  border-radius: var(--radius);
+  background: var(--owner);
+  color: var(--background);
+}
+.placard > * { color: inherit }

@@ -1,0 +1,50 @@
+// Everything on a field's screen. It's one query, so that the loads always match the totals.
+import server/backend { User }
+import ./access { Viewer }
+import ./field { Weight }
+import ./fields { Summary }
+import ./load { Load, Portion, Status }
+import ./state { State }
+
+pub data ListedLoad {
+  key number: Int,
+  driver: Text,
+  taken_at: Moment,
+  status: Status,
+  portions: List<Portion>,
+  pounds: Int,
+  is_yours: Bool,
+}
+
+// The loads are oldest first. `estimate` is what the user's next truck is likely to weigh.
+pub data Board { field: Summary, loads: List<ListedLoad>, estimate: Weight, may_take: Bool }
+
+export query get(user: User, db: State, id: Text) -> Board {
+  viewer = access.field_to_see(db, user, id)
+  loads = viewer.loads(db)
+  Board {
+    field: fields.summarize(db, viewer, loads),
+    loads: loads.map(it => listed(viewer, it)),
+    estimate: likely_weight(viewer, loads),
+    may_take: viewer.may_haul() and viewer.load_to_weigh_first(loads) is none,
+  }
+}
+
+fn listed(viewer: Viewer, saved: Load) -> ListedLoad {
+  ListedLoad {
+    number: saved.number,
+    driver: saved.driver,
+    taken_at: saved.taken_at,
+    status: saved.status,
+    portions: saved.portions,
+    pounds: saved.pounds(),
+    is_yours: viewer.took(saved),
+  }
+}
+
+// Trucks differ, so a driver's own latest ticket is a better guess than the field's usual load.
+fn likely_weight(viewer: Viewer, loads: [Load]) -> Weight {
+  latest =
+    loads.last_where(it => viewer.took(it) and it.status is :weighed and it.portions.size == 1)
+  latest?.portions[0].pounds else viewer.field.usual_load
+}
