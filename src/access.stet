@@ -5,7 +5,7 @@ import server/backend { User }
 import server/private_rows { Reader }
 import ./address { Address }
 import ./field { Field, Share }
-import ./load { Load }
+import ./load { Load, Status }
 import ./state { Crew, Name, State }
 
 // ## Crews
@@ -34,8 +34,8 @@ type Role = boss | driver | owner
 pub check Viewer {
   pub readonly field: Field,
   pub readonly crew_id: Text,
+  pub readonly user_id: Text,
   role: Role,
-  user_id: Text,
   address: Address,
   reader: Reader,  // for the rows that are private to the field
 }
@@ -106,6 +106,33 @@ pub fn Viewer.holds(self, share: Share) -> Bool { share.address == @address }
 pub fn Viewer.loads(self, db: State) -> List<Load> { db.loads_for(@reader) }
 
 pub fn Viewer.took(self, hauled: Load) -> Bool { hauled.taken_by == @user_id }
+
+pub type LoadAction = weigh | correct | cancel
+
+// Returns why the viewer may not do `action` to this load, or none if they may. The page is told
+// this too, so it offers only what the server would allow.
+pub fn Viewer.refusal(self, hauled: Load, action: LoadAction) -> Str? {
+  load_rules(@role, @took(hauled), hauled.status, action)
+}
+
+// The first row that matches wins.
+table load_rules(role: Role, is_own: Bool, status: Status, action: LoadAction) -> Str? {
+  :owner  | _     | _         | _        => "Only the crew can do that."
+  :driver | false | _         | _        => "That's another driver's load."
+  _       | _     | :canceled | _        => "That load has been canceled."
+  _       | _     | :weighed  | :weigh   => "That load has already been weighed."
+  _       | _     | :on_road  | :correct => "That load hasn't been weighed yet."
+  :driver | _     | :weighed  | :cancel  => "Only the boss can cancel a weighed load."
+  _       | _     | _         | _        => none
+}
+
+pub fn Viewer.load_to(self, db: State, number: Int, action: LoadAction) -> Load {
+  stored = db.loads.get((@field_id(), number)) else fail calls.not_found("There's no such load.")
+  saved = stored.read(@reader) else panic("a load is private to its own field")
+  if saved.number != number { panic("a load is saved under its own number") }
+  if @refusal(saved, action) is some(reason) { fail calls.forbidden(reason) }
+  saved
+}
 
 // The number of a load that keeps the viewer from taking another. The boss may have several out.
 pub fn Viewer.load_to_weigh_first(self, loads: [Load]) -> Int? {

@@ -1,10 +1,11 @@
 // Everything on a field's screen. It's one query, so that the loads always match the totals.
 import server/backend { User }
-import ./access { Viewer }
+import ./access { LoadAction, Viewer }
 import ./field { Weight }
 import ./fields { Summary }
 import ./load { Load, Portion, Status }
 import ./state { State }
+import ./ticket { Ticket }
 
 pub data ListedLoad {
   key number: Int,
@@ -12,8 +13,10 @@ pub data ListedLoad {
   taken_at: Moment,
   status: Status,
   portions: List<Portion>,
-  pounds: Int,
+  ticket: Ticket,  // For a load on the road, this has the estimate.
+  is_corrected: Bool,
   is_yours: Bool,
+  allowed: List<LoadAction>,
 }
 
 // The loads are oldest first. `estimate` is what the user's next truck is likely to weigh.
@@ -30,15 +33,17 @@ export query get(user: User, db: State, id: Text) -> Board {
   }
 }
 
-fn listed(viewer: Viewer, saved: Load) -> ListedLoad {
+pub fn listed(viewer: Viewer, saved: Load) -> ListedLoad {
   ListedLoad {
     number: saved.number,
     driver: saved.driver,
     taken_at: saved.taken_at,
     status: saved.status,
     portions: saved.portions,
-    pounds: saved.pounds(),
+    ticket: ticket.of(viewer.field, saved),
+    is_corrected: saved.is_corrected,
     is_yours: viewer.took(saved),
+    allowed: LoadAction.all.filter(action => viewer.refusal(saved, action) is none),
   }
 }
 

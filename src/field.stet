@@ -19,4 +19,6 @@ pub fn Field.has_owner(self, address: Str) -> Bool {
   @shares.any(share => share.address == address)
 }
 
+pub fn Field.has_share(self, id: Int) -> Bool { @shares.any(share => share.id == id) }
+
 pub fn Field.whole(self) -> Int { @shares.sum(share => share.parts) }

@@ -8,6 +8,7 @@ import ../share/fractions { FractionText }
 import ./access
 import ./address { TypedAddress }
 import ./field { Directions, Field, Share, Weight, max_owners }
+import ./load { Load }
 import ./state { Name, State }
 
 pub data OwnerDetails {
@@ -34,6 +35,7 @@ export mutation add(user: User, edit db: State, edit tx: Tx, entered: Details) -
 export mutation update(user: User, edit db: State, id: Text, change: Edit<Details>) -> Details {
   viewer = access.field_to_manage(db, user, id)
   edited = field_from(change.over(details_of(viewer.field)))
+  check_no_grain_is_stranded(viewer.field, edited, viewer.loads(db))
   db.fields.put(id, Private(viewer.crew_id, edited))
   details_of(edited)
 }
@@ -41,7 +43,21 @@ export mutation update(user: User, edit db: State, id: Text, change: Edit<Detail
 export mutation delete(user: User, edit db: State, id: Text, seen: Seen<Details>) {
   viewer = access.field_to_manage(db, user, id)
   seen.check_unchanged(details_of(viewer.field))
+  if not viewer.loads(db).is_empty() {
+    fail calls.invalid(
+      "A field that has had loads can't be deleted, since its owners rely on them."
+    )
+  }
+
   db.fields.remove(id)
+}
+
+fn check_no_grain_is_stranded(saved: Field, edited: Field, loads: [Load]) {
+  for share in saved.shares {
+    if edited.has_share(share.id) { continue }
+    theirs = loads.first_where(it => it.pounds_for(share.id) > 0) else continue
+    fail calls.invalid("{share.name}'s name is on load {theirs.number}, so they can't be removed.")
+  }
 }
 
 fn details_of(saved: Field) -> Details {

@@ -1,7 +1,7 @@
 // The people and the field that most scenes start from.
 import server/scenarios { TestClient }
 import ./account { joined }
-import ./board
+import ./board { ListedLoad }
 import ./crews
 import ./field_setup { Details, OwnerDetails }
 
@@ -35,4 +35,8 @@ pub fn north_quarter() -> Details {
 // The pounds under each owner's name, counting the trucks on the road.
 pub fn totals(person: TestClient, id: Str) -> List<Int> {
   person.send(Server.board.get(id)).field.owners.map(owner => Int(owner.stake.pounds))
+}
+
+pub fn load_of(person: TestClient, id: Str, number: Int) -> ListedLoad {
+  copy person.send(Server.board.get(id)).loads[number - 1]
 }

@@ -17,26 +17,25 @@ export mutation take_next(
   driver: Name? = none,
 ) -> Int {
   viewer = access.field_to_haul(db, user, id)
-  earlier = viewer.loads(db)
-  check_has_no_load_out(viewer, earlier)
-  portions = load.next_portions(viewer.field, earlier, estimate)
-  db.put_load(id, Load {
-    number: db.next_load_number(id),
-    taken_by: user.id,
-    driver: viewer.driver_name(db, driver),
-    taken_at: tx.now,
-    status: :on_road,
-    portions,
-  })
-
+  portions = load.next_portions(viewer.field, viewer.loads(db), estimate)
+  db.put_load(id, Load { ..new_load(db, viewer, tx.now, driver), portions })
   portions[0].share_id
 }
 
-// This stops a second tap, or a second phone, from counting one truck twice.
-pub fn check_has_no_load_out(viewer: Viewer, loads: [Load]) {
-  if viewer.load_to_weigh_first(loads) is some(number) {
+// Starts a load, which isn't under anyone's name yet.
+pub fn new_load(db: State, viewer: Viewer, now: Moment, driver: Name?) -> Load {
+  // This stops a second tap, or a second phone, from counting one truck twice.
+  if viewer.load_to_weigh_first(viewer.loads(db)) is some(number) {
     fail calls.invalid(
       "Your load {number} is still on the road. Enter its ticket or cancel it first."
     )
+  }
+
+  Load {
+    number: db.next_load_number(viewer.field_id()),
+    taken_by: viewer.user_id,
+    driver: viewer.driver_name(db, driver),
+    taken_at: now,
+    status: :on_road,
   }
 }

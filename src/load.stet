@@ -5,6 +5,7 @@ import ./field { Field, Weight }
 import ./state { Name }
 
 pub type Status = on_road | weighed | canceled
+pub type TicketNumber = Text where it.char_count() <= 40, "Keep this to 40 characters."
 
 // The pounds of a load that are under one owner's name.
 pub data Portion { share_id: Int, pounds: Weight }
@@ -16,10 +17,19 @@ pub data Load {
   driver: Name,
   taken_at: Moment,
   status: Status,
-  portions: List<Portion>,
+  portions: List<Portion> = [],
+  ticket: TicketNumber = "",
+  is_corrected: Bool = false,
 }
 
 pub fn Load.pounds(self) -> Size { @portions.sum(portion => portion.pounds) }
+
+pub fn Load.weighed(self, take portions: List<Portion>, ticket: TicketNumber) -> Load {
+  Load { ..self, status: :weighed, portions, ticket }
+}
+
+// Two spellings of a ticket's number have the same key.
+pub fn ticket_key(number: Str) -> Text { number.trim().lower_ascii() }
 
 // What this load adds to one owner's total.
 pub fn Load.pounds_for(self, share_id: Int) -> Size {

@@ -58,6 +58,18 @@ pub State is saved_state.Stored {
     kept_steering =
       tx.keeps_rule("the next load goes to the owner who is furthest below", are_steered)
     proved require kept_steering
+
+    move_forward = loads.all_changes(before.loads, (_, was, now) => {
+      earlier = was else return true
+      now is some(later) and may_become(opened(earlier).status, opened(later).status)
+    })
+
+    kept_order = tx.keeps_rule("a load is never erased, or made an estimate again", move_forward)
+    proved require kept_order
+
+    has_owners = loads.all_changes(before.loads, (key, _, _) => after.has_all_owners(key.0))
+      and fields.all_changes(before.fields, (id, _, _) => after.has_all_owners(id))
+    tx.guard_rule("every pound is under the name of one of the field's owners", has_owners)
   }
 }
 
@@ -75,8 +87,23 @@ fn State.may_handle(self, user_id: Str, field_id: Str, stored: Private<Load>?) -
 
 // Whether a new load has the name that's due, given every load before it.
 fn State.is_steered(self, field_id: Str, added: Load) -> Bool {
+  if added.status is :weighed { return true }  // A missed ticket says what has already happened.
+
   stored = @fields.get(field_id) else return false
   earlier = @loads_for(private_rows.read_as(field_id))
   estimate = field.Weight.of(added.pounds()) else return false
   added.portions == load.next_portions(opened(stored), earlier, estimate)
+}
+
+table may_become(was: load.Status, now: load.Status) -> Bool {
+  :on_road or :weighed | :weighed or :canceled => true
+  _                    | _                     => false
+}
+
+fn State.has_all_owners(self, field_id: Str) -> Bool {
+  hauled = @loads_for(private_rows.read_as(field_id))
+  stored = @fields.get(field_id) else return hauled.is_empty()
+  hauled.all(it => {
+    it.status is :canceled or it.portions.all(portion => opened(stored).has_share(portion.share_id))
+  })
 }

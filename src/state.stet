@@ -34,6 +34,19 @@ pub FieldIndexes is store.Indexes<Text, Private<Field>> {
   }
 }
 
+pub data LoadIndexes { ticket: store.Index<(Text, Text)> }
+
+// A ticket's number is on only one of a field's loads, apart from canceled ones.
+pub LoadIndexes is store.Indexes<(Text, Int), Private<Load>> {
+  fn add_keys(edit self, key: (Text, Int), stored: Private<Load>) {
+    saved = stored.read_for_index(@ticket)
+    number = load.ticket_key(saved.ticket)
+    if not number.is_empty() and saved.status is not :canceled {
+      @ticket.add_unique((key.0, number))
+    }
+  }
+}
+
 pub type State {
   // By user id. Show these to others, and not email addresses.
   pub names: store.Table<Text, Name> = store.Table(),
@@ -47,7 +60,7 @@ pub type State {
   pub fields: store.Table<Text, Private<Field>, store.InMemory, FieldIndexes> = store.Table(),
 
   // By field and number. Each is private to its field.
-  pub loads: store.Table<(Text, Int), Private<Load>> = store.Table(),
+  pub loads: store.Table<(Text, Int), Private<Load>, store.InMemory, LoadIndexes> = store.Table(),
 }
 
 pub State is store.Tables
@@ -65,6 +78,12 @@ pub fn State.loads_for(self, reader: Reader) -> List<Load> {
   @loads.all().under(reader.owner).values().map(stored => {
     copy (stored.read(reader) else panic("a load is private to its own field"))
   })
+}
+
+// Returns the load's number.
+pub fn State.load_with_ticket(self, field_id: Str, ticket: Str) -> Int? {
+  ((_, number), _) = try @loads.find(it => it.ticket, (field_id, load.ticket_key(ticket)))
+  number
 }
 
 pub fn State.next_load_number(self, field_id: Str) -> Int {

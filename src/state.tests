@@ -89,3 +89,18 @@ test "the next load goes to the owner who is furthest below" {
   expect may_save("ann", on_road(2, "ann", cys_share))
   expect not may_save("ann", on_road(2, "ann", toms_share))
 }
+
+test "a load is never erased, or made an estimate again" {
+  expect not is_allowed("ann", current => current.loads.remove(("north", 1)))
+  expect not may_save("ann", on_road(1, "bo", cys_share))
+  expect not may_become(:weighed, :on_road) and not may_become(:canceled, each(:on_road, :weighed))
+}
+
+test "every pound is under the name of one of the field's owners" {
+  expect not may_save("ann", Load { ..on_road(1, "bo", 99), status: :weighed })
+  expect not is_allowed("ann", current => current.fields.remove("north"))
+
+  var without_tom = north()
+  _ = without_tom.shares.remove(0)
+  expect not is_allowed("ann", current => current.fields.put("north", Private("ann", without_tom)))
+}

@@ -19,7 +19,7 @@ pub view OwnLoad(field: Summary, load: ListedLoad) {
     </div>
     <p class="muted">
       "Taken by {load.driver} " <RelativeTime at={load.taken_at} is_past={true}/>
-      ". It counts as {grain.pounds(load.pounds)} until it's weighed."
+      ". It counts as {grain.pounds(load.ticket.pounds)} until it's weighed."
     </p>
   </div>
 }

@@ -1,0 +1,138 @@
+import tasks
+import server/scenarios { TestClient }
+import ./field_setup
+import ./harvest { Harvest, lenas_share, load_of, north_quarter, start_harvest, toms_share, totals }
+import ./main { play }
+import ./ticket { SplitLine }
+
+with scenarios
+
+// Bo has load 1 on the road for Tom, at an estimated 50,000 lb.
+fn one_load_out() -> Harvest {
+  harvest = start_harvest()
+  _ = harvest.bo.send(Server.hauling.take_next(harvest.id, 50_000))
+  harvest
+}
+
+fn for_tom(pounds: Int, number: Str = "") -> Ticket { Ticket { pounds, under: toms_share, number } }
+
+fn cancel_first(person: TestClient, id: Str) {
+  person.send(Server.weighing.cancel(id, Seen.of(load_of(person, id, 1))))
+}
+
+test "a real weight replaces its estimate, under the name that's on the ticket" {
+  play(() => {
+    Harvest { bo, id, .. } = one_load_out()
+    bo.send(Server.weighing.weigh(id, 1, Ticket { pounds: 47_120, under: lenas_share }))
+    expect totals(bo, id) == [0, 47_120]
+    expect bo.send(Server.weighing.weigh(id, 1, for_tom(47_120))) fails e
+      and e.message == "That load has already been weighed."
+  })
+}
+
+test "a driver's next estimate is their own latest ticket" {
+  play(() => {
+    Harvest { bo, cy, id, .. } = one_load_out()
+    bo.send(Server.weighing.weigh(id, 1, for_tom(31_000)))
+    expect bo.send(Server.board.get(id)).estimate == 31_000
+    expect cy.send(Server.board.get(id)).estimate == 50_000
+  })
+}
+
+test "if the driver and the boss enter a ticket at once, it counts once" {
+  play(() => {
+    Harvest { ann, bo, id, .. } = one_load_out()
+    (both, weighing) = ([copy ann, bo], Server.weighing.weigh(id, 1, for_tom(47_120)))
+    replies = simulate(only: [], () => tasks.map_index(2, i => both[i].post_call(weighing)))
+    expect replies.count(reply => reply.status() == 200) == 1
+    expect totals(ann, id) == [47_120, 0]
+  })
+}
+
+test "another driver or an owner can't weigh, correct or cancel a load" {
+  play(() => {
+    Harvest { bo, cy, lena, id, .. } = one_load_out()
+    other = if each(true, false) { cy } else { copy lena }
+    expect other.send(Server.weighing.weigh(id, 1, for_tom(1))) fails e and e.kind is :forbidden
+    expect cancel_first(other, id) fails e and e.kind is :forbidden
+    bo.send(Server.weighing.weigh(id, 1, for_tom(47_120)))
+    change = Edit.of(load_of(bo, id, 1).ticket, for_tom(1))
+    expect other.send(Server.weighing.correct(id, 1, change)) fails e and e.kind is :forbidden
+    expect lena.send(Server.weighing.add_missed(id, for_tom(1))) fails e and e.kind is :forbidden
+  })
+}
+
+test "only the boss cancels a weighed load, and not from a screen that still has it on the road" {
+  play(() => {
+    Harvest { ann, bo, id, .. } = one_load_out()
+    on_road = Seen.of(load_of(ann, id, 1))
+    bo.send(Server.weighing.weigh(id, 1, for_tom(47_120)))
+    expect ann.send(Server.weighing.cancel(id, on_road)) fails e and e.code == "changed_elsewhere"
+    expect cancel_first(bo, id) fails e and e.message == "Only the boss can cancel a weighed load."
+    cancel_first(ann, id)
+    expect totals(ann, id) == [0, 0]
+    expect bo.send(Server.weighing.weigh(id, 1, for_tom(47_120))) fails e
+      and e.message == "That load has been canceled."
+  })
+}
+
+test "a correction replaces a ticket, unless someone else has corrected it meanwhile" {
+  play(() => {
+    Harvest { ann, bo, id, .. } = one_load_out()
+    bo.send(Server.weighing.weigh(id, 1, for_tom(4_712, "A7")))
+    mistyped = load_of(bo, id, 1).ticket
+    _ = ann.send(Server.weighing.correct(id, 1, Edit.of(mistyped, for_tom(47_120, "A7"))))
+    expect bo.send(Server.weighing.correct(id, 1, Edit.of(mistyped, for_tom(47_000)))) fails e
+      and e.code == "changed_elsewhere"
+    expect totals(ann, id) == [47_120, 0] and load_of(ann, id, 1).is_corrected
+  })
+}
+
+test "a missed ticket can't repeat a number, or double a load that's on the road" {
+  play(() => {
+    Harvest { ann, bo, cy, id, .. } = one_load_out()
+    expect bo.send(Server.weighing.add_missed(id, for_tom(47_120))) fails e
+      and e.message.starts_with("Your load 1 is still on the road.")
+    bo.send(Server.weighing.weigh(id, 1, for_tom(47_120, "A7")))
+    again = Server.weighing.add_missed(id, for_tom(40_000, " a7"))
+    expect cy.send(again) fails e and e.message.starts_with("Ticket a7 is already on load 1.")
+    cancel_first(ann, id)
+    cy.send(again)
+    expect totals(ann, id) == [40_000, 0]
+  })
+}
+
+test "a split ticket has to add up, and a ticket has to name the field's owners" {
+  play(() => {
+    Harvest { bo, id, .. } = one_load_out()
+    split: List<SplitLine> = [
+      SplitLine { share_id: toms_share, pounds: 30_000 },
+      SplitLine { share_id: lenas_share, pounds: 10_000 },
+    ]
+    expect bo.send(Server.weighing.weigh(id, 1, Ticket {
+      pounds: 41_000,
+      under: none,
+      split,
+    })) fails e
+      and e.message == "The owners' pounds add up to 40,000, but the net weight is 41,000."
+    expect bo.send(Server.weighing.weigh(id, 1, Ticket { pounds: 40_000, under: 99 })) fails e
+      and e.message.starts_with("The field's owners have changed.")
+    bo.send(Server.weighing.weigh(id, 1, Ticket { pounds: 40_000, under: none, split }))
+    expect totals(bo, id) == [30_000, 10_000]
+  })
+}
+
+test "an owner with grain can't be removed, nor a field with loads deleted" {
+  play(() => {
+    Harvest { ann, id, .. } = one_load_out()
+    var sold = north_quarter()
+    _ = sold.owners.remove(0)
+    sold.owners[0].share = "100%"
+    removing = Server.field_setup.update(id, Edit.of(north_quarter(), sold))
+    expect ann.send(removing) fails e and e.message.starts_with("Tom's name is on load 1")
+    cancel_first(ann, id)
+    _ = ann.send(removing)
+    expect ann.send(Server.field_setup.delete(id, Seen.of(sold))) fails e
+      and e.message.starts_with("A field that has had loads can't be deleted")
+  })
+}
