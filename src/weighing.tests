@@ -1,5 +1,6 @@
 import tasks
-import server/scenarios { TestClient }
+import test_tabs { css }
+import server/scenarios { TestClient, wait }
 import ./field_setup
 import ./harvest { Harvest, lenas_share, load_of, north_quarter, start_harvest, toms_share, totals }
 import ./main { play }
@@ -134,5 +135,55 @@ test "an owner with grain can't be removed, nor a field with loads deleted" {
     _ = ann.send(removing)
     expect ann.send(Server.field_setup.delete(id, Seen.of(sold))) fails e
       and e.message.starts_with("A field that has had loads can't be deleted")
+  })
+}
+
+// ## Through the page
+
+test "a driver enters their ticket, and is warned of a weight that looks wrong" with test_tabs {
+  play(() => {
+    Harvest { bo, id, .. } = one_load_out()
+    tab = bo.open_tab("/fields/{id}")
+    expect tab.value("Net weight (lb)") == ""
+    tab.type("Net weight (lb)", "4715")
+    expect tab.has_text(css(".own-load"), "That's far from the estimate.")
+    tab.type("Net weight (lb)", "471500")
+    tab.click("Save ticket")
+    expect tab.is_visible("Enter a weight from 1 to 200,000 lb.")
+
+    tab.type("Net weight (lb)", "47150")
+    expect not tab.has_text(css(".own-load"), "That's far from the estimate.")
+    tab.click("Save ticket")
+    expect tab.texts(css(".totals")) == ["47,150 lb · 786 bu", "0 lb · 0 bu"]
+    expect tab.texts(css(".stats dd")) == ["47,150 lb", "786 bu", "1", "0"]
+    expect tab.texts(css(".big-name")) == ["Lena"] and tab.value("Estimated weight (lb)") == "47150"
+  })
+}
+
+test "a ticket that's typed where there's no signal is kept, and saved once" with test_tabs {
+  play(() => {
+    Harvest { bo, id, .. } = one_load_out()
+    tab = bo.open_tab("/fields/{id}")
+    tab.type("Net weight (lb)", "47150")
+    tab.type("Name on the ticket", "Lena")
+    tab.set_network(:offline)
+    tab.click("Save ticket")
+    wait(2m)
+    expect tab.value("Net weight (lb)") == "47150"
+    tab.set_network(:lost_reply(1))
+    tab.click("Save ticket")
+    wait(45s)
+    expect totals(bo, id) == [0, 47_150] and tab.is_visible("Take this load")
+  })
+}
+
+test "a driver cancels a load, and its name is next again" with test_tabs {
+  play(() => {
+    Harvest { bo, id, .. } = one_load_out()
+    tab = bo.open_tab("/fields/{id}")
+    tab.click("Cancel load 1")
+    tab.click("Cancel it")
+    expect tab.is_visible("Take this load") and tab.texts(css(".big-name")) == ["Tom"]
+    expect tab.count(css(".bar .block")) == 0
   })
 }

@@ -1,6 +1,8 @@
 // How weights and owners are shown, wherever they appear.
 import ../../share/crops { Crop }
-import ../../src/fields { Owner }
+import ../../share/dividing { Stake }
+import ../../src/board { ListedLoad }
+import ../../src/fields { Owner, Summary }
 
 pub fn pounds(amount: Int) -> Text { "{amount.with_commas()} lb" }
 
@@ -13,6 +15,23 @@ pub fn bushels(amount: Int, crop: Crop) -> Text {
 pub fn balance(over: Int) -> Text {
   if over == 0 { return "Even" }
   if over > 0 { "{pounds(over)} over" } else { "{pounds(-over)} short" }
+}
+
+// Only a canceled load can name an owner who has been removed.
+pub fn name_of(field: Summary, share_id: Int) -> Text {
+  field.owners.first_where(owner => owner.id == share_id)?.name else "A former owner"
+}
+
+pub fn pounds_for(owner: Owner, load: ListedLoad) -> Int {
+  load.portions.first_where(portion => portion.share_id == owner.id)?.pounds else 0
+}
+
+// What each owner has apart from `load`, which mustn't be a canceled one.
+pub fn stakes_without(field: Summary, load: ListedLoad?) -> List<Stake> {
+  field.owners.map(owner => {
+    in_load = if load is some(counted) { pounds_for(owner, counted) } else { 0 }
+    Stake { ..owner.stake, pounds: owner.stake.pounds - in_load }
+  })
 }
 
 // An owner's name, after the color that stands for them. `position` is their place in the field.

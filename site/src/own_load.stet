@@ -4,6 +4,7 @@ import widgets/relative_time { RelativeTime }
 import ../../src/board { ListedLoad }
 import ../../src/fields { Summary }
 import ./grain
+import ./ticket_forms { CancelButton, WeighForm }
 
 pub view OwnLoad(field: Summary, load: ListedLoad) {
   position = field.owners.find_where(it => it.id == load.portions.first()?.share_id) else return
@@ -21,5 +22,7 @@ pub view OwnLoad(field: Summary, load: ListedLoad) {
       "Taken by {load.driver} " <RelativeTime at={load.taken_at} is_past={true}/>
       ". It counts as {grain.pounds(load.ticket.pounds)} until it's weighed."
     </p>
+    <WeighForm field={field} load={load}/>
+    <CancelButton field={field} load={load}/>
   </div>
 }

@@ -1,0 +1,62 @@
+// The inputs for a scale ticket.
+import editing { Draft }
+import ../../share/dividing
+import ../../src/board { ListedLoad }
+import ../../src/fields { Summary }
+import ../../src/ticket { SplitLine, Ticket }
+import ./grain
+import ./layout { Input }
+
+// `load` is the one that the ticket is for, unless that was missed.
+pub view TicketInputs(field: Summary, load: ListedLoad?, edit draft: Draft<Ticket>) {
+  fn suggest_split() {
+    pounds = @draft.pounds.value() else return
+    if @draft.under.is_on() { return }
+    split = dividing.split_last_load(grain.stakes_without(field, load), pounds)
+    @draft.split.set(List.filled_by(split.size, i => SplitLine {
+      share_id: field.owners[i].id,
+      pounds: split[i],
+    }))
+  }
+
+  <div class="input-pair">
+    <Input
+      label="Net weight (lb)"
+      inputmode="numeric"
+      value={edit @draft.pounds}
+      on.input={suggest_split()}
+      required
+    />
+    <Input label="Ticket number" placeholder="Optional" value={edit @draft.number}/>
+  </div>
+  if load is some(known)
+      and @draft.pounds.value() is some(typed)
+      and is_far_from_estimate(known, typed) {
+    <p class="alert warning">
+      "That's far from the estimate. Check that it's the net weight, in pounds."
+    </p>
+  }
+  <label>
+    "Name on the ticket"
+    <select value={edit @draft.under} on.change={suggest_split()}>
+      for owner in field.owners { <option value="{owner.id}">{owner.name}</option> }
+      <option value="">"Split between owners"</option>
+    </select>
+  </label>
+  if not @draft.under.is_on() {
+    for i, line in @draft.split {
+      name = grain.name_of(field, line.share_id.value() else continue)
+      <Input
+        label="Pounds for {name}"
+        inputmode="numeric"
+        value={edit @draft.split[i].pounds}
+        required
+      />
+    }
+  }
+}
+
+// This catches a missing digit, bushels for pounds, and most gross weights.
+fn is_far_from_estimate(load: ListedLoad, typed: Int) -> Bool {
+  load.status is :on_road and (typed - load.ticket.pounds).abs() * 3 > load.ticket.pounds
+}
