@@ -4,6 +4,7 @@ import ../../src/board
 import ../../src/fields { Summary }
 import ./grain
 import ./layout { Shell }
+import ./load_table { LoadTable }
 import ./next_load { NextLoad }
 import ./own_load { OwnLoad }
 import ./standings { Standings }
@@ -33,6 +34,7 @@ view FieldScreen(id: Text) at "/fields/{id}" in Shell {
     </div>
   </div>
   <FieldTotals field={@field}/>
+  <LoadTable board={@board}/>
 }
 
 view FieldTotals(field: Summary) {

@@ -9,7 +9,7 @@ import ../../src/ticket { Ticket }
 import ../../src/weighing
 import ./ticket_inputs { TicketInputs }
 
-pub view WeighForm(field: Summary, load: ListedLoad) {
+pub view WeighForm(field: Summary, load: ListedLoad, on.save) {
   // The weight starts blank, so that nobody saves the estimate by mistake.
   var draft = Draft<Ticket>.blank().preset((edit new) => new.under.set(load.ticket.under))
 
@@ -19,6 +19,7 @@ pub view WeighForm(field: Summary, load: ListedLoad) {
     on.submit={
       await Server.weighing.weigh(field.id, load.number, form)
       toasts.show("The ticket for load {load.number} is saved.", kind: :success)
+      await on.save()
     }
   >
     <TicketInputs field={field} load={load} draft={edit @draft}/>
