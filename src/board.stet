@@ -1,7 +1,7 @@
 // Everything on a field's screen. It's one query, so that the loads always match the totals.
 import server/backend { User }
 import ./access { LoadAction, Viewer }
-import ./field { Weight }
+import ./field { Stage, Weight }
 import ./fields { Summary }
 import ./load { Load, Portion, Status }
 import ./state { State }
@@ -19,17 +19,26 @@ pub data ListedLoad {
   allowed: List<LoadAction>,
 }
 
-// The loads are oldest first. `estimate` is what the user's next truck is likely to weigh.
-pub data Board { field: Summary, loads: List<ListedLoad>, estimate: Weight, may_take: Bool }
+pub data Board {
+  field: Summary,
+  loads: List<ListedLoad>,  // oldest first
+  estimate: Weight,         // what the user's next truck is likely to weigh
+  may_take: Bool,
+  may_add_missed: Bool,
+  last_load: Int?,  // the number of the load to split, once the field is finished
+}
 
 export query get(user: User, db: State, id: Text) -> Board {
   viewer = access.field_to_see(db, user, id)
   loads = viewer.loads(db)
+  is_free = viewer.may_haul() and viewer.load_to_weigh_first(loads) is none
   Board {
     field: fields.summarize(db, viewer, loads),
     loads: loads.map(it => listed(viewer, it)),
     estimate: likely_weight(viewer, loads),
-    may_take: viewer.may_haul() and viewer.load_to_weigh_first(loads) is none,
+    may_take: is_free and not viewer.field.is_finished(),
+    may_add_missed: is_free,
+    last_load: last_load(viewer.field.stage, loads),
   }
 }
 
@@ -52,4 +61,12 @@ fn likely_weight(viewer: Viewer, loads: [Load]) -> Weight {
   latest =
     loads.last_where(it => viewer.took(it) and it.status is :weighed and it.portions.size == 1)
   latest?.portions[0].pounds else viewer.field.usual_load
+}
+
+fn last_load(stage: Stage, loads: [Load]) -> Int? {
+  match stage {
+    :cutting => none
+    :ended_by_load(number) => number
+    :ended_by_boss => loads.last_where(it => it.status is not :canceled)?.number
+  }
 }

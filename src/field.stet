@@ -10,10 +10,19 @@ pub type Directions = Text where it.char_count() <= 200, "Keep this to 200 chara
 // Loads refer to a share by its id, so an owner's name can be corrected at any time.
 pub data Share { id: Int, name: Name, parts: Parts, address: Address?, deliver_to: Directions }
 
-pub data Field { name: Name, crop: Crop, usual_load: Weight, shares: List<Share> }
-  where 1 <= shares.size <= max_owners
+pub type Stage = cutting | ended_by_load(number: Int) | ended_by_boss
+
+pub data Field {
+  name: Name,
+  crop: Crop,
+  usual_load: Weight,
+  shares: List<Share>,
+  stage: Stage = :cutting,
+} where 1 <= shares.size <= max_owners
 
 pub const max_owners = 12
+
+pub fn Field.is_finished(self) -> Bool { @stage is not :cutting }
 
 pub fn Field.has_owner(self, address: Str) -> Bool {
   @shares.any(share => share.address == address)

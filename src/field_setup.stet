@@ -36,7 +36,7 @@ export mutation update(user: User, edit db: State, id: Text, change: Edit<Detail
   viewer = access.field_to_manage(db, user, id)
   edited = field_from(change.over(details_of(viewer.field)))
   check_no_grain_is_stranded(viewer.field, edited, viewer.loads(db))
-  db.fields.put(id, Private(viewer.crew_id, edited))
+  db.put_field(id, viewer.crew_id, Field { ..edited, stage: viewer.field.stage })
   details_of(edited)
 }
 

@@ -26,6 +26,7 @@ pub data Summary {
   crew: Text,
   owners: List<Owner>,
   next_owner: Size,  // a position in `owners`
+  is_finished: Bool,
   loads_weighed: Int,
   loads_on_road: Int,
   may_haul: Bool,
@@ -46,6 +47,7 @@ pub fn summarize(db: State, viewer: Viewer, loads: [Load]) -> Summary {
     crew: db.crew_name(viewer.crew_id),
     next_owner: dividing.furthest_below(owners.map(owner => owner.stake)),
     owners,
+    is_finished: viewer.field.is_finished(),
     loads_weighed: loads.count(it => it.status is :weighed),
     loads_on_road: loads.count(it => it.status is :on_road),
     may_haul: viewer.may_haul(),

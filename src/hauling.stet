@@ -2,8 +2,8 @@
 import calls
 import server/backend { Tx, User }
 import ./access { Viewer }
-import ./field { Weight }
-import ./load { Load }
+import ./field { Field, Weight }
+import ./load { Load, Portion }
 import ./state { Name, State }
 
 // Returns the id of the share that the load goes to. That's chosen here and not on the page, so two
@@ -17,9 +17,17 @@ export mutation take_next(
   driver: Name? = none,
 ) -> Int {
   viewer = access.field_to_haul(db, user, id)
-  portions = load.next_portions(viewer.field, viewer.loads(db), estimate)
+  check_is_cutting(viewer.field)
+  share_id = load.next_share_id(viewer.field, viewer.loads(db))
+  portions: List<Portion> = [Portion { share_id, pounds: estimate }]
   db.put_load(id, Load { ..new_load(db, viewer, tx.now, driver), portions })
-  portions[0].share_id
+  share_id
+}
+
+pub fn check_is_cutting(field: Field) {
+  if field.is_finished() {
+    fail calls.invalid("This field is finished. If there's more to haul, the boss can reopen it.")
+  }
 }
 
 // Starts a load, which isn't under anyone's name yet.

@@ -47,8 +47,19 @@ pub fn stakes(field: Field, loads: [Load]) -> List<Stake> {
   })
 }
 
-// Puts the whole of the next load under the name of the owner who is furthest below their fraction.
-pub fn next_portions(field: Field, earlier: [Load], estimate: Weight) -> List<Portion> {
-  next = dividing.furthest_below(stakes(field, earlier))
-  [Portion { share_id: field.shares[next].id, pounds: estimate }]
+// The share whose owner is furthest below their fraction.
+pub fn next_share_id(field: Field, earlier: [Load]) -> Int {
+  field.shares[dividing.furthest_below(stakes(field, earlier))].id
+}
+
+// Splits the last load among the owners who are short.
+pub fn last_portions(field: Field, earlier: [Load], estimate: Weight) -> List<Portion> {
+  var portions = List<Portion>()
+  for i, due in dividing.split_last_load(stakes(field, earlier), estimate) {
+    if due > 0 {
+      portions.push(Portion { share_id: field.shares[i].id, pounds: Weight(due) })
+    }
+  }
+
+  portions
 }

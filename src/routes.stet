@@ -7,6 +7,7 @@ import ./board
 import ./crews
 import ./field_setup
 import ./fields
+import ./finishing
 import ./hauling
 import ./people
 import ./reset
@@ -27,6 +28,7 @@ pub fn add(edit router: backend.Router) {
   crews.add_routes(edit router)
   field_setup.add_routes(edit router)
   fields.add_routes(edit router)
+  finishing.add_routes(edit router)
   hauling.add_routes(edit router)
   people.add_routes(edit router)
   reset.add_routes(edit router)

@@ -38,7 +38,7 @@ pub State is saved_state.Stored {
     proved require kept_drivers
 
     only_own_fields = fields.all_changes(before.fields, (_, was, now) => {
-      (was?.owner else tx.user_id) == tx.user_id and (now?.owner else tx.user_id) == tx.user_id
+      before.may_change_field(tx.user_id, was, now)
     })
 
     kept_fields = tx.keeps_rule("only the boss can change a field's terms", only_own_fields)
@@ -52,7 +52,7 @@ pub State is saved_state.Stored {
     proved require kept_crew
 
     are_steered = loads.all_changes(before.loads, (key, was, now) => {
-      was is not none or (now is some(added) and before.is_steered(key.0, opened(added)))
+      was is not none or (now is some(added) and is_steered(before, after, key.0, opened(added)))
     })
 
     kept_steering =
@@ -78,6 +78,15 @@ fn opened<T>(stored: Private<T>) -> read T {
   stored.read(private_rows.read_as(stored.owner)) else panic("that's its owner's reader")
 }
 
+// A driver changes only a field's stage, which they do by taking or canceling its last load.
+fn State.may_change_field(self, user_id: Str, was: Private<Field>?, now: Private<Field>?) -> Bool {
+  if (was?.owner else user_id) == user_id and (now?.owner else user_id) == user_id { return true }
+  (some(earlier), some(later)) = (was, now) else return false
+  later.owner == earlier.owner
+    and @drives_for(user_id, earlier.owner)
+    and opened(later) == Field { ..opened(earlier), stage: opened(later).stage }
+}
+
 // `stored` is none for a load that isn't there yet.
 fn State.may_handle(self, user_id: Str, field_id: Str, stored: Private<Load>?) -> Bool {
   crew_id = @fields.get(field_id)?.owner else return false
@@ -85,14 +94,17 @@ fn State.may_handle(self, user_id: Str, field_id: Str, stored: Private<Load>?) -
   user_id == crew_id or (@drives_for(user_id, crew_id) and is_own)
 }
 
-// Whether a new load has the name that's due, given every load before it.
-fn State.is_steered(self, field_id: Str, added: Load) -> Bool {
+// Whether a new load has the name that's due, given every load before it. Only the load that
+// finishes a field is split, and none is taken after that.
+fn is_steered(before: State, after: State, field_id: Str, added: Load) -> Bool {
   if added.status is :weighed { return true }  // A missed ticket says what has already happened.
 
-  stored = @fields.get(field_id) else return false
-  earlier = @loads_for(private_rows.read_as(field_id))
-  estimate = field.Weight.of(added.pounds()) else return false
-  added.portions == load.next_portions(opened(stored), earlier, estimate)
+  (some(was), some(now)) =
+    (before.fields.get(field_id), after.fields.get(field_id)) else return false
+  if opened(was).is_finished() { return false }
+  earlier = before.loads_for(private_rows.read_as(field_id))
+  opened(now).stage == :ended_by_load(added.number)
+    or (added.portions is [whole] and whole.share_id == load.next_share_id(opened(was), earlier))
 }
 
 table may_become(was: load.Status, now: load.Status) -> Bool {

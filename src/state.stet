@@ -92,6 +92,10 @@ pub fn State.next_load_number(self, field_id: Str) -> Int {
   number
 }
 
+pub fn State.put_field(edit self, id: Str, crew_id: Str, take saved: Field) {
+  @fields.put(id, Private(crew_id, saved))
+}
+
 pub fn State.put_load(edit self, field_id: Str, take hauled: Load) {
   @loads.put((field_id, hauled.number), Private(field_id, hauled))
 }

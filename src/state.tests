@@ -104,3 +104,15 @@ test "every pound is under the name of one of the field's owners" {
   _ = without_tom.shares.remove(0)
   expect not is_allowed("ann", current => current.fields.put("north", Private("ann", without_tom)))
 }
+
+test "a driver can finish a field, and nobody takes a load from it then" {
+  finished = Field { ..north(), stage: :ended_by_boss }
+  expect is_allowed("bo", current => current.put_field("north", "ann", finished))
+  expect not is_allowed("cy", current => current.put_field("north", "ann", finished))
+
+  var saved = State {}
+  saved.put_field("north", "ann", north())
+  expect is_steered(saved, saved, "north", on_road(1, "bo", toms_share))
+  saved.put_field("north", "ann", finished)
+  expect not is_steered(saved, saved, "north", on_road(1, "bo", toms_share))
+}

@@ -3,6 +3,7 @@ import calls { Edit, Seen }
 import server/backend { Tx, User }
 import ./access { Viewer }
 import ./board { ListedLoad }
+import ./field { Field }
 import ./hauling
 import ./load { Load }
 import ./state { Name, State }
@@ -46,6 +47,9 @@ export mutation cancel(user: User, edit db: State, id: Text, seen: Seen<ListedLo
   saved = viewer.load_to(db, seen.value.number, :cancel)
   seen.check_unchanged(board.listed(viewer, saved))
   db.put_load(id, Load { ..saved, status: :canceled })
+  if viewer.field.stage == :ended_by_load(saved.number) {
+    db.put_field(id, viewer.crew_id, Field { ..viewer.field, stage: :cutting })
+  }
 }
 
 fn with_ticket(db: State, viewer: Viewer, hauled: Load, entered: Ticket) -> Load {

@@ -35,7 +35,7 @@ pub view LoadTable(board: Board) {
       <data_table.Search table={@table} label="Search loads"/>
       <data_table.Filter table={@table} field="name"/>
       <div class="row end">
-        if board.may_take {
+        if board.may_add_missed {
           <button class="ghost" on.click={@is_adding = true}>
             <Icon name={icons.plus}/>"Missed ticket"
           </button>

@@ -1,0 +1,30 @@
+// How a field ends: a driver takes its last load, which is split, or the boss says that it's done.
+import server/backend { Tx, User }
+import ./access
+import ./field { Field, Stage, Weight }
+import ./hauling
+import ./load { Load }
+import ./state { Name, State }
+
+export mutation take_last(
+  user: User,
+  edit db: State,
+  edit tx: Tx,
+  id: Text,
+  estimate: Weight,
+  driver: Name? = none,
+) {
+  viewer = access.field_to_haul(db, user, id)
+  hauling.check_is_cutting(viewer.field)
+  portions = load.last_portions(viewer.field, viewer.loads(db), estimate)
+  last = Load { ..hauling.new_load(db, viewer, tx.now, driver), portions }
+  db.put_field(id, viewer.crew_id, Field { ..viewer.field, stage: :ended_by_load(last.number) })
+  db.put_load(id, last)
+}
+
+export mutation set_finished(user: User, edit db: State, id: Text, is_finished: Bool) {
+  viewer = access.field_to_manage(db, user, id)
+  if viewer.field.is_finished() == is_finished { return }
+  stage: Stage = if is_finished { :ended_by_boss } else { :cutting }
+  db.put_field(id, viewer.crew_id, Field { ..viewer.field, stage })
+}
