@@ -1,5 +1,6 @@
 import calls { Edit, Seen }
 import tasks
+import test_tabs { css }
 import server/scenarios
 import ./field_setup { Details }
 import ./harvest { Harvest, load_of, north_quarter, start_harvest, toms_share, totals }
@@ -55,5 +56,70 @@ test "a finished field takes tickets and edits, but no new load until the boss r
     expect bo.send(Server.finishing.set_finished(id, false)) fails e and e.kind is :forbidden
     ann.send(Server.finishing.set_finished(id, false))
     _ = bo.send(Server.hauling.take_next(id, 50_000))
+  })
+}
+
+// ## Through the page
+
+// Tom has one load of 50,000 lb.
+fn one_load_in() -> Harvest {
+  harvest = start_harvest()
+  harvest.bo.send(Server.weighing.add_missed(harvest.id, Ticket {
+    pounds: 50_000,
+    under: toms_share,
+  }))
+
+  harvest
+}
+
+test "an owner sees how a last load of any weight would be split" with test_tabs {
+  play(() => {
+    Harvest { lena, id, .. } = one_load_in()
+    tab = lena.open_tab("/fields/{id}")
+    expect tab.texts(css(".last-load .number")) == ["33.3%", "16,667 lb", "66.7%", "33,333 lb"]
+    expect tab.count(css(".last-load small")) == 0
+
+    tab.type("If the next load is the last, and weighs (lb)", "10000")
+    expect tab.texts(css(".last-load strong")) == ["0 lb", "10,000 lb"]
+    expect tab.texts(css(".last-load small")) == ["Still 10,000 lb over", "Still 10,000 lb short"]
+  })
+}
+
+test "the last driver is given the split for the real weight, and all come out even"
+    with test_tabs {
+  play(() => {
+    Harvest { bo, id, .. } = one_load_in()
+    tab = bo.open_tab("/fields/{id}")
+
+    // At this estimate it would all be Lena's.
+    tab.type("Estimated weight (lb)", "20000")
+    tab.click("This is the field's last load, so split it")
+    tab.click("Take this load")
+    expect tab.texts(css(".big-name")) == ["Split it"] and tab.is_visible("This field is finished")
+
+    tab.type("Net weight (lb)", "28000")
+    expect tab.value("Pounds for Tom") == "2000" and tab.value("Pounds for Lena") == "26000"
+    tab.click("Save ticket")
+    expect tab.texts(css(".totals strong")) == ["52,000 lb", "26,000 lb"]
+    expect tab.texts(css(".balance")) == ["Even", "Even"]
+    expect tab.is_visible("Load 2 was split just as it should be.")
+  })
+}
+
+test "if the last load went whole, the field says how to rewrite its ticket" with test_tabs {
+  play(() => {
+    Harvest { ann, id, .. } = one_load_in()
+    tab = ann.open_tab("/fields/{id}")
+    tab.click("Finish field")
+    tab.click("Finish")
+    expect tab.is_visible("To even up, ask the elevator to rewrite load 1 like this.")
+    expect tab.texts(css(".last-load strong")) == ["33,333 lb", "16,667 lb"]
+
+    tab.click("Change load 1")
+    tab.type("Name on the ticket", "Split between owners")
+    tab.click("Save correction")
+    expect tab.texts(css(".balance")) == ["Even", "Even"]
+    tab.click("Reopen field")
+    expect tab.is_visible("Take this load")
   })
 }

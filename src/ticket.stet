@@ -15,9 +15,12 @@ pub data Ticket {
 }
 
 pub fn of(field: Field, saved: Load) -> Ticket {
+  // The last load starts as a split even if its estimate all went to one owner, since its real
+  // weight may not.
+  is_to_split = saved.status is :on_road and field.stage == :ended_by_load(saved.number)
   Ticket {
     pounds: Weight(saved.pounds()),
-    under: if saved.portions is [whole] { whole.share_id } else { none },
+    under: if saved.portions is [whole] and not is_to_split { whole.share_id } else { none },
     number: saved.ticket,
     split: field.shares.map(share => SplitLine {
       share_id: share.id,

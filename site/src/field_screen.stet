@@ -1,13 +1,16 @@
 // One field, as its crew and its owners see it.
 import icons { Icon }
+import widgets/dialog
 import ../../src/board
 import ../../src/fields { Summary }
 import ./grain
+import ./last_load { LastLoad }
 import ./layout { Shell }
 import ./load_table { LoadTable }
-import ./next_load { NextLoad }
+import ./next_load { Finished, NextLoad }
 import ./own_load { OwnLoad }
 import ./standings { Standings }
+import ../../src/finishing
 
 view FieldScreen(id: Text) at "/fields/{id}" in Shell {
   live board = await Server.board.get(id)
@@ -16,9 +19,7 @@ view FieldScreen(id: Text) at "/fields/{id}" in Shell {
   <title>{@field.name}</title>
   <header>
     <hgroup><h1>{@field.name}</h1><p>"{@field.crop.label} · {@field.crew}"</p></hgroup>
-    if @field.may_manage {
-      <a class="button ghost" href="/fields/{id}/edit"><Icon name={icons.pencil}/>"Edit"</a>
-    }
+    if @field.may_manage { <BossButtons field={@field}/> }
   </header>
   <div class="panels">
     <div class="stack">
@@ -26,15 +27,38 @@ view FieldScreen(id: Text) at "/fields/{id}" in Shell {
         <OwnLoad field={@field} load={load}/>
       }
 
-      // A driver who has a load out sees only that load's name, so as not to give the wrong one.
-      if @board.may_take or not @field.may_haul { <NextLoad board={@board}/> }
+      // A driver who has a load out isn't shown the next name, so as not to give the wrong one.
+      if @field.is_finished {
+        <Finished field={@field}/>
+      } else if @board.may_take or not @field.may_haul {
+        <NextLoad board={@board}/>
+      }
     </div>
     <div class="stack">
       <Standings field={@field} loads={@board.loads}/>
+      <LastLoad board={@board}/>
     </div>
   </div>
   <FieldTotals field={@field}/>
   <LoadTable board={@board}/>
+}
+
+view BossButtons(field: Summary) {
+  fn finish() {
+    detail = "Drivers won't be able to take more loads from it, but can still enter their tickets."
+    if await dialog.confirm("Finish {field.name}?", detail, accept: "Finish") {
+      await Server.finishing.set_finished(field.id, true)
+    }
+  }
+
+  <div class="row">
+    <a class="button ghost" href="/fields/{field.id}/edit"><Icon name={icons.pencil}/>"Edit"</a>
+    if not field.is_finished {
+      <button class="ghost" on.click={await finish()}>
+        <Icon name={icons.flag}/>"Finish field"
+      </button>
+    }
+  </div>
 }
 
 view FieldTotals(field: Summary) {

@@ -3,6 +3,8 @@ import icons { Icon }
 import widgets/toasts
 import ../../src/board { Board }
 import ../../src/field { Weight }
+import ../../src/fields { Summary }
+import ../../src/finishing
 import ../../src/hauling
 import ../../src/crews { Name }
 import ./layout { Input }
@@ -19,8 +21,31 @@ pub view NextLoad(board: Board) {
   </div>
 }
 
+// Takes the place of NextLoad once there are no more.
+pub view Finished(field: Summary) {
+  <div class="card stack">
+    <hgroup>
+      <h2>"This field is finished"</h2>
+      if field.loads_on_road > 0 {
+        <p>"Its totals are waiting for {field.loads_on_road.with_noun("ticket", "tickets")}."</p>
+      } else {
+        <p>"Every ticket is in."</p>
+      }
+    </hgroup>
+    if field.may_manage {
+      <button on.click={await Server.finishing.set_finished(field.id, false)}>
+        "Reopen field"
+      </button>
+    }
+  </div>
+}
+
 view TakeForm(board: Board) {
-  fn take_load(estimate: Weight, driver: Name?) {
+  fn take_load(estimate: Weight, driver: Name?, is_last: Bool) {
+    if is_last {
+      return await Server.finishing.take_last(board.field.id, estimate, driver)
+    }
+
     expected = board.field.owners[board.field.next_owner].id
     given = await Server.hauling.take_next(board.field.id, estimate, driver)
     if given != expected {
@@ -50,6 +75,9 @@ view TakeForm(board: Board) {
         if board.field.may_manage { <Input label="Driver, if not you" name="driver"/> }
       </fieldset>
     </div>
+    <label>
+      <input type="checkbox" name="is_last"/>"This is the field's last load, so split it"
+    </label>
     <button class="primary big-button"><Icon name={icons.truck}/>"Take this load"</button>
   </form>
 }

@@ -4,7 +4,8 @@
   gap: .375rem;
   padding: 1.25rem;
   border-radius: var(--radius);
-  background: var(--owner);
+  background: var(--owner, var(--foreground));
   color: var(--background);
 }
 .placard > * { color: inherit }
+.directions { display: flex; align-items: center; gap: .375rem }

@@ -7,22 +7,32 @@ import ./grain
 import ./ticket_forms { CancelButton, WeighForm }
 
 pub view OwnLoad(field: Summary, load: ListedLoad) {
-  position = field.owners.find_where(it => it.id == load.portions.first()?.share_id) else return
-  owner = field.owners[position]
-
-  <div class="card stack own-load owner-{position % 6}">
-    <div class="placard">
-      <p class="eyebrow">"Deliver load {load.number} under"</p>
-      <h2 class="big-name">{owner.name}</h2>
-      if not owner.deliver_to.is_blank() {
-        <p class="row"><Icon name={icons.map_pin}/>{owner.deliver_to}</p>
-      }
-    </div>
+  <div class="card stack own-load">
+    <Placard field={field} load={load}/>
     <p class="muted">
-      "Taken by {load.driver} " <RelativeTime at={load.taken_at} is_past={true}/>
-      ". It counts as {grain.pounds(load.ticket.pounds)} until it's weighed."
+      "{load.driver} · " <RelativeTime at={load.taken_at} is_past={true}/>
+      " · counts as {grain.pounds(load.ticket.pounds)} until it's weighed"
     </p>
     <WeighForm field={field} load={load}/>
     <CancelButton field={field} load={load}/>
   </div>
+}
+
+view Placard(field: Summary, load: ListedLoad) {
+  if field.owners.find_where(owner => owner.id == load.ticket.under) is some(position) {
+    owner = field.owners[position]
+    <div class="placard owner-{position % 6}">
+      <p class="eyebrow">"Deliver load {load.number} under"</p>
+      <h2 class="big-name">{owner.name}</h2>
+      if not owner.deliver_to.is_blank() {
+        <p class="directions"><Icon name={icons.map_pin}/>{owner.deliver_to}</p>
+      }
+    </div>
+  } else {
+    <div class="placard">
+      <p class="eyebrow">"Load {load.number} is the last"</p>
+      <h2 class="big-name">"Split it"</h2>
+      <p>"Enter the net weight below, and read the pounds for each name to the scale house."</p>
+    </div>
+  }
 }

@@ -1,0 +1,80 @@
+// How a field's last load should be split.
+import ../../share/dividing { Stake }
+import ../../src/board { Board, ListedLoad }
+import ../../src/field { Weight }
+import ../../src/fields { Summary }
+import ./grain { OwnerName }
+import ./layout { Input }
+
+pub view LastLoad(board: Board) {
+  if board.loads.first_where(load => load.number == board.last_load) is some(last) {
+    <Settlement field={board.field} last={last}/>
+  } else if not board.field.is_finished {
+    <Forecast field={board.field} estimate={board.estimate}/>
+  }
+}
+
+// While the field is being cut, nobody knows which load is the last, so this supposes the next.
+view Forecast(field: Summary, estimate: Weight) {
+  var supposed: Weight? = estimate
+
+  <div class="card stack last-load">
+    <h2>"Splitting the last load"</h2>
+    <Input
+      label="If the next load is the last, and weighs (lb)"
+      inputmode="numeric"
+      value={edit @supposed}
+    />
+    if @supposed is some(pounds) {
+      <Split field={field} before={grain.stakes_without(field, none)} pounds={pounds}/>
+    } else {
+      <p class="muted">"Enter a weight from 1 to 200,000 lb to see the split."</p>
+    }
+  </div>
+}
+
+view Settlement(field: Summary, last: ListedLoad) {
+  live before = grain.stakes_without(field, last)
+  live pounds = last.ticket.pounds
+  live as_written = field.owners.map(owner => Size(grain.pounds_for(owner, last)))
+
+  <div class="card stack last-load">
+    <h2>"Splitting the last load"</h2>
+    if last.status is :on_road {
+      <p>
+        "Load {last.number} is on the road. If it weighs {grain.pounds(@pounds)}, split it like this."
+      </p>
+    } else if @as_written == dividing.split_last_load(@before, @pounds) {
+      <p class="alert success">"Load {last.number} was split just as it should be."</p>
+    } else {
+      <p class="alert warning">
+        "To even up, ask the elevator to rewrite load {last.number} like this."
+      </p>
+    }
+    <Split field={field} before={@before} pounds={@pounds}/>
+    if field.loads_on_road > 0 {
+      <p class="muted">"This can change until every truck has been weighed."</p>
+    }
+  </div>
+}
+
+// `before` has every load but the one that's being split.
+view Split(field: Summary, before: List<Stake>, pounds: Weight) {
+  live split = dividing.split_last_load(before, pounds)
+  live fair = dividing.fair_shares(before, dividing.all_pounds(before) + pounds)
+
+  <ul class="list">
+    for position, owner in field.owners {
+      portion = @split[position]
+      over = before[position].pounds + portion - @fair[position]
+      <li>
+        <div>
+          <OwnerName owner={owner} position={position}/>
+          if over != 0 { <small>"Still {grain.balance(over)}"</small> }
+        </div>
+        <span class="muted number">"{(F64(portion) * 100.0 / F64(pounds)).to_fixed(1)}%"</span>
+        <strong class="number">{grain.pounds(portion)}</strong>
+      </li>
+    }
+  </ul>
+}
