@@ -3,6 +3,7 @@ import icons { Icon }
 import ../../src/crews
 import ../../src/fields { Summary }
 import ./crew_screen { StartCrewForm }
+import ./grain { OwnerName }
 import ./layout { Shell }
 
 view HomeScreen() at "/" in Shell {
@@ -20,7 +21,8 @@ view HomeScreen() at "/" in Shell {
     }
   </header>
   if not @all.is_empty() {
-    <FieldCards fields={@all}/>
+    <FieldCards title="Being cut" fields={@all.filter(field => not field.is_finished)}/>
+    <FieldCards title="Finished" fields={@all.filter(field => field.is_finished)}/>
   } else if @crew is not none {
     <p class="empty">
       "Add the first field that you're cutting, with its owners and their shares."
@@ -33,17 +35,57 @@ view HomeScreen() at "/" in Shell {
   }
 }
 
-view FieldCards(fields: List<Summary>) {
-  <div class="field-cards">
-    for field in fields { <FieldCard field={field}/> }
-  </div>
+view FieldCards(title: Str, fields: List<Summary>) {
+  if fields.is_empty() { return }
+  <section aria-label={title}>
+    <h2>{title}</h2>
+    <div class="field-cards">
+      for field in fields { <FieldCard field={field}/> }
+    </div>
+  </section>
 }
 
 view FieldCard(field: Summary) {
-  <a class="card stack field-card" href="/fields/{field.id}" aria-label={field.name}>
-    <hgroup><h2>{field.name}</h2><p>"{field.crop.label} · {field.crew}"</p></hgroup>
+  <a class="card field-card" href="/fields/{field.id}" aria-label={field.name}>
+    <hgroup>
+      <h3>{field.name}</h3>
+      <p>"{field.crop.label} · {field.loads_weighed.with_noun("load", "loads")} weighed"</p>
+    </hgroup>
     <ul>
-      for owner in field.owners { <li>"{owner.name} {owner.share}"</li> }
+      for position, owner in field.owners {
+        <li class.yours={owner.is_you}>
+          <span>
+            <OwnerName owner={owner} position={position}/>" "
+            <span class="muted">{owner.share}</span>
+          </span>
+          <span class="number">{grain.bushels(owner.weighed, field.crop)}</span>
+        </li>
+      }
     </ul>
+    <div class="row news"><News field={field}/></div>
   </a>
+}
+
+view News(field: Summary) {
+  if field.has_your_load_out {
+    <strong>"Enter your ticket"</strong>
+  } else if not field.is_finished {
+    <span>"Next load: "<strong>{field.owners[field.next_owner].name}</strong></span>
+  } else {
+    owed = field.owners.sum(owner => max(0, owner.fair_share - owner.stake.pounds))
+    <span>
+      if field.loads_on_road > 0 {
+        "Waiting for tickets"
+      } else if owed == 0 {
+        "Everyone is even"
+      } else {
+        "{grain.pounds(owed)} to even up"
+      }
+    </span>
+  }
+  if field.loads_on_road > 0 {
+    <span class="badge warning end">
+      <Icon name={icons.truck}/>"{field.loads_on_road} on the road"
+    </span>
+  }
 }
