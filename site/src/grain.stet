@@ -27,7 +27,7 @@ pub fn pounds_for(owner: Owner, load: ListedLoad) -> Int {
 }
 
 // What each owner has apart from `load`, which mustn't be a canceled one.
-pub fn stakes_without(field: Summary, load: ListedLoad?) -> List<Stake> {
+pub fn stakes_without(field: Summary, load: read ListedLoad?) -> List<Stake> {
   field.owners.map(owner => {
     in_load = if load is some(counted) { pounds_for(owner, counted) } else { 0 }
     Stake { ..owner.stake, pounds: owner.stake.pounds - in_load }

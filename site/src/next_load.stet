@@ -59,6 +59,7 @@ view TakeForm(board: Board) {
 
   <form
     on.submit={
+      // allow(unchecked-edit): The estimate is only a suggestion, and this adds a new load.
       await take_load(form)
       form.reset()
     }

@@ -8,7 +8,7 @@ import ./grain
 import ./layout { Input }
 
 // `load` is the one that the ticket is for, unless that was missed.
-pub view TicketInputs(field: Summary, load: ListedLoad?, edit draft: Draft<Ticket>) {
+pub view TicketInputs(field: Summary, load: read ListedLoad?, edit draft: Draft<Ticket>) {
   fn suggest_split() {
     pounds = @draft.pounds.value() else return
     if @draft.under.is_on() { return }
