@@ -19,6 +19,7 @@ test "a driver takes a load, and the others' screens move on to the next name" w
     expect not first.is_visible("Take this load")
 
     expect becomes_true(2s, () => second.texts(css(".big-name")) == ["Lena"])
+    expect second.texts(css(".trucks-out span")) == ["Bo, for Tom", "about 48,000 lb"]
     expect second.texts(css(".balance")) == ["16,000 lb over", "16,000 lb short"]
     expect second.texts(css(".totals"))
       == ["0 lb · 0 bu · about 48,000 lb more on the road", "0 lb · 0 bu"]

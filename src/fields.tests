@@ -21,8 +21,8 @@ test "the first screen has each field's bushels, and what it's waiting for"
     tab = lena.open_tab("/")
     expect tab.texts(css("h2, h3")) == ["Being cut", "North Quarter", "Finished", "Pivot"]
     expect tab.texts(css(".field-card .number")) == ["0 bu", "0 bu", "750 bu", "0 bu"]
-    expect tab.texts(css(".news > *"))
-      == ["Next load: Lena", "1 on the road", "14,000 lb to even up"]
+    expect tab.texts(css(".news > *")) == ["Next load: Lena", "14,000 lb to even up"]
+    expect tab.texts(css(".badge")) == ["1 on the road"]
     expect bo.open_tab("/").is_visible("Enter your ticket")
   })
 }

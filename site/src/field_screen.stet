@@ -10,6 +10,7 @@ import ./load_table { LoadTable }
 import ./next_load { Finished, NextLoad }
 import ./own_load { OwnLoad }
 import ./standings { Standings }
+import ./trucks_out { TrucksOut }
 import ../../src/finishing
 
 view FieldScreen(id: Text) at "/fields/{id}" in Shell {
@@ -33,13 +34,14 @@ view FieldScreen(id: Text) at "/fields/{id}" in Shell {
       } else if @board.may_take or not @field.may_haul {
         <NextLoad board={@board}/>
       }
+      <TrucksOut board={@board}/>
+      <div class="card field-totals"><FieldTotals field={@field}/></div>
     </div>
     <div class="stack">
       <Standings field={@field} loads={@board.loads}/>
       <LastLoad board={@board}/>
     </div>
   </div>
-  <FieldTotals field={@field}/>
   <LoadTable board={@board}/>
 }
 

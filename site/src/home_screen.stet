@@ -47,10 +47,19 @@ view FieldCards(title: Str, fields: List<Summary>) {
 
 view FieldCard(field: Summary) {
   <a class="card field-card" href="/fields/{field.id}" aria-label={field.name}>
-    <hgroup>
-      <h3>{field.name}</h3>
-      <p>"{field.crop.label} · {field.loads_weighed.with_noun("load", "loads")} weighed"</p>
-    </hgroup>
+    <div>
+      <div class="row">
+        <h3>{field.name}</h3>
+        if field.loads_on_road > 0 {
+          <span class="badge warning end">
+            <Icon name={icons.truck}/>"{field.loads_on_road} on the road"
+          </span>
+        }
+      </div>
+      <p class="muted">
+        "{field.crop.label} · {field.loads_weighed.with_noun("load", "loads")} weighed"
+      </p>
+    </div>
     <ul>
       for position, owner in field.owners {
         <li class.yours={owner.is_you}>
@@ -62,7 +71,7 @@ view FieldCard(field: Summary) {
         </li>
       }
     </ul>
-    <div class="row news"><News field={field}/></div>
+    <div class="news"><News field={field}/></div>
   </a>
 }
 
@@ -81,11 +90,6 @@ view News(field: Summary) {
       } else {
         "{grain.pounds(owed)} to even up"
       }
-    </span>
-  }
-  if field.loads_on_road > 0 {
-    <span class="badge warning end">
-      <Icon name={icons.truck}/>"{field.loads_on_road} on the road"
     </span>
   }
 }

@@ -7,5 +7,6 @@
   background: var(--owner, var(--foreground));
   color: var(--background);
 }
-.placard > * { color: inherit }
+.placard > * { margin: 0; color: inherit }
 .directions { display: flex; align-items: center; gap: .375rem }
+.own-load > :global(button) { width: 100% }
