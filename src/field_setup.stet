@@ -25,6 +25,12 @@ export query details(user: User, db: State, id: Text) -> Details {
   details_of(access.field_to_manage(db, user, id).field)
 }
 
+// The field that a new one is to be like, if there is one.
+export query model(user: User, db: State, id: Text?) -> Details? {
+  access.check_runs_a_crew(db, user)
+  details_of(access.field_to_manage(db, user, try id).field)
+}
+
 export mutation add(user: User, edit db: State, edit tx: Tx, entered: Details) -> Text {
   access.check_runs_a_crew(db, user)
   id = tx.new_id()

@@ -116,3 +116,19 @@ test "a boss changes a field's shares, and then deletes it" with test_tabs {
     expect tab.address() == "/" and not tab.is_visible("North Quarter")
   })
 }
+
+test "a new field can start with another's owners" with test_tabs {
+  play(() => {
+    Harvest { ann, lena, id, .. } = start_harvest()
+    tab = ann.open_tab("/fields/{id}")
+    tab.click("Copy to a new field")
+    tab.type("Field name", "South Quarter")
+    tab.click("Save field")
+    expect tab.texts(css(".standing h3")) == ["Tom 2/3", "Lena 1/3"]
+    expect lena.send(Server.fields.list()).map(it => it.name) == ["South Quarter", "North Quarter"]
+
+    // Running a crew of her own doesn't show Lena the addresses on Ann's fields.
+    lena.send(Server.crews.start("Lena's"))
+    expect lena.send(Server.field_setup.model(id)) fails e and e.kind is :forbidden
+  })
+}

@@ -55,6 +55,9 @@ view BossButtons(field: Summary) {
 
   <div class="row">
     <a class="button ghost" href="/fields/{field.id}/edit"><Icon name={icons.pencil}/>"Edit"</a>
+    <a class="button ghost" href="/fields/new?like={field.id}" aria-label="Copy to a new field">
+      <Icon name={icons.copy_plus}/>"Copy"
+    </a>
     if not field.is_finished {
       <button class="ghost" on.click={await finish()}>
         <Icon name={icons.flag}/>"Finish field"

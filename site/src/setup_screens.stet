@@ -7,23 +7,16 @@ import ../../src/field_setup { Details }
 import ./field_inputs { FieldInputs }
 import ./layout { Shell }
 
-view NewFieldScreen() at "/fields/new" in Shell {
-  // The usual lease gives the tenant two thirds.
-  var draft = Draft<Details>.blank().preset((edit new) => {
-    new.crop.set(:wheat)
-    new.usual_load.set(52_000)
-    for id, share in ["2/3", "1/3"] {
-      edit owner = new.owners.add()
-      owner.id.set(id)
-      owner.share.set(share)
-    }
-  })
+// A crew often cuts several fields under one lease, so a new field can start `like` another.
+view NewFieldScreen(like: Text? = none) at "/fields/new" in Shell {
+  live model = await Server.field_setup.model(like)
+  var draft = Draft<Details>.blank().preset((edit new) => suggest_terms(edit new, @model))
 
   <title>"Add a field"</title>
   <h1>"Add a field"</h1>
   <form
     edits={edit @draft}
-    key={1}
+    key={like else ""}
     on.submit={
       id = await Server.field_setup.add(form)
       router.push("/fields/{id}")
@@ -35,6 +28,19 @@ view NewFieldScreen() at "/fields/new" in Shell {
       <button class="primary">"Save field"</button>
     </footer>
   </form>
+}
+
+fn suggest_terms(edit new: Draft<Details>, model: Details?) {
+  new.crop.set(model?.crop else :wheat)
+  new.usual_load.set(model?.usual_load else 52_000)
+  if model is some(other) { return new.owners.set(other.owners) }
+
+  // The usual lease gives the tenant two thirds.
+  for id, share in ["2/3", "1/3"] {
+    edit owner = new.owners.add()
+    owner.id.set(id)
+    owner.share.set(share)
+  }
 }
 
 view EditFieldScreen(id: Text) at "/fields/{id}/edit" in Shell {
