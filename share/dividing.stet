@@ -4,13 +4,13 @@ import ./fractions { Parts }
 // One owner's fraction of a field, and the pounds that are under their name so far.
 pub data Stake { parts: Parts, pounds: Size }
 
-pub fn all_parts(stakes: [Stake]) -> Int { stakes.sum(stake => stake.parts) }
+fn all_parts(stakes: [Stake]) -> Int { stakes.sum(stake => stake.parts) }
 pub fn all_pounds(stakes: [Stake]) -> Int { stakes.sum(stake => stake.pounds) }
 
 // ## Whose load is next
 
 // How many pounds an owner is below their fraction, times the number of parts, so that it's exact.
-spec fn shortfall(stakes: [Stake], stake: Stake) -> Int {
+pub spec fn shortfall(stakes: [Stake], stake: Stake) -> Int {
   stakes.sum(it => it.pounds) * stake.parts - stake.pounds * stakes.sum(it => it.parts)
 }
 
@@ -118,7 +118,7 @@ pub fn fair_shares(stakes: [Stake], total: Size) -> List<Size> {
 // Returns each owner's pounds of a last load that weighs `pounds`, and isn't in `stakes` yet.
 pub fn split_last_load(stakes: [Stake], pounds: Size) -> List<Size> {
   require not stakes.is_empty() and pounds > 0
-  spec due = fair_shares(stakes, all_pounds(stakes) + pounds)
+  spec due = fair_shares(stakes, stakes.sum(it => it.pounds) + pounds)
 
   // No pound is made or lost.
   claim result.size == stakes.size and result.sum() == pounds

@@ -43,7 +43,9 @@ pub check Viewer {
 // A field that the user may not see gets the same answer as one that doesn't exist.
 pub fn field_to_see(db: State, user: User, id: Str) -> Viewer {
   claim if succeeds {
-    result.reader.owner == id and db.fields.row(id)?.owner == result.crew_id
+    result.reader.owner == id
+      and db.fields.row(id) is some(row)
+      and row.read(private_rows.read_as(result.crew_id)) == result.field
   }
 
   // Apart from its crew, only those who have a share in a field see it.

@@ -12,13 +12,16 @@ pub data Share { id: Int, name: Name, parts: Parts, address: Address?, deliver_t
 
 pub type Stage = cutting | ended_by_load(number: Int) | ended_by_boss
 
+// The whole crop is the sum of the shares' parts, so their fractions can't fail to add up.
 pub data Field {
   name: Name,
   crop: Crop,
   usual_load: Weight,
   shares: List<Share>,
   stage: Stage = :cutting,
-} where 1 <= shares.size <= max_owners
+}
+  where 1 <= shares.size <= max_owners
+    and shares.all(share => shares.count(other => other.id == share.id) == 1)
 
 pub const max_owners = 12
 

@@ -1,6 +1,6 @@
 // A truckload as it's saved, and how loads add up. No total is ever saved. A load has one set of
 // weights, whether estimated or real, so there's nothing to count twice.
-import ../share/dividing { Stake }
+import ../share/dividing { Stake, shortfall }
 import ./field { Field, Weight }
 import ./state { Name }
 
@@ -37,9 +37,42 @@ pub fn Load.pounds_for(self, share_id: Int) -> Size {
   @portions.sum(portion => if portion.share_id == share_id { portion.pounds } else { 0 })
 }
 
+// What the claims mean by an owner's total: each load once, on the road or weighed.
+spec fn credited(loads: [Load], share_id: Int) -> Int {
+  loads.sum(load => if load.status is :on_road | :weighed {
+    under(load.portions, share_id)
+  } else {
+    0
+  })
+}
+
+spec fn under(portions: [Portion], share_id: Int) -> Int {
+  portions.sum(portion => if portion.share_id == share_id { portion.pounds } else { 0 })
+}
+
+// Weighing a load changes an owner's total by just the difference between ticket and estimate.
+pub proof fn ticket_replaces_estimate(
+  earlier: [Load],
+  out: Load,
+  later: [Load],
+  real: List<Portion>,
+  number: TicketNumber,
+  share_id: Int,
+) {
+  require out.status is :on_road
+  claim credited(earlier + [out.weighed(real, number)] + later, share_id)
+    == credited(earlier + [out] + later, share_id)
+      - under(out.portions, share_id)
+      + under(real, share_id)
+}
+
 // What's under each owner's name in these loads, in the order of the field's shares.
 pub fn stakes(field: Field, loads: [Load]) -> List<Stake> {
   claim result.size == field.shares.size
+  claim every i in 0..result.size {
+    result[i].parts == field.shares[i].parts
+      and result[i].pounds == credited(loads, field.shares[i].id)
+  }
 
   field.shares.map(share => Stake {
     parts: share.parts,
@@ -49,6 +82,13 @@ pub fn stakes(field: Field, loads: [Load]) -> List<Stake> {
 
 // The share whose owner is furthest below their fraction.
 pub fn next_share_id(field: Field, earlier: [Load]) -> Int {
+  // The rules and the code both call this, so only this claim would notice a mistake in it.
+  spec all = stakes(field, earlier)
+  claim any i in 0..all.size {
+    field.shares[i].id == result
+      and every other in all { shortfall(all, other) <= shortfall(all, all[i]) }
+  }
+
   field.shares[dividing.furthest_below(stakes(field, earlier))].id
 }
 

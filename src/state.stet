@@ -70,12 +70,24 @@ pub fn State.crew_name(self, crew_id: Str) -> Name {
 }
 
 pub fn State.drives_for(self, user_id: Str, crew_id: Str) -> Bool {
+  // The rules and the code both call this, so only this claim would notice a mistake in it.
+  claim result
+    == (@addresses.row(user_id) is some(own) and @drivers.row((crew_id, own)) is not none)
+
   @addresses.get(user_id) is some(driver) and @drivers.has((crew_id, driver))
 }
 
 // The loads of the field that `reader` is for, oldest first.
 pub fn State.loads_for(self, reader: Reader) -> List<Load> {
-  @loads.all().under(reader.owner).values().map(stored => {
+  claim result.size == @loads.count_under(reader.owner)
+  claim every i in 0..result.size {
+    @loads.row((reader.owner, i + 1)) is some(stored)
+      and stored.read(reader) is some(saved)
+      and identical(saved, result[i])
+  }
+
+  List.filled_by(@loads.count_under(reader.owner), i => {
+    stored = @loads.get((reader.owner, i + 1)) else panic("loads are numbered in order")
     copy (stored.read(reader) else panic("a load is private to its own field"))
   })
 }
