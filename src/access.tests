@@ -1,12 +1,18 @@
+import calls { Edit, Seen }
 import server/access_test { Customer }
-import server/scenarios { anonymous }
+import server/request_search
+import server/scenarios { TestClient, anonymous }
 import server/two_worlds
 import ./account { joined, signed_in }
 import ./crews
 import ./field_setup { Details }
-import ./harvest { north_quarter }
+import ./finishing
+import ./harvest { Harvest, load_of, north_quarter, start_harvest, toms_share }
+import ./hauling
 import ./main { play }
 import ./people { invited }
+import ./ticket { Ticket }
+import ./weighing
 
 // This fails if a user can see or change what's another's, or use what's only for staff. It finds
 // each export by itself.
@@ -18,9 +24,51 @@ test "each route keeps users apart" with scenarios {
   ])
 }
 
-// The test above lets a `:shared` route send anything. This one plays a scene twice, changing only
-// a secret, and fails if any route then sends an outsider something different. Copy it for each
-// thing that your app hides, such as a private title or a bid.
+test "no request breaks a rule or crashes" (seed: request_search.Seed) with scenarios {
+  set_time_limit(5m)
+  request_search.run(play, seed, set_up_users)
+}
+
+// The next tests each play a scene twice, changing only a secret, and fail if any route then sends
+// an outsider something different.
+test "an owner can't tell what's hauled from a field in which they have no share" with scenarios {
+  set_time_limit(5m)
+  two_worlds.run(play, worlds => {
+    Harvest { ann, bo, lena, .. } = start_harvest()
+    other = ann.send(Server.field_setup.add(owned_by("max")))
+    _ = worlds.secretly(
+      owner: bo,
+      outsiders: [lena, signed_in("admin"), anonymous()],
+      () => bo.post_call(Server.hauling.take_next(other, 51_234)),
+    )
+
+    made_up = Ticket { pounds: 100, under: toms_share }
+    _ = lena.post_call(Server.weighing.weigh(other, 1, made_up))
+    _ = lena.post_call(Server.weighing.add_missed(other, made_up))
+    _ = lena.post_call(Server.field_setup.delete(other, Seen.of(owned_by("max"))))
+  })
+}
+
+test "only the boss can tell what an owner's email address is" with scenarios {
+  set_time_limit(5m)
+  two_worlds.run(play, worlds => {
+    Harvest { ann, bo, lena, id, .. } = start_harvest()
+    var first = north_quarter(), second = north_quarter()
+    first.owners[0].email = "tom@example.com"
+    second.owners[0].email = "tim@example.com"
+    _ = worlds.secretly_either(
+      owner: ann,
+      outsiders: [bo, lena],
+      () => ann.post_call(Server.field_setup.update(id, Edit.of(north_quarter(), first))),
+      () => ann.post_call(Server.field_setup.update(id, Edit.of(north_quarter(), second))),
+    )
+
+    _ = bo.post_call(Server.weighing.add_missed(id, Ticket { pounds: 100, under: toms_share }))
+    _ = bo.post_call(Server.field_setup.update(id, Edit.of(first, first)))
+    _ = bo.post_call(Server.field_setup.delete(id, Seen.of(first)))
+  })
+}
+
 test "only staff can tell what a member's email address is" with scenarios {
   set_time_limit(5m)
   two_worlds.run(play, worlds => {
@@ -40,6 +88,8 @@ const only_for_admins = """
   /_calls/people/set_disabled
   """
 
+const only_for_the_crew = "/_calls/hauling/* /_calls/weighing/* /_calls/finishing/*"
+
 // This is called for each of two users, on one server. If the test can't make an export work, it
 // prints a line to add here, and a release waits for that.
 fn set_up_users(name: Str) -> Customer {
@@ -48,16 +98,51 @@ fn set_up_users(name: Str) -> Customer {
   ((clerk, _), (leaver, leaver_id)) =
     (invited("clerk-{name}", :staff), invited("left-{name}", :staff))
   user.send(Server.crews.start("{name}'s crew"))
-  driver = joined("driver-{name}")
-  user.send(Server.crews.add_driver("driver-{name}", "driver-{name}@example.com"))
-  var details = Details { ..north_quarter(), name: "{name}'s field" }
-  details.owners[1].email = "owner-{name}@example.com"
-  _ = user.send(Server.field_setup.add(details))
+  for job in ["driver", "left", "fired"] {
+    user.send(Server.crews.add_driver("{job}-{name}", "{job}-{name}@example.com"))
+  }
+
+  (driver, owner, fired) = (joined("driver-{name}"), joined("owner-{name}"), joined("fired-{name}"))
+  set_up_mistaken_field(user, name)
+  set_up_loads(user, name, user.send(Server.field_setup.add(owned_by("owner-{name}"))))
   Customer {
-    people: [user, driver, joined("owner-{name}")],
+    people: [user, driver, owner],
     staff: [copy admin, copy clerk],
     staff_only: ["/_calls/people/*"],
-    refused: [(signed_out, "/_calls/account/my_name"), (clerk, only_for_admins)],
-    leavers: [(leaver, admin.new_call(Server.people.set_disabled(leaver_id, true)))],
+    refused: [
+      (signed_out, "/_calls/account/my_name"),
+      (clerk, only_for_admins),
+      (owner, only_for_the_crew),
+    ],
+    leavers: [
+      (leaver, admin.new_call(Server.people.set_disabled(leaver_id, true))),
+      (fired, user.new_call(Server.crews.remove_driver("fired-{name}@example.com"))),
+    ],
   }
+}
+
+fn owned_by(landlord: Str) -> Details {
+  var details = Details { ..north_quarter(), name: "{landlord}'s field" }
+  details.owners[1].email = "{landlord}@example.com"
+  details
+}
+
+fn set_up_mistaken_field(boss: TestClient, name: Str) {
+  (entered, edited) = (owned_by(name), Details { ..owned_by(name), crop: :corn })
+  id = boss.send(Server.field_setup.add(entered))
+  _ = boss.send(Server.field_setup.update(id, Edit.of(entered, edited)))
+  boss.send(Server.field_setup.delete(id, Seen.of(edited)))
+}
+
+// Leaves the field with a corrected load, a missed one, a canceled one and one on the road.
+fn set_up_loads(boss: TestClient, name: Str, id: Str) {
+  entered = Ticket { pounds: 48_000, under: toms_share }
+  _ = boss.send(Server.hauling.take_next(id, 50_000))
+  boss.send(Server.weighing.weigh(id, 1, entered))
+  numbered = Edit.of(load_of(boss, id, 1).ticket, Ticket { ..entered, number: name })
+  _ = boss.send(Server.weighing.correct(id, 1, numbered))
+  boss.send(Server.weighing.add_missed(id, entered, "helper-{name}"))
+  boss.send(Server.finishing.take_last(id, 30_000))
+  boss.send(Server.weighing.cancel(id, Seen.of(load_of(boss, id, 3))))
+  _ = boss.send(Server.hauling.take_next(id, 50_000))
 }
