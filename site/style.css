@@ -30,7 +30,8 @@
 .big-name { color: var(--owner); font-size: 2.125rem; font-weight: 750; line-height: 1.1; overflow-wrap: anywhere }
 .big-button { width: 100%; min-height: 3.5rem; font-size: 1.125rem }
 
-.welcome { display: grid; justify-items: center; gap: .75rem; margin-top: 6vh; text-align: center }
+.welcome { display: grid; justify-items: center; gap: .75rem; margin-block: 6vh 1rem; text-align: center }
+.welcome > * { margin: 0 }
 .welcome svg { width: 3.5rem; height: 3.5rem; color: var(--primary-text) }
 .welcome p { max-width: 28rem }
 .sign-in { width: 100%; max-width: 24rem; margin-inline: auto }

@@ -13,7 +13,7 @@ test "a driver takes a load, and the others' screens move on to the next name" w
     expect second.texts(css(".big-name")) == ["Tom"]
     expect second.texts(css(".balance")) == ["Even", "Even"]
 
-    first.type("Estimated weight (lb)", "48,000")
+    first.type("Estimate (lb)", "48,000")
     first.click("Take this load")
     expect first.texts(css(".big-name")) == ["Tom"] and first.is_visible("Farmers Co-op")
     expect not first.is_visible("Take this load")

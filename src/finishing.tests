@@ -92,7 +92,7 @@ test "the last driver is given the split for the real weight, and all come out e
     tab = bo.open_tab("/fields/{id}")
 
     // At this estimate it would all be Lena's.
-    tab.type("Estimated weight (lb)", "20000")
+    tab.type("Estimate (lb)", "20000")
     tab.click("This is the field's last load, so split it")
     tab.click("Take this load")
     expect tab.texts(css(".big-name")) == ["Split it"] and tab.is_visible("This field is finished")
@@ -121,5 +121,24 @@ test "if the last load went whole, the field says how to rewrite its ticket" wit
     expect tab.texts(css(".balance")) == ["Even", "Even"]
     tab.click("Reopen field")
     expect tab.is_visible("Take this load")
+  })
+}
+
+test "a reload quotes a split's weight, and a canceled last load doesn't leave its box ticked"
+    with test_tabs {
+  play(() => {
+    Harvest { bo, id, .. } = one_load_in()
+    tab = bo.open_tab("/fields/{id}")
+    tab.click("This is the field's last load, so split it")
+    tab.click("Take this load")
+    tab.type("Net weight (lb)", "28000")
+    tab.reload()
+
+    // Stet doesn't type it in again, since that would work out the split afresh.
+    expect tab.value("Net weight (lb)") == "" and tab.screen().contains("28000")
+
+    tab.click("Cancel load 2")
+    tab.click("Cancel it")
+    expect not tab.is_checked("This is the field's last load, so split it")
   })
 }

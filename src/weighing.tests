@@ -156,7 +156,7 @@ test "a driver enters their ticket, and is warned of a weight that looks wrong" 
     tab.click("Save ticket")
     expect tab.texts(css(".totals")) == ["47,150 lb · 786 bu", "0 lb · 0 bu"]
     expect tab.texts(css(".stats dd")) == ["47,150 lb", "786 bu", "1", "0"]
-    expect tab.texts(css(".big-name")) == ["Lena"] and tab.value("Estimated weight (lb)") == "47150"
+    expect tab.texts(css(".big-name")) == ["Lena"] and tab.value("Estimate (lb)") == "47150"
   })
 }
 
@@ -166,6 +166,7 @@ test "a ticket that's typed where there's no signal is kept, and saved once" wit
     tab = bo.open_tab("/fields/{id}")
     tab.type("Net weight (lb)", "47150")
     tab.type("Name on the ticket", "Lena")
+    tab.reload()
     tab.set_network(:offline)
     tab.click("Save ticket")
     wait(2m)

@@ -24,7 +24,7 @@ view CrewScreen() at "/crew" in Shell {
 }
 
 pub view StartCrewForm() {
-  <form class="card short-form" on.submit={await Server.crews.start(form)}>
+  <form class="card" on.submit={await Server.crews.start(form)}>
     <h2>"Do you run a crew?"</h2>
     <p class="muted">"Name it, and then add your drivers and the fields that you're cutting."</p>
     <Input label="Crew name" name="name" required/>

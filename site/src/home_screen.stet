@@ -28,11 +28,20 @@ view HomeScreen() at "/" in Shell {
       "Add the first field that you're cutting, with its owners and their shares."
     </p>
   } else {
-    <p class="empty">
-      "No fields are shared with you yet. If you drive for a crew or have a share in a crop, give the crew's boss the email address that you joined with."
-    </p>
-    <StartCrewForm/>
+    <FirstSteps/>
   }
+}
+
+view FirstSteps() {
+  <div class="columns">
+    <div class="card stack">
+      <h2>"Do you drive, or have a share in a crop?"</h2>
+      <p class="muted">
+        "No fields are shared with you yet. Give the crew's boss the email address that you joined with, and your fields will appear here as they're entered."
+      </p>
+    </div>
+    <StartCrewForm/>
+  </div>
 }
 
 view FieldCards(title: Str, fields: List<Summary>) {

@@ -66,7 +66,7 @@ view TakeForm(board: Board) {
   >
     <div class="input-pair">
       <Input
-        label="Estimated weight (lb)"
+        label="Estimate (lb)"
         name="estimate"
         inputmode="numeric"
         value={board.estimate}

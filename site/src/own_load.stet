@@ -30,7 +30,7 @@ view Placard(field: Summary, load: ListedLoad) {
     </div>
   } else {
     <div class="placard">
-      <p class="eyebrow">"Load {load.number} is the last"</p>
+      <p class="eyebrow">"Deliver load {load.number}"</p>
       <h2 class="big-name">"Split it"</h2>
       <p>"Enter the net weight below, and read the pounds for each name to the scale house."</p>
     </div>
