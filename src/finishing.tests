@@ -59,6 +59,16 @@ test "a finished field takes tickets and edits, but no new load until the boss r
   })
 }
 
+test "if the boss finishes a field, its last load is the newest that counts" {
+  play(() => {
+    Harvest { ann, id, .. } = start_harvest()
+    for _ in 0..3 { _ = ann.send(Server.hauling.take_next(id, 50_000)) }
+    ann.send(Server.weighing.cancel(id, Seen.of(load_of(ann, id, 3))))
+    ann.send(Server.finishing.set_finished(id, true))
+    expect ann.send(Server.board.get(id)).last_load == 2
+  })
+}
+
 // ## Through the page
 
 // Tom has one load of 50,000 lb.
@@ -96,6 +106,7 @@ test "the last driver is given the split for the real weight, and all come out e
     tab.click("This is the field's last load, so split it")
     tab.click("Take this load")
     expect tab.texts(css(".big-name")) == ["Split it"] and tab.is_visible("This field is finished")
+    expect tab.is_visible("Load 2 is on the road. If it weighs 20,000 lb, split it like this.")
 
     tab.type("Net weight (lb)", "28000")
     expect tab.value("Pounds for Tom") == "2000" and tab.value("Pounds for Lena") == "26000"

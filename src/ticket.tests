@@ -33,6 +33,7 @@ test "every load is listed, newest first, and the bars leave out a canceled one"
     expect column(tab, 3) == ["about 9,430 lb", "45,000 lb", "47,150 lb"]
     expect column(tab, 4) == ["On the road", "Canceled", "Weighed"]
     expect column(tab, 6) == ["Cy", "Bo", "Bo"]
+    expect tab.texts(css(".trucks-out span")) == ["Cy, for Lena", "about 9,430 lb"]
     expect tab.texts(css(".stats dd")) == ["47,150 lb", "786 bu", "1", "1"]
 
     // Tom's bar is the longest. Lena has a fifth as much, and her fair share is twice that.
