@@ -32,7 +32,7 @@
 - Drivers and owners are matched to accounts by email address, ignoring case, whether they join before or after they're entered. The app doesn't mail them. An owner needs no address, and then can't sign in to see the field.
 - A driver may leave a crew. One who leaves or is removed loses the crew's fields at once. Their loads stay, and the boss can weigh them.
 - A field has 1 to 12 owners with different names. A share is typed as 1/3 or 40%, and is kept exactly, so 33.33% three times is refused.
-- The boss may change fractions at any time, and the change covers loads already hauled. An owner whose name is on a load that counts can't be removed, and a field that has had a load can't be deleted.
+- The boss may change fractions at any time, and the change covers loads already hauled. So does a change to an owner's name. An owner whose name is on a load that counts can't be removed, and a field that has had a load can't be deleted.
 - The name is settled when the load is taken. If another driver got in first, it can differ from the one that was showing, and the driver is told.
 - A driver has one load on the road from a field at a time. The boss may have several, for drivers without a phone.
 - A load's estimate starts as that driver's latest whole ticket from the field, or else the field's usual load, and the driver can change it. It counts until the load is weighed or canceled, however long that takes.
@@ -41,3 +41,6 @@
 - A ticket number is optional, and can be used once in a field, ignoring case.
 - A load that was hauled without being taken in the app can be added from its ticket, even to a finished field. A driver can't do that while their own load is on the road.
 - Taking the last load finishes the field, and canceling that load reopens it. If the boss finishes a field, its newest load counts as the last.
+- The last load's split counts other trucks at their estimates. If their tickets then differ, the field says how to rewrite the last one.
+- A corrected ticket is marked as corrected, and its earlier figures aren't kept.
+- The download lists only weighed loads, with a row for each name on a ticket.
