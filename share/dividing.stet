@@ -87,6 +87,10 @@ fn apportion(pounds: Size, weights: [Size]) -> List<Size> {
     if weights[i] == 0 or weights.sum() == pounds { result[i] == weights[i] }
   }
 
+  claim every i in 0..weights.size {
+    if pounds <= weights.sum() { result[i] <= weights[i] }
+  }
+
   whole = weights.sum()
   var shares = List<Size>(), carry = whole / 2
   for done, weight in weights {
@@ -133,6 +137,17 @@ pub fn split_last_load(stakes: [Stake], pounds: Size) -> List<Size> {
     every i in 0..stakes.size { stakes[i].pounds + result[i] == due[i] }
   }
 
+  // Even a load that's too small for that never puts an owner over their share.
+  claim every i in 0..stakes.size {
+    if result[i] > 0 { stakes[i].pounds + result[i] <= due[i] }
+  }
+
+  // Those who are short share it by how short they are, to within a pound.
+  spec short = range_list(0, stakes.size).map(i => max(0, due[i] - stakes[i].pounds))
+  claim every i in 0..stakes.size {
+    (result[i] * short.sum() - pounds * short[i]).abs() < short.sum()
+  }
+
   fair = fair_shares(stakes, all_pounds(stakes) + pounds)
   var needs = List<Size>()
   for done, stake in stakes {
@@ -146,5 +161,6 @@ pub fn split_last_load(stakes: [Stake], pounds: Size) -> List<Size> {
     needs.push(max(0, fair[done] - stake.pounds))
   }
 
+  prove needs.sum() == short.sum()
   apportion(pounds, needs)
 }

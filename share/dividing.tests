@@ -26,6 +26,12 @@ test "a last load that's too small is shared by those who are short" {
   expect split_last_load(stakes, 6_000) == [0, 4_000, 2_000]
 }
 
+test "rounding a tiny last load puts nobody over" {
+  // The crop comes to 40 lb, so three owners are each a pound short, and there are two to give.
+  stakes = stakes_of([(1, 11), (1, 9), (1, 9), (1, 9)])
+  expect split_last_load(stakes, 2) == [0, 1, 0, 1]
+}
+
 test "fair shares are rounded to the nearest pound" {
   expect fair_shares(stakes_of([(2, 0), (1, 0)]), 100) == [67, 33]
 }
