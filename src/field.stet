@@ -25,6 +25,12 @@ pub data Field {
 
 pub const max_owners = 12
 
+pub proof fn share_ids_differ(field: Field) {
+  claim every i in 0..field.shares.size {
+    every j in 0..i { field.shares[i].id != field.shares[j].id }
+  }
+}
+
 pub fn Field.is_finished(self) -> Bool { @stage is not :cutting }
 
 pub fn Field.has_owner(self, address: Str) -> Bool {

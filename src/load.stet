@@ -1,7 +1,7 @@
 // A truckload as it's saved, and how loads add up. No total is ever saved. A load has one set of
 // weights, whether estimated or real, so there's nothing to count twice.
 import ../share/dividing { Stake, shortfall }
-import ./field { Field, Weight }
+import ./field { Field, Weight, share_ids_differ }
 import ./state { Name }
 
 pub type Status = on_road | weighed | canceled
@@ -38,7 +38,7 @@ pub fn Load.pounds_for(self, share_id: Int) -> Size {
 }
 
 // What the claims mean by an owner's total: each load once, on the road or weighed.
-spec fn credited(loads: [Load], share_id: Int) -> Int {
+pub spec fn credited(loads: [Load], share_id: Int) -> Int {
   loads.sum(load => if load.status is :on_road | :weighed {
     under(load.portions, share_id)
   } else {
@@ -46,7 +46,7 @@ spec fn credited(loads: [Load], share_id: Int) -> Int {
   })
 }
 
-spec fn under(portions: [Portion], share_id: Int) -> Int {
+pub spec fn under(portions: [Portion], share_id: Int) -> Int {
   portions.sum(portion => if portion.share_id == share_id { portion.pounds } else { 0 })
 }
 
@@ -94,8 +94,20 @@ pub fn next_share_id(field: Field, earlier: [Load]) -> Int {
 
 // Splits the last load among the owners who are short.
 pub fn last_portions(field: Field, earlier: [Load], estimate: Weight) -> List<Portion> {
+  // The rules and the code both call this, so only these claims would notice a mistake in it.
+  spec split = dividing.split_last_load(stakes(field, earlier), estimate)
+  claim every i in 0..field.shares.size { under(result, field.shares[i].id) == split[i] }
+  claim every portion in result { field.has_share(portion.share_id) }
+  claim result.sum(portion => portion.pounds) == estimate
+
+  proof share_ids_differ(field)
   var portions = List<Portion>()
   for i, due in dividing.split_last_load(stakes(field, earlier), estimate) {
+    invariant portions.sum(portion => portion.pounds) == split[..i].sum()
+    invariant every j in 0..field.shares.size {
+      under(portions, field.shares[j].id) == if j < i { split[j] } else { 0 }
+    }
+
     if due > 0 {
       portions.push(Portion { share_id: field.shares[i].id, pounds: Weight(due) })
     }

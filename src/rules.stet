@@ -94,8 +94,8 @@ fn State.may_handle(self, user_id: Str, field_id: Str, stored: Private<Load>?) -
   user_id == crew_id or (@drives_for(user_id, crew_id) and is_own)
 }
 
-// Whether a new load has the name that's due, given every load before it. Only the load that
-// finishes a field is split, and none is taken after that.
+// Whether a new load has the name or the split that's due, given every load before it. Only the
+// load that finishes a field is split, and none is taken after that.
 fn is_steered(before: State, after: State, field_id: Str, added: Load) -> Bool {
   if added.status is :weighed { return true }  // A missed ticket says what has already happened.
 
@@ -103,8 +103,12 @@ fn is_steered(before: State, after: State, field_id: Str, added: Load) -> Bool {
     (before.fields.get(field_id), after.fields.get(field_id)) else return false
   if opened(was).is_finished() { return false }
   earlier = before.loads_for(private_rows.read_as(field_id))
-  opened(now).stage == :ended_by_load(added.number)
-    or (added.portions is [whole] and whole.share_id == load.next_share_id(opened(was), earlier))
+  if opened(now).stage == :ended_by_load(added.number) {
+    estimate = Weight.of(added.pounds()) else return false
+    return added.portions == load.last_portions(opened(was), earlier, estimate)
+  }
+
+  added.portions is [whole] and whole.share_id == load.next_share_id(opened(was), earlier)
 }
 
 table may_become(was: load.Status, now: load.Status) -> Bool {

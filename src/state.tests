@@ -90,6 +90,23 @@ test "the next load goes to the owner who is furthest below" {
   expect not may_save("ann", on_road(2, "ann", toms_share))
 }
 
+// Whether Ann may finish the field with a load 2 that has these pounds under these shares.
+fn may_end_with(split: [(Int, Int)]) -> Bool {
+  portions = split.map(((share_id, pounds)) => Portion { share_id, pounds })
+  is_allowed("ann", current => {
+    current.put_field("north", "ann", Field { ..north(), stage: :ended_by_load(2) })
+    current.put_load("north", Load { ..on_road(2, "ann", cys_share), portions })
+  })
+}
+
+test "the load that finishes a field has the split that's due" {
+  expect may_end_with([(toms_share, 10_000), (cys_share, 30_000)])
+  expect may_end_with([(cys_share, 20_000)])
+  expect not may_end_with([(toms_share, 10_001), (cys_share, 29_999)])
+  expect not may_end_with([(each(toms_share, cys_share), 40_000)])
+  expect not may_end_with([])
+}
+
 test "a load is never erased, or made an estimate again" {
   expect not is_allowed("ann", current => current.loads.remove(("north", 1)))
   expect not may_save("ann", on_road(1, "bo", cys_share))
