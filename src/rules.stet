@@ -44,12 +44,39 @@ pub State is saved_state.Stored {
     kept_fields = tx.keeps_rule("only the boss can change a field's terms", only_own_fields)
     proved require kept_fields
 
+    follow_last_load = fields.all_changes(before.fields, (id, was, now) => {
+      (some(earlier), some(later)) = (was, now) else return true
+      is_boss = earlier.owner == tx.user_id
+      may_move_stage(before, after, id, is_boss, opened(earlier).stage, opened(later).stage)
+    })
+
+    kept_stages =
+      tx.keeps_rule("a driver finishes or reopens a field only by its last load", follow_last_load)
+    proved require kept_stages
+
+    are_reopened = loads.all_changes(before.loads, (key, _, _) => {
+      stored = fields.get(key.0) else return true
+      opened(stored).stage != :ended_by_load(key.1) or after.status_of(key.0, key.1) != :canceled
+    })
+
+    kept_reopening = tx.keeps_rule("canceling the last load reopens its field", are_reopened)
+    proved require kept_reopening
+
     by_the_crew = loads.all_changes(before.loads, (key, was, now) => {
       before.may_handle(tx.user_id, key.0, was) and before.may_handle(tx.user_id, key.0, now)
     })
 
     kept_crew = tx.keeps_rule("only its driver or the boss can enter or change a load", by_the_crew)
     proved require kept_crew
+
+    tickets_stand = loads.all_changes(before.loads, (key, _, _) => {
+      before.status_of(key.0, key.1) != :weighed
+        or after.status_of(key.0, key.1) != :canceled
+        or before.is_boss_of(tx.user_id, key.0)
+    })
+
+    kept_tickets = tx.keeps_rule("only the boss can cancel a weighed load", tickets_stand)
+    proved require kept_tickets
 
     are_steered = loads.all_changes(before.loads, (key, was, now) => {
       was is not none or (now is some(added) and is_steered(before, after, key.0, opened(added)))
@@ -78,13 +105,40 @@ fn opened<T>(stored: Private<T>) -> read T {
   stored.read(private_rows.read_as(stored.owner)) else panic("that's its owner's reader")
 }
 
-// A driver changes only a field's stage, which they do by taking or canceling its last load.
+fn State.status_of(self, field_id: Str, number: Int) -> load.Status? {
+  opened(try @loads.get((field_id, number))).status
+}
+
+fn State.is_boss_of(self, user_id: Str, field_id: Str) -> Bool {
+  @fields.get(field_id)?.owner == user_id
+}
+
+// A driver changes only a field's stage, and `may_move_stage` says when.
 fn State.may_change_field(self, user_id: Str, was: Private<Field>?, now: Private<Field>?) -> Bool {
   if (was?.owner else user_id) == user_id and (now?.owner else user_id) == user_id { return true }
   (some(earlier), some(later)) = (was, now) else return false
   later.owner == earlier.owner
     and @drives_for(user_id, earlier.owner)
     and opened(later) == Field { ..opened(earlier), stage: opened(later).stage }
+}
+
+// The last load is taken or canceled in the same change, so the rules for loads say by whom.
+fn may_move_stage(
+  before: State,
+  after: State,
+  field_id: Str,
+  is_boss: Bool,
+  was: Stage,
+  now: Stage,
+) -> Bool {
+  if was == now { return true }
+  match (was, now) {
+    (_, :ended_by_load(last)) =>
+      before.status_of(field_id, last) is none and after.status_of(field_id, last) == :on_road
+    (:ended_by_load(last), :cutting) if not is_boss =>
+      before.status_of(field_id, last) == :on_road and after.status_of(field_id, last) == :canceled
+    else => is_boss
+  }
 }
 
 // `stored` is none for a load that isn't there yet.

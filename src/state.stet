@@ -7,7 +7,7 @@ import server/private_rows { Private, Reader }
 import server/saved_state
 import server/store
 import ./address { Address }
-import ./field { Field, Weight }
+import ./field { Field, Stage, Weight }
 import ./load { Load }
 import ./roles { Role }
 

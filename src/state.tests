@@ -6,19 +6,27 @@ import ./load { Portion }
 const toms_share = 10
 const cys_share = 20
 
-// Returns whether the rules let `user_id` make this edit, starting from a State in which Ann runs
-// a crew, Bo drives for it, and Cy has a third of its field. Bo has load 1 on the road.
-fn is_allowed(user_id: Str, role: Int = 0, make_edit: fn(edit State)) -> Bool {
+// Ann runs a crew, Bo drives for it, and Cy has a third of its field. Bo has load 1 on the road.
+fn one_load_out() -> State {
   var before = State {}
   before.crews.insert("ann", Crew { name: "Ann's" })
   for name in ["ann", "bo", "cy"] { before.addresses.insert(name, "{name}@example.com") }
   before.drivers.insert(("ann", "bo@example.com"), "Bo")
   before.fields.insert("north", Private("ann", north()))
   before.put_load("north", on_road(1, "bo", toms_share))
+  before
+}
+
+// Returns the name of the first rule that `user_id` would break by this edit.
+fn rule_broken(before: State, user_id: Str, role: Int = 0, make_edit: fn(edit State)) -> Text? {
   var after = copy before, tx = saved_state.fake_tx(user_id, Moment.epoch(), role)
   make_edit(edit after)
   saved_state.run_rules(before, after, edit tx)
-  tx.broken_rule is none  // It's an Error, whose text() is the rule's message, or else its name.
+  tx.broken_rule.map(error => "{error.text()}")
+}
+
+fn is_allowed(user_id: Str, role: Int = 0, make_edit: fn(edit State)) -> Bool {
+  rule_broken(one_load_out(), user_id, role, make_edit) is none
 }
 
 fn north() -> Field {
@@ -122,14 +130,72 @@ test "every pound is under the name of one of the field's owners" {
   expect not is_allowed("ann", current => current.fields.put("north", Private("ann", without_tom)))
 }
 
-test "a driver can finish a field, and nobody takes a load from it then" {
-  finished = Field { ..north(), stage: :ended_by_boss }
-  expect is_allowed("bo", current => current.put_field("north", "ann", finished))
-  expect not is_allowed("cy", current => current.put_field("north", "ann", finished))
-
+test "nobody takes a load from a finished field" {
   var saved = State {}
   saved.put_field("north", "ann", north())
   expect is_steered(saved, saved, "north", on_road(1, "bo", toms_share))
-  saved.put_field("north", "ann", finished)
+  saved.set_stage(:ended_by_boss)
   expect not is_steered(saved, saved, "north", on_road(1, "bo", toms_share))
+}
+
+fn State.set_stage(edit self, stage: Stage) {
+  @put_field("north", "ann", Field { ..north(), stage })
+}
+
+// Gives Bo's load 1 this status.
+fn State.set_status(edit self, status: load.Status) {
+  @put_load("north", Load { ..on_road(1, "bo", toms_share), status })
+}
+
+const stage_rule = "a driver finishes or reopens a field only by its last load"
+
+test "a driver finishes a field only by taking its last load" {
+  var weighed = one_load_out()
+  weighed.set_status(:weighed)
+  portions: List<Portion> = [Portion { share_id: cys_share, pounds: 20_000 }]
+  last = Load { ..on_road(2, "bo", cys_share), portions }
+  status = each(load.Status.on_road, :weighed)
+  broken = rule_broken(weighed, "bo", current => {
+    current.set_stage(:ended_by_load(2))
+    current.put_load("north", Load { ..last, status })
+  })
+
+  expect if status is :on_road { broken is none } else { broken == stage_rule }
+}
+
+test "only the boss finishes a field without a load" {
+  expect is_allowed("ann", current => current.set_stage(:ended_by_boss))
+  expect not is_allowed("cy", current => current.set_stage(:ended_by_boss))
+  expect not is_allowed("ann", current => current.set_stage(:ended_by_load(2)))
+  stage = each(Stage.ended_by_boss, :ended_by_load(1), :ended_by_load(2))
+  expect rule_broken(one_load_out(), "bo", current => current.set_stage(stage)) == stage_rule
+}
+
+test "a driver reopens a field only by canceling its last load, which always does" {
+  var ended = one_load_out()
+  stage = each(Stage.ended_by_load(1), :ended_by_load(2), :ended_by_boss)
+  ended.set_stage(stage)
+  expect rule_broken(ended, "ann", current => current.set_stage(:cutting)) is none
+  expect rule_broken(ended, "bo", current => current.set_stage(:cutting)) == stage_rule
+
+  by_canceling = rule_broken(ended, "bo", current => current.set_status(:canceled))
+  by_both = rule_broken(ended, "bo", current => {
+    current.set_status(:canceled)
+    current.set_stage(:cutting)
+  })
+
+  if stage == :ended_by_load(1) {
+    expect by_both is none and by_canceling == "canceling the last load reopens its field"
+  } else {
+    expect by_both == stage_rule and by_canceling is none
+  }
+}
+
+test "only the boss can cancel a weighed load" {
+  expect is_allowed("bo", current => current.set_status(:canceled))
+  var weighed = one_load_out()
+  weighed.set_status(:weighed)
+  expect rule_broken(weighed, "ann", current => current.set_status(:canceled)) is none
+  expect rule_broken(weighed, "bo", current => current.set_status(:canceled))
+    == "only the boss can cancel a weighed load"
 }
