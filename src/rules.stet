@@ -78,6 +78,16 @@ pub State is saved_state.Stored {
     kept_tickets = tx.keeps_rule("only the boss can cancel a weighed load", tickets_stand)
     proved require kept_tickets
 
+    // Otherwise, a driver's ticket could be saved beside its own estimate.
+    one_at_a_time = loads.all_changes(before.loads, (key, was, _) => {
+      was is not none
+        or before.is_boss_of(tx.user_id, key.0)
+        or not before.has_load_out(tx.user_id, key.0)
+    })
+
+    kept_one_out = tx.keeps_rule("a driver with a load on the road adds no other", one_at_a_time)
+    proved require kept_one_out
+
     are_steered = loads.all_changes(before.loads, (key, was, now) => {
       was is not none or (now is some(added) and is_steered(before, after, key.0, opened(added)))
     })
@@ -93,6 +103,14 @@ pub State is saved_state.Stored {
 
     kept_order = tx.keeps_rule("a load is never erased, or made an estimate again", move_forward)
     proved require kept_order
+
+    are_open = loads.all_changes(before.loads, (_, was, now) => {
+      (some(earlier), some(later)) = (was, now) else return true
+      is_changed_openly(opened(earlier), opened(later))
+    })
+
+    kept_record = tx.keeps_rule("a load's record is never changed quietly", are_open)
+    proved require kept_record
 
     has_owners = loads.all_changes(before.loads, (key, _, _) => after.has_all_owners(key.0))
       and fields.all_changes(before.fields, (id, _, _) => after.has_all_owners(id))
@@ -111,6 +129,11 @@ fn State.status_of(self, field_id: Str, number: Int) -> load.Status? {
 
 fn State.is_boss_of(self, user_id: Str, field_id: Str) -> Bool {
   @fields.get(field_id)?.owner == user_id
+}
+
+fn State.has_load_out(self, user_id: Str, field_id: Str) -> Bool {
+  hauled = @loads_for(private_rows.read_as(field_id))
+  hauled.any(it => it.status is :on_road and it.taken_by == user_id)
 }
 
 // A driver changes only a field's stage, and `may_move_stage` says when.
@@ -168,6 +191,15 @@ fn is_steered(before: State, after: State, field_id: Str, added: Load) -> Bool {
 table may_become(was: load.Status, now: load.Status) -> Bool {
   :on_road or :weighed | :weighed or :canceled => true
   _                    | _                     => false
+}
+
+// Who took a load, and when, never changes. Its figures change only by a ticket, and any ticket but
+// its first is marked as a correction.
+fn is_changed_openly(was: Load, now: Load) -> Bool {
+  if now.status is :canceled { return now == Load { ..was, status: :canceled } }
+  is_corrected = was.is_corrected or was.status is :weighed
+  now
+    == Load { ..was, status: now.status, portions: now.portions, ticket: now.ticket, is_corrected }
 }
 
 fn State.has_all_owners(self, field_id: Str) -> Bool {

@@ -17,6 +17,13 @@ fn one_load_out() -> State {
   before
 }
 
+// The same, once load 1 has been weighed.
+fn one_load_in() -> State {
+  var before = one_load_out()
+  before.set_status(:weighed)
+  before
+}
+
 // Returns the name of the first rule that `user_id` would break by this edit.
 fn rule_broken(before: State, user_id: Str, role: Int = 0, make_edit: fn(edit State)) -> Text? {
   var after = copy before, tx = saved_state.fake_tx(user_id, Moment.epoch(), role)
@@ -43,8 +50,12 @@ fn on_road(number: Int, taken_by: Str, share_id: Int) -> Load {
   Load { number, taken_by, driver: "Someone", taken_at: Moment.epoch(), status: :on_road, portions }
 }
 
+fn rule_against(user_id: Str, before: State, saved: Load) -> Text? {
+  rule_broken(before, user_id, current => current.put_load("north", saved))
+}
+
 fn may_save(user_id: Str, saved: Load) -> Bool {
-  is_allowed(user_id, current => current.put_load("north", saved))
+  rule_against(user_id, one_load_out(), saved) is none
 }
 
 test "only staff can set someone else's name" {
@@ -85,8 +96,9 @@ test "only the boss can change a field's terms" {
 }
 
 test "only its driver or the boss can enter or change a load" {
-  expect may_save("bo", on_road(2, "bo", cys_share))
-  expect not may_save("bo", on_road(2, "ann", cys_share))
+  expect rule_against("bo", one_load_in(), on_road(2, "bo", cys_share)) is none
+  expect rule_against("bo", one_load_in(), on_road(2, "ann", cys_share))
+    == "only its driver or the boss can enter or change a load"
   expect not may_save("cy", on_road(2, "cy", cys_share))
 
   weighed = Load { ..on_road(1, "bo", toms_share), status: :weighed }
@@ -150,12 +162,10 @@ fn State.set_status(edit self, status: load.Status) {
 const stage_rule = "a driver finishes or reopens a field only by its last load"
 
 test "a driver finishes a field only by taking its last load" {
-  var weighed = one_load_out()
-  weighed.set_status(:weighed)
   portions: List<Portion> = [Portion { share_id: cys_share, pounds: 20_000 }]
   last = Load { ..on_road(2, "bo", cys_share), portions }
   status = each(load.Status.on_road, :weighed)
-  broken = rule_broken(weighed, "bo", current => {
+  broken = rule_broken(one_load_in(), "bo", current => {
     current.set_stage(:ended_by_load(2))
     current.put_load("north", Load { ..last, status })
   })
@@ -193,9 +203,32 @@ test "a driver reopens a field only by canceling its last load, which always doe
 
 test "only the boss can cancel a weighed load" {
   expect is_allowed("bo", current => current.set_status(:canceled))
-  var weighed = one_load_out()
-  weighed.set_status(:weighed)
-  expect rule_broken(weighed, "ann", current => current.set_status(:canceled)) is none
-  expect rule_broken(weighed, "bo", current => current.set_status(:canceled))
+  expect rule_broken(one_load_in(), "ann", current => current.set_status(:canceled)) is none
+  expect rule_broken(one_load_in(), "bo", current => current.set_status(:canceled))
     == "only the boss can cancel a weighed load"
+}
+
+test "a driver with a load on the road adds no other, not even as a ticket" {
+  second = Load { ..on_road(2, "bo", cys_share), status: each(:on_road, :weighed) }
+  expect rule_against("bo", one_load_in(), second) is none
+  expect rule_against("bo", one_load_out(), second)
+    == "a driver with a load on the road adds no other"
+}
+
+test "a load's record is never changed quietly" {
+  saved = Load { ..on_road(1, "bo", toms_share), status: :weighed }
+  moved = Load { ..on_road(1, "bo", cys_share), status: :weighed }
+  corrected = Load { ..moved, is_corrected: true }
+  expect rule_against("bo", one_load_out(), moved) is none
+  expect rule_against("bo", one_load_in(), corrected) is none
+  for quiet in [
+    moved,
+    Load { ..saved, ticket: "A7" },
+    Load { ..moved, status: :canceled },
+    Load { ..corrected, taken_by: "ann" },
+    Load { ..corrected, driver: "Gus" },
+    Load { ..corrected, taken_at: Moment.epoch() + 1h },
+  ] {
+    expect rule_against("ann", one_load_in(), quiet) == "a load's record is never changed quietly"
+  }
 }
