@@ -29,17 +29,37 @@ pub fn of(field: Field, saved: Load) -> Ticket {
   }
 }
 
+// What the claims mean by the pounds that a ticket has under one owner's name.
+pub spec fn Ticket.pounds_under(self, share_id: Int) -> Int {
+  match @under {
+    some(named) => if named == share_id { @pounds } else { 0 }
+    none => on_lines(@split, share_id)
+  }
+}
+
+spec fn on_lines(lines: [SplitLine], share_id: Int) -> Int {
+  lines.sum(line => if line.share_id == share_id { line.pounds } else { 0 })
+}
+
 pub fn Ticket.portions(self, field: Field) -> List<Portion> {
   // The owners are credited with exactly the ticket's weight.
   claim if succeeds { result.sum(portion => portion.pounds) == @pounds }
 
+  // Each is credited with what the ticket has under their name, and it names only owners.
+  claim if succeeds {
+    every share_id: Int { load.under(result, share_id) == @pounds_under(share_id) }
+  }
+
+  claim if succeeds {
+    every portion in result { field.has_share(portion.share_id) }
+  }
+
+  claim if @under is some(share_id) and field.has_share(share_id) { succeeds }
+
   portions: List<Portion> = if @under is some(share_id) {
     [Portion { share_id, pounds: @pounds }]
   } else {
-    @split.filter_map(line => Portion {
-      share_id: line.share_id,
-      pounds: try Weight.of(line.pounds),
-    })
+    split_portions(@split)
   }
 
   total = portions.sum(portion => portion.pounds)
@@ -49,9 +69,29 @@ pub fn Ticket.portions(self, field: Field) -> List<Portion> {
     )
   }
 
-  owners_named = field.shares.count(share => portions.any(it => it.share_id == share.id))
-  if owners_named != portions.size {
+  names_owners_once = portions.all(portion => {
+    field.has_share(portion.share_id) and portions.count(it => it.share_id == portion.share_id) == 1
+  })
+
+  if not names_owners_once {
     fail calls.invalid("The field's owners have changed. Check the names, and try again.")
+  }
+
+  portions
+}
+
+// Leaves out the owners who got nothing.
+fn split_portions(lines: [SplitLine]) -> List<Portion> {
+  claim every share_id: Int { load.under(result, share_id) == on_lines(lines, share_id) }
+
+  var portions = List<Portion>()
+  for done, line in lines {
+    invariant every share_id: Int {
+      load.under(portions, share_id) == on_lines(lines[..done], share_id)
+    }
+
+    pounds = Weight.of(line.pounds) else continue
+    portions.push(Portion { share_id: line.share_id, pounds })
   }
 
   portions

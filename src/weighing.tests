@@ -118,6 +118,9 @@ test "a split ticket has to add up, and a ticket has to name the field's owners"
       and e.message == "The owners' pounds add up to 40,000, but the net weight is 41,000."
     expect bo.send(Server.weighing.weigh(id, 1, Ticket { pounds: 40_000, under: 99 })) fails e
       and e.message.starts_with("The field's owners have changed.")
+    twice = Ticket { pounds: 80_000, under: none, split: split + split }
+    expect bo.send(Server.weighing.weigh(id, 1, twice)) fails e
+      and e.message.starts_with("The field's owners have changed.")
     bo.send(Server.weighing.weigh(id, 1, Ticket { pounds: 40_000, under: none, split }))
     expect totals(bo, id) == [30_000, 10_000]
   })
