@@ -132,6 +132,7 @@ pub fn Viewer.load_to(self, db: State, number: Int, action: LoadAction) -> Load 
   stored = db.loads.get((@field_id(), number)) else fail calls.not_found("There's no such load.")
   saved = stored.read(@reader) else panic("a load is private to its own field")
   if saved.number != number { panic("a load is saved under its own number") }
+  if not (1 <= number <= db.load_count(@field_id())) { panic("loads are numbered in order") }
   if @refusal(saved, action) is some(reason) { fail calls.forbidden(reason) }
   saved
 }

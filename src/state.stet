@@ -1,5 +1,6 @@
 // What the server saves. Rows are held in memory, and each change is synced to a log on disk before
 // the reply is sent.
+part contents
 part rules
 
 import server/members
@@ -98,8 +99,10 @@ pub fn State.load_with_ticket(self, field_id: Str, ticket: Str) -> Int? {
   number
 }
 
+pub fn State.load_count(self, field_id: Str) -> Int { @loads.count_under(field_id) }
+
 pub fn State.next_load_number(self, field_id: Str) -> Int {
-  number = @loads.count_under(field_id) + 1
+  number = @load_count(field_id) + 1
   if @loads.has((field_id, number)) { panic("loads are numbered in order, and never removed") }
   number
 }

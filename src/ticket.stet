@@ -37,6 +37,13 @@ pub spec fn Ticket.pounds_under(self, share_id: Int) -> Int {
   }
 }
 
+// Whether `saved` is weighed, and has just what this ticket says.
+pub spec fn Ticket.is_on(self, saved: Load) -> Bool {
+  saved.status is :weighed and saved.ticket == @number and every share_id: Int {
+    load.under(saved.portions, share_id) == @pounds_under(share_id)
+  }
+}
+
 spec fn on_lines(lines: [SplitLine], share_id: Int) -> Int {
   lines.sum(line => if line.share_id == share_id { line.pounds } else { 0 })
 }

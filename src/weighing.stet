@@ -10,9 +10,43 @@ import ./state { Name, State }
 import ./ticket { Ticket }
 
 export mutation weigh(user: User, edit db: State, id: Text, number: Int, entered: Ticket) {
+  // The ticket takes the place of the estimate, and no load is added beside it.
+  claim if succeeds {
+    (old db).load_at(id, number) is some(out)
+      and out.status is :on_road
+      and db.load_at(id, number) is some(weighed)
+      and weighed == out.weighed(weighed.portions, entered.number)
+      and entered.is_on(weighed)
+      and db.changed_only_load(old db, id, number)
+  }
+
+  // So nobody's total counts both.
+  claim if succeeds and (old db).load_at(id, number) is some(out) {
+    every share_id: Int {
+      db.total_at(id, share_id)
+        == (old db).total_at(id, share_id)
+          - load.under(out.portions, share_id)
+          + entered.pounds_under(share_id)
+    }
+  }
+
+  // Its driver or the boss is never refused a whole ticket that has an owner's name and a new
+  // number.
+  claim if (old db).field_at(id) is some(terms)
+      and (old db).load_at(id, number) is some(out)
+      and out.status is :on_road
+      and (old db).is_on_crew(user.id, id)
+      and (user.id == out.taken_by or (old db).boss_at(id) == user.id)
+      and entered.under is some(share_id)
+      and terms.has_share(share_id)
+      and (old db).load_with_ticket(id, entered.number) is none {
+    succeeds
+  }
+
   viewer = access.field_to_haul(db, user, id)
   saved = viewer.load_to(db, number, :weigh)
   db.put_load(id, with_ticket(db, viewer, saved, entered))
+  proof state.replacing_moves_totals(old db, db, id, number)
 }
 
 export mutation correct(
@@ -22,6 +56,15 @@ export mutation correct(
   number: Int,
   change: Edit<Ticket>,
 ) -> Ticket {
+  // The new ticket takes the place of the one that the person saw.
+  claim if succeeds {
+    (old db).field_at(id) is some(terms)
+      and (old db).load_at(id, number) is some(was)
+      and db.load_at(id, number) is some(now)
+      and change.over(ticket.of(terms, was)).is_on(now)
+      and db.changed_only_load(old db, id, number)
+  }
+
   viewer = access.field_to_haul(db, user, id)
   saved = viewer.load_to(db, number, :correct)
   corrected = with_ticket(db, viewer, saved, change.over(ticket.of(viewer.field, saved)))
@@ -38,11 +81,23 @@ export mutation add_missed(
   entered: Ticket,
   driver: Name? = none,
 ) {
+  spec number = (old db).load_count(id) + 1
+  claim if succeeds {
+    db.load_at(id, number) is some(added)
+      and entered.is_on(added)
+      and db.changed_only_load(old db, id, number)
+  }
+
   viewer = access.field_to_haul(db, user, id)
   db.put_load(id, with_ticket(db, viewer, hauling.new_load(db, viewer, tx.now, driver), entered))
 }
 
 export mutation cancel(user: User, edit db: State, id: Text, seen: Seen<ListedLoad>) {
+  claim if succeeds {
+    db.load_at(id, seen.value.number)?.status == :canceled
+      and db.changed_only_load(old db, id, seen.value.number)
+  }
+
   viewer = access.field_to_haul(db, user, id)
   saved = viewer.load_to(db, seen.value.number, :cancel)
   seen.check_unchanged(board.listed(viewer, saved))

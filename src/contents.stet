@@ -1,0 +1,55 @@
+// How the claims on queries and mutations speak of what's saved. None of this is ever run.
+part of state
+
+pub spec fn State.field_at(self, id: Str) -> Field? {
+  stored = try @fields.row(id)
+  try stored.read(private_rows.read_as(stored.owner))
+}
+
+pub spec fn State.boss_at(self, field_id: Str) -> Text? { @fields.row(field_id)?.owner }
+
+// Whether someone has an account, and is a field's boss or one of that boss's drivers.
+pub spec fn State.is_on_crew(self, user_id: Str, field_id: Str) -> Bool {
+  (some(own), some(boss)) = (@addresses.row(user_id), @boss_at(field_id)) else return false
+  user_id == boss or @drivers.row((boss, own)) is not none
+}
+
+pub spec fn State.load_at(self, field_id: Str, number: Int) -> Load? {
+  stored = try @loads.contents().get((field_id, number))
+  try stored.read(private_rows.read_as(field_id))
+}
+
+// What one saved load counts for under an owner's name.
+pub spec fn State.pounds_at(self, field_id: Str, number: Int, share_id: Int) -> Int {
+  saved = @load_at(field_id, number) else return 0
+  if saved.status is :canceled { 0 } else { load.under(saved.portions, share_id) }
+}
+
+// An owner's total, counting the trucks on the road.
+pub spec fn State.total_at(self, field_id: Str, share_id: Int) -> Int {
+  range_list(0, @load_count(field_id)).sum(i => @pounds_at(field_id, i + 1, share_id))
+}
+
+// Whether no other load has been added, changed or removed since `was`.
+pub spec fn State.changed_only_load(self, was: State, field_id: Str, number: Int) -> Bool {
+  @loads.differs_only_at(was.loads, (field_id, number))
+}
+
+// Saving a load over another changes each total by just the difference between the two.
+pub proof fn replacing_moves_totals(was: State, now: State, id: Str, number: Int) {
+  require now.changed_only_load(was, id, number)
+  require 1 <= number <= was.load_count(id)
+  require was.load_at(id, number) is not none and now.load_at(id, number) is not none
+  claim every share_id: Int {
+    now.total_at(id, share_id) - was.total_at(id, share_id)
+      == now.pounds_at(id, number, share_id) - was.pounds_at(id, number, share_id)
+  } by {
+    prove now.load_count(id) == was.load_count(id)
+    sum_differs_at(
+      range_list(0, was.load_count(id)),
+      number - 1,
+      i => now.pounds_at(id, i + 1, share_id),
+      i => was.pounds_at(id, i + 1, share_id),
+    )
+  }
+}
