@@ -29,8 +29,19 @@ pub data Board {
 }
 
 export query get(user: User, db: State, id: Text) -> Board {
+  // So the next name is the one that hauling.take_next would save.
+  claim if succeeds {
+    db.field_at(id) is some(terms) and result.field.shows(terms, db.loads_at(id))
+  }
+
+  // These are the totals that the claims in weighing.stet are about.
+  claim if succeeds {
+    every owner in result.field.owners { owner.stake.pounds == db.total_at(id, owner.id) }
+  }
+
   viewer = access.field_to_see(db, user, id)
   loads = viewer.loads(db)
+  proof state.listed_loads_add_up(db, id, loads)
   is_free = viewer.may_haul() and viewer.load_to_weigh_first(loads) is none
   Board {
     field: fields.summarize(db, viewer, loads),

@@ -19,6 +19,10 @@ pub spec fn State.load_at(self, field_id: Str, number: Int) -> Load? {
   try stored.read(private_rows.read_as(field_id))
 }
 
+pub spec fn State.loads_at(self, field_id: Str) -> [Load] {
+  @loads_for(private_rows.read_as(field_id))
+}
+
 // What one saved load counts for under an owner's name.
 pub spec fn State.pounds_at(self, field_id: Str, number: Int, share_id: Int) -> Int {
   saved = @load_at(field_id, number) else return 0
@@ -51,5 +55,14 @@ pub proof fn replacing_moves_totals(was: State, now: State, id: Str, number: Int
       i => now.pounds_at(id, i + 1, share_id),
       i => was.pounds_at(id, i + 1, share_id),
     )
+  }
+}
+
+// Adding up the list that the code reads gives the totals of what's saved.
+pub proof fn listed_loads_add_up(saved: State, id: Str, loads: [Load]) {
+  require loads.size == saved.load_count(id)
+  require every i in 0..loads.size { saved.load_at(id, i + 1) == loads[i] }
+  claim every share_id: Int {
+    load.credited(loads, share_id) == saved.total_at(id, share_id)
   }
 }

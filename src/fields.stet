@@ -4,6 +4,7 @@ import ../share/crops { Crop }
 import ../share/dividing { Stake }
 import ../share/fractions
 import ./access { Viewer }
+import ./field { Field }
 import ./load { Load }
 import ./state { State }
 
@@ -34,12 +35,39 @@ pub data Summary {
   may_manage: Bool,
 }
 
+// What the claims mean by a summary that's true of a field and its loads.
+pub spec fn Summary.shows(self, terms: Field, loads: [Load]) -> Bool {
+  are_standings(@owners, terms, loads)
+    and @owners.get(@next_owner)?.id == load.next_share_id(terms, loads)
+    and @is_finished == (terms.stage is not :cutting)
+}
+
+spec fn are_standings(owners: [Owner], terms: Field, loads: [Load]) -> Bool {
+  (total, whole) = (owners.sum(it => it.stake.pounds), terms.shares.sum(it => it.parts))
+  owners.size == terms.shares.size and every i, owner in owners {
+    share = terms.shares[i]
+    (owner.id, owner.name, owner.deliver_to) == (share.id, share.name, share.deliver_to)
+      and owner.stake.parts == share.parts
+      and owner.stake.pounds == load.credited(loads, share.id)
+      and owner.weighed == load.credited(loads.filter(it => it.status is :weighed), share.id)
+      and (owner.fair_share * whole - total * share.parts).abs() < whole
+  }
+}
+
 // Gives the newest first.
 export query list(user: User, db: State) -> List<Summary> {
+  claim if succeeds {
+    every summary in result {
+      db.field_at(summary.id) is some(terms) and summary.shows(terms, db.loads_at(summary.id))
+    }
+  }
+
   access.visible_fields(db, user).map(viewer => summarize(db, viewer, viewer.loads(db)))
 }
 
 pub fn summarize(db: State, viewer: Viewer, loads: [Load]) -> Summary {
+  claim result.id == viewer.field_id() and result.shows(viewer.field, loads)
+
   owners = standings(viewer, loads)
   Summary {
     id: viewer.field_id(),
@@ -58,6 +86,8 @@ pub fn summarize(db: State, viewer: Viewer, loads: [Load]) -> Summary {
 }
 
 fn standings(viewer: Viewer, loads: [Load]) -> List<Owner> {
+  claim are_standings(result, viewer.field, loads)
+
   field = viewer.field
   counted = load.stakes(field, loads)
   weighed = load.stakes(field, loads.filter(it => it.status is :weighed))

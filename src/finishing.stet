@@ -14,6 +14,19 @@ export mutation take_last(
   estimate: Weight,
   driver: Name? = none,
 ) {
+  // One load is added, at the driver's estimate, and it ends the field. The rules say how it's
+  // split.
+  spec number = (old db).load_count(id) + 1
+  claim if succeeds {
+    db.load_at(id, number) is some(taken)
+      and taken.status is :on_road
+      and taken.portions.sum(portion => portion.pounds) == estimate
+      and db.field_at(id)?.stage == :ended_by_load(taken.number)
+      and db.changed_only_load(old db, id, number)
+  }
+
+  claim if driver is none { succeeds == hauling.may_take(old db, user.id, id) }
+
   viewer = access.field_to_haul(db, user, id)
   hauling.check_is_cutting(viewer.field)
   portions = load.last_portions(viewer.field, viewer.loads(db), estimate)

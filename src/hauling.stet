@@ -16,12 +16,36 @@ export mutation take_next(
   estimate: Weight,
   driver: Name? = none,
 ) -> Int {
+  // One load is added, at the driver's estimate and under the name that they're told.
+  spec number = (old db).load_count(id) + 1
+  claim if succeeds {
+    db.load_at(id, number) is some(taken)
+      and taken.status is :on_road
+      and taken.portions == [Portion { share_id: result, pounds: estimate }]
+      and db.changed_only_load(old db, id, number)
+  }
+
+  claim if succeeds {
+    (old db).field_at(id) is some(terms)
+      and result == load.next_share_id(terms, (old db).loads_at(id))
+  }
+
+  claim if driver is none { succeeds == may_take(old db, user.id, id) }
+
   viewer = access.field_to_haul(db, user, id)
   check_is_cutting(viewer.field)
   share_id = load.next_share_id(viewer.field, viewer.loads(db))
   portions: List<Portion> = [Portion { share_id, pounds: estimate }]
   db.put_load(id, Load { ..new_load(db, viewer, tx.now, driver), portions })
   share_id
+}
+
+// What the claims mean by someone who may take a load now.
+pub spec fn may_take(db: State, user_id: Str, id: Str) -> Bool {
+  db.is_on_crew(user_id, id)
+    and db.field_at(id)?.stage == :cutting
+    and (db.boss_at(id) == user_id
+      or not db.loads_at(id).any(it => it.status is :on_road and it.taken_by == user_id))
 }
 
 pub fn check_is_cutting(field: Field) {
