@@ -39,6 +39,26 @@ export query get(user: User, db: State, id: Text) -> Board {
     every owner in result.field.owners { owner.stake.pounds == db.total_at(id, owner.id) }
   }
 
+  // Each load is listed as it's saved.
+  claim if succeeds {
+    result.loads.size == db.load_count(id) and every i, shown in result.loads {
+      db.load_at(id, i + 1) is some(saved)
+        and (shown.number, shown.status, shown.portions)
+          == (saved.number, saved.status, saved.portions)
+        and shown.ticket.pounds == saved.portions.sum(portion => portion.pounds)
+    }
+  }
+
+  // The page takes a load out of the totals before it splits it, which leaves just the others.
+  claim if succeeds {
+    every i, shown in result.loads {
+      every owner in result.field.owners {
+        in_load = if shown.status is :canceled { 0 } else { load.under(shown.portions, owner.id) }
+        owner.stake.pounds - in_load == load.credited(db.loads_at(id).without(i), owner.id)
+      }
+    }
+  }
+
   viewer = access.field_to_see(db, user, id)
   loads = viewer.loads(db)
   proof state.listed_loads_add_up(db, id, loads)

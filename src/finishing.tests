@@ -153,3 +153,21 @@ test "a reload quotes a split's weight, and a canceled last load doesn't leave i
     expect not tab.is_checked("This is the field's last load, so split it")
   })
 }
+
+test "if an earlier ticket differs from its estimate, owners see how to rewrite the split one"
+    with test_tabs {
+  play(() => {
+    Harvest { bo, cy, lena, id, .. } = start_harvest()
+    _ = bo.send(Server.hauling.take_next(id, 50_000))
+    cy.send(Server.finishing.take_last(id, 40_000))
+    cy.send(Server.weighing.weigh(id, 2, load_of(cy, id, 2).ticket))
+    tab = lena.open_tab("/fields/{id}")
+    expect tab.is_visible("Load 2 was split just as it should be.")
+    expect tab.texts(css(".last-load strong")) == ["10,000 lb", "30,000 lb"]
+
+    bo.send(Server.weighing.weigh(id, 1, Ticket { pounds: 44_000, under: toms_share }))
+    tab.reload()
+    expect tab.is_visible("To even up, ask the elevator to rewrite load 2 like this.")
+    expect tab.texts(css(".last-load strong")) == ["12,000 lb", "28,000 lb"]
+  })
+}

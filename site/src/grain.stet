@@ -22,12 +22,27 @@ pub fn name_of(field: Summary, share_id: Int) -> Text {
   field.owners.first_where(owner => owner.id == share_id)?.name else "A former owner"
 }
 
+// What this load adds to the owner's total.
 pub fn pounds_for(owner: Owner, load: ListedLoad) -> Int {
-  load.portions.first_where(portion => portion.share_id == owner.id)?.pounds else 0
+  if load.status is :canceled { return 0 }
+  load.portions.sum(portion => if portion.share_id == owner.id { portion.pounds } else { 0 })
 }
 
-// What each owner has apart from `load`, which mustn't be a canceled one.
+// What each owner has apart from `load`.
 pub fn stakes_without(field: Summary, load: read ListedLoad?) -> List<Stake> {
+  claim result.size == field.owners.size
+  claim every i, owner in field.owners { result[i].parts == owner.stake.parts }
+
+  // A claim on board.get says that this difference is the total of all the other loads.
+  claim every i, owner in field.owners {
+    if load is some(listed) and listed.status is :on_road | :weighed {
+      theirs = listed.portions.filter(portion => portion.share_id == owner.id)
+      result[i].pounds == owner.stake.pounds - theirs.sum(portion => portion.pounds)
+    } else {
+      result[i].pounds == owner.stake.pounds
+    }
+  }
+
   field.owners.map(owner => {
     in_load = if load is some(counted) { pounds_for(owner, counted) } else { 0 }
     Stake { ..owner.stake, pounds: owner.stake.pounds - in_load }
