@@ -30,3 +30,12 @@ test "a share that's written out reads back the same" (a: u16, b: u16) {
   (parts, whole) = (Int(a) + 1, Int(a) + 1 + b)
   expect parse(written(parts, whole)) is some(share) and share.top * whole == parts * share.bottom
 }
+
+test "every percentage is read exactly, and reads back once it's written out" {
+  for hundredths in 1..=100_00 {
+    share =
+      parse("{hundredths / 100}.{(hundredths % 100).zero_pad(2)}%") else panic("that's a share")
+    expect share.top * 100_00 == hundredths * share.bottom
+    expect parse(written(hundredths, 100_00)) == share
+  }
+}

@@ -21,6 +21,21 @@ pub data OwnerDetails {
 
 pub data Details { name: Name, crop: Crop, usual_load: Weight, owners: List<OwnerDetails> }
 
+// What the claims mean by a field that's just as the boss typed it.
+spec fn is_as_typed(saved: Field, entered: Details) -> Bool {
+  (saved.name, saved.crop, saved.usual_load) == (entered.name, entered.crop, entered.usual_load)
+    and are_as_typed(saved.shares, entered.owners)
+}
+
+spec fn are_as_typed(shares: [Share], owners: [OwnerDetails]) -> Bool {
+  shares.size == owners.size and every i, owner in owners {
+    share = shares[i]
+    (share.id, share.name, share.deliver_to) == (owner.id, owner.name, owner.deliver_to)
+      and share.address == owner.email.map(email => address.of(email))
+      and fractions.means(owner.share, share.parts, shares.sum(it => it.parts))
+  }
+}
+
 export query details(user: User, db: State, id: Text) -> Details {
   details_of(access.field_to_manage(db, user, id).field)
 }
@@ -32,6 +47,10 @@ export query model(user: User, db: State, id: Text?) -> Details? {
 }
 
 export mutation add(user: User, edit db: State, edit tx: Tx, entered: Details) -> Text {
+  claim if succeeds {
+    db.field_at(result) is some(saved) and is_as_typed(saved, entered) and saved.stage is :cutting
+  }
+
   access.check_runs_a_crew(db, user)
   id = tx.new_id()
   db.fields.insert(id, Private(user.id, field_from(entered)))
@@ -39,6 +58,13 @@ export mutation add(user: User, edit db: State, edit tx: Tx, entered: Details) -
 }
 
 export mutation update(user: User, edit db: State, id: Text, change: Edit<Details>) -> Details {
+  claim if succeeds {
+    (old db).field_at(id) is some(was)
+      and db.field_at(id) is some(saved)
+      and is_as_typed(saved, change.over(details_of(was)))
+      and saved.stage == was.stage
+  }
+
   viewer = access.field_to_manage(db, user, id)
   edited = field_from(change.over(details_of(viewer.field)))
   check_no_grain_is_stranded(viewer.field, edited, viewer.loads(db))
@@ -84,9 +110,15 @@ fn field_from(entered: Details) -> Field {
 }
 
 fn shares_from(owners: [OwnerDetails]) -> List<Share> {
+  claim if succeeds { are_as_typed(result, owners) }
+
   check_owners(owners)
   typed = owners.map(owner => fractions.parse(owner.share) else panic("its type says it's a share"))
   parts = fractions.to_parts(typed) catch misfit { fail calls.invalid(misfit.message()) }
+  prove every i in 0..owners.size { fractions.means(owners[i].share, parts[i], parts.sum()) } by {
+    fractions.means_equal_fractions(owners[i].share, typed[i], parts[i], parts.sum())
+  }
+
   List.filled_by(owners.size, i => Share {
     id: owners[i].id,
     name: owners[i].name,
