@@ -56,6 +56,13 @@ pub fn field_to_see(db: State, user: User, id: Str) -> Viewer {
           or any share in result.field.shares { share.address == own }))
   }
 
+  // All of those are let in, and none with a higher role than their own.
+  claim succeeds == db.may_see(user.id, id)
+  claim if succeeds {
+    result.may_haul() == db.is_on_crew(user.id, id)
+      and result.may_manage() == (db.boss_at(id) == user.id)
+  }
+
   missing = calls.not_found("There's no such field, or it isn't shared with you.")
   stored = db.fields.get(id) else fail missing
   saved = stored.read(private_rows.read_as(stored.owner)) else fail missing

@@ -49,6 +49,27 @@ test "an owner can't tell what's hauled from a field in which they have no share
   })
 }
 
+test "an outsider can't tell whether a field exists, even with its id" with scenarios {
+  set_time_limit(5m)
+  two_worlds.run(play, worlds => {
+    Harvest { ann, lena, id, .. } = start_harvest()
+    lena.send(Server.crews.start("Lena's"))
+    _ = ann.send(Server.hauling.take_next(id, 50_000))
+    other = ann.send(Server.field_setup.add(owned_by("max")))
+    _ = worlds.secretly(
+      owner: ann,
+      outsiders: [lena, signed_in("admin"), anonymous()],
+      () => ann.post_call(Server.field_setup.delete(other, Seen.of(owned_by("max")))),
+    )
+
+    seen = load_of(lena, id, 1)
+    _ = lena.post_call(Server.weighing.cancel(other, Seen.of(seen)))
+    _ = lena.post_call(Server.weighing.correct(other, 1, Edit.of(seen.ticket, seen.ticket)))
+    _ = lena.post_call(Server.weighing.add_missed(other, seen.ticket))
+    _ = lena.post_call(Server.field_setup.update(other, Edit.of(owned_by("max"), north_quarter())))
+  })
+}
+
 test "only the boss can tell what an owner's email address is" with scenarios {
   set_time_limit(5m)
   two_worlds.run(play, worlds => {

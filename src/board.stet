@@ -29,7 +29,9 @@ pub data Board {
 }
 
 export query get(user: User, db: State, id: Text) -> Board {
-  // So the next name is the one that hauling.take_next would save.
+  claim succeeds == db.may_see(user.id, id)
+
+  // This makes the next name the one that hauling.take_next would save.
   claim if succeeds {
     db.field_at(id) is some(terms) and result.field.shows(terms, db.loads_at(id))
   }

@@ -14,6 +14,11 @@ pub spec fn State.is_on_crew(self, user_id: Str, field_id: Str) -> Bool {
   user_id == boss or @drivers.row((boss, own)) is not none
 }
 
+pub spec fn State.may_see(self, user_id: Str, field_id: Str) -> Bool {
+  (some(own), some(terms)) = (@addresses.row(user_id), @field_at(field_id)) else return false
+  @is_on_crew(user_id, field_id) or any share in terms.shares { share.address == own }
+}
+
 pub spec fn State.load_at(self, field_id: Str, number: Int) -> Load? {
   stored = try @loads.contents().get((field_id, number))
   try stored.read(private_rows.read_as(field_id))

@@ -37,11 +37,16 @@ spec fn are_as_typed(shares: [Share], owners: [OwnerDetails]) -> Bool {
 }
 
 export query details(user: User, db: State, id: Text) -> Details {
+  // These have the owners' email addresses.
+  claim if succeeds { db.boss_at(id) == user.id }
+
   details_of(access.field_to_manage(db, user, id).field)
 }
 
 // The field that a new one is to be like, if there is one.
 export query model(user: User, db: State, id: Text?) -> Details? {
+  claim if succeeds and id is some(asked) { db.boss_at(asked) == user.id }
+
   access.check_runs_a_crew(db, user)
   details_of(access.field_to_manage(db, user, try id).field)
 }

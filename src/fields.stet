@@ -58,7 +58,9 @@ spec fn are_standings(owners: [Owner], terms: Field, loads: [Load]) -> Bool {
 export query list(user: User, db: State) -> List<Summary> {
   claim if succeeds {
     every summary in result {
-      db.field_at(summary.id) is some(terms) and summary.shows(terms, db.loads_at(summary.id))
+      db.may_see(user.id, summary.id)
+        and db.field_at(summary.id) is some(terms)
+        and summary.shows(terms, db.loads_at(summary.id))
     }
   }
 
