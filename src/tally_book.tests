@@ -1,0 +1,255 @@
+// Plays generated days on the server and in a plain tally book, which is written from NOTES.md and
+// calls none of the server's code. They have to agree on what's refused, and on what everyone sees.
+import calls { Edit, Seen }
+import server/scenarios { TestClient, kill, start }
+import ./board
+import ./crews
+import ./field_setup
+import ./finishing
+import ./harvest { Harvest, lenas_share, load_of, north_quarter, start_harvest, toms_share }
+import ./hauling
+import ./load { Status }
+import ./main { play }
+import ./ticket { SplitLine, Ticket }
+import ./weighing
+
+type Person = ann | bo | cy | lena
+
+table Truck | pounds: Int {
+  pickup    | 1_001
+  tandem    | 31_180
+  semi      | 54_000
+}
+
+table Lease | toms: Int | lenas: Int {
+  thirds    | 2         | 1
+  halves    | 1         | 1
+  fifths    | 2         | 3
+}
+
+table Stamp   | text: Str | id: Int {
+  blank       | ""        | 0
+  first       | "A7"      | 1
+  first_again | " a7"     | 1
+  second      | "B2"      | 2
+}
+
+type Names = tom | lena | both
+data Slip { truck: Truck, names: Names, stamp: Stamp }
+
+// A u8 picks a load, counting back from the newest.
+type Action =
+  | take_next(Truck)
+  | take_last(Truck)
+  | weigh(u8, Slip)
+  | correct(u8, Slip)
+  | add_missed(Slip)
+  | cancel(u8)
+  | set_finished(Bool)
+  | set_lease(Lease)
+
+// ## The book
+
+data Line {
+  by: Person,
+  status: Status,
+  tom: Int,
+  lena: Int,
+  stamp: Stamp = :blank,
+  is_corrected: Bool = false,
+}
+
+data Book {
+  lines: List<Line> = [],
+  lease: Lease = :thirds,
+  is_finished: Bool = false,
+  ended_by: Int? = none,
+}
+
+fn Slip.line(self, by: Person) -> Line {
+  tom = match @names {
+    :tom => @truck.pounds
+    :lena => 0
+    :both => 400
+  }
+
+  Line { by, status: :weighed, tom, lena: @truck.pounds - tom, stamp: @stamp }
+}
+
+fn Book.totals(self, statuses: [Status]) -> List<Int> {
+  counted = @lines.filter(line => statuses.has(line.status))
+  [counted.sum(line => line.tom), counted.sum(line => line.lena)]
+}
+
+fn Book.is_toms_turn(self) -> Bool {
+  has = @totals([:on_road, :weighed])
+  ahead = has[0] * @lease.lenas - has[1] * @lease.toms
+  ahead < 0 or (ahead == 0 and @lease.toms >= @lease.lenas)
+}
+
+fn Book.toms_part_of_last(self, pounds: Int) -> Int {
+  (has, whole) = (@totals([:on_road, :weighed]), @lease.toms + @lease.lenas)
+  due = (2 * (has.sum() + pounds) * @lease.toms + whole) / (2 * whole)
+  (due - has[0]).clamp(0, pounds)
+}
+
+fn Book.number(self, pick: u8) -> Int { @lines.size - Int(pick) % @lines.size }
+
+fn Book.may_add(self, who: Person) -> Bool {
+  who is :ann or (who is not :lena and not @lines.any(it => it.by == who and it.status is :on_road))
+}
+
+fn Book.is_new(self, stamp: Stamp, number: Int) -> Bool {
+  holder = @lines.find_where(it => it.stamp.id == stamp.id and it.status is not :canceled)
+  stamp is :blank or holder is none or holder == number - 1
+}
+
+// A load's status, unless it isn't this person's to change.
+fn Book.status_for(self, who: Person, pick: u8) -> Status? {
+  line = @lines[@number(pick) - 1]
+  if who is :ann or who == line.by { line.status } else { none }
+}
+
+fn Book.allows(self, who: Person, action: Action) -> Bool {
+  match action {
+    :take_next(_) | :take_last(_) => @may_add(who) and not @is_finished
+    :weigh(pick, slip) => @status_for(who, pick) == :on_road and @is_new(slip.stamp, @number(pick))
+    :correct(pick, slip) =>
+      @status_for(who, pick) == :weighed and @is_new(slip.stamp, @number(pick))
+    :add_missed(slip) => @may_add(who) and @is_new(slip.stamp, @lines.size + 1)
+    :cancel(pick) =>
+      @status_for(who, pick) == :on_road or (who is :ann and @status_for(who, pick) == :weighed)
+    :set_finished(_) | :set_lease(_) => who is :ann
+  }
+}
+
+fn Book.send_out(edit self, by: Person, truck: Truck, tom: Int) {
+  @lines.push(Line { by, status: :on_road, tom, lena: truck.pounds - tom })
+}
+
+fn Book.record(edit self, who: Person, action: Action) {
+  match action {
+    :take_next(truck) => @send_out(who, truck, if @is_toms_turn() { truck.pounds } else { 0 })
+    :take_last(truck) => {
+      @send_out(who, truck, @toms_part_of_last(truck.pounds))
+      (@is_finished, @ended_by) = (true, some(@lines.size))
+    }
+    :weigh(pick, slip) | :correct(pick, slip) => {
+      at = @number(pick) - 1
+      (was, now) = (@lines[at], slip.line(@lines[at].by))
+      @lines[at] = Line { ..now, is_corrected: was.status is :weighed and was != now }
+    }
+    :add_missed(slip) => @lines.push(slip.line(who))
+    :cancel(pick) => {
+      number = @number(pick)
+      @lines[number - 1].status = :canceled
+      if @ended_by == number { (@is_finished, @ended_by) = (false, none) }
+    }
+    :set_finished(is_finished) => if is_finished != @is_finished {
+      (@is_finished, @ended_by) = (is_finished, none)
+    }
+    :set_lease(lease) => @lease = lease
+  }
+}
+
+fn Book.last_load(self) -> Int? {
+  if not @is_finished { return none }
+  @ended_by else ((try @lines.find_last_where(it => it.status is not :canceled)) + 1)
+}
+
+fn Book.estimate(self, who: Person) -> Int {
+  whole = @lines.filter(it => it.by == who and it.status is :weighed and min(it.tom, it.lena) == 0)
+  whole.last().map(it => it.tom + it.lena) else 50_000
+}
+
+// ## The server
+
+// This is filled in as the page's form does it.
+fn Slip.ticket(self) -> Ticket {
+  Line { tom, lena, .. } = @line(:ann)
+  split: List<SplitLine> = [
+    SplitLine { share_id: toms_share, pounds: tom },
+    SplitLine { share_id: lenas_share, pounds: lena },
+  ]
+  under: Int? = match @names {
+    :tom => toms_share
+    :lena => lenas_share
+    :both => none
+  }
+
+  Ticket { pounds: @truck.pounds, under, number: @stamp.text, split }
+}
+
+fn client(harvest: Harvest, who: Person) -> TestClient {
+  match who {
+    :ann => harvest.ann
+    :bo => harvest.bo
+    :cy => harvest.cy
+    :lena => harvest.lena
+  }
+}
+
+fn send(harvest: Harvest, book: Book, who: Person, action: Action) {
+  (person, id) = (client(harvest, who), harvest.id)
+  match action {
+    :take_next(truck) => {
+      given = person.send(Server.hauling.take_next(id, truck.pounds))
+      expect given == if book.is_toms_turn() { toms_share } else { lenas_share }
+    }
+    :take_last(truck) => person.send(Server.finishing.take_last(id, truck.pounds))
+    :weigh(pick, slip) => person.send(Server.weighing.weigh(id, book.number(pick), slip.ticket()))
+    :correct(pick, slip) => {
+      change = Edit.of(load_of(person, id, book.number(pick)).ticket, slip.ticket())
+      _ = person.send(Server.weighing.correct(id, book.number(pick), change))
+    }
+    :add_missed(slip) => person.send(Server.weighing.add_missed(id, slip.ticket()))
+    :cancel(pick) =>
+      person.send(Server.weighing.cancel(id, Seen.of(load_of(person, id, book.number(pick)))))
+    :set_finished(is_finished) => person.send(Server.finishing.set_finished(id, is_finished))
+    :set_lease(lease) => {
+      var edited = north_quarter()
+      edited.owners[0].share = "{lease.toms}/{lease.toms + lease.lenas}"
+      edited.owners[1].share = "{lease.lenas}/{lease.toms + lease.lenas}"
+      saved = harvest.ann.send(Server.field_setup.details(id))
+      _ = person.send(Server.field_setup.update(id, Edit.of(saved, edited)))
+    }
+  }
+}
+
+fn expect_same_screen(harvest: Harvest, book: Book, who: Person) {
+  shown = client(harvest, who).send(Server.board.get(harvest.id))
+  owners = shown.field.owners
+  expect owners.map(it => Int(it.stake.pounds)) == book.totals([:on_road, :weighed])
+  expect owners.map(it => it.weighed) == book.totals([:weighed])
+  expect owners[shown.field.next_owner].name == if book.is_toms_turn() { "Tom" } else { "Lena" }
+  expect shown.loads.map(it => (it.status, Int(it.ticket.pounds), it.is_corrected, it.is_yours))
+    == book.lines.map(it => (it.status, it.tom + it.lena, it.is_corrected, it.by == who))
+  expect (shown.field.is_finished, shown.last_load) == (book.is_finished, book.last_load())
+  expect shown.estimate == book.estimate(who)
+  expect shown.may_add_missed == book.may_add(who)
+  expect shown.may_take == book.allows(who, :take_next(:semi))
+}
+
+// Every day has 40 steps, since a short one seldom gets as far as a second ticket.
+test "the server agrees with a plain tally book" (day: [(Person, Action); 40]) with scenarios {
+  set_time_limit(2m)
+  play(() => {
+    harvest = start_harvest()
+    var book = Book {}
+    for (who, action) in day {
+      if book.lines.is_empty() and action is :weigh(_, _) | :correct(_, _) | :cancel(_) { continue }
+      if book.allows(who, action) {
+        send(harvest, book, who, action)
+        book.record(who, action)
+      } else {
+        expect send(harvest, book, who, action) fails e and e.kind is :forbidden | :invalid
+      }
+
+      expect_same_screen(harvest, book, who)
+    }
+
+    kill()
+    start([])
+    for who in Person.all { expect_same_screen(harvest, book, who) }
+  })
+}
