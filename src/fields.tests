@@ -1,8 +1,9 @@
 import test_tabs { css }
 import server/scenarios
+import ./crews
 import ./field_setup { Details }
 import ./finishing
-import ./harvest { Harvest, north_quarter, start_harvest, toms_share }
+import ./harvest { Harvest, load_of, north_quarter, start_harvest, toms_share }
 import ./hauling
 import ./main { play }
 import ./ticket { Ticket }
@@ -24,5 +25,33 @@ test "the first screen has each field's bushels, and what it's waiting for"
     expect tab.texts(css(".news > *")) == ["Next load: Lena", "14,000 lb to even up"]
     expect tab.texts(css(".badge")) == ["1 on the road"]
     expect bo.open_tab("/").is_visible("Enter your ticket")
+  })
+}
+
+test "a finished field isn't called even until its last ticket is in" with scenarios, test_tabs {
+  play(() => {
+    Harvest { bo, lena, id, .. } = start_harvest()
+    bo.send(Server.finishing.take_last(id, 30_000))
+    expect lena.open_tab("/").texts(css(".news > *")) == ["Waiting for tickets"]
+    bo.send(Server.weighing.weigh(id, 1, load_of(bo, id, 1).ticket))
+    expect lena.open_tab("/").texts(css(".news > *")) == ["Everyone is even"]
+  })
+}
+
+test "a driver who holds shares sees the field once, and only watches it after leaving"
+    with scenarios {
+  play(() => {
+    Harvest { ann, bo, .. } = start_harvest()
+    var own = Details { ..north_quarter(), name: "Bo's Eighty" }
+    for edit owner in own.owners { owner.email = "BO@example.com" }
+    id = ann.send(Server.field_setup.add(own))
+    expect bo.send(Server.fields.list()).map(it => it.name) == ["Bo's Eighty", "North Quarter"]
+    _ = bo.send(Server.hauling.take_next(id, 50_000))
+
+    bo.send(Server.crews.leave(bo.send(Server.crews.employers())[0].id))
+    expect bo.send(Server.fields.list()).map(it => it.name) == ["Bo's Eighty"]
+    weighing = Server.weighing.weigh(id, 1, Ticket { pounds: 42_000, under: toms_share })
+    expect bo.send(weighing) fails e and e.kind is :forbidden
+    ann.send(weighing)
   })
 }

@@ -103,6 +103,12 @@ test "only its driver or the boss can enter or change a load" {
 
   weighed = Load { ..on_road(1, "bo", toms_share), status: :weighed }
   expect may_save(each("ann", "bo"), weighed) and not may_save("cy", weighed)
+
+  var before = one_load_out()
+  anns = on_road(2, "ann", cys_share)
+  before.put_load("north", anns)
+  expect rule_against("bo", before, Load { ..anns, status: each(:weighed, :canceled) })
+    == "only its driver or the boss can enter or change a load"
 }
 
 test "the next load goes to the owner who is furthest below" {

@@ -91,3 +91,14 @@ test "the download has a row for each name on each ticket, and no estimates" wit
     ]
   })
 }
+
+test "a load's dialog closes if its driver cancels it meanwhile" with test_tabs {
+  play(() => {
+    Harvest { ann, cy, id, .. } = three_loads()
+    tab = ann.open_tab("/fields/{id}")
+    tab.click("Change load 3")
+    expect tab.is_visible("Save ticket")
+    cy.send(Server.weighing.cancel(id, Seen.of(load_of(cy, id, 3))))
+    expect scenarios.becomes_true(2s, () => not tab.is_visible("Close"))
+  })
+}
