@@ -136,6 +136,17 @@ table load_rules(role: Role, is_own: Bool, status: Status, action: LoadAction) -
 }
 
 pub fn Viewer.load_to(self, db: State, number: Int, action: LoadAction) -> Load {
+  claim if succeeds {
+    db.loads.row((@reader.owner, number)) is some(row)
+      and row.read(@reader) is some(found)
+      and identical(found, result)
+      and result.number == number
+  }
+
+  claim if succeeds {
+    @role is :boss or (@role is :driver and result.taken_by == @user_id)
+  }
+
   stored = db.loads.get((@field_id(), number)) else fail calls.not_found("There's no such load.")
   saved = stored.read(@reader) else panic("a load is private to its own field")
   if saved.number != number { panic("a load is saved under its own number") }

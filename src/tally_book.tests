@@ -3,7 +3,6 @@
 import calls { Edit, Seen }
 import server/scenarios { TestClient, kill, start }
 import ./board
-import ./crews
 import ./field_setup
 import ./finishing
 import ./harvest { Harvest, lenas_share, load_of, north_quarter, start_harvest, toms_share }
