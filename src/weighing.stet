@@ -9,11 +9,17 @@ import ./load { Load }
 import ./state { Name, State }
 import ./ticket { Ticket }
 
+// What the claims mean by a load's own driver, who is still on the crew, or the boss.
+spec fn may_change(db: State, user_id: Str, id: Str, hauled: Load) -> Bool {
+  db.is_on_crew(user_id, id) and (user_id == hauled.taken_by or db.boss_at(id) == user_id)
+}
+
 export mutation weigh(user: User, edit db: State, id: Text, number: Int, entered: Ticket) {
   // The ticket takes the place of the estimate, and no load is added beside it.
   claim if succeeds {
     (old db).load_at(id, number) is some(out)
       and out.status is :on_road
+      and may_change(old db, user.id, id, out)
       and db.load_at(id, number) is some(weighed)
       and weighed == out.weighed(weighed.portions, entered.number)
       and entered.is_on(weighed)
@@ -35,8 +41,7 @@ export mutation weigh(user: User, edit db: State, id: Text, number: Int, entered
   claim if (old db).field_at(id) is some(terms)
       and (old db).load_at(id, number) is some(out)
       and out.status is :on_road
-      and (old db).is_on_crew(user.id, id)
-      and (user.id == out.taken_by or (old db).boss_at(id) == user.id)
+      and may_change(old db, user.id, id, out)
       and entered.under is some(share_id)
       and terms.has_share(share_id)
       and (old db).load_with_ticket(id, entered.number) is none {
@@ -60,7 +65,11 @@ export mutation correct(
   claim if succeeds {
     (old db).field_at(id) is some(terms)
       and (old db).load_at(id, number) is some(was)
+      and was.status is :weighed
+      and may_change(old db, user.id, id, was)
       and db.load_at(id, number) is some(now)
+      and (now == was
+        or now == Load { ..was.weighed(now.portions, now.ticket), is_corrected: true })
       and change.over(ticket.of(terms, was)).is_on(now)
       and db.changed_only_load(old db, id, number)
   }
@@ -93,9 +102,25 @@ export mutation add_missed(
 }
 
 export mutation cancel(user: User, edit db: State, id: Text, seen: Seen<ListedLoad>) {
+  spec number = seen.value.number
   claim if succeeds {
-    db.load_at(id, seen.value.number)?.status == :canceled
-      and db.changed_only_load(old db, id, seen.value.number)
+    (old db).load_at(id, number) is some(was)
+      and may_change(old db, user.id, id, was)
+      and (was.status is :on_road or (was.status is :weighed and (old db).boss_at(id) == user.id))
+      and db.load_at(id, number) == Load { ..was, status: :canceled }
+      and db.changed_only_load(old db, id, number)
+  }
+
+  // The field is reopened if this load ended it, and is otherwise left alone.
+  claim if succeeds {
+    (old db).field_at(id) is some(terms)
+      and if terms.stage == :ended_by_load(number) {
+        db.field_at(id) == Field { ..terms, stage: :cutting }
+          and db.boss_at(id) == (old db).boss_at(id)
+          and db.fields.differs_only_at((old db).fields, id)
+      } else {
+        identical(db.fields, (old db).fields)
+      }
   }
 
   viewer = access.field_to_haul(db, user, id)
