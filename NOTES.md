@@ -13,7 +13,7 @@
 | Person | Sees | Does |
 |-|-|-|
 | A crew's boss | The crew, its fields, and the email addresses that they entered | Adds and removes drivers. Enters, edits, finishes and reopens fields. Takes loads, and weighs, corrects or cancels anyone's |
-| A driver | The fields of each crew that they drive for | Takes loads, weighs and corrects their own, and cancels their own until they're weighed |
+| A driver | The fields of each crew that they drive for | Takes loads, weighs and corrects their own, and cancels their own until they're weighed. Finishes or reopens a field only by taking or canceling its last load |
 | An owner | Only the fields in which they have a share | Changes nothing |
 | The site's admins and staff | Accounts, and no more fields than anyone else | Invite and disable accounts |
 | Anyone else | No field, nor whether one exists | May start a crew of their own |
@@ -23,8 +23,8 @@
 2. A real weight replaces its estimate. No load counts twice, and a weighed load never goes back to an estimate.
 3. A field's fractions add up to exactly the whole crop.
 4. Every pound that counts is under the name of one of the field's owners.
-5. Splitting the last load neither makes nor loses a pound, gives nothing to an owner who already has their share, and evens everyone up whenever one load can.
-6. No load is ever erased. A canceled one stays in the list, and counts for nobody.
+5. Splitting the last load neither makes nor loses a pound, gives nothing to an owner who already has their share, puts nobody over theirs, and evens everyone up whenever one load can.
+6. No load is ever erased, and who took it and when never changes. A canceled one stays in the list, and counts for nobody.
 7. Nobody takes a load from a finished field.
 
 ## Other rules that a user would notice

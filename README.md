@@ -12,29 +12,48 @@ A site needs no admin. If it has any, they and their staff manage accounts, and 
 
 ## What's proved
 For every change that the server can make:
-- A whole load is taken only under the name of the owner who is furthest below their fraction, counting trucks on the road, and so never for an owner who is over. The two exceptions are the last load, which is split, and a missed ticket, which is entered as it was written.
-- No load is taken from a finished field.
-- No load is erased, and none goes back to being an estimate.
-- Only the boss changes a crew or a field's terms, though a driver may leave. Only the boss or a load's own driver enters or changes it.
+- A whole load is taken only under the name of the owner who is furthest below their fraction, counting trucks on the road, and so never for an owner who is over. The load that finishes a field is taken with just the split that's due. A missed ticket isn't steered, but entered as it was written.
+- No load is taken from a finished field, and a driver who has a load on the road adds no other to that field.
+- No load is erased, none goes back to being an estimate, and who took it and when never changes. A ticket that's changed is marked as corrected.
+- Only the boss changes a crew or a field's terms, though a driver may leave. Only the boss or a load's own driver enters or changes it, and only the boss cancels it once it's weighed.
+- A driver finishes a field only by taking its last load, and reopens it only by canceling that load. Canceling the load that finished a field always reopens it.
 
-For the functions that work out the figures:
-- An owner's total counts each load once unless it's canceled, and weighing a load moves it by just the difference between ticket and estimate.
-- A ticket that's accepted credits exactly its net weight.
-- Fair shares add up to the crop, and each is within a pound of its exact fraction.
-- A last load's split adds up to that load, gives nothing to an owner who already has their share, and evens everyone up unless someone is past it.
+For what each request saves:
+- Taking a load adds just that one, at the driver's estimate, and a whole one is under the name that they're told. The boss, or a driver with no load out, isn't refused a load of their own from a field that's being cut.
+- Weighing puts the ticket in the estimate's place and touches no other load, so each owner's total moves by just the difference. The load's driver or the boss isn't refused a whole ticket under an owner's name, unless its number is found on another load.
+- A ticket that's weighed, corrected or added as missed credits exactly its net weight, and each name with the pounds that the ticket gives it.
+- A field is saved with the owners and exactly the fractions that the boss typed.
 
-No query can open a field or its loads without passing one check, which is proved to admit only the field's boss, that crew's drivers, and people whose address is on one of its shares.
+For the figures:
+- The next name that the server shows is the one that it would save, if nothing changed first.
+- The totals that it shows count each saved load once, unless it's canceled. Fair shares are each within a pound of the exact fraction.
+- A last load's split adds up to that load, gives nothing to an owner who already has their share, and puts nobody over. It evens everyone up unless someone is past their share, and then those who are short share it by how short they are, to within a pound.
+- When the page takes a load out of the totals in order to split it, what's left is the total of the other loads. Which load it picks is only tested.
+
+For who sees what:
+- No query can open a field or its loads without passing one check. That admits the field's boss, that crew's drivers and people whose address is on one of its shares, and nobody else. It lets only the crew haul, and only the boss fetch the form that has the owners' addresses.
+- Anyone else who asks to see a field is refused just as if it didn't exist, and it isn't in their list.
+
+### Where the proofs stop
+They cover requests that finish, and not ones that panic, which save nothing. They trust Stet's store, and that sign-in found the right person. They say nothing of rows that another release saved, or of how long a reply takes. On the page they cover the split's arithmetic, and not what's drawn or sent.
 
 ## What's only checked or tested
-The server checks on every change that each pound is under one of the field's owners, that a ticket's number isn't used twice, and that a person's address is the one that they sign in with.
+The server checks on every change that each pound is under one of the field's owners, that a ticket's number isn't used twice, that a person's address is the one that they sign in with, and that only staff set someone else's name.
 
-The rest is only tested. That includes reading fractions, that the right people are let in, that replies give away no counts or addresses, that what's entered is what's saved, that the split is given the right totals, and everything that the page shows. The tests have drivers acting at once, stale screens, lost replies, crashes, and 2,000 loads through the built server.
+The rest is only tested. That includes:
+- that other valid requests are accepted, such as a split ticket, a percentage, or shares that add up
+- writing shares back out for the edit form, and matching addresses and ticket numbers whatever their case
+- that a person's list has all of their fields, and that other replies and refused changes give away no counts or addresses, nor whether a field exists
+- which load counts as the last, a driver's suggested estimate, bushels, and everything that the page shows
+
+The tests compare generated days with a plain tally book for two owners. They also have drivers acting at once, stale screens, lost replies, crashes, and 2,000 loads through the built server.
 
 Taking a load needs a signal. Without one, haul it under your best guess and add it afterward as a missed ticket, and the next loads make up the difference.
 
 ## Reading the code
 - share/dividing.stet is the arithmetic, and src/load.stet is how loads add up.
 - src/state.stet is what's saved, src/rules.stet what every change must follow, and src/access.stet who may see and do what.
+- src/contents.stet has the terms that claims use for what's saved, and src/privacy.stet is the proof about refusals.
 - src/routes.stet lists the files that the page calls. The page starts in site/src/app.stet.
 
 The page uses Stet's look, data table, dialogs, toasts, icons, avatars and relative times. It leaves out the combobox, since a phone's own select is quicker for a few owners, and tabs, menus and tooltips, so that nothing a driver needs is hidden.
