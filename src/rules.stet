@@ -196,6 +196,7 @@ table may_become(was: load.Status, now: load.Status) -> Bool {
 // Who took a load, and when, never changes. Its figures change only by a ticket, and any ticket but
 // its first is marked as a correction.
 fn is_changed_openly(was: Load, now: Load) -> Bool {
+  if now == was { return true }
   if now.status is :canceled { return now == Load { ..was, status: :canceled } }
   is_corrected = was.is_corrected or was.status is :weighed
   now
