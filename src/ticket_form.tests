@@ -1,0 +1,67 @@
+// Filling in a ticket's form, in whatever order a person does it.
+import test_tabs { BrowserTab }
+import server/scenarios
+import ./board
+import ./finishing
+import ./harvest { Harvest, lenas_share, start_harvest, toms_share, totals }
+import ./main { play }
+import ./ticket { SplitLine, Ticket }
+import ./weighing
+
+with scenarios, test_tabs
+
+type Form = weighing | missed | correcting
+
+// Opens a form for Bo's load 1, with "Split between owners" chosen. The ticket that's being
+// corrected has 10,000 lb for Tom and 30,000 for Lena.
+fn open_split(harvest: Harvest, form: Form) -> BrowserTab {
+  Harvest { bo, id, .. } = harvest
+  split: List<SplitLine> = [
+    SplitLine { share_id: toms_share, pounds: 10_000 },
+    SplitLine { share_id: lenas_share, pounds: 30_000 },
+  ]
+  match form {
+    :weighing => bo.send(Server.finishing.take_last(id, 30_000))
+    :missed => {}
+    :correcting =>
+      bo.send(Server.weighing.add_missed(id, Ticket { pounds: 40_000, under: none, split }))
+  }
+
+  tab = bo.open_tab("/fields/{id}")
+  match form {
+    :weighing => {}
+    :missed => {
+      tab.click("Missed ticket")
+      tab.type("Name on the ticket", "Split between owners")
+    }
+    :correcting => tab.click("Change load 1")
+  }
+
+  tab
+}
+
+test "mending the net weight keeps the pounds that the driver typed for each name" {
+  play(() => {
+    harvest = start_harvest()
+    tab = open_split(harvest, :weighing)
+    tab.type("Net weight (lb)", "28600")
+    tab.type("Pounds for Tom", "18000")
+    tab.type("Pounds for Lena", "10000")
+    tab.click("Save ticket")
+    expect tab.is_visible("The owners' pounds add up to 28,000, but the net weight is 28,600.")
+    tab.type("Net weight (lb)", "28000")
+    tab.click("Save ticket")
+    expect totals(harvest.bo, harvest.id) == [18_000, 10_000]
+  })
+}
+
+test "correcting a split ticket's weight moves no grain from one owner to another" {
+  play(() => {
+    harvest = start_harvest()
+    tab = open_split(harvest, :correcting)
+    tab.type("Pounds for Lena", "30020")
+    tab.type("Net weight (lb)", "40020")
+    tab.click("Save correction")
+    expect totals(harvest.bo, harvest.id) == [10_000, 30_020]
+  })
+}
