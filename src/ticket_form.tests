@@ -65,3 +65,44 @@ test "correcting a split ticket's weight moves no grain from one owner to anothe
     expect totals(harvest.bo, harvest.id) == [10_000, 30_020]
   })
 }
+
+// ## Any order
+
+table Entry | label: Str           | text: Str {
+  light     | "Net weight (lb)"    | "28000"
+  heavy     | "Net weight (lb)"    | "54000"
+  for_tom   | "Pounds for Tom"     | "18020"
+  for_lena  | "Pounds for Lena"    | "9980"
+  whole     | "Name on the ticket" | "Lena"
+  split     | "Name on the ticket" | "Split between owners"
+}
+
+// Makes the entries whose fields are showing, and returns them.
+fn fill_in(tab: BrowserTab, entries: [Entry]) -> List<Entry> {
+  tab.type("Net weight (lb)", "40000")
+  var made = List<Entry>()
+  for entry in entries {
+    if not tab.is_visible(entry.label) { continue }
+    tab.type(entry.label, entry.text)
+    made.push(entry)
+  }
+
+  made
+}
+
+test "pounds that were typed or saved under a name are never replaced" (entries: [Entry; 6]) {
+  set_time_limit(2m)
+  play(() => {
+    (harvest, form) = (start_harvest(), each(Form.weighing, :missed, :correcting))
+    tab = open_split(harvest, form)
+    made = fill_in(tab, entries)
+    tab.type("Name on the ticket", "Split between owners")
+    for (line, saved) in [(Entry.for_tom, "10000"), (Entry.for_lena, "30000")] {
+      if made.has(line) {
+        expect tab.value(line.label) == line.text
+      } else if form is :correcting {
+        expect tab.value(line.label) == saved
+      }
+    }
+  })
+}
