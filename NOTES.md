@@ -38,6 +38,7 @@
 - A load's estimate starts as that driver's latest whole ticket from the field, or else the field's usual load, and the driver can change it. It counts until the load is weighed or canceled, however long that takes.
 - A load weighs 1 to 200,000 lb.
 - A ticket records the name that the load was really delivered under, even if the app asked for another, and for a split load the pounds that the elevator really wrote.
+- A ticket's split starts as a suggestion, which follows its net weight. Once any of its pounds are typed or saved, they stay until the person asks for a new suggestion.
 - A ticket number is optional, and can be used once in a field, ignoring case.
 - A load that was hauled without being taken in the app can be added from its ticket, even to a finished field. A driver can't do that while their own load is on the road.
 - Taking the last load finishes the field, and canceling that load reopens it. If the boss finishes a field, its newest load counts as the last.

@@ -18,15 +18,17 @@ pub fn of(field: Field, saved: Load) -> Ticket {
   // The last load starts as a split even if its estimate all went to one owner, since its real
   // weight may not.
   is_to_split = saved.status is :on_road and field.stage == :ended_by_load(saved.number)
-  Ticket {
-    pounds: Weight(saved.pounds()),
-    under: if saved.portions is [whole] and not is_to_split { whole.share_id } else { none },
-    number: saved.ticket,
-    split: field.shares.map(share => SplitLine {
-      share_id: share.id,
-      pounds: LinePounds(saved.pounds_for(share.id)),
-    }),
+  (pounds, number) = (Weight(saved.pounds()), saved.ticket)
+  if saved.portions is [whole] and not is_to_split {
+    return Ticket { pounds, under: whole.share_id, number }
   }
+
+  split = field.shares.map(share => SplitLine {
+    share_id: share.id,
+    pounds: LinePounds(saved.pounds_for(share.id)),
+  })
+
+  Ticket { pounds, under: none, number, split }
 }
 
 // What the claims mean by the pounds that a ticket has under one owner's name.

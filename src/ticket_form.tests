@@ -66,6 +66,19 @@ test "correcting a split ticket's weight moves no grain from one owner to anothe
   })
 }
 
+test "a suggestion follows the net weight, and replaces a real split only when asked" {
+  play(() => {
+    (harvest, form) = (start_harvest(), each(Form.weighing, :missed, :correcting))
+    tab = open_split(harvest, form)
+    tab.type("Net weight (lb)", "30000")
+    tab.type("Pounds for Tom", "5")
+    tab.click("Suggest a split instead")
+    expect tab.value("Pounds for Tom") == "20000" and tab.value("Pounds for Lena") == "10000"
+    tab.type("Net weight (lb)", "36000")
+    expect tab.value("Pounds for Tom") == "24000" and tab.value("Pounds for Lena") == "12000"
+  })
+}
+
 // ## Any order
 
 table Entry | label: Str           | text: Str {

@@ -9,14 +9,23 @@ import ./layout { Input }
 
 // `load` is the one that the ticket is for, unless that was missed.
 pub view TicketInputs(field: Summary, load: read ListedLoad?, edit draft: Draft<Ticket>) {
+  var is_suggested = false
+
+  // Pounds that were typed or saved are the elevator's, so a suggestion never replaces them unasked.
+  live has_real_split = not @draft.split.is_empty() and not @is_suggested
+
+  fn update_suggestion() {
+    if not @draft.under.is_on() and not @has_real_split { suggest_split() }
+  }
+
   fn suggest_split() {
     pounds = @draft.pounds.value() else return
-    if @draft.under.is_on() { return }
     split = dividing.split_last_load(grain.stakes_without(field, load), pounds)
     @draft.split.set(List.filled_by(split.size, i => SplitLine {
       share_id: field.owners[i].id,
       pounds: split[i],
     }))
+    @is_suggested = true
   }
 
   <div class="input-pair">
@@ -24,7 +33,7 @@ pub view TicketInputs(field: Summary, load: read ListedLoad?, edit draft: Draft<
       label="Net weight (lb)"
       inputmode="numeric"
       value={edit @draft.pounds}
-      on.input={suggest_split()}
+      on.input={update_suggestion()}
       required
     />
     <Input label="Ticket number" placeholder="Optional" value={edit @draft.number}/>
@@ -38,7 +47,7 @@ pub view TicketInputs(field: Summary, load: read ListedLoad?, edit draft: Draft<
   }
   <label>
     "Name on the ticket"
-    <select value={edit @draft.under} on.change={suggest_split()}>
+    <select value={edit @draft.under} on.change={update_suggestion()}>
       for owner in field.owners { <option value="{owner.id}">{owner.name}</option> }
       <option value="">"Split between owners"</option>
     </select>
@@ -50,8 +59,12 @@ pub view TicketInputs(field: Summary, load: read ListedLoad?, edit draft: Draft<
         label="Pounds for {name}"
         inputmode="numeric"
         value={edit @draft.split[i].pounds}
+        on.input={@is_suggested = false}
         required
       />
+    }
+    if @has_real_split {
+      <button type="button" on.click={suggest_split()}>"Suggest a split instead"</button>
     }
   }
 }
