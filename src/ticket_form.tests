@@ -2,8 +2,8 @@
 import test_tabs { BrowserTab }
 import server/scenarios
 import ./board
-import ./finishing
 import ./harvest { Harvest, lenas_share, start_harvest, toms_share, totals }
+import ./hauling
 import ./main { play }
 import ./ticket { SplitLine, Ticket }
 import ./weighing
@@ -12,35 +12,33 @@ with scenarios, test_tabs
 
 type Form = weighing | missed | correcting
 
-// Opens a form for Bo's load 1, with "Split between owners" chosen. The ticket that's being
-// corrected has 10,000 lb for Tom and 30,000 for Lena.
-fn open_split(harvest: Harvest, form: Form) -> BrowserTab {
+// Gives the form a load of Bo's if it needs one, and returns the button that opens it for the boss.
+// A ticket that's to be corrected has 10,000 lb for Tom and 30,000 for Lena.
+fn prepare(harvest: Harvest, form: Form) -> Text {
   Harvest { bo, id, .. } = harvest
   split: List<SplitLine> = [
     SplitLine { share_id: toms_share, pounds: 10_000 },
     SplitLine { share_id: lenas_share, pounds: 30_000 },
   ]
   match form {
-    :weighing => bo.send(Server.finishing.take_last(id, 30_000))
-    :missed => {}
+    :weighing => _ = bo.send(Server.hauling.take_next(id, 30_000))
+    :missed => return "Missed ticket"
     :correcting =>
       bo.send(Server.weighing.add_missed(id, Ticket { pounds: 40_000, under: none, split }))
   }
 
-  tab = bo.open_tab("/fields/{id}")
-  match form {
-    :weighing => {}
-    :missed => {
-      tab.click("Missed ticket")
-      tab.type("Name on the ticket", "Split between owners")
-    }
-    :correcting => tab.click("Change load 1")
-  }
+  "Change load {bo.send(Server.board.get(id)).loads.size}"
+}
 
+fn open_split(harvest: Harvest, form: Form) -> BrowserTab {
+  button = prepare(harvest, form)
+  tab = harvest.ann.open_tab("/fields/{harvest.id}")
+  tab.click(button)
+  tab.type("Name on the ticket", "Split between owners")
   tab
 }
 
-test "mending the net weight keeps the pounds that the driver typed for each name" {
+test "mending the net weight keeps the pounds that were typed for each name" {
   play(() => {
     harvest = start_harvest()
     tab = open_split(harvest, :weighing)
@@ -79,19 +77,24 @@ test "a suggestion follows the net weight, and replaces a real split only when a
   })
 }
 
-// ## Any order
+// ## Every order
 
 table Entry | label: Str           | text: Str {
-  light     | "Net weight (lb)"    | "28000"
-  heavy     | "Net weight (lb)"    | "54000"
+  net       | "Net weight (lb)"    | "28000"
   for_tom   | "Pounds for Tom"     | "18020"
   for_lena  | "Pounds for Lena"    | "9980"
   whole     | "Name on the ticket" | "Lena"
   split     | "Name on the ticket" | "Split between owners"
 }
 
-// Makes the entries whose fields are showing, and returns them.
-fn fill_in(tab: BrowserTab, entries: [Entry]) -> List<Entry> {
+fn all_pairs() -> List<[Entry; 2]> {
+  Entry.all.flat_map(first => Entry.all.map(second => [first, second]))
+}
+
+// Opens a form and starts a split. Then makes the entries whose fields show, and returns them.
+fn fill_in(tab: BrowserTab, button: Str, entries: [Entry]) -> List<Entry> {
+  tab.click(button)
+  tab.type("Name on the ticket", "Split between owners")
   tab.type("Net weight (lb)", "40000")
   var made = List<Entry>()
   for entry in entries {
@@ -103,19 +106,24 @@ fn fill_in(tab: BrowserTab, entries: [Entry]) -> List<Entry> {
   made
 }
 
-test "pounds that were typed or saved under a name are never replaced" (entries: [Entry; 6]) {
-  set_time_limit(2m)
+test "pounds that were typed or saved under a name are never replaced" {
+  set_time_limit(5m)
   play(() => {
     (harvest, form) = (start_harvest(), each(Form.weighing, :missed, :correcting))
-    tab = open_split(harvest, form)
-    made = fill_in(tab, entries)
-    tab.type("Name on the ticket", "Split between owners")
-    for (line, saved) in [(Entry.for_tom, "10000"), (Entry.for_lena, "30000")] {
-      if made.has(line) {
-        expect tab.value(line.label) == line.text
-      } else if form is :correcting {
-        expect tab.value(line.label) == saved
+    button = prepare(harvest, form)
+    tab = harvest.ann.open_tab("/fields/{harvest.id}")
+    for entries in all_pairs() {
+      made = fill_in(tab, button, entries)
+      tab.type("Name on the ticket", "Split between owners")
+      for (line, saved) in [(Entry.for_tom, "10000"), (Entry.for_lena, "30000")] {
+        if made.has(line) {
+          expect tab.value(line.label) == line.text
+        } else if form is :correcting {
+          expect tab.value(line.label) == saved
+        }
       }
+
+      tab.click("Close")
     }
   })
 }
