@@ -77,6 +77,18 @@ test "a suggestion follows the net weight, and replaces a real split only when a
   })
 }
 
+test "a load that went whole is saved, though its split was left half filled in" {
+  play(() => {
+    harvest = start_harvest()
+    tab = open_split(harvest, :weighing)
+    tab.type("Net weight (lb)", "28000")
+    tab.type("Pounds for Tom", "")
+    tab.type("Name on the ticket", "Lena")
+    tab.click("Save ticket")
+    expect totals(harvest.bo, harvest.id) == [0, 28_000]
+  })
+}
+
 // ## Every order
 
 table Entry | label: Str           | text: Str {
