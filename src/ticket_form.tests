@@ -1,6 +1,6 @@
 // Filling in a ticket's form, in whatever order a person does it.
 import test_tabs { BrowserTab }
-import server/scenarios
+import server/scenarios { wait }
 import ./board
 import ./harvest { Harvest, lenas_share, start_harvest, toms_share, totals }
 import ./hauling
@@ -10,7 +10,11 @@ import ./weighing
 
 with scenarios, test_tabs
 
-type Form = weighing | missed | correcting
+table Form   | save: Str {
+  weighing   | "Save ticket"
+  missed     | "Add ticket"
+  correcting | "Save correction"
+}
 
 // Gives the form a load of Bo's if it needs one, and returns the button that opens it for the boss.
 // A ticket that's to be corrected has 10,000 lb for Tom and 30,000 for Lena.
@@ -66,7 +70,7 @@ test "correcting a split ticket's weight moves no grain from one owner to anothe
 
 test "a suggestion follows the net weight, and replaces a real split only when asked" {
   play(() => {
-    (harvest, form) = (start_harvest(), each(Form.weighing, :missed, :correcting))
+    (harvest, form) = (start_harvest(), each(Form.all))
     tab = open_split(harvest, form)
     tab.type("Net weight (lb)", "30000")
     tab.type("Pounds for Tom", "5")
@@ -95,12 +99,14 @@ table Entry | label: Str           | text: Str {
   net       | "Net weight (lb)"    | "28000"
   for_tom   | "Pounds for Tom"     | "18020"
   for_lena  | "Pounds for Lena"    | "9980"
+  blank     | "Pounds for Tom"     | ""
+  garbled   | "Pounds for Lena"    | "99B0"
   whole     | "Name on the ticket" | "Lena"
   split     | "Name on the ticket" | "Split between owners"
 }
 
-fn all_pairs() -> List<[Entry; 2]> {
-  Entry.all.flat_map(first => Entry.all.map(second => [first, second]))
+fn all_pairs(entries: [Entry]) -> List<[Entry; 2]> {
+  entries.flat_map(first => entries.map(second => [first, second]))
 }
 
 // Opens a form and starts a split. Then makes the entries whose fields show, and returns them.
@@ -121,10 +127,10 @@ fn fill_in(tab: BrowserTab, button: Str, entries: [Entry]) -> List<Entry> {
 test "pounds that were typed or saved under a name are never replaced" {
   set_time_limit(5m)
   play(() => {
-    (harvest, form) = (start_harvest(), each(Form.weighing, :missed, :correcting))
+    (harvest, form) = (start_harvest(), each(Form.all))
     button = prepare(harvest, form)
     tab = harvest.ann.open_tab("/fields/{harvest.id}")
-    for entries in all_pairs() {
+    for entries in all_pairs([:net, :for_tom, :for_lena, :whole, :split]) {
       made = fill_in(tab, button, entries)
       tab.type("Name on the ticket", "Split between owners")
       for (line, saved) in [(Entry.for_tom, "10000"), (Entry.for_lena, "30000")] {
@@ -136,6 +142,23 @@ test "pounds that were typed or saved under a name are never replaced" {
       }
 
       tab.click("Close")
+    }
+  })
+}
+
+test "a ticket that's right as it shows is saved, whatever was entered before" {
+  set_time_limit(5m)
+  play(() => {
+    (harvest, form) = (start_harvest(), each(Form.all))
+    tab = harvest.ann.open_tab("/fields/{harvest.id}")
+    for done, entries in all_pairs([:net, :for_tom, :blank, :garbled]) {
+      button = prepare(harvest, form)
+      wait(2s)
+      _ = fill_in(tab, button, entries)
+      tab.type("Name on the ticket", "Lena")
+      tab.type("Net weight (lb)", "1000")
+      tab.click(form.save)
+      expect totals(harvest.bo, harvest.id) == [0, 1_000 * (done + 1)]
     }
   })
 }
