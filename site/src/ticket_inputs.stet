@@ -11,7 +11,7 @@ import ./layout { Input }
 pub view TicketInputs(field: Summary, load: read ListedLoad?, edit draft: Draft<Ticket>) {
   var is_suggested = false
 
-  // Pounds that were typed or saved are the elevator's, so a suggestion never replaces them unasked.
+  // Pounds that were typed or saved are the elevator's, so nothing replaces them unasked.
   live has_real_split = not @draft.split.is_empty() and not @is_suggested
 
   fn update_suggestion() {
@@ -26,6 +26,15 @@ pub view TicketInputs(field: Summary, load: read ListedLoad?, edit draft: Draft<
       pounds: split[i],
     }))
     @is_suggested = true
+  }
+
+  fn follow_name() {
+    if not @draft.under.is_on() { return update_suggestion() }
+
+    // A draft is read whole, so a line that's now hidden would stop the form if it didn't fit.
+    for i in 0..@draft.split.size {
+      if @draft.split[i].pounds.value() is none { @draft.split[i].pounds.set(0) }
+    }
   }
 
   <div class="input-pair">
@@ -47,7 +56,7 @@ pub view TicketInputs(field: Summary, load: read ListedLoad?, edit draft: Draft<
   }
   <label>
     "Name on the ticket"
-    <select value={edit @draft.under} on.change={update_suggestion()}>
+    <select value={edit @draft.under} on.change={follow_name()}>
       for owner in field.owners { <option value="{owner.id}">{owner.name}</option> }
       <option value="">"Split between owners"</option>
     </select>
