@@ -171,3 +171,22 @@ test "if an earlier ticket differs from its estimate, owners see how to rewrite 
     expect tab.texts(css(".last-load strong")) == ["12,000 lb", "28,000 lb"]
   })
 }
+
+test "if the boss finishes a field behind a truck, its driver is told to split the load"
+    with test_tabs {
+  play(() => {
+    Harvest { ann, bo, id, .. } = one_load_in()
+    _ = bo.send(Server.hauling.take_next(id, 50_000))
+    ann.send(Server.finishing.set_finished(id, true))
+    tab = bo.open_tab("/fields/{id}")
+    expect tab.is_visible("Load 2 is on the road. If it weighs 50,000 lb, split it like this.")
+    expect tab.has_text(css(".placard"), "Split")
+
+    // He may have been over the scale already, so the form doesn't assume a split.
+    expect tab.texts(css(".big-name")) == ["Lena"] and not tab.is_visible("Pounds for Tom")
+    tab.type("Net weight (lb)", "40000")
+    tab.type("Name on the ticket", "Split between owners")
+    tab.click("Save ticket")
+    expect tab.texts(css(".balance")) == ["Even", "Even"]
+  })
+}
