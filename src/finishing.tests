@@ -1,7 +1,8 @@
 import calls { Edit, Seen }
+import random
 import tasks
 import test_tabs { css }
-import server/scenarios
+import server/scenarios { TestClient }
 import ./field_setup { Details }
 import ./harvest { Harvest, load_of, north_quarter, start_harvest, toms_share, totals }
 import ./main { play }
@@ -188,5 +189,49 @@ test "if the boss finishes a field behind a truck, its driver is told to split t
     tab.type("Name on the ticket", "Split between owners")
     tab.click("Save ticket")
     expect tab.texts(css(".balance")) == ["Even", "Even"]
+  })
+}
+
+type Event = bo_takes | bo_takes_last | bo_cancels | cy_takes | cy_cancels | finish | reopen
+
+fn cancel_own_load(driver: TestClient, id: Str) {
+  loads = driver.send(Server.board.get(id)).loads
+  own = loads.first_where(it => it.is_yours and it.status is :on_road) else return
+  driver.send(Server.weighing.cancel(id, Seen.of(own)))
+}
+
+// Taking a load may be refused, and then nothing happens.
+fn let_happen(harvest: Harvest, event: Event) {
+  Harvest { ann, bo, cy, id, .. } = harvest
+  match event {
+    :bo_takes => _ = bo.post_call(Server.hauling.take_next(id, 50_000))
+    :bo_takes_last => _ = bo.post_call(Server.finishing.take_last(id, 20_000))
+    :bo_cancels => cancel_own_load(bo, id)
+    :cy_takes => _ = cy.post_call(Server.hauling.take_next(id, 30_000))
+    :cy_cancels => cancel_own_load(cy, id)
+    :finish | :reopen => ann.send(Server.finishing.set_finished(id, event is :finish))
+  }
+}
+
+test "however a load comes to be the last, its driver is told to split it" with test_tabs {
+  set_time_limit(5m)
+  play(() => {
+    harvest = one_load_in()
+    tab = harvest.bo.open_tab("/fields/{harvest.id}")
+    var dice = random.new(each(1, 2, 3)), times_last = 0
+    for _ in 0..100 {
+      let_happen(harvest, Event.all[dice.below(Event.all.size)])
+      scenarios.wait(2s)
+      shown = harvest.bo.send(Server.board.get(harvest.id))
+      own = shown.loads.first_where(it => it.is_yours and it.status is :on_road) else continue
+      if tab.has_text(css("main"), "Load {own.number} is on the road. If it weighs") {
+        expect tab.has_text(css(".placard"), "Split")
+        times_last += 1
+      } else if own.portions.size == 1 {
+        expect not tab.has_text(css(".placard"), "Split")
+      }
+    }
+
+    expect times_last > 0
   })
 }
