@@ -41,7 +41,7 @@
 - A ticket's split starts as a suggestion, which follows its net weight. Once any of its pounds are typed or saved, they stay until the person asks for a new suggestion.
 - A ticket number is optional, and can be used once in a field, ignoring case.
 - A load that was hauled without being taken in the app can be added from its ticket, even to a finished field. A driver can't do that while their own load is on the road.
-- Taking the last load finishes the field, and canceling that load reopens it. If the boss finishes a field, its newest load counts as the last.
+- Taking the last load finishes the field, and canceling that load reopens it. If the boss finishes a field, its newest load counts as the last. If that's still on the road, it keeps its name, and its driver is told to split it unless it has already been weighed.
 - The last load's split counts other trucks at their estimates. If their tickets then differ, the field says how to rewrite the last one.
 - A corrected ticket is marked as corrected, and its earlier figures aren't kept.
 - The download lists only weighed loads, with a row for each name on a ticket.

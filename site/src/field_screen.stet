@@ -25,7 +25,7 @@ view FieldScreen(id: Text) at "/fields/{id}" in Shell {
   <div class="panels">
     <div class="stack">
       for load in @board.loads if load.is_yours and load.status is :on_road {
-        <OwnLoad field={@field} load={load}/>
+        <OwnLoad field={@field} load={load} is_last={load.number == @board.last_load}/>
       }
 
       // A driver who has a load out isn't shown the next name, so as not to give the wrong one.

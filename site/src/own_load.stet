@@ -6,9 +6,9 @@ import ../../src/fields { Summary }
 import ./grain
 import ./ticket_forms { CancelButton, WeighForm }
 
-pub view OwnLoad(field: Summary, load: ListedLoad) {
+pub view OwnLoad(field: Summary, load: ListedLoad, is_last: Bool) {
   <div class="card stack own-load">
-    <Placard field={field} load={load}/>
+    <Placard field={field} load={load} is_last={is_last}/>
     <p class="muted">
       "{load.driver} · " <RelativeTime at={load.taken_at} is_past={true}/>
       " · counts as {grain.pounds(load.ticket.pounds)} until it's weighed"
@@ -18,7 +18,7 @@ pub view OwnLoad(field: Summary, load: ListedLoad) {
   </div>
 }
 
-view Placard(field: Summary, load: ListedLoad) {
+view Placard(field: Summary, load: ListedLoad, is_last: Bool) {
   if field.owners.find_where(owner => owner.id == load.ticket.under) is some(position) {
     owner = field.owners[position]
     <div class="placard owner-{position % 6}">
@@ -26,6 +26,14 @@ view Placard(field: Summary, load: ListedLoad) {
       <h2 class="big-name">{owner.name}</h2>
       if not owner.deliver_to.is_blank() {
         <p class="directions"><Icon name={icons.map_pin}/>{owner.deliver_to}</p>
+      }
+
+      // It may have been weighed under this name already, so the form doesn't start as a split.
+      if is_last {
+        <p role="status">
+          <strong>"This is now the field's last load. "</strong>
+          "If it isn't weighed yet, choose “Split between owners” below, and read the pounds for each name to the scale house."
+        </p>
       }
     </div>
   } else {
