@@ -55,3 +55,19 @@ test "a driver who holds shares sees the field once, and only watches it after l
     ann.send(weighing)
   })
 }
+
+test "an owner who no longer drives isn't asked for a ticket that they can't enter"
+    with scenarios, test_tabs {
+  play(() => {
+    Harvest { ann, lena, id, .. } = start_harvest()
+    ann.send(Server.crews.add_driver("Lena", "lena@example.com"))
+    _ = lena.send(Server.hauling.take_next(id, 50_000))
+    ann.send(Server.crews.remove_driver("lena@example.com"))
+
+    tab = lena.open_tab("/")
+    expect tab.texts(css(".news > *")) == ["Next load: Lena"]
+    tab.click("North Quarter")
+    expect not tab.is_visible("Save ticket") and not tab.is_visible("Cancel load 1")
+    expect tab.texts(css(".trucks-out span")) == ["Lena, for Tom", "about 50,000 lb"]
+  })
+}
