@@ -61,6 +61,13 @@ export query get(user: User, db: State, id: Text) -> Board {
     }
   }
 
+  // A load is shown as someone's own just when it's theirs to weigh or correct.
+  claim if succeeds {
+    every i, shown in result.loads {
+      shown.is_yours == (db.is_on_crew(user.id, id) and db.load_at(id, i + 1)?.taken_by == user.id)
+    }
+  }
+
   viewer = access.field_to_see(db, user, id)
   loads = viewer.loads(db)
   proof state.listed_loads_add_up(db, id, loads)

@@ -70,6 +70,11 @@ export query list(user: User, db: State) -> List<Summary> {
 pub fn summarize(db: State, viewer: Viewer, loads: [Load]) -> Summary {
   claim result.id == viewer.field_id() and result.shows(viewer.field, loads)
 
+  // Someone is asked for a ticket just when they have one that they may enter.
+  claim result.has_your_load_out
+    == (viewer.may_haul()
+      and loads.any(it => it.status is :on_road and it.taken_by == viewer.user_id))
+
   owners = standings(viewer, loads)
   Summary {
     id: viewer.field_id(),

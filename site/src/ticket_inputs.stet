@@ -25,6 +25,7 @@ pub view TicketInputs(field: Summary, load: read ListedLoad?, edit draft: Draft<
       share_id: field.owners[i].id,
       pounds: split[i],
     }))
+
     @is_suggested = true
   }
 
