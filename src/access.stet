@@ -114,14 +114,15 @@ pub fn Viewer.holds(self, share: Share) -> Bool { share.address == @address }
 // Whoever sees a field sees all of its loads. These are oldest first.
 pub fn Viewer.loads(self, db: State) -> List<Load> { db.loads_for(@reader) }
 
-pub fn Viewer.took(self, hauled: Load) -> Bool { hauled.taken_by == @user_id }
+// A load stops being a driver's own when they leave the crew, though they may still see it.
+pub fn Viewer.drives(self, hauled: Load) -> Bool { @may_haul() and hauled.taken_by == @user_id }
 
 pub type LoadAction = weigh | correct | cancel
 
 // Returns why the viewer may not do `action` to this load, or none if they may. The page is told
 // this too, so it offers only what the server would allow.
 pub fn Viewer.refusal(self, hauled: Load, action: LoadAction) -> Str? {
-  load_rules(@role, @took(hauled), hauled.status, action)
+  load_rules(@role, @drives(hauled), hauled.status, action)
 }
 
 // The first row that matches wins.
@@ -158,7 +159,7 @@ pub fn Viewer.load_to(self, db: State, number: Int, action: LoadAction) -> Load 
 // The number of a load that keeps the viewer from taking another. The boss may have several out.
 pub fn Viewer.load_to_weigh_first(self, loads: [Load]) -> Int? {
   if @role is :boss { return none }
-  loads.first_where(it => it.status is :on_road and @took(it))?.number
+  loads.first_where(it => it.status is :on_road and @drives(it))?.number
 }
 
 // Who to list as a new load's driver. That's the viewer, unless the boss names someone else.

@@ -91,7 +91,7 @@ pub fn listed(viewer: Viewer, saved: Load) -> ListedLoad {
     portions: saved.portions,
     ticket: ticket.of(viewer.field, saved),
     is_corrected: saved.is_corrected,
-    is_yours: viewer.took(saved),
+    is_yours: viewer.drives(saved),
     allowed: LoadAction.all.filter(action => viewer.refusal(saved, action) is none),
   }
 }
@@ -99,7 +99,7 @@ pub fn listed(viewer: Viewer, saved: Load) -> ListedLoad {
 // Trucks differ, so a driver's own latest ticket is a better guess than the field's usual load.
 fn likely_weight(viewer: Viewer, loads: [Load]) -> Weight {
   latest =
-    loads.last_where(it => viewer.took(it) and it.status is :weighed and it.portions.size == 1)
+    loads.last_where(it => viewer.drives(it) and it.status is :weighed and it.portions.size == 1)
   latest?.portions[0].pounds else viewer.field.usual_load
 }
 

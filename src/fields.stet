@@ -86,7 +86,7 @@ pub fn summarize(db: State, viewer: Viewer, loads: [Load]) -> Summary {
     is_finished: viewer.field.is_finished(),
     loads_weighed: loads.count(it => it.status is :weighed),
     loads_on_road: loads.count(it => it.status is :on_road),
-    has_your_load_out: loads.any(it => it.status is :on_road and viewer.took(it)),
+    has_your_load_out: loads.any(it => it.status is :on_road and viewer.drives(it)),
     may_haul: viewer.may_haul(),
     may_manage: viewer.may_manage(),
   }
