@@ -103,6 +103,16 @@ test "a missed ticket can't repeat a number, or double a load that's on the road
   })
 }
 
+test "a ticket isn't counted twice for an accented capital, or a space that was pasted with it" {
+  play(() => {
+    Harvest { bo, id, .. } = one_load_out()
+    bo.send(Server.weighing.weigh(id, 1, for_tom(47_120, "Coopérative 7")))
+    again = each("COOPÉRATIVE 7", "Coopérative 7\u{a0}", "Coope\u{301}rative 7")
+    expect bo.send(Server.weighing.add_missed(id, for_tom(47_120, again))) fails e
+      and e.message.contains("is already on load 1.")
+  })
+}
+
 test "a split ticket has to add up, and a ticket has to name the field's owners" {
   play(() => {
     Harvest { bo, id, .. } = one_load_out()
