@@ -1,5 +1,6 @@
 // A truckload as it's saved, and how loads add up. No total is ever saved. A load has one set of
 // weights, whether estimated or real, so there's nothing to count twice.
+import unicode
 import ../share/dividing { Stake, shortfall }
 import ./field { Field, Weight, share_ids_differ }
 import ./state { Name }
@@ -29,7 +30,7 @@ pub fn Load.weighed(self, take portions: List<Portion>, ticket: TicketNumber) ->
 }
 
 // Two spellings of a ticket's number have the same key.
-pub fn ticket_key(number: Str) -> Text { number.trim().lower_ascii() }
+pub fn ticket_key(number: Str) -> Text { unicode.name_key(number) }
 
 // What this load adds to one owner's total.
 pub fn Load.pounds_for(self, share_id: Int) -> Size {

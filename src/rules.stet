@@ -112,6 +112,13 @@ pub State is saved_state.Stored {
     kept_record = tx.keeps_rule("a load's record is never changed quietly", are_open)
     proved require kept_record
 
+    count_once = loads.all_changes(before.loads, (key, _, now) => {
+      saved = opened(now else return true)
+      saved.status is :canceled or after.loads_with_ticket(key.0, saved.ticket).size <= 1
+    })
+
+    tx.guard_rule("a ticket's number is used once in a field", count_once)
+
     has_owners = loads.all_changes(before.loads, (key, _, _) => after.has_all_owners(key.0))
       and fields.all_changes(before.fields, (id, _, _) => after.has_all_owners(id))
     tx.guard_rule("every pound is under the name of one of the field's owners", has_owners)

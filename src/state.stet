@@ -37,14 +37,13 @@ pub FieldIndexes is store.Indexes<Text, Private<Field>> {
 
 pub data LoadIndexes { ticket: store.Index<(Text, Text)> }
 
-// A ticket's number is on only one of a field's loads, apart from canceled ones.
+// A rule keeps a ticket's number from being used twice. With `add_unique`, the server wouldn't
+// start if two numbers that were saved as different came to have the same key.
 pub LoadIndexes is store.Indexes<(Text, Int), Private<Load>> {
   fn add_keys(edit self, key: (Text, Int), stored: Private<Load>) {
     saved = stored.read_for_index(@ticket)
     number = load.ticket_key(saved.ticket)
-    if not number.is_empty() and saved.status is not :canceled {
-      @ticket.add_unique((key.0, number))
-    }
+    if not number.is_empty() and saved.status is not :canceled { @ticket.add((key.0, number)) }
   }
 }
 
@@ -93,10 +92,10 @@ pub fn State.loads_for(self, reader: Reader) -> List<Load> {
   })
 }
 
-// Returns the load's number.
-pub fn State.load_with_ticket(self, field_id: Str, ticket: Str) -> Int? {
-  ((_, number), _) = try @loads.find(it => it.ticket, (field_id, load.ticket_key(ticket)))
-  number
+// Returns the loads' numbers, leaving out canceled ones. No load is found by a blank.
+pub fn State.loads_with_ticket(self, field_id: Str, ticket: Str) -> List<Int> {
+  holders = @loads.all_with_key(it => it.ticket, (field_id, load.ticket_key(ticket)))
+  holders.keys().map(((_, number)) => number)
 }
 
 pub fn State.load_count(self, field_id: Str) -> Int { @loads.count_under(field_id) }

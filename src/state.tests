@@ -148,6 +148,19 @@ test "every pound is under the name of one of the field's owners" {
   expect not is_allowed("ann", current => current.fields.put("north", Private("ann", without_tom)))
 }
 
+test "a ticket's number is used once in a field" {
+  first = Load { ..on_road(1, "bo", toms_share), status: :weighed, ticket: "É7" }
+  second = Load { ..first, number: 2, ticket: "é7" }
+  var before = one_load_out()
+  before.put_load("north", first)
+  expect rule_against("ann", before, Load { ..second, ticket: each("É8", "") }) is none
+  expect rule_against("ann", before, second) == "a ticket's number is used once in a field"
+
+  // If two are saved already, either can be canceled.
+  before.put_load("north", second)
+  expect rule_against("ann", before, Load { ..each(first, second), status: :canceled }) is none
+}
+
 test "nobody takes a load from a finished field" {
   var saved = State {}
   saved.put_field("north", "ann", north())

@@ -44,7 +44,7 @@ export mutation weigh(user: User, edit db: State, id: Text, number: Int, entered
       and may_change(old db, user.id, id, out)
       and entered.under is some(share_id)
       and terms.has_share(share_id)
-      and (old db).load_with_ticket(id, entered.number) is none {
+      and (old db).loads_with_ticket(id, entered.number).is_empty() {
     succeeds
   }
 
@@ -133,8 +133,8 @@ export mutation cancel(user: User, edit db: State, id: Text, seen: Seen<ListedLo
 }
 
 fn with_ticket(db: State, viewer: Viewer, hauled: Load, entered: Ticket) -> Load {
-  if db.load_with_ticket(viewer.field_id(), entered.number) is some(other)
-      and other != hauled.number {
+  holders = db.loads_with_ticket(viewer.field_id(), entered.number)
+  if holders.first_where(number => number != hauled.number) is some(other) {
     fail calls.invalid(
       "Ticket {entered.number.trim()} is already on load {other}. If this one is from another elevator, add its name."
     )
