@@ -101,6 +101,16 @@ test "a boss enters a field with three owners, once their shares add up" with te
   })
 }
 
+test "shares aren't said to add up while one of them can't be read" with test_tabs {
+  play(() => {
+    tab = start_harvest().ann.open_tab("/fields/new")
+    expect tab.texts(css("output")) == ["These shares add up to the whole crop."]
+    tab.click("Add an owner")
+    tab.type("Share of owner 3", each("25", ""))
+    expect tab.texts(css("output")) == ["Each owner needs a share, such as 1/3 or 40%."]
+  })
+}
+
 test "a boss changes a field's shares, and then deletes it" with test_tabs {
   play(() => {
     tab = start_harvest().ann.open_tab("/")
