@@ -84,6 +84,11 @@ view ShareTotal(typed: List<Text>) {
 }
 
 fn problem_with(typed: [Text]) -> Text? {
+  // The page never approves of shares that leave an owner without one.
+  claim if result is none {
+    every text in typed { fractions.parse(text) is not none }
+  }
+
   shares = typed.filter_map(text => fractions.parse(text))
   _ = fractions.to_parts(shares) catch misfit { return misfit.message() }
   none
