@@ -91,5 +91,9 @@ fn problem_with(typed: [Text]) -> Text? {
 
   shares = typed.filter_map(text => fractions.parse(text))
   _ = fractions.to_parts(shares) catch misfit { return misfit.message() }
+  if typed.any(text => fractions.parse(text) is none) {
+    return "Each owner needs a share, such as 1/3 or 40%."
+  }
+
   none
 }
