@@ -51,6 +51,18 @@ export query get(user: User, db: State, id: Text) -> Board {
     }
   }
 
+  // A driver's card has the name that their load is saved under, unless that's to be split.
+  claim if succeeds {
+    every shown in result.loads {
+      is_last = db.field_at(id)?.stage == :ended_by_load(shown.number)
+      if shown.portions is [whole] and not (is_last and shown.status is :on_road) {
+        shown.ticket.under == whole.share_id
+      } else {
+        shown.ticket.under is none
+      }
+    }
+  }
+
   // The page takes a load out of the totals before it splits it, which leaves just the others.
   claim if succeeds {
     every i, shown in result.loads {
