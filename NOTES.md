@@ -1,6 +1,11 @@
 # Notes
 
 ## Open questions
+- **May a driver still change a finished field's totals?** They can add a missed ticket, or correct their own to any weight and name, at any time. So they can all but undo a weighed load, which only the boss may cancel, and the earlier figures are gone. We could keep those figures, or leave a finished field to the boss.
+- **Should a missed ticket be refused while the boss has a load out?** If the boss takes a load for Bo, Bo can't weigh it. If either then adds its ticket as missed, the estimate and the ticket both count until the boss cancels one. Only the form's wording warns of that. We could let the boss hand a load to a driver's account.
+- **Should people have to accept a crew or a share?** Anyone can join, start a crew under any name, and put fields on anyone's first screen by entering their address. An owner can't remove those, and there's no limit, so a stranger's script can make that screen an 80 MB download in seconds. We could ask for consent, set a quota, or admit people only by invitation.
+- **Should a missed ticket have its own date?** It's dated when it's entered, in the download too, and counts as the newest load. So in a field that the boss has finished, it becomes the one to split, even if it's small or the real last load is still on the road.
+- **Should each of the boss's trucks have its own estimate?** Loads that the boss enters for others all count as the boss's, so a pickup's ticket becomes the suggestion for the next semi.
 - **Is "furthest below their fraction" measured in pounds?** We assume so: it's whoever is the most pounds short of their fraction of everything hauled. Measuring against each owner's own share would favor small owners.
 - **Who gets a tie, such as the first load?** The larger fraction, and then whoever is listed first.
 - **What if the last load is too small to even everyone up?** Owners who are over get none of it, the rest share it by how short they are, and the field says what's still owed.
@@ -30,12 +35,12 @@
 ## Other rules that a user would notice
 - Anyone with an account may run one crew, and may also drive for others and own shares.
 - Drivers and owners are matched to accounts by email address, ignoring case, whether they join before or after they're entered. The app doesn't mail them. An owner needs no address, and then can't sign in to see the field.
-- A driver may leave a crew. One who leaves or is removed loses the crew's fields at once. Their loads stay, and the boss can weigh them.
+- A driver may leave a crew. One who leaves or is removed loses the crew's fields at once, and only watches any in which they have a share. Their loads stay, and the boss can weigh them.
 - A field has 1 to 12 owners with different names. A share is typed as 1/3 or 40%, and is kept exactly, so 33.33% three times is refused.
 - The boss may change fractions at any time, and the change covers loads already hauled. So does a change to an owner's name. An owner whose name is on a load that counts can't be removed, and a field that has had a load can't be deleted.
 - The name is settled when the load is taken. If another driver got in first, it can differ from the one that was showing, and the driver is told.
 - A driver has one load on the road from a field at a time. The boss may have several, for drivers without a phone.
-- A load's estimate starts as that driver's latest whole ticket from the field, or else the field's usual load, and the driver can change it. It counts until the load is weighed or canceled, however long that takes.
+- A load's estimate starts as the latest whole ticket among that person's loads from the field, or else the field's usual load, and they can change it. It counts until the load is weighed or canceled, however long that takes.
 - A load weighs 1 to 200,000 lb.
 - A ticket records the name that the load was really delivered under, even if the app asked for another, and for a split load the pounds that the elevator really wrote.
 - A ticket's split starts as a suggestion, which follows its net weight. Once any of its pounds are typed or saved, they stay until the person asks for a new suggestion.

@@ -26,6 +26,7 @@ For what each request saves:
 
 For the figures:
 - The next name that the server shows is the one that it would save, if nothing changed first.
+- The name that it gives for a driver's card is the one that their load is saved under. A load is shown as someone's own only if they took it and are still on the crew.
 - The totals that it shows count each saved load once, unless it's canceled. Fair shares are each within a pound of the exact fraction.
 - A last load's split adds up to that load, gives nothing to an owner who already has their share, and puts nobody over. It evens everyone up unless someone is past their share, and then those who are short share it by how short they are, to within a pound.
 - When the page takes a load out of the totals in order to split it, what's left is the total of the other loads. Which load it picks is only tested.
@@ -35,7 +36,7 @@ For who sees what:
 - Anyone else who asks to see a field is refused just as if it didn't exist, and it isn't in their list.
 
 ### Where the proofs stop
-They cover requests that finish, and not ones that panic, which save nothing. They trust Stet's store, and that sign-in found the right person. They say nothing of rows that another release saved, or of how long a reply takes. On the page they cover the split's arithmetic, and not what's drawn or sent.
+They cover requests that finish, and not ones that panic, which save nothing. They trust Stet's store, and that sign-in found the right person. They say nothing of rows that another release saved, or of how long a reply takes. On the page they cover the split's arithmetic, and that shares aren't approved while one can't be read, but not what's drawn or sent. They can't tell that two entries are the same truck, so a load that's entered again as a missed ticket counts twice, unless its number or its driver's own load on the road gives it away.
 
 ## What's only checked or tested
 The server checks on every change that each pound is under one of the field's owners, that a ticket's number isn't used twice, that a person's address is the one that they sign in with, and that only staff set someone else's name.
@@ -44,7 +45,8 @@ The rest is only tested. That includes:
 - that other valid requests are accepted, such as a split ticket, a percentage, or shares that add up
 - writing shares back out for the edit form, and matching addresses and ticket numbers whatever their case
 - that a person's list has all of their fields, and that other replies and refused changes give away no counts or addresses, nor whether a field exists
-- which load counts as the last, a driver's suggested estimate, bushels, and everything that the page shows
+- that a ticket's form keeps the pounds that were typed for each name
+- which load counts as the last, that its driver is told to split it, a driver's suggested estimate, bushels, and everything that the page shows
 
 The tests compare generated days with a plain tally book for two owners. They also have drivers acting at once, stale screens, lost replies, crashes, and 2,000 loads through the built server.
 
