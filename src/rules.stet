@@ -88,6 +88,16 @@ pub State is saved_state.Stored {
     kept_one_out = tx.keeps_rule("a driver with a load on the road adds no other", one_at_a_time)
     proved require kept_one_out
 
+    // The same could happen whenever the boss enters one of the two. A new load that's already
+    // weighed is a missed ticket.
+    none_doubled = loads.all_changes(before.loads, (key, was, now) => {
+      added = opened(now else return true)
+      was is not none or added.status is not :weighed or not before.is_on_road(added.driver, key.0)
+    })
+
+    kept_single = tx.keeps_rule("a missed ticket waits for its driver's load", none_doubled)
+    proved require kept_single
+
     are_steered = loads.all_changes(before.loads, (key, was, now) => {
       was is not none or (now is some(added) and is_steered(before, after, key.0, opened(added)))
     })
@@ -141,6 +151,14 @@ fn State.is_boss_of(self, user_id: Str, field_id: Str) -> Bool {
 fn State.has_load_out(self, user_id: Str, field_id: Str) -> Bool {
   hauled = @loads_for(private_rows.read_as(field_id))
   hauled.any(it => it.status is :on_road and it.taken_by == user_id)
+}
+
+// Whether a load that's listed under this driver is on the road, whoever took it.
+fn State.is_on_road(self, driver: Str, field_id: Str) -> Bool {
+  crew_id = @fields.get(field_id)?.owner else return false
+  aliases = roster.aliases(@roster(crew_id), driver)
+  hauled = @loads_for(private_rows.read_as(field_id))
+  hauled.any(it => it.status is :on_road and aliases.has(it.driver))
 }
 
 // A driver changes only a field's stage, and `may_move_stage` says when.

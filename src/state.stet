@@ -11,12 +11,19 @@ import ./address { Address }
 import ./field { Field, Stage, Weight }
 import ./load { Load }
 import ./roles { Role }
+import ./roster { Member }
 
 // A form shows the message that follows each `where`.
 pub type Name = Text
   where not it.is_blank() and it.char_count() <= 100, "Enter a name of up to 100 characters."
 
 pub data Crew { name: Name }
+
+pub data AddressIndexes { address: store.Index<Text> }
+
+pub AddressIndexes is store.Indexes<Text, Address> {
+  fn add_keys(edit self, _user_id: Text, own: Address) { @address.add(own) }
+}
 
 pub data DriverIndexes { address: store.Index<Text> }
 
@@ -50,8 +57,10 @@ pub LoadIndexes is store.Indexes<(Text, Int), Private<Load>> {
 pub type State {
   // By user id. Show these to others, and not email addresses.
   pub names: store.Table<Text, Name> = store.Table(),
-  pub addresses: store.Table<Text, Address> = store.Table(),  // by user id
-  pub crews: store.Table<Text, Crew> = store.Table(),         // A crew's id is its boss's user id.
+
+  // By user id.
+  pub addresses: store.Table<Text, Address, store.InMemory, AddressIndexes> = store.Table(),
+  pub crews: store.Table<Text, Crew> = store.Table(),  // A crew's id is its boss's user id.
 
   // What the boss calls each driver, by crew and address.
   pub drivers: store.Table<(Text, Address), Name, store.InMemory, DriverIndexes> = store.Table(),
@@ -75,6 +84,54 @@ pub fn State.drives_for(self, user_id: Str, crew_id: Str) -> Bool {
     == (@addresses.row(user_id) is some(own) and @drivers.row((crew_id, own)) is not none)
 
   @addresses.get(user_id) is some(driver) and @drivers.has((crew_id, driver))
+}
+
+// The two names of each of a crew's drivers who has an account.
+pub fn State.roster(self, crew_id: Str) -> List<Member> {
+  // The rules and the code both call this, so only these claims would notice a mistake in it.
+  claim every user_id: Text {
+    if @member_at(crew_id, user_id) is some(member) { result.has(member) }
+  }
+
+  claim every member in result {
+    any user_id: Text { @member_at(crew_id, user_id) == member }
+  }
+
+  keys = @drivers.all().under(crew_id).keys()
+  var found = List<Member>()
+  for done, key in keys {
+    invariant every member in found {
+      any user_id: Text { @member_at(crew_id, user_id) == member }
+    }
+
+    invariant every user_id: Text {
+      if @addresses.row(user_id) is some(own)
+          and keys[..done].has((crew_id, own))
+          and @member_at(crew_id, user_id) is some(member) {
+        found.has(member)
+      }
+    }
+
+    found += @members_with(crew_id, key.1)
+  }
+
+  found
+}
+
+fn State.members_with(self, crew_id: Str, driver: Str) -> List<Member> {
+  claim every user_id: Text {
+    if @addresses.row(user_id) == driver and @member_at(crew_id, user_id) is some(member) {
+      result.has(member)
+    }
+  }
+
+  claim every member in result {
+    any user_id: Text { @member_at(crew_id, user_id) == member }
+  }
+
+  crew_name = @drivers.get((crew_id, driver)) else return []
+  accounts = @addresses.all_with_key(it => it.address, driver).keys()
+  accounts.filter_map(user_id => Member { account_name: try @names.get(user_id), crew_name })
 }
 
 // The loads of the field that `reader` is for, oldest first.

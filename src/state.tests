@@ -234,6 +234,17 @@ test "a driver with a load on the road adds no other, not even as a ticket" {
     == "a driver with a load on the road adds no other"
 }
 
+test "a missed ticket waits for its driver's load, whoever enters either" {
+  var before = one_load_in()
+  before.names.put("bo", "Bo Larsen")
+  before.put_load("north", Load { ..on_road(2, "ann", cys_share), driver: each("bo", "Bo Larsen") })
+  user_id = each("ann", "bo")
+  missed = Load { ..on_road(3, user_id, toms_share), status: :weighed }
+  expect rule_against(user_id, before, missed) is none
+  expect rule_against(user_id, before, Load { ..missed, driver: each("Bo", "BO LARSEN") })
+    == "a missed ticket waits for its driver's load"
+}
+
 test "a load's record is never changed quietly" {
   saved = Load { ..on_road(1, "bo", toms_share), status: :weighed }
   moved = Load { ..on_road(1, "bo", cys_share), status: :weighed }
