@@ -2,7 +2,6 @@
 
 ## Open questions
 - **May a driver still change a finished field's totals?** They can add a missed ticket, or correct their own to any weight and name, at any time. So they can all but undo a weighed load, which only the boss may cancel, and the earlier figures are gone. We could keep those figures, or leave a finished field to the boss.
-- **Should a missed ticket be refused while the boss has a load out?** If the boss takes a load for Bo, Bo can't weigh it. If either then adds its ticket as missed, the estimate and the ticket both count until the boss cancels one. Only the form's wording warns of that. We could let the boss hand a load to a driver's account.
 - **Should people have to accept a crew or a share?** Anyone can join, start a crew under any name, and put fields on anyone's first screen by entering their address. An owner can't remove those, and there's no limit, so a stranger's script can make that screen an 80 MB download in seconds. We could ask for consent, set a quota, or admit people only by invitation.
 - **Should a missed ticket have its own date?** It's dated when it's entered, in the download too, and counts as the newest load. So in a field that the boss has finished, it becomes the one to split, even if it's small or the real last load is still on the road.
 - **Should each of the boss's trucks have its own estimate?** Loads that the boss enters for others all count as the boss's, so a pickup's ticket becomes the suggestion for the next semi.
@@ -31,6 +30,7 @@
 5. Splitting the last load neither makes nor loses a pound, gives nothing to an owner who already has their share, puts nobody over theirs, and evens everyone up whenever one load can.
 6. No load is ever erased, and who took it and when never changes. A canceled one stays in the list, and counts for nobody.
 7. Nobody takes a load from a finished field.
+8. A missed ticket is never saved while the same driver has a load on the road from that field.
 
 ## Other rules that a user would notice
 - Anyone with an account may run one crew, and may also drive for others and own shares.
@@ -45,7 +45,8 @@
 - A ticket records the name that the load was really delivered under, even if the app asked for another, and for a split load the pounds that the elevator really wrote.
 - A ticket's split starts as a suggestion, which follows its net weight. Once any of its pounds are typed or saved, they stay until the person asks for a new suggestion.
 - A ticket number is optional, and can be used once in a field, ignoring case.
-- A load that was hauled without being taken in the app can be added from its ticket, even to a finished field. A driver can't do that while their own load is on the road.
+- A load that was hauled without being taken in the app can be added from its ticket, even to a finished field. While its driver has a load on the road from the field it's refused, whoever took that load and whoever enters the ticket. The refusal gives the load's number, and says who can enter its ticket.
+- Loads have the same driver if they're listed under the same name, ignoring case and spaces at the ends. Someone's account name and their name on the Crew screen are the same driver, for as long as they're on the crew. If that screen calls two people "Bo", then "Bo" matches both, but their account names don't match each other.
 - Taking the last load finishes the field, and canceling that load reopens it. If the boss finishes a field, its newest load counts as the last. If that's still on the road, it keeps its name, and its driver is told to split it unless it has already been weighed.
 - The last load's split counts other trucks at their estimates. If their tickets then differ, the field says how to rewrite the last one.
 - A corrected ticket is marked as corrected, and its earlier figures aren't kept.

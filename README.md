@@ -14,6 +14,7 @@ A site needs no admin. If it has any, they and their staff manage accounts, and 
 For every change that the server can make:
 - A whole load is taken only under the name of the owner who is furthest below their fraction, counting trucks on the road, and so never for an owner who is over. The load that finishes a field is taken with just the split that's due. A missed ticket isn't steered, but entered as it was written.
 - No load is taken from a finished field, and a driver who has a load on the road adds no other to that field.
+- No missed ticket is saved while a load that's listed under the same driver is on the road from that field, whoever entered either. A crew member's account name and their name on the Crew screen are the same driver.
 - No load is erased, none goes back to being an estimate, and who took it and when never changes. A ticket that's changed is marked as corrected.
 - Only the boss changes a crew or a field's terms, though a driver may leave. Only the boss or a load's own driver enters or changes it, and only the boss cancels it once it's weighed.
 - A driver finishes a field only by taking its last load, and reopens it only by canceling that load. Canceling the load that finished a field always reopens it.
@@ -36,7 +37,9 @@ For who sees what:
 - Anyone else who asks to see a field is refused just as if it didn't exist, and it isn't in their list.
 
 ### Where the proofs stop
-They cover requests that finish, and not ones that panic, which save nothing. They trust Stet's store, and that sign-in found the right person. They say nothing of rows that another release saved, or of how long a reply takes. On the page they cover the split's arithmetic, and that shares aren't approved while one can't be read, but not what's drawn or sent. They can't tell that two entries are the same truck, so a load that's entered again as a missed ticket counts twice, unless its number or its driver's own load on the road gives it away.
+They cover requests that finish, and not ones that panic, which save nothing. They trust Stet's store, and that sign-in found the right person. They say nothing of rows that another release saved, or of how long a reply takes. On the page they cover the split's arithmetic, and that shares aren't approved while one can't be read, but not what's drawn or sent.
+
+They can't tell that two entries are the same truck. A load that's entered again as a missed ticket counts twice, unless its number gives it away, or it's still on the road under the same driver's name. So another nickname gets past that check, and two drivers with one name wait for each other.
 
 ## What's only checked or tested
 The server checks on every change that each pound is under one of the field's owners, that a ticket's number isn't used twice, that a person's address is the one that they sign in with, and that only staff set someone else's name.

@@ -5,7 +5,7 @@ import server/scenarios { TestClient, kill, start }
 import ./board
 import ./field_setup
 import ./finishing
-import ./harvest { Harvest, lenas_share, load_of, north_quarter, start_harvest, toms_share }
+import ./harvest { Harvest, corn_field, lenas_share, load_of, start_corn_harvest, toms_share }
 import ./hauling
 import ./load { Status }
 import ./main { play }
@@ -33,16 +33,26 @@ table Stamp   | text: Str | id: Int {
   second      | "B2"      | 2
 }
 
+// What the boss types as a load's driver, and who that is. Nobody else is asked.
+table Called | text: Str    | driver: Str {
+  blank      | ""           | "ann"
+  ann        | "ANN"        | "ann"
+  bo         | "bo"         | "bo"
+  bo_larsen  | "Bo Larsen " | "bo"
+  cy         | "Cy"         | "cy"
+  ed         | "Ed"         | "ed"
+}
+
 type Names = tom | lena | both
 data Slip { truck: Truck, names: Names, stamp: Stamp }
 
 // A u8 picks a load, counting back from the newest.
 type Action =
-  | take_next(Truck)
-  | take_last(Truck)
+  | take_next(Truck, Called)
+  | take_last(Truck, Called)
   | weigh(u8, Slip)
   | correct(u8, Slip)
-  | add_missed(Slip)
+  | add_missed(Slip, Called)
   | cancel(u8)
   | set_finished(Bool)
   | set_lease(Lease)
@@ -51,6 +61,7 @@ type Action =
 
 data Line {
   by: Person,
+  driver: Text,
   status: Status,
   tom: Int,
   lena: Int,
@@ -65,14 +76,18 @@ data Book {
   ended_by: Int? = none,
 }
 
-fn Slip.line(self, by: Person) -> Line {
+fn Called.driver_for(self, who: Person) -> Text {
+  if who is :ann { @driver } else { who.name }
+}
+
+fn Slip.line(self, by: Person, driver: Str) -> Line {
   tom = match @names {
     :tom => @truck.pounds
     :lena => 0
     :both => 400
   }
 
-  Line { by, status: :weighed, tom, lena: @truck.pounds - tom, stamp: @stamp }
+  Line { by, driver, status: :weighed, tom, lena: @truck.pounds - tom, stamp: @stamp }
 }
 
 fn Book.totals(self, statuses: [Status]) -> List<Int> {
@@ -111,34 +126,38 @@ fn Book.status_for(self, who: Person, pick: u8) -> Status? {
 
 fn Book.allows(self, who: Person, action: Action) -> Bool {
   match action {
-    :take_next(_) | :take_last(_) => @may_add(who) and not @is_finished
+    :take_next(_, _) | :take_last(_, _) => @may_add(who) and not @is_finished
     :weigh(pick, slip) => @status_for(who, pick) == :on_road and @is_new(slip.stamp, @number(pick))
     :correct(pick, slip) =>
       @status_for(who, pick) == :weighed and @is_new(slip.stamp, @number(pick))
-    :add_missed(slip) => @may_add(who) and @is_new(slip.stamp, @lines.size + 1)
+    :add_missed(slip, called) => @may_add(who)
+      and @is_new(slip.stamp, @lines.size + 1)
+      and not @lines.any(it => it.driver == called.driver_for(who) and it.status is :on_road)
     :cancel(pick) =>
       @status_for(who, pick) == :on_road or (who is :ann and @status_for(who, pick) == :weighed)
     :set_finished(_) | :set_lease(_) => who is :ann
   }
 }
 
-fn Book.send_out(edit self, by: Person, truck: Truck, tom: Int) {
-  @lines.push(Line { by, status: :on_road, tom, lena: truck.pounds - tom })
+fn Book.send_out(edit self, by: Person, called: Called, truck: Truck, tom: Int) {
+  driver = called.driver_for(by)
+  @lines.push(Line { by, driver, status: :on_road, tom, lena: truck.pounds - tom })
 }
 
 fn Book.record(edit self, who: Person, action: Action) {
   match action {
-    :take_next(truck) => @send_out(who, truck, if @is_toms_turn() { truck.pounds } else { 0 })
-    :take_last(truck) => {
-      @send_out(who, truck, @toms_part_of_last(truck.pounds))
+    :take_next(truck, called) =>
+      @send_out(who, called, truck, if @is_toms_turn() { truck.pounds } else { 0 })
+    :take_last(truck, called) => {
+      @send_out(who, called, truck, @toms_part_of_last(truck.pounds))
       (@is_finished, @ended_by) = (true, some(@lines.size))
     }
     :weigh(pick, slip) | :correct(pick, slip) => {
       at = @number(pick) - 1
-      (was, now) = (@lines[at], slip.line(@lines[at].by))
+      (was, now) = (@lines[at], slip.line(@lines[at].by, @lines[at].driver))
       @lines[at] = Line { ..now, is_corrected: was.status is :weighed and was != now }
     }
-    :add_missed(slip) => @lines.push(slip.line(who))
+    :add_missed(slip, called) => @lines.push(slip.line(who, called.driver_for(who)))
     :cancel(pick) => {
       number = @number(pick)
       @lines[number - 1].status = :canceled
@@ -165,7 +184,7 @@ fn Book.estimate(self, who: Person) -> Int {
 
 // This is filled in as the page's form does it.
 fn Slip.ticket(self) -> Ticket {
-  Line { tom, lena, .. } = @line(:ann)
+  Line { tom, lena, .. } = @line(:ann, "")
   split: List<SplitLine> = [
     SplitLine { share_id: toms_share, pounds: tom },
     SplitLine { share_id: lenas_share, pounds: lena },
@@ -177,6 +196,10 @@ fn Slip.ticket(self) -> Ticket {
   }
 
   Ticket { pounds: @truck.pounds, under, number: @stamp.text, split }
+}
+
+fn Called.typed_by(self, who: Person) -> Text? {
+  if who is :ann and self is not :blank { Text(@text) } else { none }
 }
 
 fn client(harvest: Harvest, who: Person) -> TestClient {
@@ -191,22 +214,24 @@ fn client(harvest: Harvest, who: Person) -> TestClient {
 fn send(harvest: Harvest, book: Book, who: Person, action: Action) {
   (person, id) = (client(harvest, who), harvest.id)
   match action {
-    :take_next(truck) => {
-      given = person.send(Server.hauling.take_next(id, truck.pounds))
+    :take_next(truck, called) => {
+      given = person.send(Server.hauling.take_next(id, truck.pounds, called.typed_by(who)))
       expect given == if book.is_toms_turn() { toms_share } else { lenas_share }
     }
-    :take_last(truck) => person.send(Server.finishing.take_last(id, truck.pounds))
+    :take_last(truck, called) =>
+      person.send(Server.finishing.take_last(id, truck.pounds, called.typed_by(who)))
     :weigh(pick, slip) => person.send(Server.weighing.weigh(id, book.number(pick), slip.ticket()))
     :correct(pick, slip) => {
       change = Edit.of(load_of(person, id, book.number(pick)).ticket, slip.ticket())
       _ = person.send(Server.weighing.correct(id, book.number(pick), change))
     }
-    :add_missed(slip) => person.send(Server.weighing.add_missed(id, slip.ticket()))
+    :add_missed(slip, called) =>
+      person.send(Server.weighing.add_missed(id, slip.ticket(), called.typed_by(who)))
     :cancel(pick) =>
       person.send(Server.weighing.cancel(id, Seen.of(load_of(person, id, book.number(pick)))))
     :set_finished(is_finished) => person.send(Server.finishing.set_finished(id, is_finished))
     :set_lease(lease) => {
-      var edited = north_quarter()
+      var edited = corn_field()
       edited.owners[0].share = "{lease.toms}/{lease.toms + lease.lenas}"
       edited.owners[1].share = "{lease.lenas}/{lease.toms + lease.lenas}"
       saved = harvest.ann.send(Server.field_setup.details(id))
@@ -226,14 +251,14 @@ fn expect_same_screen(harvest: Harvest, book: Book, who: Person) {
   expect (shown.field.is_finished, shown.last_load) == (book.is_finished, book.last_load())
   expect shown.estimate == book.estimate(who)
   expect shown.may_add_missed == book.may_add(who)
-  expect shown.may_take == book.allows(who, :take_next(:semi))
+  expect shown.may_take == book.allows(who, :take_next(:semi, :blank))
 }
 
 // Every day has 40 steps, since a short one seldom gets as far as a second ticket.
 test "the server agrees with a plain tally book" (day: [(Person, Action); 40]) with scenarios {
   set_time_limit(2m)
   play(() => {
-    harvest = start_harvest()
+    harvest = start_corn_harvest()
     var book = Book {}
     for (who, action) in day {
       if book.lines.is_empty() and action is :weigh(_, _) | :correct(_, _) | :cancel(_) { continue }

@@ -2,10 +2,12 @@
 import calls { Edit, Seen }
 import server/backend { Tx, User }
 import ./access { Viewer }
+import ./account
 import ./board { ListedLoad }
 import ./field { Field }
 import ./hauling
 import ./load { Load }
+import ./roster
 import ./state { Name, State }
 import ./ticket { Ticket }
 
@@ -98,7 +100,25 @@ export mutation add_missed(
   }
 
   viewer = access.field_to_haul(db, user, id)
-  db.put_load(id, with_ticket(db, viewer, hauling.new_load(db, viewer, tx.now, driver), entered))
+  missed = with_ticket(db, viewer, hauling.new_load(db, viewer, tx.now, driver), entered)
+  check_driver_is_back(db, viewer, missed.driver)
+  db.put_load(id, missed)
+}
+
+// If the driver has a load on the road, the ticket may be for that, and both would count.
+fn check_driver_is_back(db: State, viewer: Viewer, driver: Str) {
+  aliases = roster.aliases(db.roster(viewer.crew_id), driver)
+  loads = viewer.loads(db)
+  out = loads.first_where(it => it.status is :on_road and aliases.has(it.driver)) else return
+  fail calls.invalid(
+    "{out.driver} still has load {out.number} on the road, and this may be the same truck. {who_may_weigh(db, viewer.crew_id, out)} can enter its ticket."
+  )
+}
+
+fn who_may_weigh(db: State, crew_id: Str, out: Load) -> Text {
+  boss = account.name_of(db, crew_id)
+  if not db.drives_for(out.taken_by, crew_id) { return "Only the boss, {boss}," }
+  "{account.name_of(db, out.taken_by)} or the boss, {boss},"
 }
 
 export mutation cancel(user: User, edit db: State, id: Text, seen: Seen<ListedLoad>) {
