@@ -80,6 +80,11 @@ export query get(user: User, db: State, id: Text) -> Board {
     }
   }
 
+  // The page splits whichever load this names.
+  claim if succeeds {
+    db.field_at(id) is some(terms) and is_last_load(result.last_load, terms.stage, db.loads_at(id))
+  }
+
   viewer = access.field_to_see(db, user, id)
   loads = viewer.loads(db)
   proof state.listed_loads_add_up(db, id, loads)
@@ -115,7 +120,24 @@ fn likely_weight(viewer: Viewer, loads: [Load]) -> Weight {
   latest?.portions[0].pounds else viewer.field.usual_load
 }
 
+// What the claims mean by the load to split.
+spec fn is_last_load(number: Int?, stage: Stage, loads: [Load]) -> Bool {
+  if stage is :cutting { return number is none }
+  if stage is :ended_by_load(last) { return number == last }
+  if loads.all(it => it.status is :canceled) { return number is none }
+
+  // A load that was taken comes before any missed ticket, and otherwise the newer one does.
+  any i in 0..loads.size {
+    loads[i].number == number and loads[i].status is not :canceled and every j, other in loads {
+      other.status is :canceled
+        or if other.is_missed == loads[i].is_missed { j <= i } else { other.is_missed }
+    }
+  }
+}
+
 fn last_load(stage: Stage, loads: [Load]) -> Int? {
+  claim is_last_load(result, stage, loads)
+
   match stage {
     :cutting => none
     :ended_by_load(number) => number

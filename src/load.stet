@@ -21,6 +21,7 @@ pub data Load {
   portions: List<Portion> = [],
   ticket: TicketNumber = "",
   is_corrected: Bool = false,
+  is_missed: Bool = false,  // It was added from its ticket, and not taken in the app.
 }
 
 pub fn Load.pounds(self) -> Size { @portions.sum(portion => portion.pounds) }

@@ -88,11 +88,19 @@ pub State is saved_state.Stored {
     kept_one_out = tx.keeps_rule("a driver with a load on the road adds no other", one_at_a_time)
     proved require kept_one_out
 
-    // The same could happen whenever the boss enters one of the two. A new load that's already
-    // weighed is a missed ticket.
+    are_marked = loads.all_changes(before.loads, (_, was, now) => {
+      added = opened(now else return true)
+      was is not none or added.is_missed == (added.status is :weighed)
+    })
+
+    kept_marks =
+      tx.keeps_rule("a load that's added already weighed is marked as missed", are_marked)
+    proved require kept_marks
+
+    // A ticket could also be saved beside its estimate whenever the boss enters one of the two.
     none_doubled = loads.all_changes(before.loads, (key, was, now) => {
       added = opened(now else return true)
-      was is not none or added.status is not :weighed or not before.is_on_road(added.driver, key.0)
+      was is not none or not added.is_missed or not before.is_on_road(added.driver, key.0)
     })
 
     kept_single = tx.keeps_rule("a missed ticket waits for its driver's load", none_doubled)

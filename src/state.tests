@@ -50,6 +50,10 @@ fn on_road(number: Int, taken_by: Str, share_id: Int) -> Load {
   Load { number, taken_by, driver: "Someone", taken_at: Moment.epoch(), status: :on_road, portions }
 }
 
+fn missed(number: Int, taken_by: Str) -> Load {
+  Load { ..on_road(number, taken_by, toms_share), status: :weighed, is_missed: true }
+}
+
 fn rule_against(user_id: Str, before: State, saved: Load) -> Text? {
   rule_broken(before, user_id, current => current.put_load("north", saved))
 }
@@ -150,7 +154,7 @@ test "every pound is under the name of one of the field's owners" {
 
 test "a ticket's number is used once in a field" {
   first = Load { ..on_road(1, "bo", toms_share), status: :weighed, ticket: "É7" }
-  second = Load { ..first, number: 2, ticket: "é7" }
+  second = Load { ..missed(2, "bo"), ticket: "é7" }
   var before = one_load_out()
   before.put_load("north", first)
   expect rule_against("ann", before, Load { ..second, ticket: each("É8", "") }) is none
@@ -228,10 +232,16 @@ test "only the boss can cancel a weighed load" {
 }
 
 test "a driver with a load on the road adds no other, not even as a ticket" {
-  second = Load { ..on_road(2, "bo", cys_share), status: each(:on_road, :weighed) }
+  second = each(on_road(2, "bo", cys_share), missed(2, "bo"))
   expect rule_against("bo", one_load_in(), second) is none
   expect rule_against("bo", one_load_out(), second)
     == "a driver with a load on the road adds no other"
+}
+
+test "a load that's added already weighed is marked as missed" {
+  added = each(on_road(2, "bo", cys_share), missed(2, "bo"))
+  expect rule_against("bo", one_load_in(), Load { ..added, is_missed: not added.is_missed })
+    == "a load that's added already weighed is marked as missed"
 }
 
 test "a missed ticket waits for its driver's load, whoever enters either" {
@@ -239,10 +249,11 @@ test "a missed ticket waits for its driver's load, whoever enters either" {
   before.names.put("bo", "Bo Larsen")
   before.put_load("north", Load { ..on_road(2, "ann", cys_share), driver: each("bo", "Bo Larsen") })
   user_id = each("ann", "bo")
-  missed = Load { ..on_road(3, user_id, toms_share), status: :weighed }
-  expect rule_against(user_id, before, missed) is none
-  expect rule_against(user_id, before, Load { ..missed, driver: each("Bo", "BO LARSEN") })
-    == "a missed ticket waits for its driver's load"
+  expect rule_against(user_id, before, missed(3, user_id)) is none
+  expect rule_against(user_id, before, Load {
+    ..missed(3, user_id),
+    driver: each("Bo", "BO LARSEN"),
+  }) == "a missed ticket waits for its driver's load"
 }
 
 test "a load's record is never changed quietly" {
@@ -257,6 +268,7 @@ test "a load's record is never changed quietly" {
     Load { ..moved, status: :canceled },
     Load { ..corrected, taken_by: "ann" },
     Load { ..corrected, driver: "Gus" },
+    Load { ..corrected, is_missed: true },
     Load { ..corrected, taken_at: Moment.epoch() + 1h },
   ] {
     expect rule_against("ann", one_load_in(), quiet) == "a load's record is never changed quietly"

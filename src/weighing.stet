@@ -100,7 +100,8 @@ export mutation add_missed(
   }
 
   viewer = access.field_to_haul(db, user, id)
-  missed = with_ticket(db, viewer, hauling.new_load(db, viewer, tx.now, driver), entered)
+  started = Load { ..hauling.new_load(db, viewer, tx.now, driver), is_missed: true }
+  missed = with_ticket(db, viewer, started, entered)
   check_driver_is_back(db, viewer, missed.driver)
   db.put_load(id, missed)
 }
