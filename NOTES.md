@@ -3,7 +3,6 @@
 ## Open questions
 - **May a driver still change a finished field's totals?** They can add a missed ticket, or correct their own to any weight and name, at any time. So they can all but undo a weighed load, which only the boss may cancel, and the earlier figures are gone. We could keep those figures, or leave a finished field to the boss.
 - **Should people have to accept a crew or a share?** Anyone can join, start a crew under any name, and put fields on anyone's first screen by entering their address. An owner can't remove those, and there's no limit, so a stranger's script can make that screen an 80 MB download in seconds. We could ask for consent, set a quota, or admit people only by invitation.
-- **Should a missed ticket have its own date?** It's dated when it's entered, in the download too, and counts as the newest load. So in a field that the boss has finished, it becomes the one to split, even if it's small or the real last load is still on the road.
 - **Should each of the boss's trucks have its own estimate?** Loads that the boss enters for others all count as the boss's, so a pickup's ticket becomes the suggestion for the next semi.
 - **Is "furthest below their fraction" measured in pounds?** We assume so: it's whoever is the most pounds short of their fraction of everything hauled. Measuring against each owner's own share would favor small owners.
 - **Who gets a tie, such as the first load?** The larger fraction, and then whoever is listed first.
@@ -45,9 +44,9 @@
 - A ticket records the name that the load was really delivered under, even if the app asked for another, and for a split load the pounds that the elevator really wrote.
 - A ticket's split starts as a suggestion, which follows its net weight. Once any of its pounds are typed or saved, they stay until the person asks for a new suggestion.
 - A ticket number is optional, and can be used once in a field, ignoring case.
-- A load that was hauled without being taken in the app can be added from its ticket, even to a finished field. While its driver has a load on the road from the field it's refused, whoever took that load and whoever enters the ticket. The refusal gives the load's number, and says who can enter its ticket.
+- A load that was hauled without being taken in the app can be added from its ticket, even to a finished field. It's dated when it's entered. While its driver has a load on the road from the field it's refused, whoever took that load and whoever enters the ticket. The refusal gives the load's number, and says who can enter its ticket.
 - Loads have the same driver if they're listed under the same name, ignoring case and spaces at the ends. Someone's account name and their name on the Crew screen are the same driver, for as long as they're on the crew. If that screen calls two people "Bo", then "Bo" matches both, but their account names don't match each other.
-- Taking the last load finishes the field, and canceling that load reopens it. If the boss finishes a field, its newest load counts as the last. If that's still on the road, it keeps its name, and its driver is told to split it unless it has already been weighed.
+- Taking the last load finishes the field, and canceling that load reopens it. If the boss finishes a field, the last load is the newest uncanceled one that was taken in the app, and only if there's none is it the newest uncanceled missed ticket. Loads that were saved before missed tickets were marked count as taken in the app. If the last load is still on the road, it keeps its name, and its driver is told to split it unless it has already been weighed.
 - The last load's split counts other trucks at their estimates. If their tickets then differ, the field says how to rewrite the last one.
 - A corrected ticket is marked as corrected, and its earlier figures aren't kept.
 - The download lists only weighed loads, with a row for each name on a ticket.

@@ -30,7 +30,8 @@ For the figures:
 - The name that it gives for a driver's card is the one that their load is saved under. A load is shown as someone's own only if they took it and are still on the crew.
 - The totals that it shows count each saved load once, unless it's canceled. Fair shares are each within a pound of the exact fraction.
 - A last load's split adds up to that load, gives nothing to an owner who already has their share, and puts nobody over. It evens everyone up unless someone is past their share, and then those who are short share it by how short they are, to within a pound.
-- When the page takes a load out of the totals in order to split it, what's left is the total of the other loads. Which load it picks is only tested.
+- The load that it names as the last is the one that finished the field. If the boss finished it, that's the newest uncanceled load that was taken in the app, or else the newest uncanceled missed ticket.
+- When the page takes a load out of the totals in order to split it, what's left is the total of the other loads. That it takes out the one that the server names is only tested.
 
 For who sees what:
 - No query can open a field or its loads without passing one check. That admits the field's boss, that crew's drivers and people whose address is on one of its shares, and nobody else. It lets only the crew haul, and only the boss fetch the form that has the owners' addresses.
@@ -49,7 +50,7 @@ The rest is only tested. That includes:
 - writing shares back out for the edit form, and matching addresses and ticket numbers whatever their case
 - that a person's list has all of their fields, and that other replies and refused changes give away no counts or addresses, nor whether a field exists
 - that a ticket's form keeps the pounds that were typed for each name
-- which load counts as the last, that its driver is told to split it, a driver's suggested estimate, bushels, and everything that the page shows
+- that the last load's driver is told to split it, a driver's suggested estimate, bushels, and everything that the page shows
 
 The tests compare generated days with a plain tally book for two owners. They also have drivers acting at once, stale screens, lost replies, crashes, and 2,000 loads through the built server.
 

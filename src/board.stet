@@ -141,6 +141,9 @@ fn last_load(stage: Stage, loads: [Load]) -> Int? {
   match stage {
     :cutting => none
     :ended_by_load(number) => number
-    :ended_by_boss => loads.last_where(it => it.status is not :canceled)?.number
+    :ended_by_boss => {
+      taken = loads.last_where(it => it.status is not :canceled and not it.is_missed)
+      taken?.number else loads.last_where(it => it.status is not :canceled)?.number
+    }
   }
 }

@@ -67,6 +67,7 @@ data Line {
   lena: Int,
   stamp: Stamp = :blank,
   is_corrected: Bool = false,
+  is_missed: Bool = false,
 }
 
 data Book {
@@ -154,10 +155,12 @@ fn Book.record(edit self, who: Person, action: Action) {
     }
     :weigh(pick, slip) | :correct(pick, slip) => {
       at = @number(pick) - 1
-      (was, now) = (@lines[at], slip.line(@lines[at].by, @lines[at].driver))
+      was = copy @lines[at]
+      now = Line { ..slip.line(was.by, was.driver), is_missed: was.is_missed }
       @lines[at] = Line { ..now, is_corrected: was.status is :weighed and was != now }
     }
-    :add_missed(slip, called) => @lines.push(slip.line(who, called.driver_for(who)))
+    :add_missed(slip, called) =>
+      @lines.push(Line { ..slip.line(who, called.driver_for(who)), is_missed: true })
     :cancel(pick) => {
       number = @number(pick)
       @lines[number - 1].status = :canceled
@@ -172,7 +175,9 @@ fn Book.record(edit self, who: Person, action: Action) {
 
 fn Book.last_load(self) -> Int? {
   if not @is_finished { return none }
-  @ended_by else ((try @lines.find_last_where(it => it.status is not :canceled)) + 1)
+  numbers = List.filled_by(@lines.size, i => i + 1)
+  counted = numbers.filter(it => @lines[it - 1].status is not :canceled)
+  @ended_by else counted.max_by(it => (not @lines[it - 1].is_missed, it))
 }
 
 fn Book.estimate(self, who: Person) -> Int {

@@ -96,6 +96,9 @@ export mutation add_missed(
   claim if succeeds {
     db.load_at(id, number) is some(added)
       and entered.is_on(added)
+      and added.is_missed
+      and added.taken_by == user.id
+      and (old db).is_on_crew(user.id, id)
       and db.changed_only_load(old db, id, number)
   }
 
