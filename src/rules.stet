@@ -10,7 +10,7 @@ pub State is saved_state.Stored {
   // nothing is saved. Those with `proved require` are also proved for every mutation.
   fn rules(before: State, after: State, edit tx: saved_state.Tx) {
     // A new table won't compile until it's listed here. Give it a rule, or write `name: _`.
-    State { names, addresses, crews, drivers, fields, loads } = after
+    State { names, addresses, crews, drivers, fields, loads, corrections } = after
 
     only_own_name = names.all_changes(before.names, (member_id, _, _) => member_id == tx.user_id)
     tx.guard_rule(
@@ -130,6 +130,25 @@ pub State is saved_state.Stored {
     kept_record = tx.keeps_rule("a load's record is never changed quietly", are_open)
     proved require kept_record
 
+    are_recorded = loads.all_changes(before.loads, (key, was, now) => {
+      not is_correction(was, now) or is_recorded(before, after, key.0, key.1, tx.user_id, tx.now)
+    })
+
+    kept_figures = tx.keeps_rule("a correction keeps the figures that it replaces", are_recorded)
+    proved require kept_figures
+
+    only_added = corrections.all_changes(
+      before.corrections,
+      ((field_id, number, order), was, _) => {
+        was is none
+          and order == before.correction_count(field_id, number) + 1
+          and is_correction(before.loads.get((field_id, number)), loads.get((field_id, number)))
+      },
+    )
+
+    kept_history = tx.keeps_rule("earlier figures are never lost, altered or made up", only_added)
+    proved require kept_history
+
     count_once = loads.all_changes(before.loads, (key, _, now) => {
       saved = opened(now else return true)
       saved.status is :canceled or after.loads_with_ticket(key.0, saved.ticket).size <= 1
@@ -234,6 +253,33 @@ fn is_changed_openly(was: Load, now: Load) -> Bool {
   is_corrected = was.is_corrected or was.status is :weighed
   now
     == Load { ..was, status: now.status, portions: now.portions, ticket: now.ticket, is_corrected }
+}
+
+fn is_correction(was: Private<Load>?, now: Private<Load>?) -> Bool {
+  (some(earlier), some(later)) = (was, now) else return false
+  opened(earlier).status is :weighed
+    and opened(later).status is :weighed
+    and opened(earlier) != opened(later)
+}
+
+// Whether a load's newest correction has what its ticket said, with who changed that and when.
+fn is_recorded(
+  before: State,
+  after: State,
+  field_id: Str,
+  number: Int,
+  user_id: Str,
+  now: Moment,
+) -> Bool {
+  terms = before.fields.get(field_id) else return false
+  replaced = before.loads.get((field_id, number)) else return false
+  order = before.correction_count(field_id, number) + 1
+  stored = after.corrections.get((field_id, number, order)) else return false
+  kept = opened(stored)
+  stored.owner == field_id
+    and kept.records(opened(terms), opened(replaced))
+    and before.names.get(user_id) == kept.corrected_by
+    and kept.corrected_at == now
 }
 
 fn State.has_all_owners(self, field_id: Str) -> Bool {

@@ -8,6 +8,7 @@ import server/private_rows { Private, Reader }
 import server/saved_state
 import server/store
 import ./address { Address }
+import ./correction { Correction }
 import ./field { Field, Stage, Weight }
 import ./load { Load }
 import ./roles { Role }
@@ -70,6 +71,9 @@ pub type State {
 
   // By field and number. Each is private to its field.
   pub loads: store.Table<(Text, Int), Private<Load>, store.InMemory, LoadIndexes> = store.Table(),
+
+  // By field, load and order, from 1. Each is private to its field.
+  pub corrections: store.Table<(Text, Int, Int), Private<Correction>> = store.Table(),
 }
 
 pub State is store.Tables
@@ -161,6 +165,10 @@ pub fn State.next_load_number(self, field_id: Str) -> Int {
   number = @load_count(field_id) + 1
   if @loads.has((field_id, number)) { panic("loads are numbered in order, and never removed") }
   number
+}
+
+pub fn State.correction_count(self, field_id: Str, number: Int) -> Int {
+  @corrections.count_under((field_id, number))
 }
 
 pub fn State.put_field(edit self, id: Str, crew_id: Str, take saved: Field) {

@@ -1,5 +1,6 @@
 // These tests break each rule in `State.rules` on purpose. The mutations never do, so nothing else
 // would notice if a rule were weakened or removed.
+import ./correction { NamedPounds }
 import ./field { Share }
 import ./load { Portion }
 
@@ -11,6 +12,7 @@ fn one_load_out() -> State {
   var before = State {}
   before.crews.insert("ann", Crew { name: "Ann's" })
   for name in ["ann", "bo", "cy"] { before.addresses.insert(name, "{name}@example.com") }
+  before.names.insert("bo", "Bo Larsen")
   before.drivers.insert(("ann", "bo@example.com"), "Bo")
   before.fields.insert("north", Private("ann", north()))
   before.put_load("north", on_road(1, "bo", toms_share))
@@ -246,7 +248,6 @@ test "a load that's added already weighed is marked as missed" {
 
 test "a missed ticket waits for its driver's load, whoever enters either" {
   var before = one_load_in()
-  before.names.put("bo", "Bo Larsen")
   before.put_load("north", Load { ..on_road(2, "ann", cys_share), driver: each("bo", "Bo Larsen") })
   user_id = each("ann", "bo")
   expect rule_against(user_id, before, missed(3, user_id)) is none
@@ -261,7 +262,7 @@ test "a load's record is never changed quietly" {
   moved = Load { ..on_road(1, "bo", cys_share), status: :weighed }
   corrected = Load { ..moved, is_corrected: true }
   expect rule_against("bo", one_load_out(), moved) is none
-  expect rule_against("bo", one_load_in(), corrected) is none
+  expect rule_against_correcting(toms_ticket()) is none
   for quiet in [
     moved,
     Load { ..saved, ticket: "A7" },
@@ -273,4 +274,50 @@ test "a load's record is never changed quietly" {
   ] {
     expect rule_against("ann", one_load_in(), quiet) == "a load's record is never changed quietly"
   }
+}
+
+// What load 1's ticket said, as it's kept when Bo corrects that.
+fn toms_ticket() -> Correction {
+  portions: List<NamedPounds> = [NamedPounds { name: "Tom", pounds: 50_000 }]
+  Correction { ticket: "", portions, corrected_by: "Bo Larsen", corrected_at: Moment.epoch() }
+}
+
+fn rule_against_correcting(kept: Correction?) -> Text? {
+  rule_broken(one_load_in(), "bo", current => {
+    current.put_load("north", Load {
+      ..on_road(1, "bo", cys_share),
+      status: :weighed,
+      is_corrected: true,
+    })
+
+    if kept is some(row) {
+      current.corrections.put(("north", 1, 1), Private("north", row))
+    }
+  })
+}
+
+test "a correction keeps the figures that it replaces" {
+  rule = "a correction keeps the figures that it replaces"
+  expect rule_against_correcting(none) == rule
+  for wrong in [
+    Correction { ..toms_ticket(), ticket: "A7" },
+    Correction { ..toms_ticket(), portions: [] },
+    Correction { ..toms_ticket(), portions: [NamedPounds { name: "Cy", pounds: 50_000 }] },
+    Correction { ..toms_ticket(), portions: [NamedPounds { name: "Tom", pounds: 1 }] },
+    Correction { ..toms_ticket(), corrected_by: "Ann" },
+    Correction { ..toms_ticket(), corrected_at: Moment.epoch() + 1h },
+  ] {
+    expect rule_against_correcting(wrong) == rule
+  }
+}
+
+test "earlier figures are never lost, altered or made up" {
+  rule = "earlier figures are never lost, altered or made up"
+  var before = one_load_in()
+  before.corrections.put(("north", 1, 1), Private("north", toms_ticket()))
+  other = Private("north", Correction { ..toms_ticket(), ticket: "A7" })
+  expect rule_broken(before, "ann", current => current.corrections.remove(("north", 1, 1))) == rule
+  order = each(1, 2)
+  expect rule_broken(before, "ann", current => current.corrections.put(("north", 1, order), other))
+    == rule
 }
