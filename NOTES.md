@@ -1,7 +1,6 @@
 # Notes
 
 ## Open questions
-- **May a driver still change a finished field's totals?** They can add a missed ticket, or correct their own to any weight and name, at any time. So they can all but undo a weighed load, which only the boss may cancel, and the earlier figures are gone. We could keep those figures, or leave a finished field to the boss.
 - **Should people have to accept a crew or a share?** Anyone can join, start a crew under any name, and put fields on anyone's first screen by entering their address. An owner can't remove those, and there's no limit, so a stranger's script can make that screen an 80 MB download in seconds. We could ask for consent, set a quota, or admit people only by invitation.
 - **Should each of the boss's trucks have its own estimate?** Loads that the boss enters for others all count as the boss's, so a pickup's ticket becomes the suggestion for the next semi.
 - **Is "furthest below their fraction" measured in pounds?** We assume so: it's whoever is the most pounds short of their fraction of everything hauled. Measuring against each owner's own share would favor small owners.
@@ -30,6 +29,7 @@
 6. No load is ever erased, and who took it and when never changes. A canceled one stays in the list, and counts for nobody.
 7. Nobody takes a load from a finished field.
 8. A missed ticket is never saved while the same driver has a load on the road from that field.
+9. A ticket's earlier figures are never lost or altered, and never count.
 
 ## Other rules that a user would notice
 - Anyone with an account may run one crew, and may also drive for others and own shares.
@@ -48,5 +48,7 @@
 - Loads have the same driver if they're listed under the same name, ignoring case and spaces at the ends. Someone's account name and their name on the Crew screen are the same driver, for as long as they're on the crew. If that screen calls two people "Bo", then "Bo" matches both, but their account names don't match each other.
 - Taking the last load finishes the field, and canceling that load reopens it. If the boss finishes a field, the last load is the newest uncanceled one that was taken in the app, and only if there's none is it the newest uncanceled missed ticket. Loads that were saved before missed tickets were marked count as taken in the app. If the last load is still on the road, it keeps its name, and its driver is told to split it unless it has already been weighed.
 - The last load's split counts other trucks at their estimates. If their tickets then differ, the field says how to rewrite the last one.
-- A corrected ticket is marked as corrected, and its earlier figures aren't kept.
+- A driver may correct their own ticket to any weight and name, even in a finished field.
+- A corrected ticket is marked as corrected. Each correction keeps the ticket number and the pounds under each name that it replaced, with who corrected it and when. Everyone who sees the field can read those from the list of loads, oldest first, even once the load is canceled. Saving an unchanged ticket adds nothing.
+- Earlier figures keep each name as it stood at the correction, even if that owner is later renamed or removed. They reserve no ticket number, and aren't in the download. A ticket that was corrected before they were kept has only its mark for that correction.
 - The download lists only weighed loads, with a row for each name on a ticket.

@@ -16,6 +16,7 @@ For every change that the server can make:
 - No load is taken from a finished field, and a driver who has a load on the road adds no other to that field.
 - No missed ticket is saved while a load that's listed under the same driver is on the road from that field, whoever entered either. A crew member's account name and their name on the Crew screen are the same driver.
 - No load is erased, none goes back to being an estimate, and who took it and when never changes. A ticket that's changed is marked as corrected.
+- Each correction keeps the ticket number and the pounds under each name that it replaced, with who corrected it and when. Those earlier figures are never removed or altered, and nothing else adds any.
 - Only the boss changes a crew or a field's terms, though a driver may leave. Only the boss or a load's own driver enters or changes it, and only the boss cancels it once it's weighed.
 - A driver finishes a field only by taking its last load, and reopens it only by canceling that load. Canceling the load that finished a field always reopens it.
 
@@ -23,18 +24,20 @@ For what each request saves:
 - Taking a load adds just that one, at the driver's estimate, and a whole one is under the name that they're told. The boss, or a driver with no load out, isn't refused a load of their own from a field that's being cut.
 - Weighing puts the ticket in the estimate's place and touches no other load, so each owner's total moves by just the difference. The load's driver or the boss isn't refused a whole ticket under an owner's name, unless its number is found on another load.
 - A ticket that's weighed, corrected or added as missed credits exactly its net weight, and each name with the pounds that the ticket gives it.
+- Saving a ticket with the number and pounds that it already has changes nothing.
 - A field is saved with the owners and exactly the fractions that the boss typed.
 
 For the figures:
 - The next name that the server shows is the one that it would save, if nothing changed first.
 - The name that it gives for a driver's card is the one that their load is saved under. A load is shown as someone's own only if they took it and are still on the crew.
-- The totals that it shows count each saved load once, unless it's canceled. Fair shares are each within a pound of the exact fraction.
+- The totals that it shows count each saved load once, unless it's canceled, and so no earlier figures. Fair shares are each within a pound of the exact fraction.
 - A last load's split adds up to that load, gives nothing to an owner who already has their share, and puts nobody over. It evens everyone up unless someone is past their share, and then those who are short share it by how short they are, to within a pound.
 - The load that it names as the last is the one that finished the field. If the boss finished it, that's the newest uncanceled load that was taken in the app, or else the newest uncanceled missed ticket.
 - When the page takes a load out of the totals in order to split it, what's left is the total of the other loads. That it takes out the one that the server names is only tested.
 
 For who sees what:
-- No query can open a field or its loads without passing one check. That admits the field's boss, that crew's drivers and people whose address is on one of its shares, and nobody else. It lets only the crew haul, and only the boss fetch the form that has the owners' addresses.
+- No query can open a field, its loads or their earlier figures without passing one check. That admits the field's boss, that crew's drivers and people whose address is on one of its shares, and nobody else. It lets only the crew haul, and only the boss fetch the form that has the owners' addresses.
+- Everyone who is admitted can fetch all of a load's earlier figures, oldest first.
 - Anyone else who asks to see a field is refused just as if it didn't exist, and it isn't in their list.
 
 ### Where the proofs stop

@@ -4,6 +4,7 @@ import calls
 import server/backend { User }
 import server/private_rows { Reader }
 import ./address { Address }
+import ./correction { Correction }
 import ./field { Field, Share }
 import ./load { Load, Status }
 import ./state { Crew, Name, State }
@@ -114,6 +115,10 @@ pub fn Viewer.holds(self, share: Share) -> Bool { share.address == @address }
 // Whoever sees a field sees all of its loads. These are oldest first.
 pub fn Viewer.loads(self, db: State) -> List<Load> { db.loads_for(@reader) }
 
+pub fn Viewer.corrections(self, db: State, number: Int) -> List<Correction> {
+  db.corrections_for(@reader, number)
+}
+
 // A load stops being a driver's own when they leave the crew, though they may still see it.
 pub fn Viewer.drives(self, hauled: Load) -> Bool { @may_haul() and hauled.taken_by == @user_id }
 
@@ -162,9 +167,13 @@ pub fn Viewer.load_to_weigh_first(self, loads: [Load]) -> Int? {
   loads.first_where(it => it.status is :on_road and @drives(it))?.number
 }
 
+pub fn Viewer.name(self, db: State) -> Name {
+  db.names.get(@user_id) else panic("every account has a name")
+}
+
 // Who to list as a new load's driver. That's the viewer, unless the boss names someone else.
 pub fn Viewer.driver_name(self, db: State, other: Name?) -> Name {
-  name = other else return db.names.get(@user_id) else panic("every account has a name")
+  name = other else return @name(db)
   if @role is not :boss {
     fail calls.forbidden("Only the boss can enter a load for someone else.")
   }

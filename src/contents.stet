@@ -34,6 +34,11 @@ pub spec fn State.loads_at(self, field_id: Str) -> [Load] {
   @loads_for(private_rows.read_as(field_id))
 }
 
+pub spec fn State.correction_at(self, field_id: Str, number: Int, order: Int) -> Correction? {
+  stored = try @corrections.row((field_id, number, order))
+  try stored.read(private_rows.read_as(field_id))
+}
+
 // What one saved load counts for under an owner's name.
 pub spec fn State.pounds_at(self, field_id: Str, number: Int, share_id: Int) -> Int {
   saved = @load_at(field_id, number) else return 0

@@ -14,14 +14,21 @@ pub data Correction {
   corrected_at: Moment,
 }
 
-// Whether this has just the figures of `replaced`, under the names that its owners have in `field`.
-pub fn Correction.records(self, field: Field, replaced: Load) -> Bool {
-  if @ticket != replaced.ticket or @portions.size != replaced.portions.size { return false }
-  for i, was in replaced.portions {
-    kept = @portions[i]
-    is_named = field.shares.any(share => share.id == was.share_id and share.name == kept.name)
-    if not is_named or kept.pounds != was.pounds { return false }
+pub fn of(field: Field, replaced: Load, corrected_by: Name, corrected_at: Moment) -> Correction {
+  // The rules and the code both call this, so only these claims would notice a mistake in it.
+  claim (result.ticket, result.corrected_by, result.corrected_at)
+    == (replaced.ticket, corrected_by, corrected_at)
+  claim result.portions.size == replaced.portions.size and every i, was in replaced.portions {
+    result.portions[i].pounds == was.pounds and any share in field.shares {
+      share.id == was.share_id and share.name == result.portions[i].name
+    }
   }
 
-  true
+  portions = replaced.portions.map(portion => {
+    share = field.shares.first_where(it => it.id == portion.share_id)
+      else panic("every pound is under an owner's name")
+    NamedPounds { name: share.name, pounds: portion.pounds }
+  })
+
+  Correction { ticket: replaced.ticket, portions, corrected_by, corrected_at }
 }

@@ -1,15 +1,16 @@
 // What a ticket said before it was corrected.
-import calls { Edit }
+import calls { Edit, Seen }
+import tasks
 import test_tabs { css }
 import server/scenarios { TestClient, kill, start, wait }
 import ./field_setup { OwnerDetails }
 import ./finishing
 import ./harvest {
-  Harvest, corn_field, lenas, load_of, start_corn_harvest, toms, toms_share, totals,
+  Harvest, corn_field, lenas, lenas_share, load_of, start_corn_harvest, toms, toms_share, totals,
 }
 import ./hauling
 import ./main { play }
-import ./ticket { Ticket }
+import ./ticket { SplitLine, Ticket }
 import ./weighing
 
 with scenarios
@@ -63,5 +64,75 @@ test "an owner reads what each correction replaced, and none of it counts" with 
     sold.owners[0] = OwnerDetails { id: each(30, toms_share), name: "Uma", share: "2/3" }
     _ = ann.send(Server.field_setup.update(id, Edit.of(corn_field(), sold)))
     expect earlier_figures(lena, id) == both
+  })
+}
+
+// Bo's load 1 is split, and its ticket lists the owners in another order than the field does.
+fn one_split_load() -> Harvest {
+  harvest = start_corn_harvest()
+  split: List<SplitLine> = [
+    SplitLine { share_id: lenas_share, pounds: 30_000 },
+    SplitLine { share_id: toms_share, pounds: 10_000 },
+  ]
+  harvest.bo.send(Server.weighing.add_missed(harvest.id, Ticket {
+    pounds: 40_000,
+    under: none,
+    split,
+  }))
+
+  harvest
+}
+
+test "a split ticket that's saved unchanged has no earlier figures" with test_tabs {
+  play(() => {
+    Harvest { bo, id, .. } = one_split_load()
+    tab = bo.open_tab("/fields/{id}")
+    tab.click("Change load 1")
+    tab.click("Save correction")
+    expect not tab.is_visible("Close") and not tab.is_visible("Earlier figures for load 1")
+    correct_first(bo, id, load_of(bo, id, 1).ticket)
+    expect bo.send(Server.corrections.list(id, 1)).is_empty()
+  })
+}
+
+test "a canceled load's earlier figures can still be read" with test_tabs {
+  play(() => {
+    Harvest { ann, bo, cy, lena, id } = one_split_load()
+    correct_first(bo, id, toms(40_000))
+    ann.send(Server.weighing.cancel(id, Seen.of(load_of(ann, id, 1))))
+    for person in [ann, cy, lena] {
+      expect earlier_figures(person, id) == [
+        "No ticket number: 30,000 lb for Lena, 10,000 lb for Tom",
+        "Corrected by Bo Larsen, Mar 1, 2027, 9:00 AM",
+      ]
+    }
+  })
+}
+
+test "if two people correct a ticket at once, one is saved and the first figures are kept once" {
+  play(() => {
+    Harvest { ann, bo, id, .. } = one_split_load()
+    (both, shown) = ([copy ann, bo], load_of(ann, id, 1).ticket)
+    replies = simulate(only: [], () => tasks.map_index(2, i => {
+      both[i].post_call(Server.weighing.correct(id, 1, Edit.of(shown, toms(41_000 + i))))
+    }))
+
+    expect replies.count(reply => reply.status() == 200) == 1
+    winner = if replies[0].status() == 200 { "Ann" } else { "Bo Larsen" }
+    expect ann.send(Server.corrections.list(id, 1)).map(it => (it.corrected_by, it.portions.size))
+      == [(winner, 2)]
+  })
+}
+
+test "a correction keeps its earlier figures once, even if the server crashes and it's sent again" {
+  play(() => {
+    Harvest { bo, id, .. } = one_split_load()
+    correcting = Server.weighing.correct(id, 1, Edit.of(load_of(bo, id, 1).ticket, toms(41_000)))
+    same_call = bo.with_header("idempotency-key", "first-correction")
+    _ = simulate(() => same_call.post_call(correcting))
+    _ = same_call.send(correcting)
+    kill()
+    start([])
+    expect totals(bo, id) == [41_000, 0] and bo.send(Server.corrections.list(id, 1)).size == 1
   })
 }

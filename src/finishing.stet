@@ -25,6 +25,14 @@ export mutation take_last(
       and db.changed_only_load(old db, id, number)
   }
 
+  claim if succeeds {
+    (old db).field_at(id) is some(terms)
+      and db.field_at(id) == Field { ..terms, stage: :ended_by_load(number) }
+      and db.boss_at(id) == (old db).boss_at(id)
+      and db.fields.differs_only_at((old db).fields, id)
+      and (old db).is_on_crew(user.id, id)
+  }
+
   claim if driver is none { succeeds == hauling.may_take(old db, user.id, id) }
 
   viewer = access.field_to_haul(db, user, id)

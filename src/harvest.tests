@@ -40,9 +40,13 @@ pub fn north_quarter() -> Details {
 
 pub fn corn_field() -> Details { Details { ..north_quarter(), crop: :corn } }
 
-pub fn toms(pounds: Int, number: Str = "") -> Ticket { Ticket { pounds, under: toms_share, number } }
+pub fn toms(pounds: Int, number: Str = "") -> Ticket {
+  Ticket { pounds, under: toms_share, number }
+}
 
-pub fn lenas(pounds: Int, number: Str = "") -> Ticket { Ticket { pounds, under: lenas_share, number } }
+pub fn lenas(pounds: Int, number: Str = "") -> Ticket {
+  Ticket { pounds, under: lenas_share, number }
+}
 
 // The pounds under each owner's name, counting the trucks on the road.
 pub fn totals(person: TestClient, id: Str) -> List<Int> {

@@ -30,13 +30,28 @@ pub fn Load.weighed(self, take portions: List<Portion>, ticket: TicketNumber) ->
   Load { ..self, status: :weighed, portions, ticket }
 }
 
+// A split's portions may be listed in any order.
+pub fn Load.has_same_ticket(self, other: Load) -> Bool {
+  claim result
+    == (@ticket == other.ticket and every share_id: Int {
+      under(@portions, share_id) == under(other.portions, share_id)
+    })
+
+  @ticket == other.ticket and (@portions + other.portions).all(portion => {
+    pounds_in(@portions, portion.share_id) == pounds_in(other.portions, portion.share_id)
+  })
+}
+
 // Two spellings of a ticket's number have the same key.
 pub fn ticket_key(number: Str) -> Text { unicode.name_key(number) }
 
 // What this load adds to one owner's total.
 pub fn Load.pounds_for(self, share_id: Int) -> Size {
-  if @status is :canceled { return 0 }
-  @portions.sum(portion => if portion.share_id == share_id { portion.pounds } else { 0 })
+  if @status is :canceled { 0 } else { pounds_in(@portions, share_id) }
+}
+
+fn pounds_in(portions: [Portion], share_id: Int) -> Size {
+  portions.sum(portion => if portion.share_id == share_id { portion.pounds } else { 0 })
 }
 
 // What the claims mean by an owner's total: each load once, on the road or weighed.

@@ -1,16 +1,23 @@
 // Proves that asking for a field tells an outsider nothing about it. Nothing calls this code.
 import server/backend { User }
 import ./board
+import ./corrections
 import ./field_setup
 import ./state { State }
 
 // Someone who may not see a field is refused in the same way whatever is saved, and so just as they
 // would be if it didn't exist. Add each new query that takes a field's id.
-pub fn refusal_tells_nothing(one: State, other: State, user: User, id: Text) -> ProofOnly<Bool>
-    fails nothing {
+pub fn refusal_tells_nothing(
+  one: State,
+  other: State,
+  user: User,
+  id: Text,
+  number: Int,
+) -> ProofOnly<Bool> fails nothing {
   claim result
 
   screen = is_refused_alike(one, other, db => board.get(user, db, id))
+  earlier = is_refused_alike(one, other, db => corrections.list(user, db, id, number))
   details = is_refused_alike(one, other, db => field_setup.details(user, db, id))
   model = is_refused_alike(one, other, db => field_setup.model(user, db, id))
 
@@ -18,7 +25,7 @@ pub fn refusal_tells_nothing(one: State, other: State, user: User, id: Text) -> 
   spec is_same_outsider = not one.may_see(user.id, id)
     and not other.may_see(user.id, id)
     and one.crews.has(user.id) == other.crews.has(user.id)
-  proof_only(not is_same_outsider or (screen and details and model))
+  proof_only(not is_same_outsider or (screen and earlier and details and model))
 }
 
 fn is_refused_alike<T, E>(

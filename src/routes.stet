@@ -4,6 +4,7 @@ import server/http
 import ./account
 import ./account_mail
 import ./board
+import ./corrections
 import ./crews
 import ./field_setup
 import ./fields
@@ -25,6 +26,7 @@ pub fn config() -> http.Config {
 pub fn add(edit router: backend.Router) {
   account.add_routes(edit router)
   board.add_routes(edit router)
+  corrections.add_routes(edit router)
   crews.add_routes(edit router)
   field_setup.add_routes(edit router)
   fields.add_routes(edit router)

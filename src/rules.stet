@@ -273,13 +273,11 @@ fn is_recorded(
 ) -> Bool {
   terms = before.fields.get(field_id) else return false
   replaced = before.loads.get((field_id, number)) else return false
+  name = before.names.get(user_id) else return false
   order = before.correction_count(field_id, number) + 1
-  stored = after.corrections.get((field_id, number, order)) else return false
-  kept = opened(stored)
-  stored.owner == field_id
-    and kept.records(opened(terms), opened(replaced))
-    and before.names.get(user_id) == kept.corrected_by
-    and kept.corrected_at == now
+  kept = after.corrections.get((field_id, number, order)) else return false
+  kept.owner == field_id
+    and opened(kept) == correction.of(opened(terms), opened(replaced), name, now)
 }
 
 fn State.has_all_owners(self, field_id: Str) -> Bool {

@@ -171,6 +171,19 @@ pub fn State.correction_count(self, field_id: Str, number: Int) -> Int {
   @corrections.count_under((field_id, number))
 }
 
+// The corrections to one load of the field that `reader` is for, oldest first.
+pub fn State.corrections_for(self, reader: Reader, number: Int) -> List<Correction> {
+  List.filled_by(@correction_count(reader.owner, number), i => {
+    stored = @corrections.get((reader.owner, number, i + 1)) else panic("they're numbered in order")
+    copy (stored.read(reader) else panic("a correction is private to its own field"))
+  })
+}
+
+pub fn State.add_correction(edit self, field_id: Str, number: Int, take kept: Correction) {
+  order = @correction_count(field_id, number) + 1
+  @corrections.insert((field_id, number, order), Private(field_id, kept))
+}
+
 pub fn State.put_field(edit self, id: Str, crew_id: Str, take saved: Field) {
   @fields.put(id, Private(crew_id, saved))
 }

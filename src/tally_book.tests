@@ -3,6 +3,7 @@
 import calls { Edit, Seen }
 import server/scenarios { TestClient, kill, start }
 import ./board
+import ./corrections
 import ./field_setup
 import ./finishing
 import ./harvest { Harvest, corn_field, lenas_share, load_of, start_corn_harvest, toms_share }
@@ -70,8 +71,12 @@ data Line {
   is_missed: Bool = false,
 }
 
+// A line that was crossed out, and who did that.
+data Crossing { number: Int, was: Line, by: Person }
+
 data Book {
   lines: List<Line> = [],
+  crossings: List<Crossing> = [],
   lease: Lease = :thirds,
   is_finished: Bool = false,
   ended_by: Int? = none,
@@ -157,7 +162,10 @@ fn Book.record(edit self, who: Person, action: Action) {
       at = @number(pick) - 1
       was = copy @lines[at]
       now = Line { ..slip.line(was.by, was.driver), is_missed: was.is_missed }
-      @lines[at] = Line { ..now, is_corrected: was.status is :weighed and was != now }
+      is_crossed_out =
+        was.status is :weighed and (was.tom, was.lena, was.stamp) != (now.tom, now.lena, now.stamp)
+      if is_crossed_out { @crossings.push(Crossing { number: at + 1, was, by: who }) }
+      @lines[at] = Line { ..now, is_corrected: was.is_corrected or is_crossed_out }
     }
     :add_missed(slip, called) =>
       @lines.push(Line { ..slip.line(who, called.driver_for(who)), is_missed: true })
@@ -259,6 +267,20 @@ fn expect_same_screen(harvest: Harvest, book: Book, who: Person) {
   expect shown.may_take == book.allows(who, :take_next(:semi, :blank))
 }
 
+fn expect_same_crossings(harvest: Harvest, book: Book, number: Int) {
+  shown = harvest.lena.send(Server.corrections.list(harvest.id, number))
+  crossings = book.crossings.filter(it => it.number == number)
+  expect shown.size == crossings.size
+  for i, crossing in crossings {
+    Line { tom, lena, stamp, .. } = crossing.was
+    pounds = ["Tom", "Lena"].map(
+      name => shown[i].portions.filter(it => it.name == name).sum(it => it.pounds)
+    )
+    expect pounds == [tom, lena] and shown[i].ticket == stamp.text
+    expect shown[i].corrected_by.lower_ascii().starts_with(crossing.by.name)
+  }
+}
+
 // Every day has 40 steps, since a short one seldom gets as far as a second ticket.
 test "the server agrees with a plain tally book" (day: [(Person, Action); 40]) with scenarios {
   set_time_limit(2m)
@@ -280,5 +302,6 @@ test "the server agrees with a plain tally book" (day: [(Person, Action); 40]) w
     kill()
     start([])
     for who in Person.all { expect_same_screen(harvest, book, who) }
+    for number in 1..=book.lines.size { expect_same_crossings(harvest, book, number) }
   })
 }

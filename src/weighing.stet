@@ -4,6 +4,7 @@ import server/backend { Tx, User }
 import ./access { Viewer }
 import ./account
 import ./board { ListedLoad }
+import ./correction
 import ./field { Field }
 import ./hauling
 import ./load { Load }
@@ -59,6 +60,7 @@ export mutation weigh(user: User, edit db: State, id: Text, number: Int, entered
 export mutation correct(
   user: User,
   edit db: State,
+  edit tx: Tx,
   id: Text,
   number: Int,
   change: Edit<Ticket>,
@@ -76,10 +78,49 @@ export mutation correct(
       and db.changed_only_load(old db, id, number)
   }
 
+  // If the two are the same, nothing is saved.
+  claim if succeeds
+      and (old db).field_at(id) is some(terms)
+      and (old db).load_at(id, number) is some(was)
+      and change.over(ticket.of(terms, was)).is_on(was) {
+    identical(db, old db)
+  }
+
+  // Otherwise the one that it replaces is kept, after any earlier ones.
+  spec order = (old db).correction_count(id, number) + 1
+  claim if succeeds
+      and (old db).field_at(id) is some(terms)
+      and (old db).load_at(id, number) is some(was) {
+    if db.load_at(id, number) == was {
+      identical(db.corrections, (old db).corrections)
+    } else {
+      (old db).corrections.row((id, number, order)) is none
+        and (old db).names.row(user.id) is some(name)
+        and db.correction_at(id, number, order) == correction.of(terms, was, name, tx.now)
+        and db.corrections.differs_only_at((old db).corrections, (id, number, order))
+    }
+  }
+
   viewer = access.field_to_haul(db, user, id)
   saved = viewer.load_to(db, number, :correct)
-  corrected = with_ticket(db, viewer, saved, change.over(ticket.of(viewer.field, saved)))
-  if corrected != saved { db.put_load(id, Load { ..corrected, is_corrected: true }) }
+  entered = change.over(ticket.of(viewer.field, saved))
+  corrected = with_ticket(db, viewer, saved, entered)
+  is_unchanged = corrected.has_same_ticket(saved)
+  prove entered.is_on(saved) == is_unchanged
+  prove (old db).field_at(id) is some(terms) and identical(terms, viewer.field)
+  prove (old db).load_at(id, number) is some(was) and identical(was, saved)
+  if not is_unchanged {
+    kept = correction.of(viewer.field, saved, viewer.name(db), tx.now)
+    spec row = kept
+    db.add_correction(id, number, kept)
+    db.put_load(id, Load { ..corrected, is_corrected: true })
+    prove db.correction_at(id, number, order) == row
+    prove db.corrections.differs_only_at((old db).corrections, (id, number, order))
+    prove (old db).corrections.row((id, number, order)) is none
+    prove (old db).names.row(user.id) is some(name)
+      and row == correction.of(viewer.field, saved, name, tx.now)
+  }
+
   ticket.of(viewer.field, corrected)
 }
 
@@ -157,6 +198,10 @@ export mutation cancel(user: User, edit db: State, id: Text, seen: Seen<ListedLo
 }
 
 fn with_ticket(db: State, viewer: Viewer, hauled: Load, entered: Ticket) -> Load {
+  claim if succeeds {
+    result == hauled.weighed(result.portions, entered.number) and entered.is_on(result)
+  }
+
   holders = db.loads_with_ticket(viewer.field_id(), entered.number)
   if holders.first_where(number => number != hauled.number) is some(other) {
     fail calls.invalid(

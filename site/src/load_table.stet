@@ -6,6 +6,7 @@ import locale
 import extra/data_table
 import ../../src/board { Board, ListedLoad }
 import ../../src/fields { Summary }
+import ./earlier_figures { EarlierFigures }
 import ./grain
 import ./load_sheet
 import ./ticket_dialogs { LoadDialog, MissedTicketDialog }
@@ -24,6 +25,7 @@ Row is record_fields.Fields
 
 pub view LoadTable(board: Board) {
   var opened: Int? = none
+  var looked_back_at: Int? = none
   var is_adding = false
   live rows = board.loads.map(load => row_for(board.field, load))
   live table =
@@ -62,6 +64,18 @@ pub view LoadTable(board: Board) {
           >
             {row.status}
           </span>
+          "ticket" => <div>
+            <div>{row.ticket}</div>
+            if load.is_corrected {
+              <button
+                class="link"
+                aria-label="Earlier figures for load {row.number}"
+                on.click={@looked_back_at = row.number}
+              >
+                "Earlier figures"
+              </button>
+            }
+          </div>
           "taken_at" => "{locale.date_time(row.taken_at, :month_and_day)}"
           "actions" => if not load.allowed.is_empty() {
             <button
@@ -81,6 +95,9 @@ pub view LoadTable(board: Board) {
   if board.loads.first_where(it => it.number == @opened and not it.allowed.is_empty())
       is some(load) {
     <LoadDialog field={board.field} load={load} on.close={@opened = none}/>
+  }
+  if @looked_back_at is some(number) {
+    <EarlierFigures field_id={board.field.id} number={number} on.close={@looked_back_at = none}/>
   }
   if @is_adding {
     <MissedTicketDialog field={board.field} on.close={@is_adding = false}/>
