@@ -1,9 +1,12 @@
 // The weight that's suggested for a load that's about to be taken.
+import random
 import test_tabs
 import server/scenarios
-import ./harvest { Harvest, load_of, start_corn_harvest, toms }
+import ./board
+import ./harvest { Harvest, lenas_share, load_of, start_corn_harvest, toms, toms_share }
 import ./hauling
 import ./main { play }
+import ./ticket { SplitLine, Ticket }
 import ./weighing
 
 with scenarios
@@ -42,5 +45,77 @@ test "the boss is offered the weight of the truck that they name, until they typ
     expect tab.value(driver) == "" and tab.value(estimate) == "50000"
     tab.type(driver, "Ed")
     expect tab.value(estimate) == "8000"
+  })
+}
+
+// What the boss may type as the driver, and whose truck that is.
+table Typed | text: Str   | truck: Str {
+  blank     | ""          | "ann"
+  spaces    | "  "        | "ann"
+  ann       | "ANN"       | "ann"
+  bo        | "bo"        | "bo"
+  bo_larsen | "Bo Larsen" | "bo"
+  ed        | "Ed "       | "ed"
+}
+
+type Step =
+  | type_name
+  | type_estimate
+  | take_load
+  | boss_adds_whole
+  | boss_adds_split
+  | bo_adds_whole
+
+fn split_ticket(pounds: Int) -> Ticket {
+  split: List<SplitLine> = [
+    SplitLine { share_id: toms_share, pounds: pounds - 1 },
+    SplitLine { share_id: lenas_share, pounds: 1 },
+  ]
+  Ticket { pounds, under: none, split }
+}
+
+test "whatever happens, the boss's estimate is the one typed, or else the named truck's"
+    with test_tabs {
+  set_time_limit(5m)
+  play(() => {
+    Harvest { ann, bo, id, .. } = start_corn_harvest()
+    tab = ann.open_tab("/fields/{id}")
+    var dice = random.new(each(1, 2)), latest = Map<Text, Int>()
+    var named = Typed.blank, typed: Int? = none
+    for turn in 1..=60 {
+      (pounds, other) = (1_000 * turn + 1, Typed.all[dice.below(Typed.all.size)])
+      others_name: Text? = if other.text.is_blank() { none } else { Text(other.text) }
+      match Step.all[dice.below(Step.all.size)] {
+        :type_name => {
+          tab.type(driver, other.text)
+          named = other
+        }
+        :type_estimate => {
+          tab.type(estimate, "{pounds}")
+          typed = pounds
+        }
+        :take_load => {
+          tab.click("Take this load")
+          taken = copy (ann.send(Server.board.get(id)).loads.last() else panic("it was taken"))
+          expect taken.ticket.pounds == (typed else latest.get(named.truck) else 50_000)
+          ann.send(Server.weighing.weigh(id, taken.number, toms(pounds)))
+          latest[named.truck] = pounds
+          (named, typed) = (:blank, none)
+        }
+        :boss_adds_whole => {
+          ann.send(Server.weighing.add_missed(id, toms(pounds), others_name))
+          latest[other.truck] = pounds
+        }
+        :boss_adds_split =>
+          ann.send(Server.weighing.add_missed(id, split_ticket(pounds), others_name))
+        :bo_adds_whole => {
+          bo.send(Server.weighing.add_missed(id, toms(pounds)))
+          latest["bo"] = pounds
+        }
+      }
+
+      scenarios.wait(2s)
+      expect tab.value(estimate) == "{typed else latest.get(named.truck) else 50_000}"
+    }
   })
 }

@@ -189,7 +189,8 @@ fn Book.last_load(self) -> Int? {
 }
 
 fn Book.estimate(self, who: Person) -> Int {
-  whole = @lines.filter(it => it.by == who and it.status is :weighed and min(it.tom, it.lena) == 0)
+  own = @lines.filter(it => if who is :ann { it.driver == "ann" } else { it.by == who })
+  whole = own.filter(it => it.status is :weighed and min(it.tom, it.lena) == 0)
   whole.last().map(it => it.tom + it.lena) else 50_000
 }
 
