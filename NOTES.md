@@ -2,7 +2,6 @@
 
 ## Open questions
 - **Should people have to accept a crew or a share?** Anyone can join, start a crew under any name, and put fields on anyone's first screen by entering their address. An owner can't remove those, and there's no limit, so a stranger's script can make that screen an 80 MB download in seconds. We could ask for consent, set a quota, or admit people only by invitation.
-- **Should each of the boss's trucks have its own estimate?** Loads that the boss enters for others all count as the boss's, so a pickup's ticket becomes the suggestion for the next semi.
 - **Is "furthest below their fraction" measured in pounds?** We assume so: it's whoever is the most pounds short of their fraction of everything hauled. Measuring against each owner's own share would favor small owners.
 - **Who gets a tie, such as the first load?** The larger fraction, and then whoever is listed first.
 - **What if the last load is too small to even everyone up?** Owners who are over get none of it, the rest share it by how short they are, and the field says what's still owed.
@@ -39,7 +38,9 @@
 - The boss may change fractions at any time, and the change covers loads already hauled. So does a change to an owner's name. An owner whose name is on a load that counts can't be removed, and a field that has had a load can't be deleted.
 - The name is settled when the load is taken. If another driver got in first, it can differ from the one that was showing, and the driver is told.
 - A driver has one load on the road from a field at a time. The boss may have several, for drivers without a phone.
-- A load's estimate starts as the latest whole ticket among that person's loads from the field, or else the field's usual load, and they can change it. It counts until the load is weighed or canceled, however long that takes.
+- A driver's estimate starts as the latest whole ticket among the loads that they entered from the field, or else the field's usual load, and they can change it.
+- The boss's estimate starts as the field's latest whole ticket of the driver whose name is typed, or else the usual load. A blank name means the boss. It follows the name until the boss types an estimate, and starts afresh for the next load.
+- An estimate counts until its load is weighed or canceled, however long that takes.
 - A load weighs 1 to 200,000 lb.
 - A ticket records the name that the load was really delivered under, even if the app asked for another, and for a split load the pounds that the elevator really wrote.
 - A ticket's split starts as a suggestion, which follows its net weight. Once any of its pounds are typed or saved, they stay until the person asks for a new suggestion.

@@ -53,7 +53,7 @@ The rest is only tested. That includes:
 - writing shares back out for the edit form, and matching addresses and ticket numbers whatever their case
 - that a person's list has all of their fields, and that other replies and refused changes give away no counts or addresses, nor whether a field exists
 - that a ticket's form keeps the pounds that were typed for each name
-- that the last load's driver is told to split it, a driver's suggested estimate, bushels, and everything that the page shows
+- that the last load's driver is told to split it, the suggested estimates, bushels, and everything that the page shows
 
 The tests compare generated days with a plain tally book for two owners. They also have drivers acting at once, stale screens, lost replies, crashes, and 2,000 loads through the built server.
 

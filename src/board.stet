@@ -1,6 +1,7 @@
 // Everything on a field's screen. It's one query, so that the loads always match the totals.
 import server/backend { User }
 import ./access { LoadAction, Viewer }
+import ./estimate
 import ./field { Stage, Weight }
 import ./fields { Summary }
 import ./load { Load, Portion, Status }
@@ -92,7 +93,7 @@ export query get(user: User, db: State, id: Text) -> Board {
   Board {
     field: fields.summarize(db, viewer, loads),
     loads: loads.map(it => listed(viewer, it)),
-    estimate: likely_weight(viewer, loads),
+    estimate: estimate.for_viewer(db, viewer, loads),
     may_take: is_free and not viewer.field.is_finished(),
     may_add_missed: is_free,
     last_load: last_load(viewer.field.stage, loads),
@@ -111,13 +112,6 @@ pub fn listed(viewer: Viewer, saved: Load) -> ListedLoad {
     is_yours: viewer.drives(saved),
     allowed: LoadAction.all.filter(action => viewer.refusal(saved, action) is none),
   }
-}
-
-// Trucks differ, so a driver's own latest ticket is a better guess than the field's usual load.
-fn likely_weight(viewer: Viewer, loads: [Load]) -> Weight {
-  latest =
-    loads.last_where(it => viewer.drives(it) and it.status is :weighed and it.portions.size == 1)
-  latest?.portions[0].pounds else viewer.field.usual_load
 }
 
 // What the claims mean by the load to split.

@@ -1,6 +1,6 @@
 // The weight that's suggested for a load that's about to be taken.
 import random
-import test_tabs
+import test_tabs { css }
 import server/scenarios
 import ./board
 import ./harvest { Harvest, lenas_share, load_of, start_corn_harvest, toms, toms_share }
@@ -117,5 +117,52 @@ test "whatever happens, the boss's estimate is the one typed, or else the named 
       scenarios.wait(2s)
       expect tab.value(estimate) == "{typed else latest.get(named.truck) else 50_000}"
     }
+  })
+}
+
+test "a typed estimate stays, even if it's the one that was offered" with test_tabs {
+  play(() => {
+    Harvest { ann, id, .. } = two_trucks_weighed()
+    tab = ann.open_tab("/fields/{id}")
+    tab.type(estimate, "50000")
+    tab.type(driver, "Ed")
+    expect tab.value(estimate) == "50000"
+  })
+}
+
+test "a load that's taken before its suggestion has come is still taken at that" with test_tabs {
+  play(() => {
+    Harvest { ann, id, .. } = two_trucks_weighed()
+    tab = ann.open_tab("/fields/{id}")
+    tab.type(driver, "Flo")
+    tab.set_network(:late_request(5s), only: "Ed")
+    tab.type(driver, "Ed")
+    expect tab.value(estimate) == ""
+    tab.click("Take this load")
+    scenarios.wait(30s)
+    expect load_of(ann, id, 3).ticket.pounds == 8_000
+  })
+}
+
+test "the name and its suggestion are back after a reload, and a cleared estimate is refused"
+    with test_tabs {
+  play(() => {
+    Harvest { ann, id, .. } = two_trucks_weighed()
+    tab = ann.open_tab("/fields/{id}")
+    tab.type(driver, "Ed")
+    tab.reload()
+    expect tab.value(driver) == "Ed" and tab.value(estimate) == "8000"
+    tab.type(estimate, "")
+    tab.click("Take this load")
+    expect tab.count(css(".field-error")) == 1 and ann.send(Server.board.get(id)).loads.size == 2
+  })
+}
+
+test "a driver's own suggestion leaves out the loads that the boss took for them" {
+  play(() => {
+    Harvest { ann, bo, id, .. } = start_corn_harvest()
+    ann.send(Server.weighing.add_missed(id, toms(8_000), "Bo"))
+    expect bo.send(Server.board.get(id)).estimate == 50_000
+    expect bo.send(Server.estimate.for_driver(id, "Bo")) fails e and e.kind is :forbidden
   })
 }

@@ -2,8 +2,9 @@
 import server/backend { User }
 import ./board
 import ./corrections
+import ./estimate
 import ./field_setup
-import ./state { State }
+import ./state { Name, State }
 
 // Someone who may not see a field is refused in the same way whatever is saved, and so just as they
 // would be if it didn't exist. Add each new query that takes a field's id.
@@ -13,11 +14,13 @@ pub fn refusal_tells_nothing(
   user: User,
   id: Text,
   number: Int,
+  driver: Name?,
 ) -> ProofOnly<Bool> fails nothing {
   claim result
 
   screen = is_refused_alike(one, other, db => board.get(user, db, id))
   earlier = is_refused_alike(one, other, db => corrections.list(user, db, id, number))
+  weight = is_refused_alike(one, other, db => estimate.for_driver(user, db, id, driver))
   details = is_refused_alike(one, other, db => field_setup.details(user, db, id))
   model = is_refused_alike(one, other, db => field_setup.model(user, db, id))
 
@@ -25,7 +28,7 @@ pub fn refusal_tells_nothing(
   spec is_same_outsider = not one.may_see(user.id, id)
     and not other.may_see(user.id, id)
     and one.crews.has(user.id) == other.crews.has(user.id)
-  proof_only(not is_same_outsider or (screen and earlier and details and model))
+  proof_only(not is_same_outsider or (screen and earlier and weight and details and model))
 }
 
 fn is_refused_alike<T, E>(

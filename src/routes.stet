@@ -6,6 +6,7 @@ import ./account_mail
 import ./board
 import ./corrections
 import ./crews
+import ./estimate
 import ./field_setup
 import ./fields
 import ./finishing
@@ -28,6 +29,7 @@ pub fn add(edit router: backend.Router) {
   board.add_routes(edit router)
   corrections.add_routes(edit router)
   crews.add_routes(edit router)
+  estimate.add_routes(edit router)
   field_setup.add_routes(edit router)
   fields.add_routes(edit router)
   finishing.add_routes(edit router)

@@ -2,6 +2,7 @@
 import icons { Icon }
 import widgets/toasts
 import ../../src/board { Board }
+import ../../src/estimate
 import ../../src/field { Weight }
 import ../../src/fields { Summary }
 import ../../src/finishing
@@ -41,13 +42,17 @@ pub view Finished(field: Summary) {
 }
 
 view TakeForm(board: Board) {
-  fn take_load(estimate: Weight, driver: Name?, is_last: Bool) {
+  var typed_driver = ""
+
+  fn take_load(estimate: Weight?, driver: Name?, is_last: Bool) {
+    // The boss may press before the suggestion has come.
+    pounds = estimate else await Server.estimate.for_driver(board.field.id, driver)
     if is_last {
-      return await Server.finishing.take_last(board.field.id, estimate, driver)
+      return await Server.finishing.take_last(board.field.id, pounds, driver)
     }
 
     expected = board.field.owners[board.field.next_owner].id
-    given = await Server.hauling.take_next(board.field.id, estimate, driver)
+    given = await Server.hauling.take_next(board.field.id, pounds, driver)
     if given != expected {
       toasts.show(
         "The totals had just changed, so your load has a different name.",
@@ -62,18 +67,19 @@ view TakeForm(board: Board) {
       // allow(unchecked-edit): The estimate is only a suggestion, and this adds a new load.
       await take_load(form)
       form.reset()
+      @typed_driver = ""
     }
   >
     <div class="input-pair">
-      <Input
-        label="Estimate (lb)"
-        name="estimate"
-        inputmode="numeric"
-        value={board.estimate}
-        required
-      />
+      if board.field.may_manage {
+        <BossEstimate board={board} driver={Name.of(@typed_driver)}/>
+      } else {
+        <EstimateInput suggestion={board.estimate}/>
+      }
       <fieldset name="driver">
-        if board.field.may_manage { <Input label="Driver, if not you" name="driver"/> }
+        if board.field.may_manage {
+          <Input label="Driver, if not you" name="driver" on.input={@typed_driver = value}/>
+        }
       </fieldset>
     </div>
     <label>
@@ -81,4 +87,22 @@ view TakeForm(board: Board) {
     </label>
     <button class="primary big-button"><Icon name={icons.truck}/>"Take this load"</button>
   </form>
+}
+
+// This is blank until the server has answered, so another truck's weight is never left showing.
+view BossEstimate(board: Board, driver: Name?) {
+  live named = Server.estimate.for_driver(board.field.id, driver)
+
+  <EstimateInput suggestion={if driver is none { some(board.estimate) } else { @named }}/>
+}
+
+// A field follows its default until something is typed in it.
+view EstimateInput(suggestion: Weight?) {
+  <Input
+    label="Estimate (lb)"
+    name="estimate"
+    inputmode="numeric"
+    value={suggestion}
+    required={suggestion is not none}
+  />
 }
