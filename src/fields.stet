@@ -64,6 +64,13 @@ export query list(user: User, db: State) -> List<Summary> {
     }
   }
 
+  // Nothing is sent of a crew that they've hidden.
+  claim if succeeds {
+    every summary in result {
+      db.boss_at(summary.id) is some(crew_id) and db.hidden_crews.row((user.id, crew_id)) is none
+    }
+  }
+
   access.visible_fields(db, user).map(viewer => summarize(db, viewer, viewer.loads(db)))
 }
 

@@ -10,7 +10,7 @@ pub State is saved_state.Stored {
   // nothing is saved. Those with `proved require` are also proved for every mutation.
   fn rules(before: State, after: State, edit tx: saved_state.Tx) {
     // A new table won't compile until it's listed here. Give it a rule, or write `name: _`.
-    State { names, addresses, crews, drivers, fields, loads, corrections } = after
+    State { names, addresses, crews, drivers, hidden_crews, fields, loads, corrections } = after
 
     only_own_name = names.all_changes(before.names, (member_id, _, _) => member_id == tx.user_id)
     tx.guard_rule(
@@ -36,6 +36,17 @@ pub State is saved_state.Stored {
 
     kept_drivers = tx.keeps_rule("the boss chooses the drivers, who may leave", only_own_drivers)
     proved require kept_drivers
+
+    only_own_choice = hidden_crews.all_changes(
+      before.hidden_crews,
+      ((user_id, crew_id), _, now) => {
+        user_id == tx.user_id and (now is none or crew_id != user_id)
+      },
+    )
+
+    kept_choice =
+      tx.keeps_rule("people hide crews only for themselves, and not their own", only_own_choice)
+    proved require kept_choice
 
     only_own_fields = fields.all_changes(before.fields, (_, was, now) => {
       before.may_change_field(tx.user_id, was, now)

@@ -66,6 +66,9 @@ pub type State {
   // What the boss calls each driver, by crew and address.
   pub drivers: store.Table<(Text, Address), Name, store.InMemory, DriverIndexes> = store.Table(),
 
+  // The crews that each person keeps off their first screen, by user id and crew.
+  pub hidden_crews: store.Table<(Text, Text), ()> = store.Table(),
+
   // By id. Each is private to its crew, and only access.stet opens it for anyone.
   pub fields: store.Table<Text, Private<Field>, store.InMemory, FieldIndexes> = store.Table(),
 

@@ -90,6 +90,17 @@ test "the boss chooses the drivers, who may leave" {
   expect not is_allowed("cy", current => current.drivers.remove(("ann", "bo@example.com")))
 }
 
+test "people hide crews only for themselves, and not their own" {
+  expect is_allowed("cy", current => current.hidden_crews.put(("cy", "ann"), ()))
+  expect not is_allowed("ann", current => current.hidden_crews.put((each("cy", "ann"), "ann"), ()))
+
+  var before = one_load_out()
+  before.hidden_crews.put(("cy", "ann"), ())
+  expect rule_broken(before, "cy", current => current.hidden_crews.remove(("cy", "ann"))) is none
+  expect rule_broken(before, "ann", current => current.hidden_crews.remove(("cy", "ann")))
+    == "people hide crews only for themselves, and not their own"
+}
+
 test "only the boss can change a field's terms" {
   var edited = north()
   edited.shares[1].parts = 9
