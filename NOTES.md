@@ -1,7 +1,6 @@
 # Notes
 
 ## Open questions
-- **Should people have to accept a crew or a share?** Anyone can join, start a crew under any name, and put fields on anyone's first screen by entering their address. An owner can't remove those, and there's no limit, so a stranger's script can make that screen an 80 MB download in seconds. We could ask for consent, set a quota, or admit people only by invitation.
 - **Is "furthest below their fraction" measured in pounds?** We assume so: it's whoever is the most pounds short of their fraction of everything hauled. Measuring against each owner's own share would favor small owners.
 - **Who gets a tie, such as the first load?** The larger fraction, and then whoever is listed first.
 - **What if the last load is too small to even everyone up?** Owners who are over get none of it, the rest share it by how short they are, and the field says what's still owed.
@@ -34,6 +33,8 @@
 - Anyone with an account may run one crew, and may also drive for others and own shares.
 - Drivers and owners are matched to accounts by email address, ignoring case, whether they join before or after they're entered. The app doesn't mail them. An owner needs no address, and then can't sign in to see the field.
 - A driver may leave a crew. One who leaves or is removed loses the crew's fields at once, and only watches any in which they have a share. Their loads stay, and the boss can weigh them.
+- Nobody has to accept a crew or a share, and there's no limit on fields. Anyone may hide a crew that they don't run, and show it again. Its fields, present and future, are then neither shown on their first screen nor sent to it. That lasts even if they lose their place or their shares with the crew, and get them back. It changes nobody's shares or access, and the boss isn't told.
+- The screen for hiding is at /crews, and fetches no fields. It lists each crew that someone drives for or has a share with, apart from their own, by its name, its boss's name, and how many of its fields they may see.
 - A field has 1 to 12 owners with different names. A share is typed as 1/3 or 40%, and is kept exactly, so 33.33% three times is refused.
 - The boss may change fractions at any time, and the change covers loads already hauled. So does a change to an owner's name. An owner whose name is on a load that counts can't be removed, and a field that has had a load can't be deleted.
 - The name is settled when the load is taken. If another driver got in first, it can differ from the one that was showing, and the driver is told.

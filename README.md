@@ -6,7 +6,7 @@ A web app for a harvesting crew that divides grain between tenant and landlord b
     stet test           # runs the tests
     stet prove          # proves the claims
 
-Those need Node 22.15 or later. Create an account with the code that's mailed to you, which `stet run` prints instead. Then start a crew, add a field, and add drivers on the Crew screen. Drivers and owners join with the email address that you entered for them.
+Those need Node 22.15 or later. Create an account with the code that's mailed to you, which `stet run` prints instead. Then start a crew, add a field, and add drivers on the Crew screen. Drivers and owners join with the email address that you entered for them. Anyone can enter anyone's address, so “Hide or show crews”, at /crews, keeps a crew's fields off your first screen.
 
 A site needs no admin. If it has any, they and their staff manage accounts, and see no more fields than anyone else. Admins can demote or disable each other.
 
@@ -39,6 +39,7 @@ For who sees what:
 - No query can open a field, its loads or their earlier figures without passing one check. That admits the field's boss, that crew's drivers and people whose address is on one of its shares, and nobody else. It lets only the crew haul, and only the boss fetch the form that has the owners' addresses.
 - Everyone who is admitted can fetch all of a load's earlier figures, oldest first.
 - Anyone else who asks to see a field is refused just as if it didn't exist, and it isn't in their list.
+- A person's list has no field of a crew that they've hidden. They can hide or show any crew but their own, nobody else can do it for them, and it changes nothing else that's saved about crews, fields or loads.
 
 ### Where the proofs stop
 They cover requests that finish, and not ones that panic, which save nothing. They trust Stet's store, and that sign-in found the right person. They say nothing of rows that another release saved, or of how long a reply takes. On the page they cover the split's arithmetic, and that shares aren't approved while one can't be read, but not what's drawn or sent.
@@ -51,7 +52,8 @@ The server checks on every change that each pound is under one of the field's ow
 The rest is only tested. That includes:
 - that other valid requests are accepted, such as a split ticket, a percentage, or shares that add up
 - writing shares back out for the edit form, and matching addresses and ticket numbers whatever their case
-- that a person's list has all of their fields, and that other replies and refused changes give away no counts or addresses, nor whether a field exists
+- that a person's list has all of their other fields, which crews they're offered to hide and with what counts, and that a boss can't tell who has hidden theirs
+- that other replies and refused changes give away no counts or addresses, nor whether a field exists
 - that a ticket's form keeps the pounds that were typed for each name
 - that the last load's driver is told to split it, the suggested estimates, bushels, and everything that the page shows
 

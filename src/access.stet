@@ -27,6 +27,14 @@ pub fn employers(db: State, user: User) -> List<Text> {
   db.drivers.all_with_key(it => it.address, address).keys().map(((crew_id, _)) => crew_id)
 }
 
+pub fn may_hide(db: State, user: User, crew_id: Str) -> Bool {
+  crew_id != user.id and db.crews.has(crew_id)
+}
+
+pub fn has_hidden(db: State, user: User, crew_id: Str) -> Bool {
+  db.hidden_crews.has((user.id, crew_id))
+}
+
 // ## Fields
 
 type Role = boss | driver | owner
@@ -94,15 +102,33 @@ pub fn field_to_manage(db: State, user: User, id: Str) -> Viewer {
   viewer
 }
 
-// Gives the newest first.
-pub fn visible_fields(db: State, user: User) -> List<Viewer> {
-  address = db.addresses.get(user.id) else return []
-  var ids = db.fields.all_with_key(it => it.owner, address).keys()
-  for crew_id in employers(db, user) + [user.id] {
-    for id in db.fields.all_with_key(it => it.crew, crew_id).keys() { ids.push_unique(id) }
+// The ids of the fields that the user may see, under each crew that they run, drive for or have a
+// share with.
+pub fn fields_by_crew(db: State, user: User) -> Map<Text, List<Text>> {
+  var found = Map<Text, List<Text>>()
+  address = db.addresses.get(user.id) else return found
+  for id in db.fields.all_with_key(it => it.owner, address).keys() {
+    found.get_or_insert(crew_of(db, id), []).push(id)
   }
 
-  ids.sorted().reversed().map(id => field_to_see(db, user, id))
+  var crew_ids = employers(db, user)
+  if db.crews.has(user.id) { crew_ids.push(user.id) }
+  for crew_id in crew_ids {
+    found[crew_id] = db.fields.all_with_key(it => it.crew, crew_id).keys()
+  }
+
+  found
+}
+
+// The fields that the user may see, apart from those of hidden crews. Gives the newest first.
+pub fn shown_fields(db: State, user: User) -> List<Viewer> {
+  ids = fields_by_crew(db, user).values().flat_map(it => copy it).sorted().reversed()
+  shown = ids.filter(id => not has_hidden(db, user, crew_of(db, id)))
+  shown.map(id => field_to_see(db, user, id))
+}
+
+fn crew_of(db: State, field_id: Str) -> Text {
+  db.fields.get(field_id)?.owner else panic("an index has only the fields that exist")
 }
 
 pub fn Viewer.field_id(self) -> Str { @reader.owner }

@@ -9,6 +9,7 @@ import ./field_setup { Details }
 import ./finishing
 import ./harvest { Harvest, load_of, north_quarter, start_harvest, toms_share }
 import ./hauling
+import ./hiding
 import ./main { play }
 import ./people { invited }
 import ./ticket { Ticket }
@@ -21,6 +22,10 @@ test "each route keeps users apart" with scenarios {
   access_test.run(play, set_up_users, [
     :shared("/_calls/account/join"),
     :shared("/_calls/reset/*"),
+
+    // Anyone may hide a crew that they don't run, which changes only their own first screen.
+    :shared_input("POST /_calls/hiding/set_hidden", "crew_id"),
+    :outlives_removal("POST /_calls/hiding/set_hidden"),
   ])
 }
 
@@ -90,6 +95,19 @@ test "only the boss can tell what an owner's email address is" with scenarios {
   })
 }
 
+test "a boss can't tell that their crew has been hidden" with scenarios {
+  set_time_limit(5m)
+  two_worlds.run(play, worlds => {
+    Harvest { ann, bo, lena, .. } = start_harvest()
+    crew_id = copy lena.send(Server.hiding.crews())[0].id
+    _ = worlds.secretly(
+      owner: lena,
+      outsiders: [ann, bo],
+      () => lena.post_call(Server.hiding.set_hidden(crew_id, true)),
+    )
+  })
+}
+
 test "only staff can tell what a member's email address is" with scenarios {
   set_time_limit(5m)
   two_worlds.run(play, worlds => {
@@ -125,7 +143,10 @@ fn set_up_users(name: Str) -> Customer {
 
   (driver, owner, fired) = (joined("driver-{name}"), joined("owner-{name}"), joined("fired-{name}"))
   set_up_mistaken_field(user, name)
-  set_up_loads(user, name, user.send(Server.field_setup.add(owned_by("owner-{name}"))))
+  id = user.send(Server.field_setup.add(owned_by("owner-{name}")))
+  crew_id = copy owner.send(Server.hiding.crews())[0].id
+  for is_hidden in [true, false] { owner.send(Server.hiding.set_hidden(crew_id, is_hidden)) }
+  set_up_loads(user, name, id)
   Customer {
     people: [user, driver, owner],
     staff: [copy admin, copy clerk],

@@ -71,7 +71,7 @@ export query list(user: User, db: State) -> List<Summary> {
     }
   }
 
-  access.visible_fields(db, user).map(viewer => summarize(db, viewer, viewer.loads(db)))
+  access.shown_fields(db, user).map(viewer => summarize(db, viewer, viewer.loads(db)))
 }
 
 pub fn summarize(db: State, viewer: Viewer, loads: [Load]) -> Summary {

@@ -1,11 +1,14 @@
 // Keeping a crew's fields off one's first screen.
+import calls { Seen }
 import test_tabs { BrowserTab, css }
 import server/scenarios { TestClient, kill, start }
 import ./account { joined }
+import ./board
 import ./crews
 import ./field_setup { Details }
 import ./fields
 import ./harvest { Harvest, corn_field, start_corn_harvest }
+import ./hauling
 import ./main { play }
 
 with scenarios
@@ -49,5 +52,94 @@ test "an owner hides a stranger's crew, which stays hidden until she shows it" w
     tab.click("Show Ann's Harvesting, run by Max")
     tab.click("Fields")
     expect tab.count(css(".field-card")) == 302
+  })
+}
+
+test "a driver who has hidden every field can still haul, and finds the way back" with test_tabs {
+  play(() => {
+    Harvest { bo, id, .. } = start_corn_harvest()
+    tab = bo.open_tab("/crew")
+    tab.click("Hide or show crews")
+    tab.click("Hide Ann's Harvesting, run by Ann")
+    expect tab.texts(css(".crews .badge")) == ["Hidden"]
+    tab.click("Fields")
+    expect tab.count(css(".field-card")) == 0 and tab.screen().contains("unless you've hidden")
+    _ = bo.send(Server.hauling.take_next(id, 50_000))
+
+    tab.click("Hide or show crews")
+    tab.click("Show Ann's Harvesting, run by Ann")
+    expect tab.count(css(".crews .badge")) == 0
+    tab.click("Fields")
+    expect tab.is_visible("Enter your ticket")
+  })
+}
+
+test "a boss can't hide their own crew, even if they have a share with it" with test_tabs {
+  play(() => {
+    Harvest { ann, lena, .. } = start_corn_harvest()
+    var own = corn_field()
+    own.owners[0].email = "ann@example.com"
+    _ = ann.send(Server.field_setup.add(own))
+    expect ann.open_tab("/crews")
+      .is_visible("You don't drive for anyone else's crew, or have a share with one.")
+    crew_id = each(copy lena.send(Server.hiding.crews())[0].id, Text("no-such-crew"))
+    expect ann.send(Server.hiding.set_hidden(crew_id, true)) fails e and e.kind is :invalid
+  })
+}
+
+// What Max may do to Lena, and she to his crew.
+type Step = add_field(shares: Shares) | delete_newest | hire | fire | set_hidden(Bool)
+type Shares = Int where 0 <= it <= 2
+
+fn field_with(shares: Shares) -> Details {
+  var details = Details { ..corn_field(), name: "Max's" }
+  for i in 0..2 {
+    details.owners[i].email = if i < shares { Text("LENA@example.com") } else { none }
+  }
+
+  details
+}
+
+test "whatever a boss does, the crews and fields that someone is sent follow their choice" (
+  steps: [Step; 20],
+) {
+  play(() => {
+    (Harvest { lena, id, .. }, max) = (start_corn_harvest(), joined("Max"))
+    max.send(Server.crews.start("Max's"))
+    max.send(Server.crews.add_driver("Lena", "lena@example.com"))
+    crew_id = copy lena.send(Server.crews.employers())[0].id
+    var added = List<(Text, Shares)>(), drives = true, is_hidden = false
+    for step in steps {
+      match step {
+        :add_field(shares) =>
+          added.push((max.send(Server.field_setup.add(field_with(shares))), shares))
+        :delete_newest => if added.pop() is some((newest, _)) {
+          max.send(
+            Server.field_setup.delete(newest, Seen.of(max.send(Server.field_setup.details(newest))))
+          )
+        }
+        :hire => if not drives {
+          max.send(Server.crews.add_driver("Lena", "lena@example.com"))
+        }
+        :fire => max.send(Server.crews.remove_driver("lena@example.com"))
+        :set_hidden(chosen) => {
+          lena.send(Server.hiding.set_hidden(crew_id, chosen))
+          is_hidden = chosen
+        }
+      }
+
+      if step is :hire | :fire { drives = step is :hire }
+      hers = added.filter(((_, shares)) => drives or shares > 0).map(it => copy it.0).reversed()
+      sent = lena.send(Server.fields.list()).map(it => copy it.id)
+      expect sent == if is_hidden { [id] } else { hers + [id] }
+      for field_id in hers {
+        expect lena.send(Server.board.get(field_id)).field.may_haul == drives
+      }
+
+      listed = lena.send(Server.hiding.crews()).map(it => (it.boss, it.field_count, it.is_hidden))
+      expect listed[0] == ("Ann", 1, false)
+      expect listed[1..]
+        == if drives or hers.size > 0 { [("Max", hers.size, is_hidden)] } else { [] }
+    }
   })
 }

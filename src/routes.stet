@@ -11,6 +11,7 @@ import ./field_setup
 import ./fields
 import ./finishing
 import ./hauling
+import ./hiding
 import ./people
 import ./reset
 import ./state { database }
@@ -34,6 +35,7 @@ pub fn add(edit router: backend.Router) {
   fields.add_routes(edit router)
   finishing.add_routes(edit router)
   hauling.add_routes(edit router)
+  hiding.add_routes(edit router)
   people.add_routes(edit router)
   reset.add_routes(edit router)
   weighing.add_routes(edit router)

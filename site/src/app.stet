@@ -6,6 +6,7 @@ import ./layout { Layout }
 import ./account_screen
 import ./crew_screen
 import ./field_screen
+import ./hiding_screen
 import ./home_screen
 import ./people_screen
 import ./reset_screens

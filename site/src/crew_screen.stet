@@ -4,6 +4,7 @@ import editing { Draft }
 import widgets/dialog
 import widgets/toasts
 import ../../src/crews { Driver, Employer, OwnCrew }
+import ./hiding_screen { HidingLink }
 import ./layout { Input, Shell }
 
 view CrewScreen() at "/crew" in Shell {
@@ -11,7 +12,7 @@ view CrewScreen() at "/crew" in Shell {
   live employers = await Server.crews.employers()
 
   <title>"Crew"</title>
-  <h1>{@crew?.name else "Crew"}</h1>
+  <header><h1>{@crew?.name else "Crew"}</h1><HidingLink/></header>
   if not @employers.is_empty() {
     <section>
       <h2>"You drive for"</h2>

@@ -1,9 +1,10 @@
-// The first screen lists every field that the person may see.
+// The first screen lists every field that the person may see, unless they've hidden its crew.
 import icons { Icon }
 import ../../src/crews
 import ../../src/fields { Summary }
 import ./crew_screen { StartCrewForm }
 import ./grain { OwnerName }
+import ./hiding_screen { HidingLink }
 import ./layout { Shell }
 
 view HomeScreen() at "/" in Shell {
@@ -16,9 +17,12 @@ view HomeScreen() at "/" in Shell {
       <h1>"Fields"</h1>
       if @crew is some(crew) { <p>{crew.name}</p> }
     </hgroup>
-    if @crew is not none {
-      <a class="button primary" href="/fields/new"><Icon name={icons.plus}/>"Add a field"</a>
-    }
+    <div class="row">
+      <HidingLink/>
+      if @crew is not none {
+        <a class="button primary" href="/fields/new"><Icon name={icons.plus}/>"Add a field"</a>
+      }
+    </div>
   </header>
   if not @all.is_empty() {
     <FieldCards title="Being cut" fields={@all.filter(field => not field.is_finished)}/>
@@ -37,7 +41,7 @@ view FirstSteps() {
     <div class="card stack">
       <h2>"Do you drive, or have a share in a crop?"</h2>
       <p class="muted">
-        "No fields are shared with you yet. Give the crew's boss the email address that you joined with, and your fields will appear here as they're entered."
+        "No fields are shared with you yet, unless you've hidden their crew. Give the crew's boss the email address that you joined with, and your fields will appear here as they're entered."
       </p>
     </div>
     <StartCrewForm/>
