@@ -64,17 +64,15 @@ pub view LoadTable(board: Board) {
           >
             {row.status}
           </span>
-          "ticket" => <div>
+          "ticket" if load.is_corrected => <div>
             <div>{row.ticket}</div>
-            if load.is_corrected {
-              <button
-                class="link"
-                aria-label="Earlier figures for load {row.number}"
-                on.click={@looked_back_at = row.number}
-              >
-                "Earlier figures"
-              </button>
-            }
+            <button
+              class="link"
+              aria-label="Earlier figures for load {row.number}"
+              on.click={@looked_back_at = row.number}
+            >
+              "Earlier figures"
+            </button>
           </div>
           "taken_at" => "{locale.date_time(row.taken_at, :month_and_day)}"
           "actions" => if not load.allowed.is_empty() {
