@@ -1,11 +1,7 @@
 # Notes
 
 ## Open questions
-- **Is "furthest below their fraction" measured in pounds?** We assume so: it's whoever is the most pounds short of their fraction of everything hauled. Measuring against each owner's own share would favor small owners.
-- **Who gets a tie, such as the first load?** The larger fraction, and then whoever is listed first.
-- **What if the last load is too small to even everyone up?** Owners who are over get none of it, the rest share it by how short they are, and the field says what's still owed.
-- **May an owner see the other owners' totals?** We assume so, within a field that they share, since a fraction can't be checked without them.
-- **Do moisture and dockage count?** Not here. Grain is divided by the net pounds on the ticket, and bushels are only shown, at the crop's standard weight. There are no metric units.
+- **May a boss find out the account name behind an address?** A driver's two names count as one from the moment that the boss enters their address, which needs no consent. So a boss can test a guess at that name, by seeing which estimate is suggested or which missed ticket is refused. We assume that's acceptable, and never send the name itself for this.
 
 ## Rules that always hold
 
@@ -14,12 +10,12 @@
 |-|-|-|
 | A crew's boss | The crew, its fields, and the email addresses that they entered | Adds and removes drivers. Enters, edits, finishes and reopens fields. Takes loads, and weighs, corrects or cancels anyone's |
 | A driver | The fields of each crew that they drive for | Takes loads, weighs and corrects their own, and cancels their own until they're weighed. Finishes or reopens a field only by taking or canceling its last load |
-| An owner | Only the fields in which they have a share | Changes nothing |
+| An owner | Only the fields in which they have a share, with the other owners' totals there | Changes nothing in a field |
 | The site's admins and staff | Accounts, and no more fields than anyone else | Invite and disable accounts |
 | Anyone else | No field, nor whether one exists | May start a crew of their own |
 
 ### Grain
-1. The next load goes to the owner furthest below their fraction, counting loads that other drivers have already taken.
+1. The next load goes to the owner furthest below their fraction, counting loads that other drivers have already taken. That's whoever is the most pounds short of their fraction of everything hauled. A tie goes to the larger fraction, and then to whoever is listed first.
 2. A real weight replaces its estimate. No load counts twice, and a weighed load never goes back to an estimate.
 3. A field's fractions add up to exactly the whole crop.
 4. Every pound that counts is under the name of one of the field's owners.
@@ -42,6 +38,7 @@
 - A driver's estimate starts as the latest whole ticket among the loads that they entered from the field, or else the field's usual load, and they can change it.
 - The boss's estimate starts as the field's latest whole ticket of the driver whose name is typed, or else the usual load. A blank name means the boss. It follows the name until the boss types an estimate, and starts afresh for the next load.
 - An estimate counts until its load is weighed or canceled, however long that takes.
+- Grain is divided by the net pounds on the ticket, so moisture and dockage don't count. Bushels are only shown, at the crop's standard weight. There are no metric units.
 - A load weighs 1 to 200,000 lb.
 - A ticket records the name that the load was really delivered under, even if the app asked for another, and for a split load the pounds that the elevator really wrote.
 - A ticket's split starts as a suggestion, which follows its net weight. Once any of its pounds are typed or saved, they stay until the person asks for a new suggestion.
@@ -49,6 +46,7 @@
 - A load that was hauled without being taken in the app can be added from its ticket, even to a finished field. It's dated when it's entered. While its driver has a load on the road from the field it's refused, whoever took that load and whoever enters the ticket. The refusal gives the load's number, and says who can enter its ticket.
 - Loads have the same driver if they're listed under the same name, ignoring case and spaces at the ends. Someone's account name and their name on the Crew screen are the same driver, for as long as they're on the crew. If that screen calls two people "Bo", then "Bo" matches both, but their account names don't match each other.
 - Taking the last load finishes the field, and canceling that load reopens it. If the boss finishes a field, the last load is the newest uncanceled one that was taken in the app, and only if there's none is it the newest uncanceled missed ticket. Loads that were saved before missed tickets were marked count as taken in the app. If the last load is still on the road, it keeps its name, and its driver is told to split it unless it has already been weighed.
+- If the last load is too small to even everyone up, owners who are over get none of it, the rest share it by how short they are, and the field says what's still owed.
 - The last load's split counts other trucks at their estimates. If their tickets then differ, the field says how to rewrite the last one.
 - A driver may correct their own ticket to any weight and name, even in a finished field.
 - A corrected ticket is marked as corrected. Each correction keeps the ticket number and the pounds under each name that it replaced, with who corrected it and when. Everyone who sees the field can read those from the list of loads, oldest first, even once the load is canceled. Saving an unchanged ticket adds nothing.

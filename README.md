@@ -54,6 +54,8 @@ The rest is only tested. That includes:
 - writing shares back out for the edit form, and matching addresses and ticket numbers whatever their case
 - that a person's list has all of their other fields, which crews they're offered to hide and with what counts, and that a boss can't tell who has hidden theirs
 - that other replies and refused changes give away no counts or addresses, nor whether a field exists
+- that a missed ticket's refusal names the load and who can weigh it
+- that earlier figures reserve no ticket number, and stay out of the download
 - that a ticket's form keeps the pounds that were typed for each name
 - that the last load's driver is told to split it, the suggested estimates, bushels, and everything that the page shows
 
@@ -64,6 +66,7 @@ Taking a load needs a signal. Without one, haul it under your best guess and add
 ## Reading the code
 - share/dividing.stet is the arithmetic, and src/load.stet is how loads add up.
 - src/state.stet is what's saved, src/rules.stet what every change must follow, and src/access.stet who may see and do what.
+- src/roster.stet says which names are the same driver, and src/correction.stet what's kept of a corrected ticket.
 - src/contents.stet has the terms that claims use for what's saved, and src/privacy.stet is the proof about refusals.
 - src/routes.stet lists the files that the page calls. The page starts in site/src/app.stet.
 
