@@ -51,7 +51,7 @@ The server checks on every change that each pound is under one of the field's ow
 
 The rest is only tested. That includes:
 - that other valid requests are accepted, such as a split ticket, a percentage, or shares that add up
-- writing shares back out for the edit form, and matching addresses and ticket numbers whatever their case
+- writing shares back out for the edit form, and matching addresses, drivers' names and ticket numbers whatever their case
 - that a person's list has all of their other fields, which crews they're offered to hide and with what counts, and that a boss can't tell who has hidden theirs
 - that other replies and refused changes give away no counts or addresses, nor whether a field exists
 - that a missed ticket's refusal names the load and who can weigh it

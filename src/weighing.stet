@@ -106,6 +106,8 @@ export mutation correct(
   entered = change.over(ticket.of(viewer.field, saved))
   corrected = with_ticket(db, viewer, saved, entered)
   is_unchanged = corrected.has_same_ticket(saved)
+
+  // These steps tie the code's names to the claims'. With fewer, the proof takes minutes.
   prove entered.is_on(saved) == is_unchanged
   prove (old db).field_at(id) is some(terms) and identical(terms, viewer.field)
   prove (old db).load_at(id, number) is some(was) and identical(was, saved)
