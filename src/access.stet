@@ -141,6 +141,10 @@ pub fn Viewer.holds(self, share: Share) -> Bool { share.address == @address }
 // Whoever sees a field sees all of its loads. These are oldest first.
 pub fn Viewer.loads(self, db: State) -> List<Load> { db.loads_for(@reader) }
 
+pub fn Viewer.load_on_road(self, db: State, driver: Str) -> Load? {
+  db.load_on_road(@reader, @crew_id, driver)
+}
+
 pub fn Viewer.corrections(self, db: State, number: Int) -> List<Correction> {
   db.corrections_for(@reader, number)
 }

@@ -192,11 +192,9 @@ fn State.has_load_out(self, user_id: Str, field_id: Str) -> Bool {
 }
 
 // Whether a load that's listed under this driver is on the road, whoever took it.
-fn State.is_on_road(self, driver: Str, field_id: Str) -> Bool {
+pub fn State.is_on_road(self, driver: Str, field_id: Str) -> Bool {
   crew_id = @fields.get(field_id)?.owner else return false
-  aliases = roster.aliases(@roster(crew_id), driver)
-  hauled = @loads_for(private_rows.read_as(field_id))
-  hauled.any(it => it.status is :on_road and aliases.has(it.driver))
+  @load_on_road(private_rows.read_as(field_id), crew_id, driver) is not none
 }
 
 // A driver changes only a field's stage, and `may_move_stage` says when.

@@ -156,6 +156,17 @@ pub fn State.loads_for(self, reader: Reader) -> List<Load> {
   })
 }
 
+// A load that's on the road under either of a driver's names, from the field that `reader` is for.
+pub fn State.load_on_road(self, reader: Reader, crew_id: Str, driver: Str) -> Load? {
+  // The rules and the code both call this, so only this claim would notice a mistake in it.
+  claim (result is none) == every hauled in @loads_for(reader) {
+    hauled.status is not :on_road or not roster.aliases(@roster(crew_id), driver).has(hauled.driver)
+  }
+
+  aliases = roster.aliases(@roster(crew_id), driver)
+  copy @loads_for(reader).first_where(it => it.status is :on_road and aliases.has(it.driver))
+}
+
 // Returns the loads' numbers, leaving out canceled ones. No load is found by a blank.
 pub fn State.loads_with_ticket(self, field_id: Str, ticket: Str) -> List<Int> {
   holders = @loads.all_with_key(it => it.ticket, (field_id, load.ticket_key(ticket)))

@@ -8,7 +8,6 @@ import ./correction
 import ./field { Field }
 import ./hauling
 import ./load { Load }
-import ./roster
 import ./state { Name, State }
 import ./ticket { Ticket }
 
@@ -145,6 +144,11 @@ export mutation add_missed(
       and db.changed_only_load(old db, id, number)
   }
 
+  // Its driver had no load on the road, whose estimate it might have doubled.
+  claim if succeeds and db.load_at(id, number) is some(added) {
+    not (old db).is_on_road(added.driver, id)
+  }
+
   viewer = access.field_to_haul(db, user, id)
   started = Load { ..hauling.new_load(db, viewer, tx.now, driver), is_missed: true }
   missed = with_ticket(db, viewer, started, entered)
@@ -154,9 +158,9 @@ export mutation add_missed(
 
 // If the driver has a load on the road, the ticket may be for that, and both would count.
 fn check_driver_is_back(db: State, viewer: Viewer, driver: Str) {
-  aliases = roster.aliases(db.roster(viewer.crew_id), driver)
-  loads = viewer.loads(db)
-  out = loads.first_where(it => it.status is :on_road and aliases.has(it.driver)) else return
+  claim succeeds == (viewer.load_on_road(db, driver) is none)
+
+  out = viewer.load_on_road(db, driver) else return
   fail calls.invalid(
     "{out.driver} still has load {out.number} on the road, and this may be the same truck. {who_may_weigh(db, viewer.crew_id, out)} can enter its ticket."
   )
