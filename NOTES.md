@@ -1,21 +1,21 @@
 # Notes
 
 ## Open questions
-- **May a boss find out the account name behind an address?** A driver's two names count as one from the moment that the boss enters their address, which needs no consent. So a boss can test a guess at that name, by seeing which estimate is suggested or which missed ticket is refused. We assume that's acceptable, and never send the name itself for this.
+None.
 
 ## Rules that always hold
 
 ### Who may see and do what
 | Person | Sees | Does |
 |-|-|-|
-| A crew's boss | The crew, its fields, and the email addresses that they entered | Adds and removes drivers. Enters, edits, finishes and reopens fields. Takes loads, and weighs, corrects or cancels anyone's |
+| A crew's boss | The crew, its fields, and the email addresses that they entered | Adds and removes drivers. Enters, edits, finishes and reopens fields. Takes loads, and weighs, corrects or cancels anyone's. Records and undoes settlements |
 | A driver | The fields of each crew that they drive for | Takes loads, weighs and corrects their own, and cancels their own until they're weighed. Finishes or reopens a field only by taking or canceling its last load |
 | An owner | Only the fields in which they have a share, with the other owners' totals there | Changes nothing in a field |
 | The site's admins and staff | Accounts, and no more fields than anyone else | Invite and disable accounts |
 | Anyone else | No field, nor whether one exists | May start a crew of their own |
 
 ### Grain
-1. The next load goes to the owner furthest below their fraction, counting loads that other drivers have already taken. That's whoever is the most pounds short of their fraction of everything hauled. A tie goes to the larger fraction, and then to whoever is listed first.
+1. The next load goes to the owner furthest below their fraction, counting settlements and the loads that other drivers have already taken. That's whoever is the most pounds short of their fraction of everything hauled. A tie goes to the larger fraction, and then to whoever is listed first.
 2. A real weight replaces its estimate. No load counts twice, and a weighed load never goes back to an estimate.
 3. A field's fractions add up to exactly the whole crop.
 4. Every pound that counts is under the name of one of the field's owners.
@@ -24,6 +24,12 @@
 7. Nobody takes a load from a finished field.
 8. A missed ticket is never saved while the same driver has a load on the road from that field.
 9. A ticket's earlier figures are never lost or altered, and never count.
+
+### Settling
+10. Settling never makes or loses a pound, or changes a ticket. A carry counts in both of its fields or in neither.
+11. When it's saved, a settlement takes neither owner past their fair share of the field that it settles.
+12. No settlement is ever edited or erased. An undone one stays listed, with when it was undone, and counts for nobody.
+13. A carry's other field is named only to those who may see that field.
 
 ## Other rules that a user would notice
 - Anyone with an account may run one crew, and may also drive for others and own shares.
@@ -45,10 +51,23 @@
 - A ticket number is optional, and can be used once in a field, ignoring case.
 - A load that was hauled without being taken in the app can be added from its ticket, even to a finished field. It's dated when it's entered. While its driver has a load on the road from the field it's refused, whoever took that load and whoever enters the ticket. The refusal gives the load's number, and says who can enter its ticket.
 - Loads have the same driver if they're listed under the same name, ignoring case and spaces at the ends. Someone's account name and their name on the Crew screen are the same driver, for as long as they're on the crew. If that screen calls two people "Bo", then "Bo" matches both, but their account names don't match each other.
+- A driver's two names count as one from the moment that the boss enters their address. So a boss may test a guess at the account name behind an address, by which estimate is suggested or which missed ticket is refused. The name itself is never sent for this.
 - Taking the last load finishes the field, and canceling that load reopens it. If the boss finishes a field, the last load is the newest uncanceled one that was taken in the app, and only if there's none is it the newest uncanceled missed ticket. Loads that were saved before missed tickets were marked count as taken in the app. If the last load is still on the road, it keeps its name, and its driver is told to split it unless it has already been weighed.
-- If the last load is too small to even everyone up, owners who are over get none of it, the rest share it by how short they are, and the field says what's still owed.
+- If the last load is too small to even everyone up, owners who are over get none of it, the rest share it by how short they are, and the field says who is still over or short.
 - The last load's split counts other trucks at their estimates. If their tickets then differ, the field says how to rewrite the last one.
 - A driver may correct their own ticket to any weight and name, even in a finished field.
 - A corrected ticket is marked as corrected. Each correction keeps the ticket number and the pounds under each name that it replaced, with who corrected it and when. Everyone who sees the field can read those from the list of loads, oldest first, even once the load is canceled. Saving an unchanged ticket adds nothing.
 - Earlier figures keep each name as it stood at the correction, even if that owner is later renamed or removed. They reserve no ticket number, and aren't in the download. A ticket that was corrected before they were kept has only its mark for that correction.
 - The download lists only weighed loads, with a row for each name on a ticket.
+
+### Settling up
+- Once a field is finished with no load on the road, everyone who sees it is told who owes whom, in pounds and bushels. In the owners' listed order, the first who's over owes the first who's short as much as evens either, and so on.
+- While anything is owed, the page never says that the last load was split just as it should be. If it also offers a rewrite of the last ticket, it says not to do both for the same pounds.
+- The boss records a settlement only in such a field. It goes from any owner who's over to any who's short, for whole pounds, from 1 up to the smaller of their two gaps as they stand when it's saved. The form starts from a line of what's owed, and a refusal says why.
+- A settlement is either paid, with an optional note of up to 100 characters, or carried to another field. That field has to be the same crew's, have the same crop and not be finished. Both owners have to be in it under the same names, ignoring case and spaces at the ends, and neither may have two different email addresses in the two fields. The boss is offered only fields that qualify.
+- In the field that it settles, its pounds come off the owner who owed, and go to the other. A carry does the opposite in the field that receives it.
+- Settlements count in who's over or short, the bars, whose load is next, the last load's split and what's owed. Fair shares are fractions of what was hauled from that field. Weighed pounds, bushels and the download are the tickets' own, and settled pounds are shown apart from them.
+- Everyone who sees a field can read its settlements, oldest first, with the kind, owners, pounds, note, and who recorded each and when. A carry is listed in both fields.
+- The boss may undo a settlement at any time, and a carry from either field.
+- Correcting, canceling or adding a ticket, changing fractions and reopening all leave settlements as recorded, and any new difference shows as usual. A settlement follows a renamed owner.
+- While a settlement counts, neither of its owners can be removed from its fields, and a carry keeps both fields' crops from changing. A field with any settlement listed can't be deleted. Copying a field copies none.

@@ -46,6 +46,8 @@ They cover requests that finish, and not ones that panic, which save nothing. Th
 
 They can't tell that two entries are the same truck. A load that's entered again as a missed ticket counts twice, unless its number gives it away, or it's still on the road under the same driver's name. So another nickname gets past that check, and two drivers with one name wait for each other.
 
+A boss can test a guess at the account name behind an email address. Entering the address as a driver's needs no consent, and the two names then match, which shows in the estimate that's suggested and the missed tickets that are refused. The name itself isn't sent.
+
 ## What's only checked or tested
 The server checks on every change that each pound is under one of the field's owners, that a ticket's number isn't used twice, that a person's address is the one that they sign in with, and that only staff set someone else's name.
 
