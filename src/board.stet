@@ -5,6 +5,7 @@ import ./estimate
 import ./field { Stage, Weight }
 import ./fields { Summary }
 import ./load { Load, Portion, Status }
+import ./owing { Debt }
 import ./state { State }
 import ./ticket { Ticket }
 
@@ -27,6 +28,7 @@ pub data Board {
   may_take: Bool,
   may_add_missed: Bool,
   last_load: Int?,  // the number of the load to split, once the field is finished
+  owed: List<Debt>,
 }
 
 export query get(user: User, db: State, id: Text) -> Board {
@@ -86,12 +88,23 @@ export query get(user: User, db: State, id: Text) -> Board {
     db.field_at(id) is some(terms) and is_last_load(result.last_load, terms.stage, db.loads_at(id))
   }
 
+  // Once every ticket is in, what's owed is just what would make everyone even.
+  claim if succeeds {
+    if db.is_all_in(id) {
+      owing.are_owed(result.owed, result.field.owners.map(it => it.stake.pounds - it.fair_share))
+    } else {
+      result.owed.is_empty()
+    }
+  }
+
   viewer = access.field_to_see(db, user, id)
   loads = viewer.loads(db)
   proof state.listed_loads_add_up(db, id, loads)
   is_free = viewer.may_haul() and viewer.load_to_weigh_first(loads) is none
+  field = fields.summarize(db, viewer, loads)
   Board {
-    field: fields.summarize(db, viewer, loads),
+    owed: if field.is_all_in() { owing.debts(field.owners.map(it => it.gap())) } else { [] },
+    field,
     loads: loads.map(it => listed(viewer, it)),
     estimate: estimate.for_viewer(db, viewer, loads),
     may_take: is_free and not viewer.field.is_finished(),

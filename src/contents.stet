@@ -34,6 +34,13 @@ pub spec fn State.loads_at(self, field_id: Str) -> [Load] {
   @loads_for(private_rows.read_as(field_id))
 }
 
+// Whether a field is finished, with no load on the road.
+pub spec fn State.is_all_in(self, field_id: Str) -> Bool {
+  @field_at(field_id) is some(terms)
+    and terms.stage is not :cutting
+    and every hauled in @loads_at(field_id) { hauled.status is not :on_road }
+}
+
 pub spec fn State.correction_at(self, field_id: Str, number: Int, order: Int) -> Correction? {
   stored = try @corrections.row((field_id, number, order))
   try stored.read(private_rows.read_as(field_id))

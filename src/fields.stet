@@ -20,6 +20,9 @@ pub data Owner {
   fair_share: Int,
 }
 
+// The pounds that they're over their fair share. It's negative if they're short.
+pub fn Owner.gap(self) -> Int { @stake.pounds - @fair_share }
+
 pub data Summary {
   key id: Text,
   name: Text,
@@ -34,6 +37,9 @@ pub data Summary {
   may_haul: Bool,
   may_manage: Bool,
 }
+
+// Nothing is owed until a field is finished, and every ticket is in.
+pub fn Summary.is_all_in(self) -> Bool { @is_finished and @loads_on_road == 0 }
 
 // What the claims mean by a summary that's true of a field and its loads.
 pub spec fn Summary.shows(self, terms: Field, loads: [Load]) -> Bool {

@@ -18,7 +18,7 @@ pub fn start_harvest() -> Harvest { harvest_of(north_quarter(), bos_surname: "")
 // Here Bo's account says "Bo Larsen", though Ann's Crew screen says "Bo".
 pub fn start_corn_harvest() -> Harvest { harvest_of(corn_field(), bos_surname: "Larsen") }
 
-fn harvest_of(field: Details, bos_surname: Str) -> Harvest {
+pub fn harvest_of(field: Details, bos_surname: Str) -> Harvest {
   ann = joined("Ann")
   ann.send(Server.crews.start("Ann's Harvesting"))
   for name in ["Bo", "Cy"] {

@@ -8,6 +8,7 @@ import ./last_load { LastLoad }
 import ./layout { Shell }
 import ./load_table { LoadTable }
 import ./next_load { Finished, NextLoad }
+import ./owed { Owed }
 import ./own_load { OwnLoad }
 import ./standings { Standings }
 import ./trucks_out { TrucksOut }
@@ -34,6 +35,7 @@ view FieldScreen(id: Text) at "/fields/{id}" in Shell {
       } else if @board.may_take or not @field.may_haul {
         <NextLoad board={@board}/>
       }
+      <Owed board={@board}/>
       <TrucksOut board={@board}/>
       <div class="card field-totals"><FieldTotals field={@field}/></div>
     </div>

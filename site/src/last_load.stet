@@ -8,7 +8,7 @@ import ./layout { Input }
 
 pub view LastLoad(board: Board) {
   if board.loads.first_where(load => load.number == board.last_load) is some(last) {
-    <Settlement field={board.field} last={last}/>
+    <Outcome field={board.field} last={last} is_anything_owed={not board.owed.is_empty()}/>
   } else if not board.field.is_finished {
     <Forecast field={board.field} estimate={board.estimate}/>
   }
@@ -33,7 +33,7 @@ view Forecast(field: Summary, estimate: Weight) {
   </div>
 }
 
-view Settlement(field: Summary, last: ListedLoad) {
+view Outcome(field: Summary, last: ListedLoad, is_anything_owed: Bool) {
   live before = grain.stakes_without(field, last)
   live pounds = last.ticket.pounds
   live as_written = field.owners.map(owner => Size(grain.pounds_for(owner, last)))
@@ -44,12 +44,17 @@ view Settlement(field: Summary, last: ListedLoad) {
       <p>
         "Load {last.number} is on the road. If it weighs {grain.pounds(@pounds)}, split it like this."
       </p>
-    } else if @as_written == dividing.split_last_load(@before, @pounds) {
-      <p class="alert success">"Load {last.number} was split just as it should be."</p>
-    } else {
+    } else if @as_written != dividing.split_last_load(@before, @pounds) {
       <p class="alert warning">
         "To even up, ask the elevator to rewrite load {last.number} like this."
       </p>
+      if is_anything_owed {
+        <p>"You can rewrite the ticket or settle what's owed, but don't do both for the same pounds."</p>
+      }
+    } else if is_anything_owed {
+      <p>"Load {last.number} was too small to even everyone up."</p>
+    } else {
+      <p class="alert success">"Load {last.number} was split just as it should be."</p>
     }
     <Split field={field} before={@before} pounds={@pounds}/>
     if field.loads_on_road > 0 {

@@ -1,0 +1,43 @@
+// The fields that the scenes about settling up start from.
+import server/scenarios { TestClient }
+import ./field_setup { Details, OwnerDetails }
+import ./finishing
+import ./harvest { Harvest, corn_field, harvest_of, lenas, toms }
+import ./hauling
+import ./ticket { Ticket }
+import ./weighing
+
+pub fn north() -> Details { Details { ..corn_field(), name: "North" } }
+
+// Tom and Lena have 50,000 lb each, and Bo has the last load on the road, all for Tom.
+pub fn north_with_last_load_out() -> Harvest {
+  harvest = harvest_of(north(), bos_surname: "")
+  Harvest { bo, id, .. } = harvest
+  for i, entered in [toms(50_000), lenas(50_000)] {
+    _ = bo.send(Server.hauling.take_next(id, 50_000))
+    bo.send(Server.weighing.weigh(id, i + 1, entered))
+  }
+
+  bo.send(Server.finishing.take_last(id, 20_000))
+  harvest
+}
+
+// The same, once that load is weighed. Lena owes Tom 10,000 lb.
+pub fn uneven_north() -> Harvest {
+  harvest = north_with_last_load_out()
+  harvest.bo.send(Server.weighing.weigh(harvest.id, 3, toms(20_000)))
+  harvest
+}
+
+// A finished field with four equal owners, whose shares have the ids 1 to 4.
+pub fn add_west(boss: TestClient) -> Text {
+  names = ["Tom", "Lena", "Uma", "Vic"]
+  owners = List.filled_by(4, i => OwnerDetails { id: i + 1, name: names[i], share: "1/4" })
+  id = boss.send(Server.field_setup.add(Details { ..corn_field(), name: "West", owners }))
+  for i, pounds in [50_000, 45_000, 15_000, 10_000] {
+    boss.send(Server.weighing.add_missed(id, Ticket { pounds, under: i + 1 }))
+  }
+
+  boss.send(Server.finishing.set_finished(id, true))
+  id
+}
