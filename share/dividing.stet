@@ -1,8 +1,9 @@
 // The arithmetic of dividing a crop. An owner is a position in a list of stakes.
 import ./fractions { Parts }
 
-// One owner's fraction of a field, and the pounds that are under their name so far.
-pub data Stake { parts: Parts, pounds: Size }
+// One owner's fraction of a field, and the pounds that count as theirs so far. Settlements move
+// pounds between owners, which can leave one below zero, but never changes what they add up to.
+pub data Stake { parts: Parts, pounds: Int }
 
 fn all_parts(stakes: [Stake]) -> Int { stakes.sum(stake => stake.parts) }
 pub fn all_pounds(stakes: [Stake]) -> Int { stakes.sum(stake => stake.pounds) }
@@ -121,7 +122,7 @@ pub fn fair_shares(stakes: [Stake], total: Size) -> List<Size> {
 
 // Returns each owner's pounds of a last load that weighs `pounds`, and isn't in `stakes` yet.
 pub fn split_last_load(stakes: [Stake], pounds: Size) -> List<Size> {
-  require not stakes.is_empty() and pounds > 0
+  require not stakes.is_empty() and pounds > 0 and all_pounds(stakes) >= 0
   spec due = fair_shares(stakes, stakes.sum(it => it.pounds) + pounds)
 
   // No pound is made or lost.

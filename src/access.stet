@@ -7,6 +7,7 @@ import ./address { Address }
 import ./correction { Correction }
 import ./field { Field, Share }
 import ./load { Load, Status }
+import ./settlement { Settlement }
 import ./state { Crew, Name, State }
 
 // ## Crews
@@ -210,3 +211,8 @@ pub fn Viewer.driver_name(self, db: State, other: Name?) -> Name {
 
   name
 }
+
+// ## Settlements
+
+// Whoever sees a field sees all of its settlements. These are oldest first.
+pub fn Viewer.settlements(self, db: State) -> List<Settlement> { db.settlements_for(@reader) }

@@ -7,12 +7,14 @@ import ./account { joined, signed_in }
 import ./crews
 import ./field_setup { Details }
 import ./finishing
-import ./harvest { Harvest, load_of, north_quarter, start_harvest, toms_share }
+import ./harvest { Harvest, load_of, lenas, north_quarter, start_harvest, toms_share }
 import ./hauling
 import ./hiding
 import ./main { play }
 import ./people { invited }
+import ./settling
 import ./ticket { Ticket }
+import ./uneven { lena_to_tom }
 import ./weighing
 
 // This fails if a user can see or change what's another's, or use what's only for staff. It finds
@@ -127,7 +129,8 @@ const only_for_admins = """
   /_calls/people/set_disabled
   """
 
-const only_for_the_crew = "/_calls/hauling/* /_calls/weighing/* /_calls/finishing/*"
+const only_for_the_crew =
+  "/_calls/hauling/* /_calls/weighing/* /_calls/finishing/* /_calls/settling/*"
 
 // This is called for each of two users, on one server. If the test can't make an export work, it
 // prints a line to add here, and a release waits for that.
@@ -147,6 +150,7 @@ fn set_up_users(name: Str) -> Customer {
   crew_id = copy owner.send(Server.hiding.crews())[0].id
   for is_hidden in [true, false] { owner.send(Server.hiding.set_hidden(crew_id, is_hidden)) }
   set_up_loads(user, name, id)
+  set_up_settlements(user, name)
   Customer {
     people: [user, driver, owner],
     staff: [copy admin, copy clerk],
@@ -187,4 +191,12 @@ fn set_up_loads(boss: TestClient, name: Str, id: Str) {
   boss.send(Server.finishing.take_last(id, 30_000))
   boss.send(Server.weighing.cancel(id, Seen.of(load_of(boss, id, 3))))
   _ = boss.send(Server.hauling.take_next(id, 50_000))
+}
+
+// Leaves a finished field in which some of what's owed has been settled.
+fn set_up_settlements(boss: TestClient, name: Str) {
+  id = boss.send(Server.field_setup.add(owned_by("owner-{name}")))
+  boss.send(Server.weighing.add_missed(id, lenas(150_000)))
+  boss.send(Server.finishing.set_finished(id, true))
+  boss.send(Server.settling.pay(id, lena_to_tom(100), "paid-{name}"))
 }

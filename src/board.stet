@@ -36,12 +36,15 @@ export query get(user: User, db: State, id: Text) -> Board {
 
   // This makes the next name the one that hauling.take_next would save.
   claim if succeeds {
-    db.field_at(id) is some(terms) and result.field.shows(terms, db.loads_at(id))
+    db.field_at(id) is some(terms)
+      and result.field.shows(terms, db.loads_at(id), db.settlements_at(id))
   }
 
   // These are the totals that the claims in weighing.stet are about.
   claim if succeeds {
-    every owner in result.field.owners { owner.stake.pounds == db.total_at(id, owner.id) }
+    every owner in result.field.owners {
+      owner.stake.pounds - owner.settled == db.total_at(id, owner.id)
+    }
   }
 
   // Each load is listed as it's saved.
@@ -66,12 +69,14 @@ export query get(user: User, db: State, id: Text) -> Board {
     }
   }
 
-  // The page takes a load out of the totals before it splits it, which leaves just the others.
+  // The page takes a load out of the totals before it splits it, which leaves just the others and
+  // what's been settled.
   claim if succeeds {
     every i, shown in result.loads {
       every owner in result.field.owners {
         in_load = if shown.status is :canceled { 0 } else { load.under(shown.portions, owner.id) }
-        owner.stake.pounds - in_load == load.credited(db.loads_at(id).without(i), owner.id)
+        owner.stake.pounds - in_load
+          == load.credited(db.loads_at(id).without(i), owner.id) + owner.settled
       }
     }
   }
@@ -101,7 +106,7 @@ export query get(user: User, db: State, id: Text) -> Board {
   loads = viewer.loads(db)
   proof state.listed_loads_add_up(db, id, loads)
   is_free = viewer.may_haul() and viewer.load_to_weigh_first(loads) is none
-  field = fields.summarize(db, viewer, loads)
+  field = fields.summarize(db, viewer, loads, viewer.settlements(db))
   Board {
     owed: if field.is_all_in() { owing.debts(field.owners.map(it => it.gap())) } else { [] },
     field,

@@ -34,6 +34,10 @@ pub spec fn State.loads_at(self, field_id: Str) -> [Load] {
   @loads_for(private_rows.read_as(field_id))
 }
 
+pub spec fn State.settlements_at(self, field_id: Str) -> [Settlement] {
+  @settlements_for(private_rows.read_as(field_id))
+}
+
 // Whether a field is finished, with no load on the road.
 pub spec fn State.is_all_in(self, field_id: Str) -> Bool {
   @field_at(field_id) is some(terms)

@@ -6,9 +6,11 @@ import ../share/fractions
 import ./access { Viewer }
 import ./field { Field }
 import ./load { Load }
+import ./settlement { Settlement }
 import ./state { State }
 
-// An owner's standing. `stake` and `fair_share` count the trucks that are on the road.
+// An owner's standing. `stake` and `fair_share` count the trucks that are on the road. `stake`
+// also counts `settled`, which is negative if they've given up more than they've gained.
 pub data Owner {
   key id: Int,
   name: Text,
@@ -17,6 +19,7 @@ pub data Owner {
   is_you: Bool,
   stake: Stake,
   weighed: Int,
+  settled: Int,
   fair_share: Int,
 }
 
@@ -41,22 +44,29 @@ pub data Summary {
 // Nothing is owed until a field is finished, and every ticket is in.
 pub fn Summary.is_all_in(self) -> Bool { @is_finished and @loads_on_road == 0 }
 
-// What the claims mean by a summary that's true of a field and its loads.
-pub spec fn Summary.shows(self, terms: Field, loads: [Load]) -> Bool {
-  are_standings(@owners, terms, loads)
-    and @owners.get(@next_owner)?.id == load.next_share_id(terms, loads)
+// What the claims mean by a summary that's true of a field, its loads and its settlements.
+pub spec fn Summary.shows(self, terms: Field, loads: [Load], settlements: [Settlement]) -> Bool {
+  are_standings(@owners, terms, loads, settlements)
+    and @owners.get(@next_owner)?.id == load.next_share_id(terms, loads, settlements)
     and @is_finished == (terms.stage is not :cutting)
 }
 
-spec fn are_standings(owners: [Owner], terms: Field, loads: [Load]) -> Bool {
-  (total, whole) = (owners.sum(it => it.stake.pounds), terms.shares.sum(it => it.parts))
+spec fn are_standings(
+  owners: [Owner],
+  terms: Field,
+  loads: [Load],
+  settlements: [Settlement],
+) -> Bool {
+  (hauled, whole) =
+    (terms.shares.sum(it => load.credited(loads, it.id)), terms.shares.sum(it => it.parts))
   owners.size == terms.shares.size and every i, owner in owners {
     share = terms.shares[i]
     (owner.id, owner.name, owner.deliver_to) == (share.id, share.name, share.deliver_to)
       and owner.stake.parts == share.parts
-      and owner.stake.pounds == load.credited(loads, share.id)
+      and owner.settled == settlement.settled(settlements, share.id)
+      and owner.stake.pounds == load.credited(loads, share.id) + owner.settled
       and owner.weighed == load.credited(loads.filter(it => it.status is :weighed), share.id)
-      and (owner.fair_share * whole - total * share.parts).abs() < whole
+      and (owner.fair_share * whole - hauled * share.parts).abs() < whole
   }
 }
 
@@ -66,7 +76,7 @@ export query list(user: User, db: State) -> List<Summary> {
     every summary in result {
       db.may_see(user.id, summary.id)
         and db.field_at(summary.id) is some(terms)
-        and summary.shows(terms, db.loads_at(summary.id))
+        and summary.shows(terms, db.loads_at(summary.id), db.settlements_at(summary.id))
     }
   }
 
@@ -77,18 +87,19 @@ export query list(user: User, db: State) -> List<Summary> {
     }
   }
 
-  access.shown_fields(db, user).map(viewer => summarize(db, viewer, viewer.loads(db)))
+  access.shown_fields(db, user)
+    .map(viewer => summarize(db, viewer, viewer.loads(db), viewer.settlements(db)))
 }
 
-pub fn summarize(db: State, viewer: Viewer, loads: [Load]) -> Summary {
-  claim result.id == viewer.field_id() and result.shows(viewer.field, loads)
+pub fn summarize(db: State, viewer: Viewer, loads: [Load], settlements: [Settlement]) -> Summary {
+  claim result.id == viewer.field_id() and result.shows(viewer.field, loads, settlements)
 
   // Someone is asked for a ticket just when they have one that they may enter.
   claim result.has_your_load_out
     == (viewer.may_haul()
       and loads.any(it => it.status is :on_road and it.taken_by == viewer.user_id))
 
-  owners = standings(viewer, loads)
+  owners = standings(viewer, loads, settlements)
   Summary {
     id: viewer.field_id(),
     name: viewer.field.name,
@@ -105,13 +116,13 @@ pub fn summarize(db: State, viewer: Viewer, loads: [Load]) -> Summary {
   }
 }
 
-fn standings(viewer: Viewer, loads: [Load]) -> List<Owner> {
-  claim are_standings(result, viewer.field, loads)
+fn standings(viewer: Viewer, loads: [Load], settlements: [Settlement]) -> List<Owner> {
+  claim are_standings(result, viewer.field, loads, settlements)
 
   field = viewer.field
-  counted = load.stakes(field, loads)
-  weighed = load.stakes(field, loads.filter(it => it.status is :weighed))
-  fair_shares = dividing.fair_shares(counted, dividing.all_pounds(counted))
+  counted = load.stakes(field, loads, settlements)
+  weighed = load.stakes(field, loads.filter(it => it.status is :weighed), [])
+  fair_shares = load.fair_shares(field, loads)
   List.filled_by(field.shares.size, i => {
     share = field.shares[i]
     Owner {
@@ -122,6 +133,7 @@ fn standings(viewer: Viewer, loads: [Load]) -> List<Owner> {
       is_you: viewer.holds(share),
       stake: counted[i],
       weighed: weighed[i].pounds,
+      settled: settlements.sum(it => it.pounds_for(share.id)),
       fair_share: fair_shares[i],
     }
   })

@@ -37,7 +37,7 @@ export mutation take_last(
 
   viewer = access.field_to_haul(db, user, id)
   hauling.check_is_cutting(viewer.field)
-  portions = load.last_portions(viewer.field, viewer.loads(db), estimate)
+  portions = load.last_portions(viewer.field, viewer.loads(db), viewer.settlements(db), estimate)
   last = Load { ..hauling.new_load(db, viewer, tx.now, driver), portions }
   db.put_field(id, viewer.crew_id, Field { ..viewer.field, stage: :ended_by_load(last.number) })
   db.put_load(id, last)

@@ -27,14 +27,14 @@ export mutation take_next(
 
   claim if succeeds {
     (old db).field_at(id) is some(terms)
-      and result == load.next_share_id(terms, (old db).loads_at(id))
+      and result == load.next_share_id(terms, (old db).loads_at(id), (old db).settlements_at(id))
   }
 
   claim if driver is none { succeeds == may_take(old db, user.id, id) }
 
   viewer = access.field_to_haul(db, user, id)
   check_is_cutting(viewer.field)
-  share_id = load.next_share_id(viewer.field, viewer.loads(db))
+  share_id = load.next_share_id(viewer.field, viewer.loads(db), viewer.settlements(db))
   portions: List<Portion> = [Portion { share_id, pounds: estimate }]
   db.put_load(id, Load { ..new_load(db, viewer, tx.now, driver), portions })
   share_id

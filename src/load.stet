@@ -3,6 +3,7 @@
 import unicode
 import ../share/dividing { Stake, shortfall }
 import ./field { Field, Weight, share_ids_differ }
+import ./settlement { Settlement, settled }
 import ./state { Name }
 
 pub type Status = on_road | weighed | canceled
@@ -83,43 +84,62 @@ pub proof fn ticket_replaces_estimate(
       + under(real, share_id)
 }
 
-// What's under each owner's name in these loads, in the order of the field's shares.
-pub fn stakes(field: Field, loads: [Load]) -> List<Stake> {
+// What each owner has from these loads and settlements, in the order of the field's shares.
+pub fn stakes(field: Field, loads: [Load], settlements: [Settlement]) -> List<Stake> {
   claim result.size == field.shares.size
   claim every i in 0..result.size {
     result[i].parts == field.shares[i].parts
-      and result[i].pounds == credited(loads, field.shares[i].id)
+      and result[i].pounds
+        == credited(loads, field.shares[i].id) + settled(settlements, field.shares[i].id)
   }
 
   field.shares.map(share => Stake {
     parts: share.parts,
-    pounds: loads.sum(load => load.pounds_for(share.id)),
+    pounds: loads.sum(load => load.pounds_for(share.id))
+      + settlements.sum(it => it.pounds_for(share.id)),
   })
 }
 
+// Each owner's fraction of what was hauled, which no settlement changes.
+pub fn fair_shares(field: Field, loads: [Load]) -> List<Size> {
+  hauled = stakes(field, loads, [])
+  dividing.fair_shares(hauled, dividing.all_pounds(hauled))
+}
+
+// The pounds that an owner is over their fair share. It's negative if they're short.
+pub fn gap(field: Field, loads: [Load], settlements: [Settlement], share_id: Int) -> Int {
+  position = field.shares.find_where(it => it.id == share_id) else return 0
+  stakes(field, loads, settlements)[position].pounds - fair_shares(field, loads)[position]
+}
+
 // The share whose owner is furthest below their fraction.
-pub fn next_share_id(field: Field, earlier: [Load]) -> Int {
+pub fn next_share_id(field: Field, earlier: [Load], settlements: [Settlement]) -> Int {
   // The rules and the code both call this, so only this claim would notice a mistake in it.
-  spec all = stakes(field, earlier)
+  spec all = stakes(field, earlier, settlements)
   claim any i in 0..all.size {
     field.shares[i].id == result
       and every other in all { shortfall(all, other) <= shortfall(all, all[i]) }
   }
 
-  field.shares[dividing.furthest_below(stakes(field, earlier))].id
+  field.shares[dividing.furthest_below(stakes(field, earlier, settlements))].id
 }
 
 // Splits the last load among the owners who are short.
-pub fn last_portions(field: Field, earlier: [Load], estimate: Weight) -> List<Portion> {
+pub fn last_portions(
+  field: Field,
+  earlier: [Load],
+  settlements: [Settlement],
+  estimate: Weight,
+) -> List<Portion> {
   // The rules and the code both call this, so only these claims would notice a mistake in it.
-  spec split = dividing.split_last_load(stakes(field, earlier), estimate)
+  spec split = dividing.split_last_load(stakes(field, earlier, settlements), estimate)
   claim every i in 0..field.shares.size { under(result, field.shares[i].id) == split[i] }
   claim every portion in result { field.has_share(portion.share_id) }
   claim result.sum(portion => portion.pounds) == estimate
 
   proof share_ids_differ(field)
   var portions = List<Portion>()
-  for i, due in dividing.split_last_load(stakes(field, earlier), estimate) {
+  for i, due in dividing.split_last_load(stakes(field, earlier, settlements), estimate) {
     invariant portions.sum(portion => portion.pounds) == split[..i].sum()
     invariant every j in 0..field.shares.size {
       under(portions, field.shares[j].id) == if j < i { split[j] } else { 0 }

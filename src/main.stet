@@ -18,8 +18,8 @@ import ./privacy
 import ./routes
 import ./state { database }
 
-// No query can look inside a saved field, load or correction, unless access.field_to_see has let
-// its user in.
+// No query can look inside a saved field, load, correction or settlement, unless
+// access.field_to_see has let its user in.
 claim never uses private_rows.read_as except [access.field_to_see, state.State.rules]
 
 fn main() {

@@ -14,6 +14,7 @@ import ./hauling
 import ./hiding
 import ./people
 import ./reset
+import ./settling
 import ./state { database }
 import ./weighing
 
@@ -38,6 +39,7 @@ pub fn add(edit router: backend.Router) {
   hiding.add_routes(edit router)
   people.add_routes(edit router)
   reset.add_routes(edit router)
+  settling.add_routes(edit router)
   weighing.add_routes(edit router)
   backend.add_sign_out(edit router, database)
   router.background(() => account_mail.send_codes(database))

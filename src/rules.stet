@@ -10,7 +10,17 @@ pub State is saved_state.Stored {
   // nothing is saved. Those with `proved require` are also proved for every mutation.
   fn rules(before: State, after: State, edit tx: saved_state.Tx) {
     // A new table won't compile until it's listed here. Give it a rule, or write `name: _`.
-    State { names, addresses, crews, drivers, hidden_crews, fields, loads, corrections } = after
+    State {
+      names,
+      addresses,
+      crews,
+      drivers,
+      hidden_crews,
+      fields,
+      loads,
+      corrections,
+      settlements,
+    } = after
 
     only_own_name = names.all_changes(before.names, (member_id, _, _) => member_id == tx.user_id)
     tx.guard_rule(
@@ -160,6 +170,27 @@ pub State is saved_state.Stored {
     kept_history = tx.keeps_rule("earlier figures are never lost, altered or made up", only_added)
     proved require kept_history
 
+    by_the_boss = settlements.all_changes(before.settlements, ((field_id, _), _, _) => {
+      before.is_boss_of(tx.user_id, field_id)
+    })
+
+    kept_settler = tx.keeps_rule("only the boss settles a field", by_the_boss)
+    proved require kept_settler
+
+    stay_listed = settlements.all_changes(before.settlements, ((field_id, number), was, _) => {
+      was is none and number == before.settlement_count(field_id) + 1
+    })
+
+    kept_listed = tx.keeps_rule("a settlement is never edited or erased", stay_listed)
+    proved require kept_listed
+
+    are_owed = settlements.all_changes(before.settlements, ((field_id, _), was, now) => {
+      was is not none or (now is some(added) and before.is_owed(field_id, opened(added)))
+    })
+
+    kept_shares = tx.keeps_rule("a settlement takes neither owner past their fair share", are_owed)
+    proved require kept_shares
+
     count_once = loads.all_changes(before.loads, (key, _, now) => {
       saved = opened(now else return true)
       saved.status is :canceled or after.loads_with_ticket(key.0, saved.ticket).size <= 1
@@ -241,12 +272,13 @@ fn is_steered(before: State, after: State, field_id: Str, added: Load) -> Bool {
     (before.fields.get(field_id), after.fields.get(field_id)) else return false
   if opened(was).is_finished() { return false }
   earlier = before.loads_for(private_rows.read_as(field_id))
+  settled = before.settlements_for(private_rows.read_as(field_id))
   if opened(now).stage == :ended_by_load(added.number) {
     estimate = Weight.of(added.pounds()) else return false
-    return added.portions == load.last_portions(opened(was), earlier, estimate)
+    return added.portions == load.last_portions(opened(was), earlier, settled, estimate)
   }
 
-  added.portions is [whole] and whole.share_id == load.next_share_id(opened(was), earlier)
+  added.portions is [whole] and whole.share_id == load.next_share_id(opened(was), earlier, settled)
 }
 
 table may_become(was: load.Status, now: load.Status) -> Bool {
@@ -287,6 +319,17 @@ fn is_recorded(
   kept = after.corrections.get((field_id, number, order)) else return false
   kept.owner == field_id
     and opened(kept) == correction.of(opened(terms), opened(replaced), name, now)
+}
+
+// Whether a field's tickets are all in, and a new settlement fits both of its owners' gaps.
+fn State.is_owed(self, field_id: Str, added: Settlement) -> Bool {
+  terms = opened(@fields.get(field_id) else return false)
+  reader = private_rows.read_as(field_id)
+  (hauled, earlier) = (@loads_for(reader), @settlements_for(reader))
+  terms.is_finished()
+    and hauled.all(it => it.status is not :on_road)
+    and added.pounds <= load.gap(terms, hauled, earlier, added.debtor.share_id)
+    and added.pounds <= -load.gap(terms, hauled, earlier, added.creditor.share_id)
 }
 
 fn State.has_all_owners(self, field_id: Str) -> Bool {

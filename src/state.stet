@@ -13,6 +13,7 @@ import ./field { Field, Stage, Weight }
 import ./load { Load }
 import ./roles { Role }
 import ./roster { Member }
+import ./settlement { Settlement }
 
 // A form shows the message that follows each `where`.
 pub type Name = Text
@@ -77,6 +78,9 @@ pub type State {
 
   // By field, load and order, from 1. Each is private to its field.
   pub corrections: store.Table<(Text, Int, Int), Private<Correction>> = store.Table(),
+
+  // By field and number, from 1. Each is private to its field.
+  pub settlements: store.Table<(Text, Int), Private<Settlement>> = store.Table(),
 }
 
 pub State is store.Tables
@@ -196,6 +200,27 @@ pub fn State.corrections_for(self, reader: Reader, number: Int) -> List<Correcti
 pub fn State.add_correction(edit self, field_id: Str, number: Int, take kept: Correction) {
   order = @correction_count(field_id, number) + 1
   @corrections.insert((field_id, number, order), Private(field_id, kept))
+}
+
+pub fn State.settlement_count(self, field_id: Str) -> Int { @settlements.count_under(field_id) }
+
+// The settlements of the field that `reader` is for, oldest first.
+pub fn State.settlements_for(self, reader: Reader) -> List<Settlement> {
+  claim result.size == @settlements.count_under(reader.owner)
+  claim every i in 0..result.size {
+    @settlements.row((reader.owner, i + 1)) is some(stored)
+      and stored.read(reader) is some(saved)
+      and identical(saved, result[i])
+  }
+
+  List.filled_by(@settlement_count(reader.owner), i => {
+    stored = @settlements.get((reader.owner, i + 1)) else panic("they're numbered in order")
+    copy (stored.read(reader) else panic("a settlement is private to its own field"))
+  })
+}
+
+pub fn State.add_settlement(edit self, field_id: Str, take added: Settlement) {
+  @settlements.insert((field_id, @settlement_count(field_id) + 1), Private(field_id, added))
 }
 
 pub fn State.put_field(edit self, id: Str, crew_id: Str, take saved: Field) {

@@ -3,6 +3,7 @@
 import ./correction { NamedPounds }
 import ./field { Share }
 import ./load { Portion }
+import ./settlement { Party }
 
 const toms_share = 10
 const cys_share = 20
@@ -331,4 +332,81 @@ test "earlier figures are never lost, altered or made up" {
   order = each(1, 2)
   expect rule_broken(before, "ann", current => current.corrections.put(("north", 1, order), other))
     == rule
+}
+
+// ## Settlements
+
+// North is finished with all 50,000 lb under Tom's name, so he owes Cy 16,667 lb.
+fn uneven() -> State {
+  var before = one_load_in()
+  before.set_stage(:ended_by_boss)
+  before
+}
+
+fn tom_pays(pounds: Int) -> Settlement {
+  Settlement {
+    kind: :paid(""),
+    debtor: Party { share_id: toms_share, name: "Tom" },
+    creditor: Party { share_id: cys_share, name: "Cy" },
+    pounds,
+    recorded_by: "Ann",
+    recorded_at: Moment.epoch(),
+  }
+}
+
+// The same, once Tom has paid 10,000 lb of that.
+fn partly_paid() -> State {
+  var before = uneven()
+  before.add_settlement("north", tom_pays(10_000))
+  before
+}
+
+fn rule_against_settling(before: State, added: Settlement, user_id: Str = "ann") -> Text? {
+  rule_broken(before, user_id, current => current.add_settlement("north", added))
+}
+
+test "only the boss settles a field" {
+  expect rule_against_settling(uneven(), tom_pays(1)) is none
+  expect rule_against_settling(uneven(), tom_pays(1), each("bo", "cy"))
+    == "only the boss settles a field"
+}
+
+test "a settlement takes neither owner past their fair share" {
+  rule = "a settlement takes neither owner past their fair share"
+  expect rule_against_settling(partly_paid(), tom_pays(6_667)) is none
+  expect rule_against_settling(partly_paid(), tom_pays(6_668)) == rule
+
+  one = tom_pays(1)
+  for wrong in [
+    Settlement { ..one, debtor: one.creditor },
+    Settlement { ..one, creditor: one.debtor },
+    Settlement { ..one, creditor: Party { share_id: 99, name: "Nobody" } },
+  ] {
+    expect rule_against_settling(uneven(), wrong) == rule
+  }
+
+  // Until every ticket is in, nobody knows what those shares are.
+  var waiting = one_load_out()
+  waiting.set_stage(:ended_by_boss)
+  expect rule_against_settling(each(waiting, one_load_in()), one) == rule
+}
+
+test "a settlement is never edited or erased" {
+  rule = "a settlement is never edited or erased"
+  expect rule_broken(partly_paid(), "ann", current => current.settlements.remove(("north", 1)))
+    == rule
+  (number, other) = (each(1, 3), Private("north", tom_pays(1)))
+  expect rule_broken(
+    partly_paid(),
+    "ann",
+    current => current.settlements.put(("north", number), other),
+  ) == rule
+}
+
+test "the next load's name counts settlements" {
+  var before = uneven()
+  before.add_settlement("north", tom_pays(16_667))
+  before.set_stage(:cutting)
+  expect rule_against("ann", before, on_road(2, "ann", toms_share)) is none
+  expect rule_against("ann", before, on_road(2, "ann", cys_share)) is not none
 }

@@ -1,9 +1,11 @@
 // The fields that the scenes about settling up start from.
 import server/scenarios { TestClient }
+import ./board
 import ./field_setup { Details, OwnerDetails }
 import ./finishing
-import ./harvest { Harvest, corn_field, harvest_of, lenas, toms }
+import ./harvest { Harvest, corn_field, harvest_of, lenas, lenas_share, toms, toms_share }
 import ./hauling
+import ./settling { Transfer }
 import ./ticket { Ticket }
 import ./weighing
 
@@ -40,4 +42,19 @@ pub fn add_west(boss: TestClient) -> Text {
 
   boss.send(Server.finishing.set_finished(id, true))
   id
+}
+
+pub fn lena_to_tom(pounds: Int) -> Transfer {
+  Transfer { debtor: lenas_share, creditor: toms_share, pounds }
+}
+
+// The pounds that each owner is over, which are negative if they're short.
+pub fn gaps(person: TestClient, id: Str) -> List<Int> {
+  person.send(Server.board.get(id)).field.owners.map(it => it.gap())
+}
+
+pub fn owed(person: TestClient, id: Str) -> List<Text> {
+  shown = person.send(Server.board.get(id))
+  names = shown.field.owners.map(it => it.name)
+  shown.owed.map(it => "{names[it.debtor]} owes {names[it.creditor]} {it.pounds}")
 }

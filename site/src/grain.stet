@@ -33,7 +33,8 @@ pub fn stakes_without(field: Summary, load: read ListedLoad?) -> List<Stake> {
   claim result.size == field.owners.size
   claim every i, owner in field.owners { result[i].parts == owner.stake.parts }
 
-  // A claim on board.get says that this difference is the total of all the other loads.
+  // A claim on board.get says that this difference is the total of the other loads and of what's
+  // been settled.
   claim every i, owner in field.owners {
     if load is some(listed) and listed.status is :on_road | :weighed {
       theirs = listed.portions.filter(portion => portion.share_id == owner.id)

@@ -49,7 +49,9 @@ view Outcome(field: Summary, last: ListedLoad, is_anything_owed: Bool) {
         "To even up, ask the elevator to rewrite load {last.number} like this."
       </p>
       if is_anything_owed {
-        <p>"You can rewrite the ticket or settle what's owed, but don't do both for the same pounds."</p>
+        <p>
+          "You can rewrite the ticket or settle what's owed, but don't do both for the same pounds."
+        </p>
       }
     } else if is_anything_owed {
       <p>"Load {last.number} was too small to even everyone up."</p>

@@ -55,7 +55,7 @@ view LoadBar(owner: Owner, loads: List<ListedLoad>, scale: Int) {
 fn percent(pounds: Int, scale: Int) -> F64 { F64(pounds) * 100.0 / F64(scale) }
 
 view Totals(owner: Owner, crop: Crop) {
-  live on_road = owner.stake.pounds - owner.weighed
+  live on_road = owner.stake.pounds - owner.settled - owner.weighed
 
   <p class="totals number">
     <strong>{grain.pounds(owner.weighed)}</strong>

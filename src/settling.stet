@@ -1,0 +1,77 @@
+// How the boss settles up a field that ended uneven.
+import calls
+import server/backend { Tx, User }
+import ./access { Viewer }
+import ./field { Field }
+import ./load
+import ./owing { Pounds }
+import ./settlement { Kind, Note, Party, Settlement }
+import ./state { State }
+
+// `debtor` and `creditor` are the ids of shares in the field that's being settled.
+pub data Transfer { debtor: Int, creditor: Int, pounds: Pounds }
+
+export mutation pay(
+  user: User,
+  edit db: State,
+  edit tx: Tx,
+  id: Text,
+  entered: Transfer,
+  note: Note = "",
+) {
+  viewer = access.field_to_manage(db, user, id)
+  check_is_owed(db, viewer, entered)
+  db.add_settlement(id, new_settlement(db, viewer, tx.now, entered, :paid(note)))
+}
+
+// This goes by the gaps as they are now, so the same pounds can't be settled from two screens.
+fn check_is_owed(db: State, viewer: Viewer, entered: Transfer) {
+  (field, loads, earlier) = (viewer.field, viewer.loads(db), viewer.settlements(db))
+  if not field.is_finished() {
+    fail calls.invalid("A field can't be settled until it's finished.")
+  }
+
+  if loads.first_where(it => it.status is :on_road) is some(out) {
+    fail calls.invalid("Load {out.number} is still on the road, so what's owed may change.")
+  }
+
+  (debtor, creditor) = (party(field, entered.debtor), party(field, entered.creditor))
+  over = load.gap(field, loads, earlier, entered.debtor)
+  short = -load.gap(field, loads, earlier, entered.creditor)
+  if over <= 0 {
+    fail calls.invalid("{debtor.name} isn't over, and so owes nothing.")
+  }
+
+  if short <= 0 {
+    fail calls.invalid("{creditor.name} isn't short, and so is owed nothing.")
+  }
+
+  if entered.pounds > min(over, short) {
+    fail calls.invalid(
+      "{debtor.name} is {over.with_commas()} lb over and {creditor.name} is {short.with_commas()} lb short, so this can be at most {min(over, short).with_commas()} lb."
+    )
+  }
+}
+
+fn party(field: Field, share_id: Int) -> Party {
+  share = field.shares.first_where(it => it.id == share_id)
+    else fail calls.invalid("The field's owners have changed. Check the names, and try again.")
+  Party { share_id, name: share.name }
+}
+
+fn new_settlement(
+  db: State,
+  viewer: Viewer,
+  now: Moment,
+  entered: Transfer,
+  take kind: Kind,
+) -> Settlement {
+  Settlement {
+    kind,
+    debtor: party(viewer.field, entered.debtor),
+    creditor: party(viewer.field, entered.creditor),
+    pounds: entered.pounds,
+    recorded_by: viewer.name(db),
+    recorded_at: now,
+  }
+}

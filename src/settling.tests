@@ -1,0 +1,94 @@
+import tasks
+import server/scenarios { kill, start }
+import ./board
+import ./finishing
+import ./harvest { Harvest, lenas_share, toms, toms_share }
+import ./hauling
+import ./main { play }
+import ./uneven { add_west, gaps, lena_to_tom, north_with_last_load_out, owed, uneven_north }
+import ./weighing
+
+with scenarios
+
+test "a field can't be settled until it's finished, with no load on the road" {
+  play(() => {
+    Harvest { ann, bo, id, .. } = north_with_last_load_out()
+    paying = Server.settling.pay(id, lena_to_tom(1))
+    expect ann.send(paying) fails e
+      and e.message == "Load 3 is still on the road, so what's owed may change."
+
+    bo.send(Server.weighing.weigh(id, 3, toms(20_000)))
+    ann.send(Server.finishing.set_finished(id, false))
+    expect ann.send(paying) fails e and e.message == "A field can't be settled until it's finished."
+  })
+}
+
+test "only the boss settles, and only what's owed" {
+  play(() => {
+    Harvest { ann, bo, lena, id, .. } = uneven_north()
+    for (debtor, creditor, pounds, why) in [
+      (lenas_share, toms_share, 10_001, "so this can be at most 10,000 lb."),
+      (toms_share, lenas_share, 1, "Tom isn't over, and so owes nothing."),
+      (lenas_share, lenas_share, 1, "Lena isn't short, and so is owed nothing."),
+      (lenas_share, 99, 1, "Check the names, and try again."),
+    ] {
+      expect ann.send(Server.settling.pay(id, Transfer { debtor, creditor, pounds })) fails e
+        and e.message.ends_with(why)
+    }
+
+    for other in [bo, lena] {
+      expect other.send(Server.settling.pay(id, lena_to_tom(10_000))) fails e
+        and e.kind is :forbidden
+    }
+
+    expect owed(lena, id) == ["Lena owes Tom 10000"]
+  })
+}
+
+test "of two screens that settle the rest at once, one is saved, and lasts through a restart" {
+  play(() => {
+    Harvest { ann, lena, id, .. } = uneven_north()
+    tickets = lena.send(Server.board.get(id)).loads
+    ann.send(Server.settling.pay(id, lena_to_tom(4_000), "Co-op transfer 88"))
+    expect owed(lena, id) == ["Lena owes Tom 6000"]
+
+    paying = Server.settling.pay(id, lena_to_tom(6_000))
+    replies = simulate(only: [], () => tasks.map_index(2, _ => ann.post_call(paying)))
+    expect replies.count(reply => reply.contains("Lena isn't over")) == 1
+
+    kill()
+    start([])
+    shown = lena.send(Server.board.get(id))
+    expect shown.field.owners.map(it => (it.weighed, it.settled, it.gap()))
+      == [(70_000, 10_000, 0), (50_000, -10_000, 0)]
+    expect shown.owed.is_empty() and shown.loads == tickets
+  })
+}
+
+test "settlements still count once a field is reopened" {
+  play(() => {
+    Harvest { ann, bo, id, .. } = uneven_north()
+    for pounds in [4_000, 6_000] { ann.send(Server.settling.pay(id, lena_to_tom(pounds))) }
+    ann.send(Server.finishing.set_finished(id, false))
+    expect bo.send(Server.hauling.take_next(id, 3_000)) == toms_share
+    expect gaps(bo, id) == [1_000, -1_000]
+    expect ann.send(Server.hauling.take_next(id, 3_000)) == lenas_share
+  })
+}
+
+test "any owner who's over may settle with any who's short, up to the smaller gap" {
+  play(() => {
+    ann = uneven_north().ann
+    (id, tom, lena, uma, vic) = (add_west(ann), 1, 2, 3, 4)
+    for (debtor, creditor) in [(tom, uma), (lena, vic)] {
+      expect ann.send(Server.settling.pay(id, Transfer {
+        debtor,
+        creditor,
+        pounds: 15_001,
+      })) fails e and e.message.ends_with("at most 15,000 lb.")
+    }
+
+    ann.send(Server.settling.pay(id, Transfer { debtor: tom, creditor: vic, pounds: 20_000 }))
+    expect owed(ann, id) == ["Lena owes Uma 15000"]
+  })
+}
