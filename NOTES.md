@@ -62,7 +62,7 @@ None.
 
 ### Settling up
 - Once a field is finished with no load on the road, everyone who sees it is told who owes whom, in pounds and bushels. In the owners' listed order, the first who's over owes the first who's short as much as evens either, and so on.
-- While anything is owed, the page never says that the last load was split just as it should be. If it also offers a rewrite of the last ticket, it says not to do both for the same pounds.
+- While anything is owed, the page never says that the last load was split just as it should be. If it also offers a rewrite of the last ticket, it says not to do both for the same pounds. Once an owner has settled pounds, a rewrite is offered only if it would lessen what's owed.
 - The boss records a settlement only in such a field. It goes from any owner who's over to any who's short, for whole pounds, from 1 up to the smaller of their two gaps as they stand when it's saved. The form starts from a line of what's owed, and a refusal says why.
 - A settlement is either paid, with an optional note of up to 100 characters, or carried to another field. That field has to be the same crew's, have the same crop and not be finished. Both owners have to be in it under the same names, ignoring case and spaces at the ends, and neither may have two different email addresses in the two fields. The boss is offered only fields that qualify.
 - In the field that it settles, its pounds come off the owner who owed, and go to the other. A carry does the opposite in the field that receives it.

@@ -6,6 +6,7 @@ import ./field { Stage, Weight }
 import ./fields { Summary }
 import ./load { Load, Portion, Status }
 import ./owing { Debt }
+import ./settlements { ListedSettlement }
 import ./state { State }
 import ./ticket { Ticket }
 
@@ -29,6 +30,7 @@ pub data Board {
   may_add_missed: Bool,
   last_load: Int?,  // the number of the load to split, once the field is finished
   owed: List<Debt>,
+  settlements: List<ListedSettlement>,  // oldest first
 }
 
 export query get(user: User, db: State, id: Text) -> Board {
@@ -106,7 +108,8 @@ export query get(user: User, db: State, id: Text) -> Board {
   loads = viewer.loads(db)
   proof state.listed_loads_add_up(db, id, loads)
   is_free = viewer.may_haul() and viewer.load_to_weigh_first(loads) is none
-  field = fields.summarize(db, viewer, loads, viewer.settlements(db))
+  settled = viewer.settlements(db)
+  field = fields.summarize(db, viewer, loads, settled)
   Board {
     owed: if field.is_all_in() { owing.debts(field.owners.map(it => it.gap())) } else { [] },
     field,
@@ -115,6 +118,7 @@ export query get(user: User, db: State, id: Text) -> Board {
     may_take: is_free and not viewer.field.is_finished(),
     may_add_missed: is_free,
     last_load: last_load(viewer.field.stage, loads),
+    settlements: List.filled_by(settled.size, i => settlements.listed(viewer, i + 1, settled[i])),
   }
 }
 

@@ -58,3 +58,11 @@ pub fn owed(person: TestClient, id: Str) -> List<Text> {
   names = shown.field.owners.map(it => it.name)
   shown.owed.map(it => "{names[it.debtor]} owes {names[it.creditor]} {it.pounds}")
 }
+
+// North, once Lena has paid 4,000 lb and then the other 6,000.
+pub fn paid_north() -> Harvest {
+  harvest = uneven_north()
+  harvest.ann.send(Server.settling.pay(harvest.id, lena_to_tom(4_000), "Co-op transfer 88"))
+  harvest.ann.send(Server.settling.pay(harvest.id, lena_to_tom(6_000)))
+  harvest
+}

@@ -10,6 +10,7 @@ import ./load_table { LoadTable }
 import ./next_load { Finished, NextLoad }
 import ./owed { Owed }
 import ./own_load { OwnLoad }
+import ./settlement_table { SettlementTable }
 import ./standings { Standings }
 import ./trucks_out { TrucksOut }
 import ../../src/finishing
@@ -44,6 +45,7 @@ view FieldScreen(id: Text) at "/fields/{id}" in Shell {
       <LastLoad board={@board}/>
     </div>
   </div>
+  if not @board.settlements.is_empty() { <SettlementTable board={@board}/> }
   <LoadTable board={@board}/>
 }
 

@@ -37,6 +37,13 @@ view Outcome(field: Summary, last: ListedLoad, is_anything_owed: Bool) {
   live before = grain.stakes_without(field, last)
   live pounds = last.ticket.pounds
   live as_written = field.owners.map(owner => Size(grain.pounds_for(owner, last)))
+  live split = dividing.split_last_load(@before, @pounds)
+
+  // A rewrite may only share a shortage out afresh, which would make a settled owner short again.
+  live is_rewrite_idle = is_anything_owed
+    and field.owners.any(owner => owner.settled != 0)
+    and @split != @as_written
+    and not takes_from_anyone_over(field, @as_written, @split)
 
   <div class="card stack last-load">
     <h2>"Splitting the last load"</h2>
@@ -44,7 +51,9 @@ view Outcome(field: Summary, last: ListedLoad, is_anything_owed: Bool) {
       <p>
         "Load {last.number} is on the road. If it weighs {grain.pounds(@pounds)}, split it like this."
       </p>
-    } else if @as_written != dividing.split_last_load(@before, @pounds) {
+    } else if @is_rewrite_idle {
+      <p>"Rewriting load {last.number} wouldn't lessen what's owed."</p>
+    } else if @as_written != @split {
       <p class="alert warning">
         "To even up, ask the elevator to rewrite load {last.number} like this."
       </p>
@@ -58,11 +67,22 @@ view Outcome(field: Summary, last: ListedLoad, is_anything_owed: Bool) {
     } else {
       <p class="alert success">"Load {last.number} was split just as it should be."</p>
     }
-    <Split field={field} before={@before} pounds={@pounds}/>
+    if not @is_rewrite_idle {
+      <Split field={field} before={@before} pounds={@pounds}/>
+    }
     if field.loads_on_road > 0 {
       <p class="muted">"This can change until every truck has been weighed."</p>
     }
   </div>
+}
+
+// A split puts nobody over, so this is the only way for it to lessen what's owed.
+fn takes_from_anyone_over(field: Summary, as_written: [Size], split: [Size]) -> Bool {
+  for i, owner in field.owners {
+    if owner.stake.pounds > owner.fair_share and split[i] < as_written[i] { return true }
+  }
+
+  false
 }
 
 // `before` has every load but the one that's being split.

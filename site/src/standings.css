@@ -13,6 +13,7 @@
 .block.estimate {
   background: repeating-linear-gradient(135deg, var(--owner) 0 2px, transparent 2px 6px);
 }
+.block.settled { background: color-mix(in srgb, var(--owner) 40%, transparent) }
 .mark { width: 3px; border-radius: 2px; background: var(--foreground) }
 
 .legend { --owner: var(--muted-foreground); display: flex; flex-wrap: wrap; gap: .25rem 1rem; font-size: .8125rem }

@@ -6,7 +6,7 @@ import ./grain { OwnerName }
 
 pub view Standings(field: Summary, loads: List<ListedLoad>) {
   // Every bar has the same scale, which fits the longest.
-  live scale = max(1, field.owners.map(it => max(it.stake.pounds, it.fair_share)).max() else 0)
+  live scale = max(1, field.owners.map(it => max(bar_end(it), mark_at(it))).max() else 0)
 
   <div class="card stack standings">
     <h2>"Who has what"</h2>
@@ -20,7 +20,13 @@ pub view Standings(field: Summary, loads: List<ListedLoad>) {
     <p class="legend muted" aria-hidden="true">
       <span><i class="block"></i>"Weighed load"</span>
       <span><i class="block estimate"></i>"On the road"</span>
-      <span><i class="mark"></i>"Fair share so far"</span>
+      if field.owners.any(it => it.settled > 0) {
+        <span><i class="block settled"></i>"Added by settling"</span>
+      }
+      <span>
+        <i class="mark"></i>"Fair share so far"
+        if field.owners.any(it => it.settled < 0) { ", plus any pounds taken off by settling" }
+      </span>
     </p>
   </div>
 }
@@ -37,7 +43,17 @@ view Heading(owner: Owner, position: Int) {
   </div>
 }
 
-// Draws a block for each of an owner's loads, and a mark at their fair share.
+// Pounds that settling took off can be more than an owner has hauled, and a bar can't be shorter
+// than nothing. So those move the mark along instead.
+fn bar_end(owner: Owner) -> Int {
+  claim result - mark_at(owner) == owner.stake.pounds - owner.fair_share
+
+  owner.stake.pounds - min(owner.settled, 0)
+}
+
+fn mark_at(owner: Owner) -> Int { owner.fair_share - min(owner.settled, 0) }
+
+// Draws a block for each of an owner's loads, one for what settling added, and their mark.
 view LoadBar(owner: Owner, loads: List<ListedLoad>, scale: Int) {
   <div class="bar" class.crowded={loads.size > 80} aria-hidden="true">
     for load in loads if load.status is not :canceled {
@@ -48,7 +64,10 @@ view LoadBar(owner: Owner, loads: List<ListedLoad>, scale: Int) {
         style.width="{percent(portion.pounds, scale)}%"
       ></i>
     }
-    <i class="mark" style.inset-inline-start="{percent(owner.fair_share, scale)}%"></i>
+    if owner.settled > 0 {
+      <i class="block settled" style.width="{percent(owner.settled, scale)}%"></i>
+    }
+    <i class="mark" style.inset-inline-start="{percent(mark_at(owner), scale)}%"></i>
   </div>
 }
 
@@ -62,6 +81,8 @@ view Totals(owner: Owner, crop: Crop) {
     <span class="muted">
       " · {grain.bushels(owner.weighed, crop)}"
       if @on_road > 0 { " · about {grain.pounds(@on_road)} more on the road" }
+      if owner.settled > 0 { " · {grain.pounds(owner.settled)} added by settling" }
+      if owner.settled < 0 { " · {grain.pounds(-owner.settled)} taken off by settling" }
     </span>
   </p>
 }

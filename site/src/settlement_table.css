@@ -1,0 +1,1 @@
+.what p { margin: 0; overflow-wrap: anywhere }
