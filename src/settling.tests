@@ -1,4 +1,5 @@
 import tasks
+import test_tabs { css }
 import server/scenarios { kill, start }
 import ./board
 import ./finishing
@@ -90,5 +91,79 @@ test "any owner who's over may settle with any who's short, up to the smaller ga
 
     ann.send(Server.settling.pay(id, Transfer { debtor: tom, creditor: vic, pounds: 20_000 }))
     expect owed(ann, id) == ["Lena owes Uma 15000"]
+  })
+}
+
+// ## Through the page
+
+test "the boss's form starts from a line of what's owed, and says why it's refused" with test_tabs {
+  play(() => {
+    Harvest { ann, bo, lena, id, .. } = uneven_north()
+    for other in [bo, lena] {
+      expect other.open_tab("/fields/{id}").count(css(".owed button")) == 0
+    }
+
+    tab = ann.open_tab("/fields/{id}")
+    tab.click("Settle what Lena owes Tom")
+    expect tab.value("Pounds") == "10000"
+    for (pounds, note, why) in [
+      (
+        "10001",
+        "",
+        "Lena is 10,000 lb over and Tom is 10,000 lb short, so this can be at most 10,000 lb.",
+      ),
+      ("0", "", "Enter a whole number of pounds, from 1 up."),
+      ("4000", "é".repeat(101), "Keep this to 100 characters."),
+    ] {
+      tab.type("Pounds", pounds)
+      tab.type("Note", note)
+      tab.click("Save settlement")
+      expect tab.is_visible(why)
+    }
+
+    tab.type("Note", "é".repeat(100))
+    tab.click("Save settlement")
+    expect tab.texts(css(".what p")) == ["4,000 lb owed by Lena to Tom was paid", "é".repeat(100)]
+    tab.click("Settle what Lena owes Tom")
+    expect tab.value("Pounds") == "6000" and tab.value("Note") == ""
+  })
+}
+
+test "the form offers whoever is over, and whoever is short" with test_tabs {
+  play(() => {
+    ann = uneven_north().ann
+    tab = ann.open_tab("/fields/{add_west(ann)}")
+    tab.click("Settle what Tom owes Uma")
+    expect tab.texts(css("dialog option")) == ["Tom", "Lena", "Uma", "Vic"]
+    tab.type("Owed to", "Vic")
+    expect tab.texts(css("dialog small")) == ["20,000 lb over", "20,000 lb short"]
+    tab.type("Pounds", "20,000")
+    tab.click("Save settlement")
+    expect tab.texts(css(".owed span")) == ["Lena owes Uma 15,000 lb, or 268 bu"]
+  })
+}
+
+test "a form that another screen has overtaken is told why it's refused" with test_tabs {
+  play(() => {
+    Harvest { ann, id, .. } = uneven_north()
+    tab = ann.open_tab("/fields/{id}")
+    tab.click("Settle what Lena owes Tom")
+    ann.send(Server.settling.pay(id, lena_to_tom(10_000)))
+    scenarios.wait(2s)
+    tab.click("Save settlement")
+    expect tab.is_visible("Lena isn't over, and so owes nothing.")
+  })
+}
+
+test "one press saves one settlement, whatever the network does" with test_tabs {
+  play(() => {
+    Harvest { ann, id, .. } = uneven_north()
+    tab = ann.open_tab("/fields/{id}")
+    tab.click("Settle what Lena owes Tom")
+    tab.type("Pounds", "4000")
+    tab.set_network(each(:lost_request(1), :lost_reply(1), :repeat(5s)))
+    tab.click("Save settlement")
+    scenarios.wait(45s)
+    expect owed(ann, id) == ["Lena owes Tom 6000"]
   })
 }
