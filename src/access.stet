@@ -216,3 +216,9 @@ pub fn Viewer.driver_name(self, db: State, other: Name?) -> Name {
 
 // Whoever sees a field sees all of its settlements. These are oldest first.
 pub fn Viewer.settlements(self, db: State) -> List<Settlement> { db.settlements_for(@reader) }
+
+pub fn Viewer.settlement(self, db: State, number: Int) -> Settlement {
+  stored = db.settlements.get((@field_id(), number))
+    else fail calls.not_found("There's no such settlement.")
+  copy (stored.read(@reader) else panic("a settlement is private to its own field"))
+}

@@ -199,4 +199,6 @@ fn set_up_settlements(boss: TestClient, name: Str) {
   boss.send(Server.weighing.add_missed(id, lenas(150_000)))
   boss.send(Server.finishing.set_finished(id, true))
   boss.send(Server.settling.pay(id, lena_to_tom(100), "paid-{name}"))
+  boss.send(Server.settling.pay(id, lena_to_tom(200)))
+  boss.send(Server.settling.undo(id, 2))
 }

@@ -177,11 +177,19 @@ pub State is saved_state.Stored {
     kept_settler = tx.keeps_rule("only the boss settles a field", by_the_boss)
     proved require kept_settler
 
-    stay_listed = settlements.all_changes(before.settlements, ((field_id, number), was, _) => {
-      was is none and number == before.settlement_count(field_id) + 1
+    stay_listed = settlements.all_changes(before.settlements, ((field_id, number), was, now) => {
+      later = now else return false
+      later.owner == field_id
+        and if was is some(earlier) {
+          opened(earlier).counts()
+            and opened(later) == Settlement { ..opened(earlier), undone_at: tx.now }
+        } else {
+          opened(later).counts() and number == before.settlement_count(field_id) + 1
+        }
     })
 
-    kept_listed = tx.keeps_rule("a settlement is never edited or erased", stay_listed)
+    kept_listed =
+      tx.keeps_rule("a settlement may be undone, but never edited or erased", stay_listed)
     proved require kept_listed
 
     are_owed = settlements.all_changes(before.settlements, ((field_id, _), was, now) => {

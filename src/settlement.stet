@@ -18,10 +18,14 @@ pub data Settlement {
   pounds: Pounds,
   recorded_by: Name,
   recorded_at: Moment,
+  undone_at: Moment? = none,
 }
+
+pub fn Settlement.counts(self) -> Bool { @undone_at is none }
 
 // What this adds to one owner's standing in its field, which is negative if it takes pounds off.
 pub fn Settlement.pounds_for(self, share_id: Int) -> Int {
+  if not @counts() { return 0 }
   gained = if @creditor.share_id == share_id { @pounds } else { 0 }
   lost = if @debtor.share_id == share_id { @pounds } else { 0 }
   gained - lost
@@ -29,7 +33,7 @@ pub fn Settlement.pounds_for(self, share_id: Int) -> Int {
 
 // What the claims mean by an owner's settled pounds.
 pub spec fn settled(settlements: [Settlement], share_id: Int) -> Int {
-  settlements.sum(it => moved(it, share_id))
+  settlements.sum(it => if it.undone_at is none { moved(it, share_id) } else { 0 })
 }
 
 pub spec fn moved(one: Settlement, share_id: Int) -> Int {

@@ -13,6 +13,7 @@ pub data ListedSettlement {
   pounds: Int,
   recorded_by: Text,
   recorded_at: Moment,
+  undone_at: Moment?,
 }
 
 pub fn listed(viewer: Viewer, number: Int, saved: Settlement) -> ListedSettlement {
@@ -26,6 +27,7 @@ pub fn listed(viewer: Viewer, number: Int, saved: Settlement) -> ListedSettlemen
     pounds: saved.pounds,
     recorded_by: saved.recorded_by,
     recorded_at: saved.recorded_at,
+    undone_at: saved.undone_at,
   }
 }
 

@@ -64,7 +64,7 @@ test "the bars of owners who have settled up end at their marks" {
   })
 }
 
-test "after a correction, the page offers a rewrite too, and says not to do both" {
+test "after a correction, the boss may rewrite a ticket or undo a settlement" {
   play(() => {
     Harvest { ann, id, .. } = paid_north()
     _ = ann.send(Server.weighing.correct(id, 2, Edit.of(load_of(ann, id, 2).ticket, lenas(47_000))))
@@ -75,6 +75,13 @@ test "after a correction, the page offers a rewrite too, and says not to do both
       "To even up, ask the elevator to rewrite load 3 like this.",
       "You can rewrite the ticket or settle what's owed, but don't do both for the same pounds.",
     ]
+
+    wait(1h)
+    tab.click("Undo settlement 1")
+    tab.click("Undo it")
+    expect tab.texts(css(".owed span")) == ["Lena owes Tom 2,000 lb, or 36 bu"]
+    expect tab.texts(css(".settlements .status")) == ["Undone Mar 1, 2027, 10:00 AM", "Counts"]
+    expect tab.is_visible("Co-op transfer 88") and not tab.is_visible("Undo settlement 1")
   })
 }
 

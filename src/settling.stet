@@ -24,6 +24,16 @@ export mutation pay(
   db.add_settlement(id, new_settlement(db, viewer, tx.now, entered, :paid(note)))
 }
 
+// A settlement is never edited, so its number says all that the boss saw of it.
+export mutation undo(user: User, edit db: State, edit tx: Tx, id: Text, number: Int) {
+  saved = access.field_to_manage(db, user, id).settlement(db, number)
+  if not saved.counts() {
+    fail calls.invalid("That settlement has already been undone.")
+  }
+
+  db.put_settlement(id, number, Settlement { ..saved, undone_at: tx.now })
+}
+
 // This goes by the gaps as they are now, so the same pounds can't be settled from two screens.
 fn check_is_owed(db: State, viewer: Viewer, entered: Transfer) {
   (field, loads, earlier) = (viewer.field, viewer.loads(db), viewer.settlements(db))

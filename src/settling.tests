@@ -77,6 +77,22 @@ test "settlements still count once a field is reopened" {
   })
 }
 
+test "only the boss undoes a settlement, even with a truck on the road, and only once" {
+  play(() => {
+    Harvest { ann, bo, lena, id, .. } = uneven_north()
+    ann.send(Server.settling.pay(id, lena_to_tom(10_000)))
+    ann.send(Server.finishing.set_finished(id, false))
+    _ = bo.send(Server.hauling.take_next(id, 3_000))
+    undoing = Server.settling.undo(id, 1)
+    for other in [bo, lena] { expect other.send(undoing) fails e and e.kind is :forbidden }
+    expect ann.send(Server.settling.undo(id, 2)) fails e and e.kind is :not_found
+
+    replies = simulate(only: [], () => tasks.map_index(2, _ => ann.post_call(undoing)))
+    expect replies.count(reply => reply.contains("has already been undone")) == 1
+    expect gaps(lena, id) == [-9_000, 9_000]
+  })
+}
+
 test "any owner who's over may settle with any who's short, up to the smaller gap" {
   play(() => {
     ann = uneven_north().ann

@@ -223,6 +223,10 @@ pub fn State.add_settlement(edit self, field_id: Str, take added: Settlement) {
   @settlements.insert((field_id, @settlement_count(field_id) + 1), Private(field_id, added))
 }
 
+pub fn State.put_settlement(edit self, field_id: Str, number: Int, take saved: Settlement) {
+  @settlements.put((field_id, number), Private(field_id, saved))
+}
+
 pub fn State.put_field(edit self, id: Str, crew_id: Str, take saved: Field) {
   @fields.put(id, Private(crew_id, saved))
 }

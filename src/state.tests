@@ -391,8 +391,26 @@ test "a settlement takes neither owner past their fair share" {
   expect rule_against_settling(each(waiting, one_load_in()), one) == rule
 }
 
-test "a settlement is never edited or erased" {
-  rule = "a settlement is never edited or erased"
+fn undone(saved: Settlement) -> Settlement { Settlement { ..saved, undone_at: Moment.epoch() } }
+
+fn rule_against_changing(before: State, saved: Settlement, user_id: Str = "ann") -> Text? {
+  rule_broken(before, user_id, current => current.put_settlement("north", 1, saved))
+}
+
+test "a settlement may be undone, but never edited or erased" {
+  rule = "a settlement may be undone, but never edited or erased"
+  paid = tom_pays(10_000)
+  expect rule_against_changing(partly_paid(), undone(paid)) is none
+  expect rule_against_changing(partly_paid(), undone(paid), "bo") == "only the boss settles a field"
+  backdated = Settlement { ..paid, undone_at: Moment.epoch() - 1h }
+  expect rule_against_changing(partly_paid(), undone(tom_pays(1))) == rule
+  expect rule_against_changing(partly_paid(), backdated) == rule
+  expect rule_against_settling(uneven(), undone(paid)) == rule
+
+  var taken_back = uneven()
+  taken_back.add_settlement("north", backdated)
+  for again in [paid, undone(paid)] { expect rule_against_changing(taken_back, again) == rule }
+
   expect rule_broken(partly_paid(), "ann", current => current.settlements.remove(("north", 1)))
     == rule
   (number, other) = (each(1, 3), Private("north", tom_pays(1)))

@@ -2,7 +2,9 @@
 import fields as record_fields
 import locale
 import extra/data_table
+import widgets/dialog
 import ../../src/board { Board }
+import ../../src/settling
 import ../../src/settlements { ListedSettlement }
 import ./grain
 
@@ -12,7 +14,7 @@ Row is record_fields.Fields
 
 pub view SettlementTable(board: Board) {
   live rows = board.settlements.map(it => Row { number: it.number })
-  live table = data_table.table(@rows, row => "{row.number}", columns())
+  live table = data_table.table(@rows, row => "{row.number}", columns(board.field.may_manage))
 
   <section class="settlements">
     <h2>"Settlements"</h2>
@@ -22,9 +24,17 @@ pub view SettlementTable(board: Board) {
         match column {
           "number" => "Settlement {row.number}"
           "what" => <What listed={listed}/>
-          else => <span class="recorded">
+          "recorded" => <span class="recorded">
             "{listed.recorded_by}, {locale.date_time(listed.recorded_at)}"
           </span>
+          "status" => if listed.undone_at is some(moment) {
+            <span class="status">"Undone {locale.date_time(moment)}"</span>
+          } else {
+            <span class="status success">"Counts"</span>
+          }
+          else => if listed.undone_at is none {
+            <UndoButton field_id={board.field.id} listed={listed}/>
+          }
         }
       }
     </data_table.Table>
@@ -32,16 +42,19 @@ pub view SettlementTable(board: Board) {
   </section>
 }
 
-fn columns() -> List<data_table.Column> {
-  [
+fn columns(may_undo: Bool) -> List<data_table.Column> {
+  var all: List<data_table.Column> = [
     data_table.column("number", "Settlement", sortable: false),
     data_table.column("what", "What", sortable: false, cell_class: "wrap", has_data: false),
     data_table.column("recorded", "Recorded by", sortable: false, has_data: false),
+    data_table.column("status", "Status", sortable: false, has_data: false),
   ]
+  if may_undo { all.push(data_table.actions_column("Undo", 88)) }
+  all
 }
 
 view What(listed: ListedSettlement) {
-  <div class="what">
+  <div class="what" class.muted={listed.undone_at is not none}>
     <p>
       "{grain.pounds(listed.pounds)} owed by {listed.debtor} to {listed.creditor} was "
       match listed.kind {
@@ -50,4 +63,24 @@ view What(listed: ListedSettlement) {
     </p>
     if listed.kind is :paid(note) and not note.is_blank() { <p class="muted">{note}</p> }
   </div>
+}
+
+view UndoButton(field_id: Text, listed: ListedSettlement) {
+  fn undo() {
+    detail =
+      "Its {grain.pounds(listed.pounds)} will count for nobody, and it will stay in the list."
+    if await dialog.confirm(
+      "Undo settlement {listed.number}?",
+      detail,
+      accept: "Undo it",
+      decline: "Keep it",
+      is_destructive: true,
+    ) {
+      await Server.settling.undo(field_id, listed.number)
+    }
+  }
+
+  <button class="ghost small" aria-label="Undo settlement {listed.number}" on.click={await undo()}>
+    "Undo"
+  </button>
 }
