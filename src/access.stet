@@ -214,6 +214,13 @@ pub fn Viewer.driver_name(self, db: State, other: Name?) -> Name {
 
 // ## Settlements
 
+// Another crew's field gets the same answer as one that doesn't exist.
+pub fn field_to_carry_to(db: State, user: User, id: Str) -> Viewer {
+  field_to_manage(db, user, id) catch _ {
+    fail calls.not_found("Pounds can only be carried to one of your own crew's fields.")
+  }
+}
+
 // Whoever sees a field sees all of its settlements. These are oldest first.
 pub fn Viewer.settlements(self, db: State) -> List<Settlement> { db.settlements_for(@reader) }
 

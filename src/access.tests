@@ -201,4 +201,6 @@ fn set_up_settlements(boss: TestClient, name: Str) {
   boss.send(Server.settling.pay(id, lena_to_tom(100), "paid-{name}"))
   boss.send(Server.settling.pay(id, lena_to_tom(200)))
   boss.send(Server.settling.undo(id, 2))
+  next_id = boss.send(Server.field_setup.add(owned_by("owner-{name}")))
+  boss.send(Server.settling.carry(id, lena_to_tom(300), next_id))
 }

@@ -118,7 +118,10 @@ export query get(user: User, db: State, id: Text) -> Board {
     may_take: is_free and not viewer.field.is_finished(),
     may_add_missed: is_free,
     last_load: last_load(viewer.field.stage, loads),
-    settlements: List.filled_by(settled.size, i => settlements.listed(viewer, i + 1, settled[i])),
+    settlements: List.filled_by(
+      settled.size,
+      i => settlements.listed(db, user, viewer, i + 1, settled[i]),
+    ),
   }
 }
 

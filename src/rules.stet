@@ -193,11 +193,22 @@ pub State is saved_state.Stored {
     proved require kept_listed
 
     are_owed = settlements.all_changes(before.settlements, ((field_id, _), was, now) => {
-      was is not none or (now is some(added) and before.is_owed(field_id, opened(added)))
+      added = opened(now else return true)
+      was is not none or added.kind is :carried_in(_) or before.is_owed(field_id, added)
     })
 
     kept_shares = tx.keeps_rule("a settlement takes neither owner past their fair share", are_owed)
     proved require kept_shares
+
+    are_paired = settlements.all_changes(before.settlements, ((field_id, number), _, now) => {
+      saved = opened(now else return true)
+      there = saved.other_half() else return true
+      half = settlements.get((there.field_id, there.number)) else return false
+      saved.pairs_with(Place { field_id, number }, opened(half))
+    })
+
+    kept_pairs = tx.keeps_rule("a carry counts in both of its fields or in neither", are_paired)
+    proved require kept_pairs
 
     count_once = loads.all_changes(before.loads, (key, _, now) => {
       saved = opened(now else return true)

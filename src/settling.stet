@@ -2,10 +2,11 @@
 import calls
 import server/backend { Tx, User }
 import ./access { Viewer }
-import ./field { Field }
+import ./carrying
+import ./field { Field, Share }
 import ./load
 import ./owing { Pounds }
-import ./settlement { Kind, Note, Party, Settlement }
+import ./settlement { Kind, Note, Party, Place, Settlement }
 import ./state { State }
 
 // `debtor` and `creditor` are the ids of shares in the field that's being settled.
@@ -24,11 +25,56 @@ export mutation pay(
   db.add_settlement(id, new_settlement(db, viewer, tx.now, entered, :paid(note)))
 }
 
+export mutation carry(
+  user: User,
+  edit db: State,
+  edit tx: Tx,
+  id: Text,
+  entered: Transfer,
+  to_id: Text,
+) {
+  viewer = access.field_to_manage(db, user, id)
+  check_is_owed(db, viewer, entered)
+  if to_id == id {
+    fail calls.invalid("Pounds can't be carried to the field that they're from.")
+  }
+
+  receiver = access.field_to_carry_to(db, user, to_id)
+  (debtor, creditor) = carrying.shares_in(
+    receiver.field,
+    viewer.field,
+    share_of(viewer.field, entered.debtor),
+    share_of(viewer.field, entered.creditor),
+  )
+
+  here = Place { field_id: id, number: db.settlement_count(id) + 1 }
+  there = Place { field_id: to_id, number: db.settlement_count(to_id) + 1 }
+  sent = new_settlement(db, viewer, tx.now, entered, :carried_out(there))
+  received = Settlement {
+    ..sent,
+    kind: :carried_in(here),
+    debtor: party(debtor),
+    creditor: party(creditor),
+  }
+
+  db.add_settlement(id, sent)
+  db.add_settlement(to_id, received)
+}
+
 // A settlement is never edited, so its number says all that the boss saw of it.
 export mutation undo(user: User, edit db: State, edit tx: Tx, id: Text, number: Int) {
   saved = access.field_to_manage(db, user, id).settlement(db, number)
   if not saved.counts() {
     fail calls.invalid("That settlement has already been undone.")
+  }
+
+  if saved.other_half() is some(there) {
+    half = access.field_to_manage(db, user, there.field_id).settlement(db, there.number)
+    if not saved.pairs_with(Place { field_id: id, number }, half) {
+      panic("a carry's halves agree")
+    }
+
+    db.put_settlement(there.field_id, there.number, Settlement { ..half, undone_at: tx.now })
   }
 
   db.put_settlement(id, number, Settlement { ..saved, undone_at: tx.now })
@@ -45,7 +91,7 @@ fn check_is_owed(db: State, viewer: Viewer, entered: Transfer) {
     fail calls.invalid("Load {out.number} is still on the road, so what's owed may change.")
   }
 
-  (debtor, creditor) = (party(field, entered.debtor), party(field, entered.creditor))
+  (debtor, creditor) = (share_of(field, entered.debtor), share_of(field, entered.creditor))
   over = load.gap(field, loads, earlier, entered.debtor)
   short = -load.gap(field, loads, earlier, entered.creditor)
   if over <= 0 {
@@ -63,11 +109,12 @@ fn check_is_owed(db: State, viewer: Viewer, entered: Transfer) {
   }
 }
 
-fn party(field: Field, share_id: Int) -> Party {
-  share = field.shares.first_where(it => it.id == share_id)
+fn share_of(field: Field, id: Int) -> Share {
+  field.shares.first_where(it => it.id == id)
     else fail calls.invalid("The field's owners have changed. Check the names, and try again.")
-  Party { share_id, name: share.name }
 }
+
+fn party(share: Share) -> Party { Party { share_id: share.id, name: share.name } }
 
 fn new_settlement(
   db: State,
@@ -78,8 +125,8 @@ fn new_settlement(
 ) -> Settlement {
   Settlement {
     kind,
-    debtor: party(viewer.field, entered.debtor),
-    creditor: party(viewer.field, entered.creditor),
+    debtor: party(share_of(viewer.field, entered.debtor)),
+    creditor: party(share_of(viewer.field, entered.creditor)),
     pounds: entered.pounds,
     recorded_by: viewer.name(db),
     recorded_at: now,

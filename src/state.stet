@@ -13,7 +13,7 @@ import ./field { Field, Stage, Weight }
 import ./load { Load }
 import ./roles { Role }
 import ./roster { Member }
-import ./settlement { Settlement }
+import ./settlement { Place, Settlement }
 
 // A form shows the message that follows each `where`.
 pub type Name = Text

@@ -428,3 +428,37 @@ test "the next load's name counts settlements" {
   expect rule_against("ann", before, on_road(2, "ann", toms_share)) is none
   expect rule_against("ann", before, on_road(2, "ann", cys_share)) is not none
 }
+
+// The two halves of a carry of 10,000 lb from North to South, which has the same owners.
+fn sent_south() -> Settlement {
+  Settlement { ..tom_pays(10_000), kind: :carried_out(Place { field_id: "south", number: 1 }) }
+}
+
+fn received_from_north() -> Settlement {
+  Settlement { ..tom_pays(10_000), kind: :carried_in(Place { field_id: "north", number: 1 }) }
+}
+
+fn State.save_halves(edit self, in_north: Settlement?, in_south: Settlement?) {
+  if in_north is some(half) { @put_settlement("north", 1, half) }
+  if in_south is some(half) { @put_settlement("south", 1, half) }
+}
+
+test "a carry counts in both of its fields or in neither" {
+  rule = "a carry counts in both of its fields or in neither"
+  (sent, received) = (sent_south(), received_from_north())
+  var before = uneven()
+  before.put_field("south", "ann", north())
+  expect rule_broken(before, "ann", current => current.save_halves(sent, received)) is none
+  expect rule_broken(before, "ann", current => current.save_halves(sent, none)) == rule
+  expect rule_broken(before, "ann", current => current.save_halves(none, received)) == rule
+  smaller = Settlement { ..received, pounds: 1 }
+  expect rule_broken(before, "ann", current => current.save_halves(sent, smaller)) == rule
+  also_received = Settlement { ..sent, kind: :carried_in(Place { field_id: "south", number: 1 }) }
+  expect rule_broken(before, "ann", current => current.save_halves(also_received, received)) == rule
+
+  before.save_halves(sent, received)
+  expect rule_broken(before, "ann", current => current.save_halves(undone(sent), undone(received)))
+    is none
+  expect rule_broken(before, "ann", current => current.save_halves(undone(sent), none)) == rule
+  expect rule_broken(before, "ann", current => current.save_halves(none, undone(received))) == rule
+}

@@ -31,6 +31,26 @@ pub fn uneven_north() -> Harvest {
   harvest
 }
 
+// Its shares have other ids than North's, and are in the other order.
+pub fn south() -> Details {
+  owners: List<OwnerDetails> = [
+    OwnerDetails { id: 1, name: "lena", share: "1/2" },
+    OwnerDetails { id: 2, name: "Tom", share: "1/2" },
+  ]
+
+  Details { ..corn_field(), name: "South", owners }
+}
+
+pub fn east() -> Details {
+  owners: List<OwnerDetails> = [
+    OwnerDetails { id: 1, name: "Tom", share: "1/2" },
+    OwnerDetails { id: 2, name: "Lena", share: "1/4", email: "LENA@example.com" },
+    OwnerDetails { id: 3, name: "Uma", share: "1/4", email: "uma@example.com" },
+  ]
+
+  Details { ..corn_field(), name: "East", owners }
+}
+
 // A finished field with four equal owners, whose shares have the ids 1 to 4.
 pub fn add_west(boss: TestClient) -> Text {
   names = ["Tom", "Lena", "Uma", "Vic"]

@@ -5,7 +5,7 @@ import extra/data_table
 import widgets/dialog
 import ../../src/board { Board }
 import ../../src/settling
-import ../../src/settlements { ListedSettlement }
+import ../../src/settlements { ListedSettlement, NamedField }
 import ./grain
 
 data Row { number: Int }
@@ -59,16 +59,22 @@ view What(listed: ListedSettlement) {
       "{grain.pounds(listed.pounds)} owed by {listed.debtor} to {listed.creditor} was "
       match listed.kind {
         :paid(_) => "paid"
+        :carried_out(other) => { "carried to " <OtherField other={other}/> }
+        :carried_in(other) => { "carried in from " <OtherField other={other}/> }
       }
     </p>
     if listed.kind is :paid(note) and not note.is_blank() { <p class="muted">{note}</p> }
   </div>
 }
 
+view OtherField(other: NamedField?) {
+  if other is some(field) { <a href="/fields/{field.id}">{field.name}</a> } else { "another field" }
+}
+
 view UndoButton(field_id: Text, listed: ListedSettlement) {
   fn undo() {
-    detail =
-      "Its {grain.pounds(listed.pounds)} will count for nobody, and it will stay in the list."
+    scope = if listed.kind is :paid(_) { "" } else { " in either field" }
+    detail = "Its {grain.pounds(listed.pounds)} will count for nobody{scope}, and it will stay in the list."
     if await dialog.confirm(
       "Undo settlement {listed.number}?",
       detail,

@@ -1,0 +1,53 @@
+// Which fields can receive what's owed in another, and under which of their owners.
+import calls
+import unicode
+import ./field { Field, Share }
+
+// What the claims mean by one owner's shares in two fields.
+pub spec fn is_same_owner(one: Share, other: Share) -> Bool {
+  unicode.name_key(one.name) == unicode.name_key(other.name)
+    and (one.address is none or other.address is none or one.address == other.address)
+}
+
+// Returns the debtor's and the creditor's shares in `receiving`, or fails with why it can't be
+// used.
+pub fn shares_in(
+  receiving: Field,
+  settled: Field,
+  debtor: Share,
+  creditor: Share,
+) -> (Share, Share) {
+  claim if succeeds {
+    receiving.crop == settled.crop
+      and receiving.stage is :cutting
+      and receiving.shares.has(result.0)
+      and receiving.shares.has(result.1)
+      and is_same_owner(debtor, result.0)
+      and is_same_owner(creditor, result.1)
+  }
+
+  if receiving.crop != settled.crop {
+    fail calls.invalid(
+      "{receiving.name} has a different crop, so its pounds aren't worth the same."
+    )
+  }
+
+  if receiving.is_finished() {
+    fail calls.invalid("{receiving.name} is finished, so no load there can make up the difference.")
+  }
+
+  (namesake(receiving, debtor), namesake(receiving, creditor))
+}
+
+fn namesake(receiving: Field, share: Share) -> Share {
+  name = unicode.name_key(share.name)
+  found = receiving.shares.first_where(it => unicode.name_key(it.name) == name)
+    else fail calls.invalid("{receiving.name} has no owner named {share.name}.")
+  if share.address is some(own) and found.address is some(other) and own != other {
+    fail calls.invalid(
+      "{share.name} has a different email address in {receiving.name}, and so may be someone else."
+    )
+  }
+
+  found
+}
