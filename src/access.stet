@@ -214,6 +214,12 @@ pub fn Viewer.driver_name(self, db: State, other: Name?) -> Name {
 
 // ## Settlements
 
+// The fields of the crew that the user runs. Gives the newest first.
+pub fn own_fields(db: State, user: User) -> List<Viewer> {
+  ids = db.fields.all_with_key(it => it.crew, user.id).keys().reversed()
+  ids.map(id => field_to_manage(db, user, id))
+}
+
 // Another crew's field gets the same answer as one that doesn't exist.
 pub fn field_to_carry_to(db: State, user: User, id: Str) -> Viewer {
   field_to_manage(db, user, id) catch _ {

@@ -12,7 +12,7 @@ import ./hauling
 import ./main { play }
 import ./settling
 import ./ticket { Ticket }
-import ./uneven { east, gaps, lena_to_tom, owed, south, uneven_north }
+import ./uneven { add_west, east, gaps, lena_to_tom, owed, south, uneven_north }
 import ./weighing
 
 with scenarios
@@ -147,5 +147,46 @@ test "a carry names its other field only to those who may see that" with test_ta
     for reply in [uma.post_call(Server.board.get(east_id)), uma.post_call(Server.fields.list())] {
       expect reply.contains("East") and not reply.contains("North") and not reply.contains(id)
     }
+  })
+}
+
+test "the boss is offered only the fields that qualify, and carries to one" with test_tabs {
+  play(() => {
+    harvest = uneven_north()
+    Harvest { ann, id, .. } = harvest
+    _ = add_unfit_fields(harvest)
+    tab = ann.open_tab("/fields/{id}")
+    tab.click("Settle what Lena owes Tom")
+    tab.click("Carried to another field")
+    expect tab.texts(css("select[name=to_id] option")) == ["Choose a field"]
+    expect tab.has_text(css("dialog"), "You have no such field yet.") and not tab.is_visible("Note")
+
+    for details in [south(), east()] { _ = ann.send(Server.field_setup.add(details)) }
+    scenarios.wait(2s)
+    expect tab.texts(css("select[name=to_id] option")) == ["Choose a field", "East", "South"]
+    tab.click("Save settlement")
+    expect owed(ann, id) == ["Lena owes Tom 10000"]
+
+    tab.type("Carry to", "South")
+    tab.click("Save settlement")
+    expect tab.texts(css(".what p")) == ["10,000 lb owed by Lena to Tom was carried to South"]
+    expect tab.texts(css(".balance")) == ["Even", "Even"] and tab.count(css("dialog[open]")) == 0
+  })
+}
+
+test "the fields that are offered follow the owners who are chosen" with test_tabs {
+  play(() => {
+    ann = uneven_north().ann
+    _ = ann.send(Server.field_setup.add(east()))
+    tab = ann.open_tab("/fields/{add_west(ann)}")
+    tab.click("Settle what Tom owes Uma")
+    tab.click("Carried to another field")
+    expect tab.texts(css("select[name=to_id] option")) == ["Choose a field", "East"]
+    tab.type("Owed to", "Vic")
+    expect tab.texts(css("select[name=to_id] option")) == ["Choose a field"]
+
+    tab.click("Paid, at the elevator or in cash")
+    tab.click("Save settlement")
+    expect tab.texts(css(".what p")) == ["15,000 lb owed by Tom to Vic was paid"]
   })
 }

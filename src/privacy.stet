@@ -4,6 +4,7 @@ import ./board
 import ./corrections
 import ./estimate
 import ./field_setup
+import ./settling
 import ./state { Name, State }
 
 // Someone who may not see a field is refused in the same way whatever is saved, and so just as they
@@ -15,6 +16,8 @@ pub fn refusal_tells_nothing(
   id: Text,
   number: Int,
   driver: Name?,
+  debtor: Int,
+  creditor: Int,
 ) -> ProofOnly<Bool> fails nothing {
   claim result
 
@@ -23,12 +26,16 @@ pub fn refusal_tells_nothing(
   weight = is_refused_alike(one, other, db => estimate.for_driver(user, db, id, driver))
   details = is_refused_alike(one, other, db => field_setup.details(user, db, id))
   model = is_refused_alike(one, other, db => field_setup.model(user, db, id))
+  offered =
+    is_refused_alike(one, other, db => settling.destinations(user, db, id, debtor, creditor))
 
   // `model` first asks whether they run a crew themselves, which is no secret from them.
   spec is_same_outsider = not one.may_see(user.id, id)
     and not other.may_see(user.id, id)
     and one.crews.has(user.id) == other.crews.has(user.id)
-  proof_only(not is_same_outsider or (screen and earlier and weight and details and model))
+  proof_only(
+    not is_same_outsider or (screen and earlier and weight and details and model and offered)
+  )
 }
 
 fn is_refused_alike<T, E>(

@@ -7,6 +7,7 @@ import ./field { Field, Share }
 import ./load
 import ./owing { Pounds }
 import ./settlement { Kind, Note, Party, Place, Settlement }
+import ./settlements { NamedField }
 import ./state { State }
 
 // `debtor` and `creditor` are the ids of shares in the field that's being settled.
@@ -23,6 +24,23 @@ export mutation pay(
   viewer = access.field_to_manage(db, user, id)
   check_is_owed(db, viewer, entered)
   db.add_settlement(id, new_settlement(db, viewer, tx.now, entered, :paid(note)))
+}
+
+// The fields to which what one owner owes another may be carried. Gives the newest first.
+export query destinations(
+  user: User,
+  db: State,
+  id: Text,
+  debtor: Int,
+  creditor: Int,
+) -> List<NamedField> {
+  field = access.field_to_manage(db, user, id).field
+  (owing_share, owed_share) = (share_of(field, debtor), share_of(field, creditor))
+  access.own_fields(db, user).filter_map(other => {
+    if other.field_id() == id { return none }
+    _ = carrying.shares_in(other.field, field, owing_share, owed_share) catch _ { return none }
+    NamedField { id: other.field_id(), name: other.field.name }
+  })
 }
 
 export mutation carry(

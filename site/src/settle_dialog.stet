@@ -9,13 +9,19 @@ import ./layout { Input }
 // `line` is the line of what's owed that the form starts from.
 pub view SettleDialog(field: Summary, line: Transfer, on.close) {
   var draft = Draft<Transfer>.blank().preset((edit new) => new.set(line))
+  var is_carry = false
 
   <Dialog aria-label="Record a settlement" on.close={on.close()}>
     <form
       edits={edit @draft}
       key="{field.id} {line.debtor} {line.creditor} {line.pounds}"
       on.submit={
-        await Server.settling.pay(field.id, form)
+        if @is_carry {
+          await Server.settling.carry(field.id, form)
+        } else {
+          await Server.settling.pay(field.id, form)
+        }
+
         await on.close()
       }
     >
@@ -28,7 +34,27 @@ pub view SettleDialog(field: Summary, line: Transfer, on.close) {
         <OwnerSelect label="Owed to" field={field} is_over={false} chosen={edit @draft.creditor}/>
       </div>
       <Input label="Pounds" inputmode="numeric" value={edit @draft.pounds} required/>
-      <Input label="Note" name="note" placeholder="Optional"/>
+      <fieldset>
+        <legend>"How"</legend>
+        <label>
+          <input type="radio" name="how" checked={not @is_carry} on.change={@is_carry = false}/>
+          "Paid, at the elevator or in cash"
+        </label>
+        <label>
+          <input type="radio" name="how" checked={@is_carry} on.change={@is_carry = true}/>
+          "Carried to another field"
+        </label>
+      </fieldset>
+      <fieldset name="note">
+        if not @is_carry { <Input label="Note" name="note" placeholder="Optional"/> }
+      </fieldset>
+      <fieldset name="to_id">
+        if @is_carry
+            and @draft.debtor.value() is some(debtor)
+            and @draft.creditor.value() is some(creditor) {
+          <DestinationSelect field_id={field.id} debtor={debtor} creditor={creditor}/>
+        }
+      </fieldset>
       <footer>
         <button type="button" on.click={on.close()}>"Close"</button>
         <button class="primary">"Save settlement"</button>
@@ -55,5 +81,23 @@ view OwnerSelect(label: Str, field: Summary, is_over: Bool, edit chosen: Draft<I
     if field.owners.first_where(it => it.id == @chosen.value()) is some(owner) {
       <small class="muted">{grain.balance(owner.stake.pounds - owner.fair_share)}</small>
     }
+  </div>
+}
+
+view DestinationSelect(field_id: Text, debtor: Int, creditor: Int) {
+  live offered = Server.settling.destinations(field_id, debtor, creditor)
+
+  <div>
+    <label>
+      "Carry to"
+      <select name="to_id" required>
+        <option value="">"Choose a field"</option>
+        for other in @offered else [] { <option value={other.id}>{other.name}</option> }
+      </select>
+    </label>
+    <small class="muted">
+      if @offered is some([]) { "You have no such field yet. " }
+      "It has to be unfinished, with the same crop and both of these owners."
+    </small>
   </div>
 }
