@@ -9,6 +9,7 @@ import ./access
 import ./address { TypedAddress }
 import ./field { Directions, Field, Share, Weight, max_owners }
 import ./load { Load }
+import ./settlement { Settlement }
 import ./state { Name, State }
 
 pub data OwnerDetails {
@@ -73,6 +74,7 @@ export mutation update(user: User, edit db: State, id: Text, change: Edit<Detail
   viewer = access.field_to_manage(db, user, id)
   edited = field_from(change.over(details_of(viewer.field)))
   check_no_grain_is_stranded(viewer.field, edited, viewer.loads(db))
+  check_settlements_stand(viewer.field, edited, viewer.settlements(db))
   db.put_field(id, viewer.crew_id, Field { ..edited, stage: viewer.field.stage })
   details_of(edited)
 }
@@ -86,6 +88,12 @@ export mutation delete(user: User, edit db: State, id: Text, seen: Seen<Details>
     )
   }
 
+  if not viewer.settlements(db).is_empty() {
+    fail calls.invalid(
+      "A field that has settlements can't be deleted, since its owners rely on them."
+    )
+  }
+
   db.fields.remove(id)
 }
 
@@ -95,6 +103,22 @@ fn check_no_grain_is_stranded(saved: Field, edited: Field, loads: [Load]) {
     theirs = loads.first_where(it => it.pounds_for(share.id) > 0) else continue
     fail calls.invalid("{share.name}'s name is on load {theirs.number}, so they can't be removed.")
   }
+}
+
+fn check_settlements_stand(saved: Field, edited: Field, settlements: [Settlement]) {
+  for share in saved.shares {
+    if edited.has_share(share.id) { continue }
+    position = settlements.find_where(it => it.counts() and it.is_party(share.id)) else continue
+    fail calls.invalid(
+      "{share.name} is in settlement {position + 1}, so they can't be removed unless that's undone."
+    )
+  }
+
+  if edited.crop == saved.crop { return }
+  position = settlements.find_where(it => it.counts() and it.kind is not :paid(_)) else return
+  fail calls.invalid(
+    "Settlement {position + 1} is a carry between two fields, so the crop can't change unless that's undone."
+  )
 }
 
 fn details_of(saved: Field) -> Details {

@@ -210,6 +210,17 @@ pub State is saved_state.Stored {
     kept_pairs = tx.keeps_rule("a carry counts in both of its fields or in neither", are_paired)
     proved require kept_pairs
 
+    still_stand = fields.all_changes(before.fields, (id, was, now) => {
+      earlier = was else return true
+      later = now else return after.settlement_count(id) == 0
+      after.settlements_for(private_rows.read_as(id))
+        .all(it => outlasts(it, opened(earlier), opened(later)))
+    })
+
+    kept_terms =
+      tx.keeps_rule("a settlement keeps its field, its owners and a carry's crop", still_stand)
+    proved require kept_terms
+
     count_once = loads.all_changes(before.loads, (key, _, now) => {
       saved = opened(now else return true)
       saved.status is :canceled or after.loads_with_ticket(key.0, saved.ticket).size <= 1
@@ -349,6 +360,13 @@ fn State.is_owed(self, field_id: Str, added: Settlement) -> Bool {
     and hauled.all(it => it.status is not :on_road)
     and added.pounds <= load.gap(terms, hauled, earlier, added.debtor.share_id)
     and added.pounds <= -load.gap(terms, hauled, earlier, added.creditor.share_id)
+}
+
+// Whether a field's terms may change like this while it has this settlement.
+fn outlasts(settled: Settlement, was: Field, now: Field) -> Bool {
+  if not settled.counts() { return true }
+  was.shares.all(share => now.has_share(share.id) or not settled.is_party(share.id))
+    and (settled.kind is :paid(_) or now.crop == was.crop)
 }
 
 fn State.has_all_owners(self, field_id: Str) -> Bool {

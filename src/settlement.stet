@@ -36,6 +36,10 @@ pub fn Settlement.pounds_for(self, share_id: Int) -> Int {
   if @kind is :carried_in(_) { lost - gained } else { gained - lost }
 }
 
+pub fn Settlement.is_party(self, share_id: Int) -> Bool {
+  share_id == @debtor.share_id or share_id == @creditor.share_id
+}
+
 pub fn Settlement.other_half(self) -> Place? {
   match @kind {
     :paid(_) => none

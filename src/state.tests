@@ -462,3 +462,20 @@ test "a carry counts in both of its fields or in neither" {
   expect rule_broken(before, "ann", current => current.save_halves(undone(sent), none)) == rule
   expect rule_broken(before, "ann", current => current.save_halves(none, undone(received))) == rule
 }
+
+test "a settlement keeps its field, its owners and a carry's crop" {
+  rule = "a settlement keeps its field, its owners and a carry's crop"
+  var carried = uneven(), taken_back = uneven(), without_one = north()
+  carried.put_field("south", "ann", north())
+  carried.save_halves(sent_south(), received_from_north())
+  taken_back.put_field("south", "ann", north())
+  taken_back.save_halves(undone(sent_south()), undone(received_from_north()))
+  _ = without_one.shares.remove(each(0, 1))
+  for edited in [without_one, Field { ..north(), crop: :corn }] {
+    expect rule_broken(carried, "ann", current => current.put_field("south", "ann", edited)) == rule
+    expect rule_broken(taken_back, "ann", current => current.put_field("south", "ann", edited))
+      is none
+  }
+
+  expect rule_broken(taken_back, "ann", current => current.fields.remove("south")) == rule
+}
