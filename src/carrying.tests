@@ -157,7 +157,7 @@ test "the boss is offered only the fields that qualify, and carries to one" with
     _ = add_unfit_fields(harvest)
     tab = ann.open_tab("/fields/{id}")
     tab.click("Settle what Lena owes Tom")
-    tab.click("Carried to another field")
+    tab.type("How", "Carried to another field")
     expect tab.texts(css("select[name=to_id] option")) == ["Choose a field"]
     expect tab.has_text(css("dialog"), "You have no such field yet.") and not tab.is_visible("Note")
 
@@ -180,12 +180,12 @@ test "the fields that are offered follow the owners who are chosen" with test_ta
     _ = ann.send(Server.field_setup.add(east()))
     tab = ann.open_tab("/fields/{add_west(ann)}")
     tab.click("Settle what Tom owes Uma")
-    tab.click("Carried to another field")
+    tab.type("How", "Carried to another field")
     expect tab.texts(css("select[name=to_id] option")) == ["Choose a field", "East"]
     tab.type("Owed to", "Vic")
     expect tab.texts(css("select[name=to_id] option")) == ["Choose a field"]
 
-    tab.click("Paid, at the elevator or in cash")
+    tab.type("How", "Paid, at the elevator or in cash")
     tab.click("Save settlement")
     expect tab.texts(css(".what p")) == ["15,000 lb owed by Tom to Vic was paid"]
   })

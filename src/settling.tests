@@ -150,7 +150,7 @@ test "the form offers whoever is over, and whoever is short" with test_tabs {
     ann = uneven_north().ann
     tab = ann.open_tab("/fields/{add_west(ann)}")
     tab.click("Settle what Tom owes Uma")
-    expect tab.texts(css("dialog option")) == ["Tom", "Lena", "Uma", "Vic"]
+    expect tab.texts(css("dialog .input-pair option")) == ["Tom", "Lena", "Uma", "Vic"]
     tab.type("Owed to", "Vic")
     expect tab.texts(css("dialog small")) == ["20,000 lb over", "20,000 lb short"]
     tab.type("Pounds", "20,000")

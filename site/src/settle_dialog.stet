@@ -6,17 +6,19 @@ import ../../src/settling { Transfer }
 import ./grain
 import ./layout { Input }
 
+type How = paid | carried
+
 // `line` is the line of what's owed that the form starts from.
 pub view SettleDialog(field: Summary, line: Transfer, on.close) {
   var draft = Draft<Transfer>.blank().preset((edit new) => new.set(line))
-  var is_carry = false
+  var how = How.paid
 
   <Dialog aria-label="Record a settlement" on.close={on.close()}>
     <form
       edits={edit @draft}
       key="{field.id} {line.debtor} {line.creditor} {line.pounds}"
       on.submit={
-        if @is_carry {
+        if @how is :carried {
           await Server.settling.carry(field.id, form)
         } else {
           await Server.settling.pay(field.id, form)
@@ -34,22 +36,18 @@ pub view SettleDialog(field: Summary, line: Transfer, on.close) {
         <OwnerSelect label="Owed to" field={field} is_over={false} chosen={edit @draft.creditor}/>
       </div>
       <Input label="Pounds" inputmode="numeric" value={edit @draft.pounds} required/>
-      <fieldset>
-        <legend>"How"</legend>
-        <label>
-          <input type="radio" name="how" checked={not @is_carry} on.change={@is_carry = false}/>
-          "Paid, at the elevator or in cash"
-        </label>
-        <label>
-          <input type="radio" name="how" checked={@is_carry} on.change={@is_carry = true}/>
-          "Carried to another field"
-        </label>
-      </fieldset>
+      <label>
+        "How"
+        <select value={edit @how}>
+          <option value="paid">"Paid, at the elevator or in cash"</option>
+          <option value="carried">"Carried to another field"</option>
+        </select>
+      </label>
       <fieldset name="note">
-        if not @is_carry { <Input label="Note" name="note" placeholder="Optional"/> }
+        if @how is :paid { <Input label="Note" name="note" placeholder="Optional"/> }
       </fieldset>
       <fieldset name="to_id">
-        if @is_carry
+        if @how is :carried
             and @draft.debtor.value() is some(debtor)
             and @draft.creditor.value() is some(creditor) {
           <DestinationSelect field_id={field.id} debtor={debtor} creditor={creditor}/>
