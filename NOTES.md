@@ -1,7 +1,7 @@
 # Notes
 
 ## Open questions
-None.
+- **May a carry be refused for its size?** The ticket gives no limit, but a boss who carries pounds on and undoes the carry that brought them can double them without end, until the figures overflow and break each owner's first screen. So we refuse a carry that would put over a trillion pounds of settlements in one field.
 
 ## Rules that always hold
 

@@ -2,6 +2,13 @@
 import calls
 import unicode
 import ./field { Field, Share }
+import ./owing { Pounds }
+import ./settlement { Settlement }
+
+// Carrying pounds on, and then undoing the carry that brought them, can double them without end.
+// Far past this they'd overflow the arithmetic, and break the first screen of everyone in the
+// field.
+const max_settled = 1_000_000_000_000
 
 // What the claims mean by one owner's shares in two fields.
 pub spec fn is_same_owner(one: Share, other: Share) -> Bool {
@@ -50,4 +57,12 @@ fn namesake(receiving: Field, share: Share) -> Share {
   }
 
   found
+}
+
+pub fn check_has_room(receiving: Field, settlements: [Settlement], pounds: Pounds) {
+  if pounds > max_settled - settlements.sum(it => if it.counts() { it.pounds } else { 0 }) {
+    fail calls.invalid(
+      "{receiving.name} can't take that many pounds, since they'd be too many to count."
+    )
+  }
 }

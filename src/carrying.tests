@@ -1,6 +1,6 @@
 import tasks
 import test_tabs { css }
-import server/scenarios { kill, start }
+import server/scenarios { TestClient, kill, start }
 import ./account { joined }
 import ./board
 import ./crews
@@ -12,7 +12,7 @@ import ./hauling
 import ./main { play }
 import ./settling
 import ./ticket { Ticket }
-import ./uneven { add_west, east, gaps, lena_to_tom, owed, south, uneven_north }
+import ./uneven { add_west, east, gaps, lena_to_tom, north, owed, south, uneven_north }
 import ./weighing
 
 with scenarios
@@ -188,5 +188,44 @@ test "the fields that are offered follow the owners who are chosen" with test_ta
     tab.type("How", "Paid, at the elevator or in cash")
     tab.click("Save settlement")
     expect tab.texts(css(".what p")) == ["15,000 lb owed by Tom to Vic was paid"]
+  })
+}
+
+// Settling a field, undoing that and settling it again moves the same pounds twice, so each round
+// here doubles them. Returns the last two fields, of which the first is finished.
+fn double_until_refused(boss: TestClient, north_id: Str) -> (Text, Text) {
+  var details = north(), from = Text(north_id), pounds = 10_000
+  details.owners[0].share = "999999/1000000"
+  details.owners[1].share = "1/1000000"
+  loop {
+    (between, next) =
+      (boss.send(Server.field_setup.add(details)), boss.send(Server.field_setup.add(details)))
+    entered = lena_to_tom(pounds)
+    boss.send(Server.settling.carry(from, entered, between))
+    boss.send(Server.finishing.set_finished(between, true))
+    boss.send(Server.settling.carry(between, entered, next))
+    boss.send(Server.settling.undo(between, 1))
+    boss.send(Server.settling.carry(from, entered, next)) catch e {
+      expect e.message == "North can't take that many pounds, since they'd be too many to count."
+      return (from, next)
+    }
+
+    boss.send(Server.finishing.set_finished(next, true))
+    (from, pounds) = (next, pounds * 2)
+  }
+}
+
+test "no run of carries makes figures too large for an owner's screens" with test_tabs {
+  set_time_limit(2m)
+  play(() => {
+    Harvest { ann, lena, id, .. } = uneven_north()
+    (finished, cutting) = double_until_refused(ann, id)
+    tab = lena.open_tab("/")
+    expect tab.is_visible("671,088,640,000 lb to even up")
+    tab.visit("/fields/{finished}")
+    expect tab.texts(css(".owed span"))
+      == ["Lena owes Tom 671,088,640,000 lb, or 11,983,725,714 bu"]
+    tab.visit("/fields/{cutting}")
+    expect tab.texts(css(".last-load strong")) == ["50,000 lb", "0 lb"]
   })
 }

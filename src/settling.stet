@@ -65,6 +65,7 @@ export mutation carry(
     share_of(viewer.field, entered.creditor),
   )
 
+  carrying.check_has_room(receiver.field, receiver.settlements(db), entered.pounds)
   here = Place { field_id: id, number: db.settlement_count(id) + 1 }
   there = Place { field_id: to_id, number: db.settlement_count(to_id) + 1 }
   sent = new_settlement(db, viewer, tx.now, entered, :carried_out(there))
