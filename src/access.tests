@@ -14,7 +14,7 @@ import ./main { play }
 import ./people { invited }
 import ./settling
 import ./ticket { Ticket }
-import ./uneven { lena_to_tom }
+import ./uneven { east, lena_to_tom, north, uneven_north }
 import ./weighing
 
 // This fails if a user can see or change what's another's, or use what's only for staff. It finds
@@ -97,6 +97,23 @@ test "only the boss can tell what an owner's email address is" with scenarios {
   })
 }
 
+test "an owner can't tell the name of the field that a carry came from" with scenarios {
+  set_time_limit(5m)
+  two_worlds.run(play, worlds => {
+    Harvest { ann, id, .. } = uneven_north()
+    (uma, east_id) = (joined("Uma"), ann.send(Server.field_setup.add(east())))
+    ann.send(Server.settling.carry(id, lena_to_tom(10_000), east_id))
+    renaming = Edit.of(north(), Details { ..north(), name: "Creek Bottom" })
+    _ = worlds.secretly(
+      owner: ann,
+      outsiders: [uma],
+      () => ann.post_call(Server.field_setup.update(id, renaming)),
+    )
+    _ = uma.post_call(Server.settling.undo(east_id, 1))
+    _ = uma.post_call(Server.settling.carry(east_id, lena_to_tom(1), id))
+  })
+}
+
 test "a boss can't tell that their crew has been hidden" with scenarios {
   set_time_limit(5m)
   two_worlds.run(play, worlds => {
@@ -146,11 +163,11 @@ fn set_up_users(name: Str) -> Customer {
 
   (driver, owner, fired) = (joined("driver-{name}"), joined("owner-{name}"), joined("fired-{name}"))
   set_up_mistaken_field(user, name)
+  set_up_settlements(user, name)
   id = user.send(Server.field_setup.add(owned_by("owner-{name}")))
   crew_id = copy owner.send(Server.hiding.crews())[0].id
   for is_hidden in [true, false] { owner.send(Server.hiding.set_hidden(crew_id, is_hidden)) }
   set_up_loads(user, name, id)
-  set_up_settlements(user, name)
   Customer {
     people: [user, driver, owner],
     staff: [copy admin, copy clerk],

@@ -6,11 +6,15 @@ import ./board
 import ./corrections
 import ./field_setup
 import ./finishing
-import ./harvest { Harvest, corn_field, lenas_share, load_of, start_corn_harvest, toms_share }
+import ./harvest {
+  Harvest, corn_field, lenas, lenas_share, load_of, start_corn_harvest, toms_share,
+}
 import ./hauling
 import ./load { Status }
 import ./main { play }
+import ./settling { Transfer }
 import ./ticket { SplitLine, Ticket }
+import ./uneven { gaps, lena_to_tom }
 import ./weighing
 
 type Person = ann | bo | cy | lena
@@ -58,6 +62,12 @@ type Action =
   | set_finished(Bool)
   | set_lease(Lease)
 
+// How a settlement's pounds compare with what's owed.
+type Amount = one_pound | half | all | too_much | backwards
+
+// Pounds are carried out to a later field, and in from an earlier one in which Lena owes Tom.
+type Settling = pay(Amount) | carry_out(Amount) | carry_in(Truck) | undo(u8)
+
 // ## The book
 
 data Line {
@@ -74,9 +84,13 @@ data Line {
 // A line that was crossed out, and who did that.
 data Crossing { number: Int, was: Line, by: Person }
 
+// `to_tom` is what it gave Tom and took from Lena, and is negative if it went the other way.
+data Entry { to_tom: Int, how: Settling, is_undone: Bool = false }
+
 data Book {
   lines: List<Line> = [],
   crossings: List<Crossing> = [],
+  entries: List<Entry> = [],
   lease: Lease = :thirds,
   is_finished: Bool = false,
   ended_by: Int? = none,
@@ -101,17 +115,30 @@ fn Book.totals(self, statuses: [Status]) -> List<Int> {
   [counted.sum(line => line.tom), counted.sum(line => line.lena)]
 }
 
+fn Book.settled(self, is_wanted: fn(Settling) -> Bool) -> Int {
+  @entries.filter(it => not it.is_undone and is_wanted(it.how)).sum(it => it.to_tom)
+}
+
+fn Book.standings(self) -> List<Int> {
+  (hauled, to_tom) = (@totals([:on_road, :weighed]), @settled(_ => true))
+  [hauled[0] + to_tom, hauled[1] - to_tom]
+}
+
+// The pounds by which Tom is short, once `more` have been hauled. It's negative if he's over.
+fn Book.toms_need(self, more: Int = 0) -> Int {
+  (hauled, whole) = (@totals([:on_road, :weighed]).sum() + more, @lease.toms + @lease.lenas)
+  (2 * hauled * @lease.toms + whole) / (2 * whole) - @standings()[0]
+}
+
+fn Book.is_all_in(self) -> Bool { @is_finished and not @lines.any(it => it.status is :on_road) }
+
 fn Book.is_toms_turn(self) -> Bool {
-  has = @totals([:on_road, :weighed])
+  has = @standings()
   ahead = has[0] * @lease.lenas - has[1] * @lease.toms
   ahead < 0 or (ahead == 0 and @lease.toms >= @lease.lenas)
 }
 
-fn Book.toms_part_of_last(self, pounds: Int) -> Int {
-  (has, whole) = (@totals([:on_road, :weighed]), @lease.toms + @lease.lenas)
-  due = (2 * (has.sum() + pounds) * @lease.toms + whole) / (2 * whole)
-  (due - has[0]).clamp(0, pounds)
-}
+fn Book.toms_part_of_last(self, pounds: Int) -> Int { @toms_need(pounds).clamp(0, pounds) }
 
 fn Book.number(self, pick: u8) -> Int { @lines.size - Int(pick) % @lines.size }
 
@@ -194,6 +221,44 @@ fn Book.estimate(self, who: Person) -> Int {
   whole.last().map(it => it.tom + it.lena) else 50_000
 }
 
+// What a new settlement would give Tom.
+fn Book.to_tom(self, how: Settling) -> Int {
+  (need, sign) = (@toms_need().abs(), if @toms_need() < 0 { -1 } else { 1 })
+  match how {
+    :pay(amount) | :carry_out(amount) => sign * match amount {
+      :one_pound => 1
+      :half => max(1, need / 2)
+      :all => max(1, need)
+      :too_much => need + 1
+      :backwards => -1
+    }
+    :carry_in(truck) => -truck.pounds
+    :undo(_) => 0
+  }
+}
+
+fn Book.entry_number(self, pick: u8) -> Int { Int(pick) % @entries.size + 1 }
+
+const owed_earlier = 100_000
+
+fn Book.allows_settling(self, how: Settling) -> Bool {
+  match how {
+    :pay(_) | :carry_out(_) =>
+      @is_all_in() and (0 < @to_tom(how) <= @toms_need() or @toms_need() <= @to_tom(how) < 0)
+    :carry_in(truck) =>
+      not @is_finished and truck.pounds <= owed_earlier + @settled(it => it is :carry_in(_))
+    :undo(pick) => not @entries[@entry_number(pick) - 1].is_undone
+  }
+}
+
+fn Book.record_settling(edit self, how: Settling) {
+  if how is :undo(pick) {
+    @entries[@entry_number(pick) - 1].is_undone = true
+  } else {
+    @entries.push(Entry { to_tom: @to_tom(how), how })
+  }
+}
+
 // ## The server
 
 // This is filled in as the page's form does it.
@@ -257,7 +322,13 @@ fn send(harvest: Harvest, book: Book, who: Person, action: Action) {
 fn expect_same_screen(harvest: Harvest, book: Book, who: Person) {
   shown = client(harvest, who).send(Server.board.get(harvest.id))
   owners = shown.field.owners
-  expect owners.map(it => Int(it.stake.pounds)) == book.totals([:on_road, :weighed])
+  expect owners.map(it => it.stake.pounds) == book.standings()
+  expect owners.map(it => it.gap()) == [-book.toms_need(), book.toms_need()]
+  owed =
+    shown.owed.map(it => if owners[it.creditor].name == "Tom" { it.pounds } else { -it.pounds })
+  expect owed == [book.toms_need()].filter(need => need != 0 and book.is_all_in())
+  expect shown.settlements.map(it => (it.pounds, it.undone_at is not none))
+    == book.entries.map(it => (it.to_tom.abs(), it.is_undone))
   expect owners.map(it => it.weighed) == book.totals([:weighed])
   expect owners[shown.field.next_owner].name == if book.is_toms_turn() { "Tom" } else { "Lena" }
   expect shown.loads.map(it => (it.status, Int(it.ticket.pounds), it.is_corrected, it.is_yours))
@@ -282,27 +353,110 @@ fn expect_same_crossings(harvest: Harvest, book: Book, number: Int) {
   }
 }
 
+fn act(harvest: Harvest, edit book: Book, who: Person, action: Action) {
+  if book.lines.is_empty() and action is :weigh(_, _) | :correct(_, _) | :cancel(_) { return }
+  if book.allows(who, action) {
+    send(harvest, book, who, action)
+    book.record(who, action)
+  } else {
+    expect send(harvest, book, who, action) fails e and e.kind is :forbidden | :invalid
+  }
+
+  expect_same_screen(harvest, book, who)
+}
+
 // Every day has 40 steps, since a short one seldom gets as far as a second ticket.
 test "the server agrees with a plain tally book" (day: [(Person, Action); 40]) with scenarios {
   set_time_limit(2m)
   play(() => {
     harvest = start_corn_harvest()
     var book = Book {}
-    for (who, action) in day {
-      if book.lines.is_empty() and action is :weigh(_, _) | :correct(_, _) | :cancel(_) { continue }
-      if book.allows(who, action) {
-        send(harvest, book, who, action)
-        book.record(who, action)
-      } else {
-        expect send(harvest, book, who, action) fails e and e.kind is :forbidden | :invalid
-      }
-
-      expect_same_screen(harvest, book, who)
-    }
+    for (who, action) in day { act(harvest, edit book, who, action) }
 
     kill()
     start([])
     for who in Person.all { expect_same_screen(harvest, book, who) }
     for number in 1..=book.lines.size { expect_same_crossings(harvest, book, number) }
+  })
+}
+
+// ## Settling up
+
+data Neighbors { earlier: Text, later: Text }
+
+fn add_neighbors(boss: TestClient) -> Neighbors {
+  earlier = boss.send(Server.field_setup.add(corn_field()))
+  boss.send(Server.weighing.add_missed(earlier, lenas(owed_earlier * 3 / 2)))
+  boss.send(Server.finishing.set_finished(earlier, true))
+  Neighbors { earlier, later: boss.send(Server.field_setup.add(corn_field())) }
+}
+
+fn send_settling(harvest: Harvest, neighbors: Neighbors, book: Book, how: Settling) {
+  Harvest { ann, id, .. } = harvest
+  if how is :undo(pick) {
+    return ann.send(Server.settling.undo(id, book.entry_number(pick)))
+  }
+
+  to_tom = book.to_tom(how)
+  entered = if to_tom > 0 {
+    lena_to_tom(to_tom)
+  } else {
+    Transfer { debtor: toms_share, creditor: lenas_share, pounds: -to_tom }
+  }
+
+  match how {
+    :carry_in(truck) =>
+      ann.send(Server.settling.carry(neighbors.earlier, lena_to_tom(truck.pounds), id))
+    :carry_out(_) => ann.send(Server.settling.carry(id, entered, neighbors.later))
+    else => ann.send(Server.settling.pay(id, entered))
+  }
+}
+
+fn settle(harvest: Harvest, neighbors: Neighbors, edit book: Book, how: Settling) {
+  if book.entries.is_empty() and how is :undo(_) { return }
+  if book.allows_settling(how) {
+    send_settling(harvest, neighbors, book, how)
+    book.record_settling(how)
+  } else {
+    expect send_settling(harvest, neighbors, book, how) fails e and e.kind is :invalid
+  }
+
+  expect_same_screen(harvest, book, :lena)
+  still_owed = owed_earlier + book.settled(it => it is :carry_in(_))
+  carried_on = book.settled(it => it is :carry_out(_))
+  expect gaps(harvest.ann, neighbors.earlier) == [-still_owed, still_owed]
+  expect gaps(harvest.ann, neighbors.later) == [-carried_on, carried_on]
+}
+
+// What happens before a settlement. Left to chance, a field would seldom be ready for one.
+type Lead = nothing | bring_all_in(Truck, Names) | reopen
+
+test "the server agrees with the tally book while the boss settles up" (
+  day: [(Action, Lead, Settling); 15],
+) with scenarios {
+  set_time_limit(2m)
+  play(() => {
+    harvest = start_corn_harvest()
+    neighbors = add_neighbors(harvest.ann)
+    var book = Book {}
+    for (action, lead, how) in day {
+      act(harvest, edit book, :ann, action)
+      if lead is :bring_all_in(truck, names) {
+        for back in 0..book.lines.size {
+          if book.status_for(:ann, u8(back)) != :on_road { continue }
+          act(harvest, edit book, :ann, :weigh(u8(back), Slip { truck, names, stamp: :blank }))
+        }
+      }
+
+      if lead is not :nothing {
+        act(harvest, edit book, :ann, :set_finished(lead is not :reopen))
+      }
+
+      settle(harvest, neighbors, edit book, how)
+    }
+
+    kill()
+    start([])
+    for who in Person.all { expect_same_screen(harvest, book, who) }
   })
 }
