@@ -104,6 +104,16 @@ export query get(user: User, db: State, id: Text) -> Board {
     }
   }
 
+  // Each settlement is listed as it's saved, and names another field only to those who may see it.
+  claim if succeeds {
+    result.settlements.size == db.settlement_count(id) and every i, shown in result.settlements {
+      db.settlement_at(id, i + 1) is some(saved)
+        and db.field_at(id) is some(terms)
+        and shown.number == i + 1
+        and shown.shows(saved, terms, db, user.id)
+    }
+  }
+
   viewer = access.field_to_see(db, user, id)
   loads = viewer.loads(db)
   proof state.listed_loads_add_up(db, id, loads)

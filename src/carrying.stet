@@ -11,7 +11,19 @@ import ./settlement { Settlement }
 const max_settled = 1_000_000_000_000
 
 // What the claims mean by one owner's shares in two fields.
-pub spec fn is_same_owner(one: Share, other: Share) -> Bool {
+pub spec fn are_one_owner(field: Field, id: Int, other: Field, other_id: Int) -> Bool {
+  any share in field.shares {
+    share.id == id and any namesake in other.shares {
+      namesake.id == other_id and is_same_owner(share, namesake)
+    }
+  }
+}
+
+pub spec fn may_receive(receiving: Field, settled: Field) -> Bool {
+  receiving.crop == settled.crop and receiving.stage is :cutting
+}
+
+spec fn is_same_owner(one: Share, other: Share) -> Bool {
   unicode.name_key(one.name) == unicode.name_key(other.name)
     and (one.address is none or other.address is none or one.address == other.address)
 }
@@ -24,13 +36,11 @@ pub fn shares_in(
   debtor: Share,
   creditor: Share,
 ) -> (Share, Share) {
+  require settled.shares.has(debtor) and settled.shares.has(creditor)
   claim if succeeds {
-    receiving.crop == settled.crop
-      and receiving.stage is :cutting
-      and receiving.shares.has(result.0)
-      and receiving.shares.has(result.1)
-      and is_same_owner(debtor, result.0)
-      and is_same_owner(creditor, result.1)
+    may_receive(receiving, settled)
+      and are_one_owner(settled, debtor.id, receiving, result.0.id)
+      and are_one_owner(settled, creditor.id, receiving, result.1.id)
   }
 
   if receiving.crop != settled.crop {
@@ -47,6 +57,10 @@ pub fn shares_in(
 }
 
 fn namesake(receiving: Field, share: Share) -> Share {
+  claim if succeeds {
+    receiving.shares.has(result) and is_same_owner(share, result)
+  }
+
   name = unicode.name_key(share.name)
   found = receiving.shares.first_where(it => unicode.name_key(it.name) == name)
     else fail calls.invalid("{receiving.name} has no owner named {share.name}.")

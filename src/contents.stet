@@ -38,6 +38,28 @@ pub spec fn State.settlements_at(self, field_id: Str) -> [Settlement] {
   @settlements_for(private_rows.read_as(field_id))
 }
 
+pub spec fn State.settlement_at(self, field_id: Str, number: Int) -> Settlement? {
+  stored = try @settlements.row((field_id, number))
+  try stored.read(private_rows.read_as(field_id))
+}
+
+// The pounds that an owner is over their fair share. It's negative if they're short.
+pub spec fn State.gap_at(self, field_id: Str, share_id: Int) -> Int {
+  terms = @field_at(field_id) else return 0
+  load.gap(terms, @loads_at(field_id), @settlements_at(field_id), share_id)
+}
+
+// Whether every settlement is as it `was`, apart from those at these places.
+pub spec fn State.changed_only_settlements(self, was: State, one: Place, other: Place?) -> Bool {
+  every field_id: Text {
+    every number: Int {
+      Place { field_id, number } == one
+        or Place { field_id, number } == other
+        or identical(@settlements.row((field_id, number)), was.settlements.row((field_id, number)))
+    }
+  }
+}
+
 // Whether a field is finished, with no load on the road.
 pub spec fn State.is_all_in(self, field_id: Str) -> Bool {
   @field_at(field_id) is some(terms)

@@ -71,6 +71,11 @@ export mutation update(user: User, edit db: State, id: Text, change: Edit<Detail
       and saved.stage == was.stage
   }
 
+  // It keeps the owners of each settlement that counts, and a carry's crop.
+  claim if succeeds and (old db).field_at(id) is some(was) and db.field_at(id) is some(saved) {
+    every settled in db.settlements_at(id) { settled.outlasts(was, saved) }
+  }
+
   viewer = access.field_to_manage(db, user, id)
   edited = field_from(change.over(details_of(viewer.field)))
   check_no_grain_is_stranded(viewer.field, edited, viewer.loads(db))
@@ -106,6 +111,8 @@ fn check_no_grain_is_stranded(saved: Field, edited: Field, loads: [Load]) {
 }
 
 fn check_settlements_stand(saved: Field, edited: Field, settlements: [Settlement]) {
+  claim succeeds == settlements.all(it => it.outlasts(saved, edited))
+
   for share in saved.shares {
     if edited.has_share(share.id) { continue }
     position = settlements.find_where(it => it.counts() and it.is_party(share.id)) else continue

@@ -66,6 +66,7 @@ spec fn are_standings(
       and owner.settled == settlement.settled(settlements, share.id)
       and owner.stake.pounds == load.credited(loads, share.id) + owner.settled
       and owner.weighed == load.credited(loads.filter(it => it.status is :weighed), share.id)
+      and owner.fair_share == load.fair_shares(terms, loads)[i]
       and (owner.fair_share * whole - hauled * share.parts).abs() < whole
   }
 }
@@ -93,6 +94,9 @@ export query list(user: User, db: State) -> List<Summary> {
 
 pub fn summarize(db: State, viewer: Viewer, loads: [Load], settlements: [Settlement]) -> Summary {
   claim result.id == viewer.field_id() and result.shows(viewer.field, loads, settlements)
+
+  claim result.is_all_in()
+    == (viewer.field.is_finished() and loads.all(it => it.status is not :on_road))
 
   // Someone is asked for a ticket just when they have one that they may enter.
   claim result.has_your_load_out

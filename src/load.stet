@@ -102,14 +102,50 @@ pub fn stakes(field: Field, loads: [Load], settlements: [Settlement]) -> List<St
 
 // Each owner's fraction of what was hauled, which no settlement changes.
 pub fn fair_shares(field: Field, loads: [Load]) -> List<Size> {
+  // The rules and the code both call this, so only these claims would notice a mistake in it.
+  spec total = field.shares.sum(it => credited(loads, it.id))
+  spec whole = field.shares.sum(it => it.parts)
+  claim result.size == field.shares.size and result.sum() == total
+  claim every i, share in field.shares { (result[i] * whole - total * share.parts).abs() < whole }
+
   hauled = stakes(field, loads, [])
   dividing.fair_shares(hauled, dividing.all_pounds(hauled))
 }
 
 // The pounds that an owner is over their fair share. It's negative if they're short.
 pub fn gap(field: Field, loads: [Load], settlements: [Settlement], share_id: Int) -> Int {
+  // The rules and the code both call this, so only these claims would notice a mistake in it.
+  claim field.has_share(share_id) or result == 0
+  claim every i, share in field.shares {
+    if share.id == share_id {
+      result
+        == credited(loads, share_id) + settled(settlements, share_id) - fair_shares(field, loads)[i]
+    }
+  }
+
   position = field.shares.find_where(it => it.id == share_id) else return 0
   stakes(field, loads, settlements)[position].pounds - fair_shares(field, loads)[position]
+}
+
+// A settlement that fits both gaps, as the rules require, closes each by just its pounds. So it
+// takes neither owner past their fair share.
+pub proof fn settling_takes_nobody_past(
+  field: Field,
+  loads: [Load],
+  settlements: [Settlement],
+  added: Settlement,
+) {
+  require settlements.last() == added and added.counts() and added.kind is not :carried_in(_)
+
+  spec earlier = settlements[..settlements.size - 1]
+  claim if gap(field, loads, earlier, added.debtor.share_id) returns debtors
+      and gap(field, loads, earlier, added.creditor.share_id) returns creditors
+      and gap(field, loads, settlements, added.debtor.share_id) returns debtors_after
+      and gap(field, loads, settlements, added.creditor.share_id) returns creditors_after
+      and added.pounds <= min(debtors, -creditors) {
+    0 <= debtors_after == debtors - added.pounds
+      and creditors + added.pounds == creditors_after <= 0
+  }
 }
 
 // The share whose owner is furthest below their fraction.

@@ -44,6 +44,18 @@ pub fn debts(gaps: [Int]) -> List<Debt> {
 
   var left: List<Int> = copy gaps, lines = List<Debt>()
   loop {
+    invariant left.size == gaps.size and left.sum() == 0
+    invariant every i in 0..gaps.size {
+      left[i] == gaps[i] - handed_over(lines, i) and min(gaps[i], 0) <= left[i] <= max(gaps[i], 0)
+    }
+
+    invariant only_even_up(lines, gaps) and are_in_order(lines)
+    invariant if lines.last() is some(last) {
+      (left[last.debtor] == 0 or left[last.creditor] == 0)
+        and left[..last.debtor].all(gap => gap <= 0)
+        and left[..last.creditor].all(gap => gap >= 0)
+    }
+
     debtor = left.find_where(gap => gap > 0) else return lines
     creditor = left.find_where(gap => gap < 0) else panic("the gaps add up to nothing")
     pounds = min(left[debtor], -left[creditor])

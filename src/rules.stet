@@ -192,6 +192,17 @@ pub State is saved_state.Stored {
       tx.keeps_rule("a settlement may be undone, but never edited or erased", stay_listed)
     proved require kept_listed
 
+    name_owners = settlements.all_changes(before.settlements, ((field_id, _), was, now) => {
+      added = opened(now else return true)
+      was is not none
+        or (fields.get(field_id) is some(terms)
+          and opened(terms).has_share(added.debtor.share_id)
+          and opened(terms).has_share(added.creditor.share_id))
+    })
+
+    kept_parties = tx.keeps_rule("a settlement is between its field's owners", name_owners)
+    proved require kept_parties
+
     are_owed = settlements.all_changes(before.settlements, ((field_id, _), was, now) => {
       added = opened(now else return true)
       was is not none or added.kind is :carried_in(_) or before.is_owed(field_id, added)
@@ -214,7 +225,7 @@ pub State is saved_state.Stored {
       earlier = was else return true
       later = now else return after.settlement_count(id) == 0
       after.settlements_for(private_rows.read_as(id))
-        .all(it => outlasts(it, opened(earlier), opened(later)))
+        .all(it => it.outlasts(opened(earlier), opened(later)))
     })
 
     kept_terms =
@@ -360,13 +371,6 @@ fn State.is_owed(self, field_id: Str, added: Settlement) -> Bool {
     and hauled.all(it => it.status is not :on_road)
     and added.pounds <= load.gap(terms, hauled, earlier, added.debtor.share_id)
     and added.pounds <= -load.gap(terms, hauled, earlier, added.creditor.share_id)
-}
-
-// Whether a field's terms may change like this while it has this settlement.
-fn outlasts(settled: Settlement, was: Field, now: Field) -> Bool {
-  if not settled.counts() { return true }
-  was.shares.all(share => now.has_share(share.id) or not settled.is_party(share.id))
-    and (settled.kind is :paid(_) or now.crop == was.crop)
 }
 
 fn State.has_all_owners(self, field_id: Str) -> Bool {

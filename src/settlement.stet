@@ -1,5 +1,6 @@
 // A settlement as it's saved, and how settlements add up. They're kept apart from the loads, so
 // none can change a ticket, or what was hauled.
+import ./field { Field, Share }
 import ./owing { Pounds }
 import ./state { Name }
 
@@ -40,6 +41,13 @@ pub fn Settlement.is_party(self, share_id: Int) -> Bool {
   share_id == @debtor.share_id or share_id == @creditor.share_id
 }
 
+// Whether its field's terms may change like this.
+pub fn Settlement.outlasts(self, was: Field, now: Field) -> Bool {
+  if not @counts() { return true }
+  was.shares.all(share => now.has_share(share.id) or not @is_party(share.id))
+    and (@kind is :paid(_) or now.crop == was.crop)
+}
+
 pub fn Settlement.other_half(self) -> Place? {
   match @kind {
     :paid(_) => none
@@ -60,10 +68,11 @@ pub fn Settlement.pairs_with(self, place: Place, other: Settlement) -> Bool {
 
 // What the claims mean by an owner's settled pounds.
 pub spec fn settled(settlements: [Settlement], share_id: Int) -> Int {
-  settlements.sum(it => if it.undone_at is none { moved(it, share_id) } else { 0 })
+  settlements.sum(it => counted(it, share_id))
 }
 
-pub spec fn moved(one: Settlement, share_id: Int) -> Int {
+spec fn counted(one: Settlement, share_id: Int) -> Int {
+  if one.undone_at is not none { return 0 }
   (giver, taker) = if one.kind is :carried_in(_) {
     (one.creditor.share_id, one.debtor.share_id)
   } else {
@@ -72,4 +81,37 @@ pub spec fn moved(one: Settlement, share_id: Int) -> Int {
 
   (if share_id == taker { one.pounds } else { 0 })
     - (if share_id == giver { one.pounds } else { 0 })
+}
+
+// Settling never makes or loses a pound. The rules keep each settlement's owners in its field for
+// as long as it counts.
+pub proof fn settling_adds_up_to_nothing(field: Field, settlements: [Settlement]) {
+  require every one in settlements {
+    if one.counts() {
+      field.has_share(one.debtor.share_id) and field.has_share(one.creditor.share_id)
+    }
+  }
+
+  claim field.shares.sum(share => settled(settlements, share.id)) == 0
+
+  prove every one in settlements { field.shares.sum(share => counted(one, share.id)) == 0 } by {
+    counted_by_owners(field.shares, one)
+  }
+
+  proof sum_by_rows_or_columns(
+    field.shares,
+    settlements,
+    (share, one) => counted(one, share.id),
+    share => settled(settlements, share.id),
+    _ => 0,
+  )
+}
+
+proof fn counted_by_owners(shares: [Share], one: Settlement) {
+  spec creditors = shares.count(it => it.id == one.creditor.share_id)
+  spec debtors = shares.count(it => it.id == one.debtor.share_id)
+  claim shares.sum(share => counted(one, share.id))
+    == (creditors - debtors) * counted(one, one.creditor.share_id)
+
+  if shares.size > 0 { counted_by_owners(shares[..shares.size - 1], one) }
 }

@@ -21,6 +21,36 @@ pub data ListedSettlement {
   undone_at: Moment?,
 }
 
+// What the claims mean by a settlement that's listed truly, under its owners' present names.
+pub spec fn ListedSettlement.shows(
+  self,
+  saved: Settlement,
+  terms: Field,
+  db: State,
+  user_id: Str,
+) -> Bool {
+  has_kind = match saved.kind {
+    :paid(note) => @kind == :paid(note)
+    :carried_out(place) =>
+      @kind is :carried_out(other) and is_named_if_seen(other, place.field_id, db, user_id)
+    :carried_in(place) =>
+      @kind is :carried_in(other) and is_named_if_seen(other, place.field_id, db, user_id)
+  }
+
+  has_kind
+    and (@pounds, @recorded_by, @recorded_at, @undone_at)
+      == (saved.pounds, saved.recorded_by, saved.recorded_at, saved.undone_at)
+    and every share in terms.shares {
+      (share.id != saved.debtor.share_id or share.name == @debtor)
+        and (share.id != saved.creditor.share_id or share.name == @creditor)
+    }
+}
+
+spec fn is_named_if_seen(shown: NamedField?, id: Str, db: State, user_id: Str) -> Bool {
+  named = shown else return not db.may_see(user_id, id)
+  db.may_see(user_id, id) and named.id == id and db.field_at(id)?.name == named.name
+}
+
 pub fn listed(
   db: State,
   user: User,
@@ -28,6 +58,8 @@ pub fn listed(
   number: Int,
   saved: Settlement,
 ) -> ListedSettlement {
+  claim result.number == number and result.shows(saved, viewer.field, db, user.id)
+
   ListedSettlement {
     number,
     kind: match saved.kind {

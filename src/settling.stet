@@ -13,6 +13,25 @@ import ./state { State }
 // `debtor` and `creditor` are the ids of shares in the field that's being settled.
 pub data Transfer { debtor: Int, creditor: Int, pounds: Pounds }
 
+// What the claims mean by the boss settling no more than is owed, once every ticket is in.
+spec fn may_settle(db: State, user_id: Str, id: Str, entered: Transfer) -> Bool {
+  db.may_see(user_id, id)
+    and db.boss_at(id) == user_id
+    and db.is_all_in(id)
+    and entered.pounds <= db.gap_at(id, entered.debtor)
+    and entered.pounds <= -db.gap_at(id, entered.creditor)
+}
+
+// Whether a field's next settlement counts, and is just as it was entered.
+spec fn is_added(was: State, now: State, id: Str, entered: Transfer, kind: Kind) -> Bool {
+  number = was.settlement_count(id) + 1
+  was.settlements.row((id, number)) is none
+    and now.settlement_at(id, number) is some(added)
+    and (added.debtor.share_id, added.creditor.share_id) == (entered.debtor, entered.creditor)
+    and (added.pounds, added.kind) == (entered.pounds, kind)
+    and added.undone_at is none
+}
+
 export mutation pay(
   user: User,
   edit db: State,
@@ -21,6 +40,18 @@ export mutation pay(
   entered: Transfer,
   note: Note = "",
 ) {
+  claim succeeds == may_settle(old db, user.id, id, entered)
+  claim if succeeds {
+    is_added(old db, db, id, entered, :paid(note))
+      and db.settlements.differs_only_at(
+        (old db).settlements,
+        (id, (old db).settlement_count(id) + 1),
+      )
+  }
+
+  // No ticket changes.
+  claim identical(db, State { ..old db, settlements: db.settlements })
+
   viewer = access.field_to_manage(db, user, id)
   check_is_owed(db, viewer, entered)
   db.add_settlement(id, new_settlement(db, viewer, tx.now, entered, :paid(note)))
@@ -34,6 +65,10 @@ export query destinations(
   debtor: Int,
   creditor: Int,
 ) -> List<NamedField> {
+  claim if succeeds {
+    every other in result { db.boss_at(other.id) == user.id }
+  }
+
   field = access.field_to_manage(db, user, id).field
   (owing_share, owed_share) = (share_of(field, debtor), share_of(field, creditor))
   access.own_fields(db, user).filter_map(other => {
@@ -51,6 +86,26 @@ export mutation carry(
   entered: Transfer,
   to_id: Text,
 ) {
+  claim if succeeds {
+    may_settle(old db, user.id, id, entered) and db.boss_at(to_id) == user.id
+  }
+
+  claim if succeeds { has_new_carry(old db, db, id, entered, to_id) }
+
+  // The other field qualifies, and its half is between the same two owners.
+  spec to_number = (old db).settlement_count(to_id) + 1
+  claim if succeeds {
+    db.settlement_at(to_id, to_number) is some(half)
+      and (old db).field_at(id) is some(settled)
+      and (old db).field_at(to_id) is some(receiving)
+      and carrying.may_receive(receiving, settled)
+      and carrying.are_one_owner(settled, entered.debtor, receiving, half.debtor.share_id)
+      and carrying.are_one_owner(settled, entered.creditor, receiving, half.creditor.share_id)
+  }
+
+  // No ticket changes.
+  claim identical(db, State { ..old db, settlements: db.settlements })
+
   viewer = access.field_to_manage(db, user, id)
   check_is_owed(db, viewer, entered)
   if to_id == id {
@@ -66,22 +121,67 @@ export mutation carry(
   )
 
   carrying.check_has_room(receiver.field, receiver.settlements(db), entered.pounds)
-  here = Place { field_id: id, number: db.settlement_count(id) + 1 }
-  there = Place { field_id: to_id, number: db.settlement_count(to_id) + 1 }
-  sent = new_settlement(db, viewer, tx.now, entered, :carried_out(there))
-  received = Settlement {
-    ..sent,
-    kind: :carried_in(here),
-    debtor: party(debtor),
-    creditor: party(creditor),
+  add_halves(edit db, viewer, tx.now, entered, to_id, party(debtor), party(creditor))
+}
+
+// What the claims mean by a carry's two halves being added, and nothing else.
+spec fn has_new_carry(was: State, now: State, id: Str, entered: Transfer, to_id: Str) -> Bool {
+  (number, to_number) = (was.settlement_count(id) + 1, was.settlement_count(to_id) + 1)
+  now.settlement_at(id, number) is some(out)
+    and now.settlement_at(to_id, to_number) is some(half)
+    and out.kind is :carried_out(there)
+    and half.kind is :carried_in(here)
+    and (here.field_id, here.number) == (id, number)
+    and (there.field_id, there.number) == (to_id, to_number)
+    and is_added(was, now, id, entered, out.kind)
+    and was.settlements.row((to_id, to_number)) is none
+    and (half.pounds, half.undone_at) == (out.pounds, out.undone_at)
+    and now.changed_only_settlements(was, here, there)
+}
+
+// `debtor` and `creditor` are as they're known in the field that receives the carry.
+fn add_halves(
+  edit db: State,
+  viewer: Viewer,
+  now: Moment,
+  entered: Transfer,
+  to_id: Str,
+  debtor: Party,
+  creditor: Party,
+) {
+  require to_id != viewer.field_id()
+  claim if succeeds { has_new_carry(old db, db, viewer.field_id(), entered, to_id) }
+  claim if succeeds {
+    db.settlement_at(to_id, (old db).settlement_count(to_id) + 1) is some(half)
+      and (half.debtor, half.creditor) == (debtor, creditor)
   }
 
-  db.add_settlement(id, sent)
-  db.add_settlement(to_id, received)
+  claim identical(db, State { ..old db, settlements: db.settlements })
+
+  here = db.next_settlement(viewer.field_id())
+  there = db.next_settlement(to_id)
+  sent = new_settlement(db, viewer, now, entered, :carried_out(there))
+  db.put_settlement(there.field_id, there.number, Settlement {
+    ..sent,
+    kind: :carried_in(here),
+    debtor,
+    creditor,
+  })
+
+  db.put_settlement(here.field_id, here.number, sent)
 }
 
 // A settlement is never edited, so its number says all that the boss saw of it.
 export mutation undo(user: User, edit db: State, edit tx: Tx, id: Text, number: Int) {
+  // Just this one is undone, with its other half if it has one, and no ticket changes.
+  claim if succeeds {
+    (old db).settlement_at(id, number) is some(was)
+      and db.settlement_at(id, number) == Settlement { ..was, undone_at: tx.now }
+      and db.changed_only_settlements(old db, Place { field_id: id, number }, was.other_half())
+  }
+
+  claim identical(db, State { ..old db, settlements: db.settlements })
+
   saved = access.field_to_manage(db, user, id).settlement(db, number)
   if not saved.counts() {
     fail calls.invalid("That settlement has already been undone.")
@@ -101,6 +201,14 @@ export mutation undo(user: User, edit db: State, edit tx: Tx, id: Text, number: 
 
 // This goes by the gaps as they are now, so the same pounds can't be settled from two screens.
 fn check_is_owed(db: State, viewer: Viewer, entered: Transfer) {
+  spec hauled = viewer.loads(db)
+  spec settled = viewer.settlements(db)
+  claim succeeds
+    == (viewer.field.is_finished()
+      and hauled.all(it => it.status is not :on_road)
+      and entered.pounds <= load.gap(viewer.field, hauled, settled, entered.debtor)
+      and entered.pounds <= -load.gap(viewer.field, hauled, settled, entered.creditor))
+
   (field, loads, earlier) = (viewer.field, viewer.loads(db), viewer.settlements(db))
   if not field.is_finished() {
     fail calls.invalid("A field can't be settled until it's finished.")
@@ -129,6 +237,9 @@ fn check_is_owed(db: State, viewer: Viewer, entered: Transfer) {
 }
 
 fn share_of(field: Field, id: Int) -> Share {
+  claim succeeds == field.has_share(id)
+  claim if succeeds { result.id == id and field.shares.has(result) }
+
   field.shares.first_where(it => it.id == id)
     else fail calls.invalid("The field's owners have changed. Check the names, and try again.")
 }

@@ -219,8 +219,19 @@ pub fn State.settlements_for(self, reader: Reader) -> List<Settlement> {
   })
 }
 
+pub fn State.next_settlement(self, field_id: Str) -> Place {
+  number = @settlement_count(field_id) + 1
+  if @settlements.has((field_id, number)) { panic("they're numbered in order, and never removed") }
+  Place { field_id, number }
+}
+
 pub fn State.add_settlement(edit self, field_id: Str, take added: Settlement) {
-  @settlements.insert((field_id, @settlement_count(field_id) + 1), Private(field_id, added))
+  spec key = (field_id, (old @settlements).count_under(field_id) + 1)
+  claim (old @settlements).row(key) is none and @settlement_at(field_id, key.1) == added
+  claim @settlements.differs_only_at(old @settlements, key)
+  claim identical(self, State { ..old self, settlements: @settlements })
+
+  @put_settlement(field_id, @next_settlement(field_id).number, added)
 }
 
 pub fn State.put_settlement(edit self, field_id: Str, number: Int, take saved: Settlement) {

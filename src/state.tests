@@ -380,7 +380,6 @@ test "a settlement takes neither owner past their fair share" {
   for wrong in [
     Settlement { ..one, debtor: one.creditor },
     Settlement { ..one, creditor: one.debtor },
-    Settlement { ..one, creditor: Party { share_id: 99, name: "Nobody" } },
   ] {
     expect rule_against_settling(uneven(), wrong) == rule
   }
@@ -478,4 +477,16 @@ test "a settlement keeps its field, its owners and a carry's crop" {
   }
 
   expect rule_broken(taken_back, "ann", current => current.fields.remove("south")) == rule
+}
+
+test "a settlement is between its field's owners" {
+  rule = "a settlement is between its field's owners"
+  (nobody, received) = (Party { share_id: 99, name: "Nobody" }, received_from_north())
+  expect rule_against_settling(uneven(), Settlement { ..tom_pays(1), creditor: nobody }) == rule
+
+  var before = uneven()
+  before.put_field("south", "ann", north())
+  stray =
+    each(Settlement { ..received, debtor: nobody }, Settlement { ..received, creditor: nobody })
+  expect rule_broken(before, "ann", current => current.save_halves(sent_south(), stray)) == rule
 }
