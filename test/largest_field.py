@@ -1,5 +1,6 @@
 #!/usr/bin/env python3
-"""Eight phones haul 2,000 loads at once from a field with 12 owners, through the built server."""
+"""Eight phones haul 2,000 loads at once from a field with 12 owners, through the built server.
+Then they record 2,000 settlements at once in another, and carry half of them to the first."""
 import json
 import os
 import subprocess
@@ -10,6 +11,7 @@ import uuid
 from concurrent.futures import ThreadPoolExecutor
 
 LOADS = 2_000
+SETTLEMENTS = 2_000
 POUNDS = 50_000
 PARTS = range(1, 13)  # The owners have 1/78, 2/78 and so on.
 BOSS = {"email": "boss@example.com", "password": "a-password"}
@@ -35,23 +37,50 @@ def call(site, export, **arguments):
         return json.loads(reply.read() or "null")
 
 
-def haul(site):
-    call(site, "account/sign_in", **BOSS)
-    call(site, "crews/start", name="Big Crew")
+def add_field(site):
     owners = [{"id": n, "name": f"Owner {n}", "share": f"{n}/{sum(PARTS)}"} for n in PARTS]
     details = {"name": "Section", "crop": "corn", "usual_load": POUNDS, "owners": owners}
-    field = call(site, "field_setup/add", entered=details)
+    return call(site, "field_setup/add", entered=details)
+
+
+def owners_of(site, field):
+    return call(site, "board/get", id=field)["field"]["owners"]
+
+
+def haul(site, field):
     with ThreadPoolExecutor(8) as phones:
         list(phones.map(lambda _: call(site, "hauling/take_next", id=field, estimate=POUNDS), range(LOADS)))
-    return [owner["stake"]["pounds"] for owner in call(site, "board/get", id=field)["field"]["owners"]]
+    return [owner["stake"]["pounds"] for owner in owners_of(site, field)]
+
+
+def settle(site, receiving):
+    field = add_field(site)
+    call(site, "weighing/add_missed", id=field, entered={"pounds": POUNDS, "under": 1})
+    call(site, "finishing/set_finished", id=field, is_finished=True)
+
+    def settle_a_pound(n):
+        entered = {"debtor": 1, "creditor": 12, "pounds": 1}
+        if n % 2:
+            call(site, "settling/carry", id=field, entered=entered, to_id=receiving)
+        else:
+            call(site, "settling/pay", id=field, entered=entered, note="é" * 100)
+
+    with ThreadPoolExecutor(8) as phones:
+        list(phones.map(settle_a_pound, range(SETTLEMENTS)))
+    return [[owner["settled"] for owner in owners_of(site, either)] for either in (field, receiving)]
 
 
 with tempfile.TemporaryDirectory() as data:
     settings = {"DATA": data, "ADMIN_EMAIL": BOSS["email"], "ADMIN_PASSWORD": BOSS["password"]}
     server = subprocess.Popen([os.environ["PROGRAM"]], env=os.environ | settings, stderr=subprocess.DEVNULL)
     try:
-        wait_until_up(os.environ["URL"])
-        totals = haul(os.environ["URL"])
+        url = os.environ["URL"]
+        wait_until_up(url)
+        call(url, "account/sign_in", **BOSS)
+        call(url, "crews/start", name="Big Crew")
+        section = add_field(url)
+        totals = haul(url, section)
+        settled, received = settle(url, section)
     finally:
         server.terminate()
         server.wait()
@@ -59,3 +88,5 @@ with tempfile.TemporaryDirectory() as data:
 assert sum(totals) == LOADS * POUNDS, totals
 for parts, pounds in zip(PARTS, totals, strict=True):
     assert abs(pounds - LOADS * POUNDS * parts / sum(PARTS)) < POUNDS, totals
+assert settled == [-SETTLEMENTS] + [0] * 10 + [SETTLEMENTS], settled
+assert received == [SETTLEMENTS // 2] + [0] * 10 + [-SETTLEMENTS // 2], received
