@@ -163,11 +163,12 @@ fn set_up_users(name: Str) -> Customer {
 
   (driver, owner, fired) = (joined("driver-{name}"), joined("owner-{name}"), joined("fired-{name}"))
   set_up_mistaken_field(user, name)
-  set_up_settlements(user, name)
+  settled_id = set_up_settlements(user, name)
   id = user.send(Server.field_setup.add(owned_by("owner-{name}")))
   crew_id = copy owner.send(Server.hiding.crews())[0].id
   for is_hidden in [true, false] { owner.send(Server.hiding.set_hidden(crew_id, is_hidden)) }
   set_up_loads(user, name, id)
+  user.send(Server.settling.undo(settled_id, 2))
   Customer {
     people: [user, driver, owner],
     staff: [copy admin, copy clerk],
@@ -210,14 +211,14 @@ fn set_up_loads(boss: TestClient, name: Str, id: Str) {
   _ = boss.send(Server.hauling.take_next(id, 50_000))
 }
 
-// Leaves a finished field in which some of what's owed has been settled.
-fn set_up_settlements(boss: TestClient, name: Str) {
+// Returns a finished field in which some of what's owed has been settled.
+fn set_up_settlements(boss: TestClient, name: Str) -> Text {
   id = boss.send(Server.field_setup.add(owned_by("owner-{name}")))
   boss.send(Server.weighing.add_missed(id, lenas(150_000)))
   boss.send(Server.finishing.set_finished(id, true))
   boss.send(Server.settling.pay(id, lena_to_tom(100), "paid-{name}"))
   boss.send(Server.settling.pay(id, lena_to_tom(200)))
-  boss.send(Server.settling.undo(id, 2))
   next_id = boss.send(Server.field_setup.add(owned_by("owner-{name}")))
   boss.send(Server.settling.carry(id, lena_to_tom(300), next_id))
+  id
 }
