@@ -66,8 +66,8 @@
 - The boss records a settlement only in such a field. It goes from any owner who's over to any who's short, for whole pounds, from 1 up to the smaller of their two gaps as they stand when it's saved. The form starts from a line of what's owed, and a refusal says why.
 - A settlement is either paid, with an optional note of up to 100 characters, or carried to another field. That field has to be the same crew's, have the same crop and not be finished. Both owners have to be in it under the same names, ignoring case and spaces at the ends, and neither may have two different email addresses in the two fields. The boss is offered only fields that qualify.
 - In the field that it settles, its pounds come off the owner who owed, and go to the other. A carry does the opposite in the field that receives it.
-- Settlements count in who's over or short, the bars, whose load is next, the last load's split and what's owed. Fair shares are fractions of what was hauled from that field. Weighed pounds, bushels and the download are the tickets' own, and settled pounds are shown apart from them.
+- Settlements count in who's over or short, the bars, whose load is next, the last load's split and what's owed. Fair shares are fractions of what was hauled from that field. Weighed pounds, bushels and the download are the tickets' own, and each owner's settled pounds are shown beside them on the field's screen. On a bar, pounds that settling added are a block, and those that it took off move the mark along.
 - Everyone who sees a field can read its settlements, oldest first, with the kind, owners, pounds, note, and who recorded each and when. A carry is listed in both fields.
 - The boss may undo a settlement at any time, and a carry from either field.
-- Correcting, canceling or adding a ticket, changing fractions and reopening all leave settlements as recorded, and any new difference shows as usual. A settlement follows a renamed owner.
+- Correcting, canceling or adding a ticket, changing fractions and reopening all leave settlements as recorded, and any new difference shows as usual. A settlement follows a renamed owner. If an undone one's owner is removed, it shows the name that they had when it was recorded.
 - While a settlement counts, neither of its owners can be removed from its fields, and a carry keeps both fields' crops from changing. A field with any settlement listed can't be deleted. Copying a field copies none.

@@ -1,6 +1,6 @@
 # Whose Load Is Next
 
-A web app for a harvesting crew that divides grain between tenant and landlord by the truckload. The boss enters each field's owners and their fractions. A driver taps once on leaving the field, is given the name to deliver under, and enters the ticket at the scale. Owners watch their totals, see how the last load should be split, and download the tickets. NOTES.md has the rules.
+A web app for a harvesting crew that divides grain between tenant and landlord by the truckload. The boss enters each field's owners and their fractions. A driver taps once on leaving the field, is given the name to deliver under, and enters the ticket at the scale. Owners watch their totals, see how the last load should be split, and download the tickets. If a field ends uneven, it says who owes whom, and the boss records that as paid or carries it to another field. NOTES.md has the rules.
 
     stet run --watch    # serves it at http://127.0.0.1:8081, with no settings
     stet test           # runs the tests
@@ -12,13 +12,16 @@ A site needs no admin. If it has any, they and their staff manage accounts, and 
 
 ## What's proved
 For every change that the server can make:
-- A whole load is taken only under the name of the owner who is furthest below their fraction, counting trucks on the road, and so never for an owner who is over. The load that finishes a field is taken with just the split that's due. A missed ticket isn't steered, but entered as it was written.
+- A whole load is taken only under the name of the owner who is furthest below their fraction, counting settlements and trucks on the road, and so never for an owner who is over. The load that finishes a field is taken with just the split that's due. A missed ticket isn't steered, but entered as it was written.
 - No load is taken from a finished field, and a driver who has a load on the road adds no other to that field.
 - No missed ticket is saved while a load that's listed under the same driver is on the road from that field, whoever entered either. A crew member's account name and their name on the Crew screen are the same driver.
 - No load is erased, none goes back to being an estimate, and who took it and when never changes. A ticket that's changed is marked as corrected.
 - Each correction keeps the ticket number and the pounds under each name that it replaced, with who corrected it and when. Those earlier figures are never removed or altered, and nothing else adds any.
 - Only the boss changes a crew or a field's terms, though a driver may leave. Only the boss or a load's own driver enters or changes it, and only the boss cancels it once it's weighed.
 - A driver finishes a field only by taking its last load, and reopens it only by canceling that load. Canceling the load that finished a field always reopens it.
+- Only the boss records or undoes a settlement. A field is settled only while it's finished with no load on the road, and by no more than either owner's gap, so neither goes past their fair share of it.
+- A settlement is between its field's owners, and gives one just what it takes from the other. A carry has the same pounds in both of its fields, and counts in both or in neither.
+- No settlement is erased or edited, though it may be undone once. While it counts, its owners can't be removed, and a carry's fields can't change their crop. A field that lists one can't be deleted.
 
 For what each request saves:
 - Taking a load adds just that one, at the driver's estimate, and a whole one is under the name that they're told. The boss, or a driver with no load out, isn't refused a load of their own from a field that's being cut.
@@ -26,42 +29,51 @@ For what each request saves:
 - A ticket that's weighed, corrected or added as missed credits exactly its net weight, and each name with the pounds that the ticket gives it.
 - Saving a ticket with the number and pounds that it already has changes nothing.
 - A field is saved with the owners and exactly the fractions that the boss typed.
+- A payment is saved with the owners, pounds and note that were entered, and the boss isn't refused one that fits both gaps once every ticket is in.
+- A carry is saved with the owners and pounds that were entered. It goes only to an unfinished field of the same crew and crop, and to owners there who have the same names and no different address.
+- Recording or undoing a settlement changes no ticket, no field and no other settlement.
 
 For the figures:
 - The next name that the server shows is the one that it would save, if nothing changed first.
 - The name that it gives for a driver's card is the one that their load is saved under. A load is shown as someone's own only if they took it and are still on the crew.
-- The totals that it shows count each saved load once, unless it's canceled, and so no earlier figures. Fair shares are each within a pound of the exact fraction.
+- The totals that it shows count each saved load once, unless it's canceled, and so no earlier figures. Fair shares are each within a pound of the exact fraction of what was hauled.
+- An owner's standing is their loads plus the settlements that aren't undone, and their weighed pounds are their tickets' alone.
+- What's owed is listed only once a field is finished with no load on the road. It goes from those who are over to those who are short, in their listed order, and would make everyone exactly even.
 - A last load's split adds up to that load, gives nothing to an owner who already has their share, and puts nobody over. It evens everyone up unless someone is past their share, and then those who are short share it by how short they are, to within a pound.
 - The load that it names as the last is the one that finished the field. If the boss finished it, that's the newest uncanceled load that was taken in the app, or else the newest uncanceled missed ticket.
-- When the page takes a load out of the totals in order to split it, what's left is the total of the other loads. That it takes out the one that the server names is only tested.
+- When the page takes a load out of the totals in order to split it, what's left is the total of the other loads and the settlements. That it takes out the one that the server names is only tested.
 
 For who sees what:
-- No query can open a field, its loads or their earlier figures without passing one check. That admits the field's boss, that crew's drivers and people whose address is on one of its shares, and nobody else. It lets only the crew haul, and only the boss fetch the form that has the owners' addresses.
+- No query can open a field, its loads, their earlier figures or its settlements without passing one check. That admits the field's boss, that crew's drivers and people whose address is on one of its shares, and nobody else. It lets only the crew haul, and only the boss fetch the form that has the owners' addresses.
 - Everyone who is admitted can fetch all of a load's earlier figures, oldest first.
+- They're also sent all of the field's settlements, oldest first and under its owners' present names. A carry's line has the other field's name and id just when they may see that field.
 - Anyone else who asks to see a field is refused just as if it didn't exist, and it isn't in their list.
 - A person's list has no field of a crew that they've hidden. They can hide or show any crew but their own, nobody else can do it for them, and it changes nothing else that's saved about crews, fields or loads.
 
 ### Where the proofs stop
-They cover requests that finish, and not ones that panic, which save nothing. They trust Stet's store, and that sign-in found the right person. They say nothing of rows that another release saved, or of how long a reply takes. On the page they cover the split's arithmetic, and that shares aren't approved while one can't be read, but not what's drawn or sent.
+They cover requests that finish, and not ones that panic, which save nothing. They trust Stet's store, and that sign-in found the right person. They say nothing of rows that another release saved, or of how long a reply takes. On the page they cover the split's and the bars' arithmetic, and that shares aren't approved while one can't be read, but not what's drawn or sent.
 
 They can't tell that two entries are the same truck. A load that's entered again as a missed ticket counts twice, unless its number gives it away, or it's still on the road under the same driver's name. So another nickname gets past that check, and two drivers with one name wait for each other.
 
 A boss can test a guess at the account name behind an email address. Entering the address as a driver's needs no consent, and the two names then match, which shows in the estimate that's suggested and the missed tickets that are refused. The name itself isn't sent.
 
 ## What's only checked or tested
-The server checks on every change that each pound is under one of the field's owners, that a ticket's number isn't used twice, that a person's address is the one that they sign in with, and that only staff set someone else's name.
+The server checks on every change that each pound is under one of the field's owners, that a ticket's number isn't used twice, that a person's address is the one that they sign in with, and that only staff set someone else's name. Whenever it lists what's owed, it checks that the owners' gaps add up to nothing.
 
 The rest is only tested. That includes:
-- that other valid requests are accepted, such as a split ticket, a percentage, or shares that add up
+- that other valid requests are accepted, such as a split ticket, a percentage, shares that add up, a carry or an undo
 - writing shares back out for the edit form, and matching addresses, drivers' names and ticket numbers whatever their case
 - that a person's list has all of their other fields, which crews they're offered to hide and with what counts, and that a boss can't tell who has hidden theirs
 - that other replies and refused changes give away no counts or addresses, nor whether a field exists
 - that a missed ticket's refusal names the load and who can weigh it
+- which of a crew's fields are offered for a carry, what a refused settlement is told, and who is saved as recording one, and when
+- that nothing else that's sent gives away a carry's other field, and that carries can't grow too large to count
+- when the page asks for the last ticket to be rewritten, and says not to settle the same pounds too
 - that earlier figures reserve no ticket number, and stay out of the download
 - that a ticket's form keeps the pounds that were typed for each name
 - that the last load's driver is told to split it, the suggested estimates, bushels, and everything that the page shows
 
-The tests compare generated days with a plain tally book for two owners. They also have drivers acting at once, stale screens, lost replies, crashes, and 2,000 loads through the built server.
+The tests compare generated days with a plain tally book for two owners, with and without settlements. They also have drivers acting at once, stale screens, lost replies, crashes, and 2,000 loads and 2,000 settlements through the built server.
 
 Taking a load needs a signal. Without one, haul it under your best guess and add it afterward as a missed ticket, and the next loads make up the difference.
 
@@ -69,10 +81,11 @@ Taking a load needs a signal. Without one, haul it under your best guess and add
 - share/dividing.stet is the arithmetic, and src/load.stet is how loads add up.
 - src/state.stet is what's saved, src/rules.stet what every change must follow, and src/access.stet who may see and do what.
 - src/roster.stet says which names are the same driver, and src/correction.stet what's kept of a corrected ticket.
+- src/owing.stet works out who owes whom. src/settlement.stet is what's saved of a settlement, src/settling.stet records and undoes one, src/carrying.stet says where one may be carried, and src/settlements.stet lists them.
 - src/contents.stet has the terms that claims use for what's saved, and src/privacy.stet is the proof about refusals.
 - src/routes.stet lists the files that the page calls. The page starts in site/src/app.stet.
 
-The page uses Stet's look, data table, dialogs, toasts, icons, avatars and relative times. It leaves out the combobox, since a phone's own select is quicker for a few owners, and tabs, menus and tooltips, so that nothing a driver needs is hidden.
+The page uses Stet's look, data table, dialogs, toasts, icons, avatars and relative times. It leaves out the combobox, since a phone's own select is quicker for a few owners or fields, and tabs, menus and tooltips, so that nothing a driver needs is hidden.
 
 ## Putting it online
 Stet's pages are experimental, and `stet doc KNOWN.pages` lists their known bugs.
