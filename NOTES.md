@@ -1,7 +1,7 @@
 # Notes
 
 ## Open questions
-- **May a carry be refused for its size?** The ticket gives no limit, but a boss who carries pounds on and undoes the carry that brought them can double them without end, until the figures overflow and break each owner's first screen. So we refuse a carry that would put over a trillion pounds of settlements in one field.
+- **May an owner's screen count fields that they can't see in a year's total?** The ticket has it cover the crew's fields, for everyone who sees one. But Lena could then work out from Tom's line that he has other fields, and each ticket from them, and an owner sees only the fields in which they have a share. We kept that rule, so a line covers only the fields that its reader may see. An owner can therefore read a smaller total than the crew does, even under their own name if a field lacks their address.
 
 ## Rules that always hold
 
@@ -30,6 +30,12 @@
 11. When it's saved, a settlement takes neither owner past their fair share of the field that it settles.
 12. No settlement is ever edited or erased. An undone one stays listed, with when it was undone, and counts for nobody.
 13. A carry's other field is named only to those who may see that field.
+14. A carry is refused if it would put over a trillion pounds of settlements in one field. Carrying and undoing could otherwise double them until the figures overflow.
+
+### A year's total
+15. It counts each weighed ticket in the fields that it covers once, and nothing else.
+16. It has no effect on who's over or short, whose load is next, the last load's split or what's owed.
+17. It covers no field that its reader may not see.
 
 ## Other rules that a user would notice
 - Anyone with an account may run one crew, and may also drive for others and own shares.
@@ -71,3 +77,10 @@
 - The boss may undo a settlement at any time, and a carry from either field.
 - Correcting, canceling or adding a ticket, changing fractions and reopening all leave settlements as recorded, and any new difference shows as usual. A settlement follows a renamed owner. If an undone one's owner is removed, it shows the name that they had when it was recorded.
 - While a settlement counts, neither of its owners can be removed from its fields, and a carry keeps both fields' crops from changing. A field with any settlement listed can't be deleted. Copying a field copies none.
+
+### A year's total
+- On a field's screen, each owner has a line under their totals, such as "2027 corn, 2 fields: 125,000 lb · 2,232 bu". It's left out when it would cover only this field, and isn't on the first screen or in the download.
+- It covers the crew's fields of the same crop and year in which that owner has a share, finished or not, and whether or not they have a ticket there. Someone who isn't on the crew gets only those in which they have a share themselves.
+- A field's year is the calendar year, in UTC, in which its first load was entered, even if that load was canceled. A field that has had no load shows no line, and isn't counted.
+- An owner in another field is this field's owner just as for a carry. Each field is compared with the one on the screen, so a Lena with no address there matches every Lena, even two whose addresses differ.
+- The pounds are the owner's weighed tickets as they stand now, with only their own part of a split one. Bushels are worked out from that total.
