@@ -128,6 +128,16 @@ pub fn shown_fields(db: State, user: User) -> List<Viewer> {
   shown.map(id => field_to_see(db, user, id))
 }
 
+// The fields of the viewer's crew that the user may see. An owner may not see them all.
+pub fn fields_beside(db: State, user: User, viewer: Viewer) -> List<Viewer> {
+  ids = db.fields.all_with_key(it => it.crew, viewer.crew_id).keys()
+  ids.filter_map(id => field_if_seen(db, user, id))
+}
+
+fn field_if_seen(db: State, user: User, id: Str) -> Viewer? {
+  field_to_see(db, user, id) catch _ { return none }
+}
+
 fn crew_of(db: State, field_id: Str) -> Text {
   db.fields.get(field_id)?.owner else panic("an index has only the fields that exist")
 }
@@ -141,6 +151,11 @@ pub fn Viewer.holds(self, share: Share) -> Bool { share.address == @address }
 
 // Whoever sees a field sees all of its loads. These are oldest first.
 pub fn Viewer.loads(self, db: State) -> List<Load> { db.loads_for(@reader) }
+
+pub fn Viewer.first_load(self, db: State) -> Load? {
+  stored = try db.loads.get((@field_id(), 1))
+  copy (stored.read(@reader) else panic("a load is private to its own field"))
+}
 
 pub fn Viewer.load_on_road(self, db: State, driver: Str) -> Load? {
   db.load_on_road(@reader, @crew_id, driver)

@@ -9,6 +9,7 @@ import ./owing { Debt }
 import ./settlements { ListedSettlement }
 import ./state { State }
 import ./ticket { Ticket }
+import ./year_totals { YearTotal }
 
 pub data ListedLoad {
   key number: Int,
@@ -31,6 +32,7 @@ pub data Board {
   last_load: Int?,  // the number of the load to split, once the field is finished
   owed: List<Debt>,
   settlements: List<ListedSettlement>,  // oldest first
+  year_totals: List<YearTotal>,
 }
 
 export query get(user: User, db: State, id: Text) -> Board {
@@ -132,6 +134,7 @@ export query get(user: User, db: State, id: Text) -> Board {
       settled.size,
       i => settlements.listed(db, user, viewer, i + 1, settled[i]),
     ),
+    year_totals: year_totals.of(db, user, viewer),
   }
 }
 

@@ -61,16 +61,24 @@ fn namesake(receiving: Field, share: Share) -> Share {
     receiving.shares.has(result) and is_same_owner(share, result)
   }
 
-  name = unicode.name_key(share.name)
-  found = receiving.shares.first_where(it => unicode.name_key(it.name) == name)
-    else fail calls.invalid("{receiving.name} has no owner named {share.name}.")
-  if share.address is some(own) and found.address is some(other) and own != other {
+  if same_owner_in(receiving, share) is some(found) { return found }
+  if receiving.shares.any(it => unicode.name_key(it.name) == unicode.name_key(share.name)) {
     fail calls.invalid(
       "{share.name} has a different email address in {receiving.name}, and so may be someone else."
     )
   }
 
-  found
+  fail calls.invalid("{receiving.name} has no owner named {share.name}.")
+}
+
+// The share in `field` of whoever has `share` in another. A year's total matches owners by this
+// too.
+pub fn same_owner_in(field: Field, share: Share) -> Share? {
+  name = unicode.name_key(share.name)
+  copy field.shares.first_where(it => {
+    (share.address is none or it.address is none or it.address == share.address)
+      and unicode.name_key(it.name) == name
+  })
 }
 
 pub fn check_has_room(receiving: Field, settlements: [Settlement], pounds: Pounds) {
