@@ -41,7 +41,7 @@ view FieldScreen(id: Text) at "/fields/{id}" in Shell {
       <div class="card field-totals"><FieldTotals field={@field}/></div>
     </div>
     <div class="stack">
-      <Standings field={@field} loads={@board.loads}/>
+      <Standings field={@field} loads={@board.loads} year_totals={@board.year_totals}/>
       <LastLoad board={@board}/>
     </div>
   </div>

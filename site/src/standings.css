@@ -2,6 +2,8 @@
 .standing { display: grid; gap: .5rem }
 .balance { font-weight: 600 }
 .totals { text-align: start; white-space: normal }
+.totals:has(+ .year-total) { margin-block-end: -.375rem }
+.year-total { font-size: .875rem }
 
 .bar { position: relative; display: flex; height: 1.75rem; border-radius: 4px; background: var(--muted) }
 .bar, .legend { print-color-adjust: exact }

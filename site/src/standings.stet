@@ -2,9 +2,10 @@
 import ../../share/crops { Crop }
 import ../../src/board { ListedLoad }
 import ../../src/fields { Owner, Summary }
+import ../../src/year_totals { YearTotal }
 import ./grain { OwnerName }
 
-pub view Standings(field: Summary, loads: List<ListedLoad>) {
+pub view Standings(field: Summary, loads: List<ListedLoad>, year_totals: List<YearTotal>) {
   // Every bar has the same scale, which fits the longest.
   live scale = max(1, field.owners.map(it => max(bar_end(it), mark_at(it))).max() else 0)
 
@@ -15,6 +16,9 @@ pub view Standings(field: Summary, loads: List<ListedLoad>) {
         <Heading owner={owner} position={position}/>
         <LoadBar owner={owner} loads={loads} scale={@scale}/>
         <Totals owner={owner} crop={field.crop}/>
+        if year_totals.first_where(it => it.share_id == owner.id) is some(total) {
+          <YearLine total={total} crop={field.crop}/>
+        }
       </div>
     }
     <p class="legend muted" aria-hidden="true">
@@ -84,5 +88,12 @@ view Totals(owner: Owner, crop: Crop) {
       if owner.settled > 0 { " · {grain.pounds(owner.settled)} added by settling" }
       if owner.settled < 0 { " · {grain.pounds(-owner.settled)} taken off by settling" }
     </span>
+  </p>
+}
+
+view YearLine(total: YearTotal, crop: Crop) {
+  <p class="year-total muted">
+    "{total.year} {crop.label.lower_ascii()}, {total.field_count.with_noun("field")}: "
+    <span class="number">"{grain.pounds(total.pounds)} · {grain.bushels(total.pounds, crop)}"</span>
   </p>
 }
