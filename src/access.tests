@@ -41,7 +41,10 @@ test "no request breaks a rule or crashes" (seed: request_search.Seed) with scen
 test "an owner can't tell what's hauled from a field in which they have no share" with scenarios {
   set_time_limit(5m)
   two_worlds.run(play, worlds => {
-    Harvest { ann, bo, lena, .. } = start_harvest()
+    Harvest { ann, bo, lena, id, .. } = start_harvest()
+
+    // This gives her field a year, so that Tom's total for it could give the other away.
+    ann.send(Server.weighing.add_missed(id, lenas(50_000)))
     other = ann.send(Server.field_setup.add(owned_by("max")))
     _ = worlds.secretly(
       owner: bo,

@@ -384,9 +384,11 @@ test "the server agrees with a plain tally book" (day: [(Person, Action); 40]) w
 
 data Neighbors { earlier: Text, later: Text }
 
+const lenas_earlier = owed_earlier * 3 / 2
+
 fn add_neighbors(boss: TestClient) -> Neighbors {
   earlier = boss.send(Server.field_setup.add(corn_field()))
-  boss.send(Server.weighing.add_missed(earlier, lenas(owed_earlier * 3 / 2)))
+  boss.send(Server.weighing.add_missed(earlier, lenas(lenas_earlier)))
   boss.send(Server.finishing.set_finished(earlier, true))
   Neighbors { earlier, later: boss.send(Server.field_setup.add(corn_field())) }
 }
@@ -426,6 +428,18 @@ fn settle(harvest: Harvest, neighbors: Neighbors, edit book: Book, how: Settling
   carried_on = book.settled(it => it is :carry_out(_))
   expect gaps(harvest.ann, neighbors.earlier) == [-still_owed, still_owed]
   expect gaps(harvest.ann, neighbors.later) == [-carried_on, carried_on]
+  expect_same_year(harvest, neighbors, book)
+}
+
+// The earlier field has one ticket, which is Lena's, and the later one has had no load.
+fn expect_same_year(harvest: Harvest, neighbors: Neighbors, book: Book) {
+  weighed = book.totals([:weighed])
+  due: List<(Int, Int)> = [(2, weighed[0]), (2, weighed[1] + lenas_earlier)]
+  for id in [harvest.id, neighbors.earlier, neighbors.later] {
+    shown = harvest.lena.send(Server.board.get(id)).year_totals
+    has_lines = id != neighbors.later and not book.lines.is_empty()
+    expect shown.map(it => (it.field_count, it.pounds)) == due.filter(_ => has_lines)
+  }
 }
 
 // What happens before a settlement. Left to chance, a field would seldom be ready for one.
