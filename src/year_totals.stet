@@ -34,9 +34,9 @@ fn year_of(db: State, viewer: Viewer) -> Int? {
 // What each of the owners in `terms` has had weighed in another field, or none if they have no
 // share there.
 fn weighed_in(db: State, other: Viewer, terms: Field) -> List<Int?> {
-  tickets = other.loads(db).filter(it => it.status is :weighed)
+  loads = other.loads(db)
   terms.shares.map(share => {
     theirs = try carrying.same_owner_in(other.field, share)
-    Int(tickets.sum(it => it.pounds_for(theirs.id)))
+    loads.sum(it => if it.status is :weighed { it.pounds_for(theirs.id) } else { 0 })
   })
 }
