@@ -128,16 +128,6 @@ pub fn shown_fields(db: State, user: User) -> List<Viewer> {
   shown.map(id => field_to_see(db, user, id))
 }
 
-// The fields of the viewer's crew that the user may see. An owner may not see them all.
-pub fn fields_beside(db: State, user: User, viewer: Viewer) -> List<Viewer> {
-  ids = db.fields.all_with_key(it => it.crew, viewer.crew_id).keys()
-  ids.filter_map(id => field_if_seen(db, user, id))
-}
-
-fn field_if_seen(db: State, user: User, id: Str) -> Viewer? {
-  field_to_see(db, user, id) catch _ { return none }
-}
-
 fn crew_of(db: State, field_id: Str) -> Text {
   db.fields.get(field_id)?.owner else panic("an index has only the fields that exist")
 }

@@ -116,12 +116,22 @@ export query get(user: User, db: State, id: Text) -> Board {
     }
   }
 
+  // An owner's total for the year is their weighed tickets in just the fields that it should cover.
+  claim if succeeds { year_totals.are_due(result.year_totals, db, user.id, id) }
+
+  // Those totals tell nothing to someone who may see no other field.
+  claim if succeeds and every other: Text { other == id or not db.may_see(user.id, other) } {
+    result.year_totals.is_empty()
+  }
+
   viewer = access.field_to_see(db, user, id)
   loads = viewer.loads(db)
   proof state.listed_loads_add_up(db, id, loads)
   is_free = viewer.may_haul() and viewer.load_to_weigh_first(loads) is none
   settled = viewer.settlements(db)
   field = fields.summarize(db, viewer, loads, settled)
+  for_the_year = year_totals.of(db, user, viewer)
+  proof year_totals.one_field_has_none(for_the_year, db, user.id, id)
   Board {
     owed: if field.is_all_in() { owing.debts(field.owners.map(it => it.gap())) } else { [] },
     field,
@@ -134,7 +144,7 @@ export query get(user: User, db: State, id: Text) -> Board {
       settled.size,
       i => settlements.listed(db, user, viewer, i + 1, settled[i]),
     ),
-    year_totals: year_totals.of(db, user, viewer),
+    year_totals: for_the_year,
   }
 }
 

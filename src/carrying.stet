@@ -23,7 +23,7 @@ pub spec fn may_receive(receiving: Field, settled: Field) -> Bool {
   receiving.crop == settled.crop and receiving.stage is :cutting
 }
 
-spec fn is_same_owner(one: Share, other: Share) -> Bool {
+pub spec fn is_same_owner(one: Share, other: Share) -> Bool {
   unicode.name_key(one.name) == unicode.name_key(other.name)
     and (one.address is none or other.address is none or one.address == other.address)
 }
@@ -74,6 +74,8 @@ fn namesake(receiving: Field, share: Share) -> Share {
 // The share in `field` of whoever has `share` in another. A year's total matches owners by this
 // too.
 pub fn same_owner_in(field: Field, share: Share) -> Share? {
+  claim result == field.shares.first_where(it => is_same_owner(share, it))
+
   name = unicode.name_key(share.name)
   copy field.shares.first_where(it => {
     (share.address is none or it.address is none or it.address == share.address)

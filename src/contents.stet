@@ -34,6 +34,11 @@ pub spec fn State.loads_at(self, field_id: Str) -> [Load] {
   @loads_for(private_rows.read_as(field_id))
 }
 
+// The year in UTC of a field's first load, whatever became of that.
+pub spec fn State.year_at(self, field_id: Str) -> Int? {
+  Int(time.date((try @load_at(field_id, 1)).taken_at).year)
+}
+
 pub spec fn State.settlements_at(self, field_id: Str) -> [Settlement] {
   @settlements_for(private_rows.read_as(field_id))
 }

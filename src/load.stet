@@ -68,6 +68,17 @@ pub spec fn under(portions: [Portion], share_id: Int) -> Int {
   portions.sum(portion => if portion.share_id == share_id { portion.pounds } else { 0 })
 }
 
+// What the claims mean by an owner's weighed pounds: each ticket once, and nothing else.
+pub spec fn ticketed(loads: [Load], share_id: Int) -> Int {
+  loads.sum(load => if load.status is :weighed { under(load.portions, share_id) } else { 0 })
+}
+
+pub fn weighed_under(loads: [Load], share_id: Int) -> Int {
+  claim result == ticketed(loads, share_id)
+
+  loads.sum(load => if load.status is :weighed { load.pounds_for(share_id) } else { 0 })
+}
+
 // Weighing a load changes an owner's total by just the difference between ticket and estimate.
 pub proof fn ticket_replaces_estimate(
   earlier: [Load],

@@ -3,6 +3,7 @@
 part contents
 part rules
 
+import time
 import server/members
 import server/private_rows { Private, Reader }
 import server/saved_state
@@ -37,6 +38,10 @@ pub data FieldIndexes { crew: store.Index<Text>, owner: store.Index<Text> }
 
 pub FieldIndexes is store.Indexes<Text, Private<Field>> {
   fn add_keys(edit self, _id: Text, stored: Private<Field>) {
+    claim every crew_id: Text {
+      @crew.has(crew_id) == ((old @crew).has(crew_id) or crew_id == stored.owner)
+    }
+
     @crew.add(stored.owner)
     for share in stored.read_for_index(@owner).shares {
       if share.address is some(owner) { @owner.add(owner) }
@@ -87,6 +92,16 @@ pub State is store.Tables
 
 pub fn State.crew_name(self, crew_id: Str) -> Name {
   @crews.get(crew_id)?.name else panic("a crew is never removed")
+}
+
+pub fn State.field_ids(self, crew_id: Str) -> List<Text> {
+  // The claims and the code both call this, so only these would notice a mistake in it.
+  claim every id: Text { result.has(id) == (@boss_at(id) == crew_id) }
+  claim every i in 0..result.size {
+    every j in 0..i { result[i] != result[j] }
+  }
+
+  @fields.all_with_key(it => it.crew, crew_id).keys()
 }
 
 pub fn State.drives_for(self, user_id: Str, crew_id: Str) -> Bool {

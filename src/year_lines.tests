@@ -4,7 +4,6 @@ import test_tabs { BrowserTab, css }
 import time
 import server/scenarios { TestClient, becomes_true }
 import ./account { signed_in }
-import ./board
 import ./crews
 import ./field_setup { Details }
 import ./finishing
