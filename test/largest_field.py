@@ -1,6 +1,7 @@
 #!/usr/bin/env python3
 """Eight phones haul 2,000 loads at once from a field with 12 owners, through the built server.
-Then they record 2,000 settlements at once in another, and carry half of them to the first."""
+Then they record 2,000 settlements at once in another, and carry half of them to the first.
+Last, they add 1,000 fields with a ticket each, which the first one's totals for the year cover."""
 import json
 import os
 import subprocess
@@ -12,6 +13,7 @@ from concurrent.futures import ThreadPoolExecutor
 
 LOADS = 2_000
 SETTLEMENTS = 2_000
+FIELDS = 1_000
 POUNDS = 50_000
 PARTS = range(1, 13)  # The owners have 1/78, 2/78 and so on.
 BOSS = {"email": "boss@example.com", "password": "a-password"}
@@ -70,6 +72,15 @@ def settle(site, receiving):
     return [[owner["settled"] for owner in owners_of(site, either)] for either in (field, receiving)]
 
 
+def fill_year(site, field):
+    def add_weighed_field(_):
+        call(site, "weighing/add_missed", id=add_field(site), entered={"pounds": POUNDS, "under": 12})
+
+    with ThreadPoolExecutor(8) as phones:
+        list(phones.map(add_weighed_field, range(FIELDS)))
+    return [(total["field_count"], total["pounds"]) for total in call(site, "board/get", id=field)["year_totals"]]
+
+
 with tempfile.TemporaryDirectory() as data:
     settings = {"DATA": data, "ADMIN_EMAIL": BOSS["email"], "ADMIN_PASSWORD": BOSS["password"]}
     server = subprocess.Popen([os.environ["PROGRAM"]], env=os.environ | settings, stderr=subprocess.DEVNULL)
@@ -81,6 +92,7 @@ with tempfile.TemporaryDirectory() as data:
         section = add_field(url)
         totals = haul(url, section)
         settled, received = settle(url, section)
+        year = fill_year(url, section)
     finally:
         server.terminate()
         server.wait()
@@ -90,3 +102,4 @@ for parts, pounds in zip(PARTS, totals, strict=True):
     assert abs(pounds - LOADS * POUNDS * parts / sum(PARTS)) < POUNDS, totals
 assert settled == [-SETTLEMENTS] + [0] * 10 + [SETTLEMENTS], settled
 assert received == [SETTLEMENTS // 2] + [0] * 10 + [-SETTLEMENTS // 2], received
+assert year == [(FIELDS + 2, pounds) for pounds in [POUNDS] + [0] * 10 + [FIELDS * POUNDS]], year
