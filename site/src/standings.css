@@ -4,6 +4,7 @@
 .totals { text-align: start; white-space: normal }
 .totals:has(+ .year-total) { margin-block-end: -.375rem }
 .year-total { font-size: .875rem }
+.year-total .number { display: inline-block; text-align: start }  /* so that a phone wraps at the colon */
 
 .bar { position: relative; display: flex; height: 1.75rem; border-radius: 4px; background: var(--muted) }
 .bar, .legend { print-color-adjust: exact }
