@@ -2,6 +2,8 @@
 
 A web app for a harvesting crew that divides grain between tenant and landlord by the truckload. The boss enters each field's owners and their fractions. A driver taps once on leaving the field, is given the name to deliver under, and enters the ticket at the scale. Owners watch their totals, see how the last load should be split, and download the tickets. If a field ends uneven, it says who owes whom, and the boss records that as paid or carries it to another field. NOTES.md has the rules.
 
+A field's screen also gives each owner's total for that crop and year, over the crew's fields that the reader may see. A field's year is the one in which its first load was entered, in UTC, so a harvest that runs past New Year can fall in two years.
+
     stet run --watch    # serves it at http://127.0.0.1:8081, with no settings
     stet test           # runs the tests
     stet prove          # proves the claims
@@ -38,6 +40,8 @@ For the figures:
 - The name that it gives for a driver's card is the one that their load is saved under. A load is shown as someone's own only if they took it and are still on the crew.
 - The totals that it shows count each saved load once, unless it's canceled, and so no earlier figures. Fair shares are each within a pound of the exact fraction of what was hauled.
 - An owner's standing is their loads plus the settlements that aren't undone, and their weighed pounds are their tickets' alone.
+- An owner's total for the year counts their pounds on each weighed ticket once, and nothing else. It covers just the crew's fields of that crop and year that the reader may see, and in which someone has the owner's name and no different address. It's sent just when that's more than one field.
+- Standings, the next name and what's owed come from the field's own loads and settlements, and so never from a year's total.
 - What's owed is listed only once a field is finished with no load on the road. It goes from those who are over to those who are short, in their listed order, and would make everyone exactly even.
 - A last load's split adds up to that load, gives nothing to an owner who already has their share, and puts nobody over. It evens everyone up unless someone is past their share, and then those who are short share it by how short they are, to within a pound.
 - The load that it names as the last is the one that finished the field. If the boss finished it, that's the newest uncanceled load that was taken in the app, or else the newest uncanceled missed ticket.
@@ -47,6 +51,7 @@ For who sees what:
 - No query can open a field, its loads, their earlier figures or its settlements without passing one check. That admits the field's boss, that crew's drivers and people whose address is on one of its shares, and nobody else. It lets only the crew haul, and only the boss fetch the form that has the owners' addresses.
 - Everyone who is admitted can fetch all of a load's earlier figures, oldest first.
 - They're also sent all of the field's settlements, oldest first and under its owners' present names. A carry's line has the other field's name and id just when they may see that field.
+- Someone who may see only one field is sent no totals for the year.
 - Anyone else who asks to see a field is refused just as if it didn't exist, and it isn't in their list.
 - A person's list has no field of a crew that they've hidden. They can hide or show any crew but their own, nobody else can do it for them, and it changes nothing else that's saved about crews, fields or loads.
 
@@ -56,6 +61,8 @@ They cover requests that finish, and not ones that panic, which save nothing. Th
 They can't tell that two entries are the same truck. A load that's entered again as a missed ticket counts twice, unless its number gives it away, or it's still on the road under the same driver's name. So another nickname gets past that check, and two drivers with one name wait for each other.
 
 A boss can test a guess at the account name behind an email address. Entering the address as a driver's needs no consent, and the two names then match, which shows in the estimate that's suggested and the missed tickets that are refused. The name itself isn't sent.
+
+Someone who sees two fields can tell from a year's total that two owners with one name have different addresses there, but not what those are.
 
 ## What's only checked or tested
 The server checks on every change that each pound is under one of the field's owners, that a ticket's number isn't used twice, that a person's address is the one that they sign in with, and that only staff set someone else's name. Whenever it lists what's owed, it checks that the owners' gaps add up to nothing.
@@ -68,12 +75,13 @@ The rest is only tested. That includes:
 - that a missed ticket's refusal names the load and who can weigh it
 - which of a crew's fields are offered for a carry, what a refused settlement is told, and who is saved as recording one, and when
 - that nothing else that's sent gives away a carry's other field, and that carries can't grow too large to count
+- that a field's owners have different names, which a year's total relies on, and that its line keeps up to date on an open screen
 - when the page asks for the last ticket to be rewritten, and says not to settle the same pounds too
 - that earlier figures reserve no ticket number, and stay out of the download
 - that a ticket's form keeps the pounds that were typed for each name
 - that the last load's driver is told to split it, the suggested estimates, bushels, and everything that the page shows
 
-The tests compare generated days with a plain tally book for two owners, with and without settlements. They also have drivers acting at once, stale screens, lost replies, crashes, and 2,000 loads and 2,000 settlements through the built server.
+The tests compare generated days with a plain tally book for two owners, with and without settlements. They also have drivers acting at once, stale screens, lost replies, crashes, and 2,000 loads, 2,000 settlements and 1,000 fields through the built server.
 
 Taking a load needs a signal. Without one, haul it under your best guess and add it afterward as a missed ticket, and the next loads make up the difference.
 
@@ -82,6 +90,7 @@ Taking a load needs a signal. Without one, haul it under your best guess and add
 - src/state.stet is what's saved, src/rules.stet what every change must follow, and src/access.stet who may see and do what.
 - src/roster.stet says which names are the same driver, and src/correction.stet what's kept of a corrected ticket.
 - src/owing.stet works out who owes whom. src/settlement.stet is what's saved of a settlement, src/settling.stet records and undoes one, src/carrying.stet says where one may be carried, and src/settlements.stet lists them.
+- src/year_totals.stet adds up an owner's year, and matches owners as src/carrying.stet does.
 - src/contents.stet has the terms that claims use for what's saved, and src/privacy.stet is the proof about refusals.
 - src/routes.stet lists the files that the page calls. The page starts in site/src/app.stet.
 
