@@ -2,6 +2,7 @@
 """Eight phones haul 2,000 loads at once from a field with 12 owners, through the built server.
 Then they record 2,000 settlements at once in another, and carry half of them to the first.
 Last, they add 1,000 fields with a ticket each, which the first one's totals for the year cover."""
+import fcntl
 import json
 import os
 import subprocess
@@ -80,6 +81,9 @@ def fill_year(site, field):
         list(phones.map(add_weighed_field, range(FIELDS)))
     return [(total["field_count"], total["pounds"]) for total in call(site, "board/get", id=field)["year_totals"]]
 
+
+# Takes turns with play.sh, which says why. The lock is held until this script ends.
+fcntl.flock(os.open(os.path.dirname(os.path.abspath(__file__)), os.O_RDONLY), fcntl.LOCK_EX)
 
 with tempfile.TemporaryDirectory() as data:
     settings = {"DATA": data, "ADMIN_EMAIL": BOSS["email"], "ADMIN_PASSWORD": BOSS["password"]}
