@@ -13,52 +13,59 @@ Those need Node 22.15 or later. Create an account with the code that's mailed to
 A site needs no admin. If it has any, they and their staff manage accounts, and see no more fields than anyone else. Admins can demote or disable each other.
 
 ## What's proved
+Here a load is someone's own if they entered it. So one that the boss takes for Bo is the boss's, though it's listed under Bo. An owner's fair share is their fraction of what was hauled, and their gap is how far they're over or short of it.
+
 For every change that the server can make:
-- A whole load is taken only under the name of the owner who is furthest below their fraction, counting settlements and trucks on the road, and so never for an owner who is over. The load that finishes a field is taken with just the split that's due. A missed ticket isn't steered, but entered as it was written.
-- No load is taken from a finished field, and a driver who has a load on the road adds no other to that field.
-- No missed ticket is saved while a load that's listed under the same driver is on the road from that field, whoever entered either. A crew member's account name and their name on the Crew screen are the same driver.
+- A whole load is taken only under the name of the owner who is furthest below their fraction, counting settlements and trucks on the road, and so never for an owner who is over. The load that finishes a field is split at its estimate, as described below. A missed ticket goes under whatever names are on it.
+- No load is taken from a finished field, and a driver who has a load of their own on the road adds no other to that field.
+- A missed ticket is refused while a load that's listed under the same driver is on the road from that field, no matter who entered the load or the ticket. A crew member's account name and their name on the Crew screen are the same driver.
 - No load is erased, none goes back to being an estimate, and who took it and when never changes. A ticket that's changed is marked as corrected.
 - Each correction keeps the ticket number and the pounds under each name that it replaced, with who corrected it and when. Those earlier figures are never removed or altered, and nothing else adds any.
-- Only the boss changes a crew or a field's terms, though a driver may leave. Only the boss or a load's own driver enters or changes it, and only the boss cancels it once it's weighed.
+- Only the boss changes a crew or a field's terms, though a driver may leave. Only the crew enters loads. A driver changes only their own, and only the boss cancels one that's been weighed.
 - A driver finishes a field only by taking its last load, and reopens it only by canceling that load. Canceling the load that finished a field always reopens it.
 - Only the boss records or undoes a settlement. A field is settled only while it's finished with no load on the road, and by no more than either owner's gap, so neither goes past their fair share of it.
-- A settlement is between its field's owners, and gives one just what it takes from the other. A carry has the same pounds in both of its fields, and counts in both or in neither.
-- No settlement is erased or edited, though it may be undone once. While it counts, its owners can't be removed, and a carry's fields can't change their crop. A field that lists one can't be deleted.
+- A settlement is between its field's owners, and gives one just what it takes from the other. A carry is saved in both of its fields, with the same pounds. That undoing it reaches both is only tested.
+- No settlement is erased or edited, though it may be undone once. A field that lists one can't be deleted, and while a carry counts, its fields can't change their crop. That a settlement's owners can't be removed while it counts is only tested.
 
 For what each request saves:
-- Taking a load adds just that one, at the driver's estimate, and a whole one is under the name that they're told. The boss, or a driver with no load out, isn't refused a load of their own from a field that's being cut.
-- Weighing puts the ticket in the estimate's place and touches no other load, so each owner's total moves by just the difference. The load's driver or the boss isn't refused a whole ticket under an owner's name, unless its number is found on another load.
+- Taking a load adds just that one, at the driver's estimate, and a whole one is under the name that they're told. While a field is being cut, the boss can always take a load, and so can a driver who has none of their own out.
+- Weighing puts the ticket in the estimate's place and touches no other load, so each owner's total moves by just the difference. A whole ticket under an owner's name is always accepted from the boss, or from a driver for their own load, unless its number is found on another load.
 - A ticket that's weighed, corrected or added as missed credits exactly its net weight, and each name with the pounds that the ticket gives it.
 - Saving a ticket with the number and pounds that it already has changes nothing.
 - A field is saved with the owners and exactly the fractions that the boss typed.
-- A payment is saved with the owners, pounds and note that were entered, and the boss isn't refused one that fits both gaps once every ticket is in.
+- A payment is saved with the owners, pounds and note that were entered, and once a finished field's tickets are all in, the boss can always record one that fits both gaps.
 - A carry is saved with the owners and pounds that were entered. It goes only to an unfinished field of the same crew and crop, and to owners there who have the same names and no different address.
 - Recording or undoing a settlement changes no ticket, no field and no other settlement.
 
-For the figures:
+For the figures that the server sends, and how a load is split:
 - The next name that the server shows is the one that it would save, if nothing changed first.
-- The name that it gives for a driver's card is the one that their load is saved under. A load is shown as someone's own only if they took it and are still on the crew.
-- The totals that it shows count each saved load once, unless it's canceled, and so no earlier figures. Fair shares are each within a pound of the exact fraction of what was hauled.
+- The name on a driver's card is the one that their load is saved under. A load is shown as someone's own only if they took it and are still on the crew.
+- Totals count each saved load once, and leave out canceled loads and a corrected ticket's earlier figures. Fair shares are each within a pound of the exact fraction of what was hauled.
 - An owner's standing is their loads plus the settlements that aren't undone, and their weighed pounds are their tickets' alone.
-- An owner's total for the year counts their pounds on each weighed ticket once, and nothing else. It covers just the crew's fields of that crop and year that the reader may see, and in which someone has the owner's name and no different address. It's sent just when that's more than one field.
+- An owner's total for the year counts their pounds on each weighed ticket once, and nothing else. It covers the crew's fields of that crop and year that the reader may see, and that have the same owner. That means the same name, and not two different email addresses. It's sent whenever it covers more than one field, and never otherwise.
 - Standings, the next name and what's owed come from the field's own loads and settlements, and so never from a year's total.
 - What's owed is listed only once a field is finished with no load on the road. It goes from those who are over to those who are short, in their listed order, and would make everyone exactly even.
-- A last load's split adds up to that load, gives nothing to an owner who already has their share, and puts nobody over. It evens everyone up unless someone is past their share, and then those who are short share it by how short they are, to within a pound.
-- The load that it names as the last is the one that finished the field. If the boss finished it, that's the newest uncanceled load that was taken in the app, or else the newest uncanceled missed ticket.
-- When the page takes a load out of the totals in order to split it, what's left is the total of the other loads and the settlements. That it takes out the one that the server names is only tested.
+- A last load's split adds up to that load, gives nothing to an owner who already has their share, and puts nobody over. It evens everyone up unless someone is already past their share. Then those who are short divide it by how short they are, to within a pound. All of that is for the totals at the moment when it's worked out, with other trucks at their estimates.
+- The last load is the one that finished the field. If the boss finished it, that's the newest uncanceled load that was taken in the app, or else the newest uncanceled missed ticket.
+- The page works out a load's split from the other loads and the settlements, without counting that load twice. That it picks the right load is only tested.
 
 For who sees what:
 - No query can open a field, its loads, their earlier figures or its settlements without passing one check. That admits the field's boss, that crew's drivers and people whose address is on one of its shares, and nobody else. It lets only the crew haul, and only the boss fetch the form that has the owners' addresses.
-- Everyone who is admitted can fetch all of a load's earlier figures, oldest first.
-- They're also sent all of the field's settlements, oldest first and under its owners' present names. A carry's line has the other field's name and id just when they may see that field.
-- Someone who may see only one field is sent no totals for the year.
 - Anyone else who asks to see a field is refused just as if it didn't exist, and it isn't in their list.
-- A person's list has no field of a crew that they've hidden. They can hide or show any crew but their own, nobody else can do it for them, and it changes nothing else that's saved about crews, fields or loads.
+- Everyone who is admitted can fetch all of a load's earlier figures, oldest first.
+- They're also sent all of the field's settlements, oldest first and under its owners' present names. A carry names its other field to those who may see that field, and to nobody else.
+- Someone who may see only one field is sent no totals for the year.
+- A person's list has no field of a crew that they've hidden. They can hide or show any crew but their own, and nobody else can do it for them. Hiding changes no crew, field or load.
 
 ### Where the proofs stop
 They cover requests that finish, and not ones that panic, which save nothing. They trust Stet's store, and that sign-in found the right person. They say nothing of rows that another release saved, or of how long a reply takes. On the page they cover the split's and the bars' arithmetic, and that shares aren't approved while one can't be read, but not what's drawn or sent.
 
-They can't tell that two entries are the same truck. A load that's entered again as a missed ticket counts twice, unless its number gives it away, or it's still on the road under the same driver's name. So another nickname gets past that check, and two drivers with one name wait for each other.
+They don't say that the split in a ticket's form is up to date. It's worked out when the net weight is typed, and doesn't follow a ticket that comes in afterward, so it can put an owner over.
+
+They can't tell that two entries are the same truck, so one truck can count twice:
+- The boss and a driver can each take a load for it, even under the same driver's name.
+- It can be entered again as a missed ticket, unless its number gives it away, or it's still on the road under the same driver's name. Another nickname gets past that check, and two drivers with one name wait for each other.
+- Its ticket can be entered in two fields, even with the same number, and a year's total then counts both.
 
 A boss can test a guess at the account name behind an email address. Entering the address as a driver's needs no consent, and the two names then match, which shows in the estimate that's suggested and the missed tickets that are refused. The name itself isn't sent.
 
@@ -72,7 +79,7 @@ The rest is only tested. That includes:
 - writing shares back out for the edit form, and matching addresses, drivers' names and ticket numbers whatever their case
 - that a person's list has all of their other fields, which crews they're offered to hide and with what counts, and that a boss can't tell who has hidden theirs
 - that other replies and refused changes give away no counts or addresses, nor whether a field exists
-- that a missed ticket's refusal names the load and who can weigh it
+- which driver a load is listed under, and that a missed ticket's refusal names the load and who can weigh it
 - which of a crew's fields are offered for a carry, what a refused settlement is told, and who is saved as recording one, and when
 - that nothing else that's sent gives away a carry's other field, and that carries can't grow too large to count
 - that a field's owners have different names, which a year's total relies on, and that its line keeps up to date on an open screen
