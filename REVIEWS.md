@@ -39,3 +39,29 @@ Each of these was seen, and fits README.md and NOTES.md, but could hurt a user.
 Two slips were planted in a copy, and all 177 claims were still proved, though the tests caught both. The committed code has neither.
 - With `Settlement.other_half` giving none for a carry that was received, undoing one from that field left it counting in the other.
 - With `Settlement.is_party` leaving out the owner who was owed, that owner was no longer kept from being removed.
+
+## 2027-01-08, at 97276ab
+A second review, of what the first left out. The code hasn't changed since, so the three bugs above are still open. The people, and the field that a case starts with, are as above.
+
+### What was tried
+- **Saved data:** upgrading from three earlier releases and going back, a journal that's cut short, altered or missing, two servers on one folder, and a full disk and then a power loss during a carry. With 1,000 fields of 50 tickets each, the first screen's data came in 0.12 s.
+- **Accounts:** lookalike addresses, invitations, a disabled boss, an ADMIN_EMAIL that's a member's, access taken away from an open screen, and a session that ends while a ticket is being typed.
+- **On the page:** two people editing one field or ticket, leaving a half-typed form and coming back, four other languages' numbers, searching and filtering loads, a tablet, a phone on its side, and the print view.
+
+Nothing panicked, nothing saved was lost, and nobody saw or changed what isn't theirs. The Dockerfile and out/backup weren't tried, since this toolchain lacks the part that `stet deploy` needs.
+
+### Bugs
+**4. After "Use theirs", mending a ticket's net weight replaces its saved split with a suggestion.** It takes two people correcting one ticket at once, so it should be rare.
+- Input: Bo has entered load 1, as 48,000 lb for Tom. Ann opens it and chooses "Split between owners". Meanwhile Bo corrects it to what the elevator wrote, which is Tom 28,000 lb and Lena 20,000 lb. Ann presses "Save correction", is told that it has changed, and chooses "Use theirs" for both lines, so her form has Bo's pounds. She then changes the net weight to 48,020 and saves.
+- Right answer: the form keeps 28,000 and 20,000, and the save is refused until they add up, as for any other saved split. NOTES.md says "Once any of its pounds are typed or saved, they stay until the person asks for a new suggestion."
+- What it did: the lines changed to Tom 32,013 and Lena 16,007 with no message, and that was saved. A 20 lb correction took 3,993 lb from Lena, and the ticket no longer says what the elevator wrote.
+
+### For the owner to decide
+Each of these was seen, and README.md and NOTES.md don't plainly rule it out, but it could hurt a user.
+- **Should owners be able to see that a field's terms were changed?** In a finished field where Lena owed Tom 10,000 lb, Ann changed Lena's third to a quarter, and Lena then owed 20,000 lb. Ann then swapped the two names, and all three tickets changed names but still said "Weighed". Unlike a correction, neither left a mark or any earlier figures.
+- **Should a field say whose it is, and which year's?** Max gave his crew the name of Ann's, added Bo as a driver, and entered a field like hers. Bo's first screen had two identical cards, and the two fields' screens were the same word for word, so he could take a load in the wrong one. "Carry to" also lists two fields with one name identically.
+- **Should the last load's card say where to deliver it?** Tom's "Deliver to" was "Farmers Co-op", and all of the last load was his. Bo's card said "Split it", and the place was nowhere on his screen, though a whole load's card has it.
+- **Should a missed ticket start with no name, and question an odd weight?** Bo typed only 5100, in a field whose usual load is 50,000 lb. It was saved under Tom, who is listed first, and became Bo's next estimate. Weighing a load at that would have warned him.
+- **Should filtering loads by a name include that owner's split tickets?** Lena had a whole ticket of 50,000 lb, and 30,000 lb of a split one. Filtering by "Lena" listed only the first, since the other is under "Tom + Lena".
+- **Is a few pounds close enough?** A last load that was due as 16,667 and 33,333 lb was written to the nearest 20 lb, as truck scales weigh. The field then said "Lena owes Tom 7 lb, or 0 bu", and "ask the elevator to rewrite load 2".
+- **Should joining refuse an address that a boss can't enter?** Called directly, the server let lena@müller-hof.de join, but refused that address on a field. A field with its other spelling, lena@xn--mller-hof-q9a.de, wasn't shown to her. Chromium converted the address that the boss typed, and other browsers weren't tried.
