@@ -9,14 +9,18 @@ import ./people { invited }
 // `Server.FILE.NAME(…)` makes the call that the page would. A client's `send` sends it and returns
 // the result, or fails as it would on the page. `post_call` returns the whole reply.
 pub fn joined(name: Str, surname: Str = "") -> TestClient {
-  if not anyone_may_join { return invited(name).0 }
-  since = checkpoint()
-  _ = post_join(name, none, surname)
-  as_user(name).with_login(post_join(name, mailed_code(name, since), surname))
+  joined_as(name, "{name} {surname}".trim())
 }
 
-fn post_join(name: Str, code: Text?, surname: Str = "") -> Reply {
-  full_name: Text = "{name} {surname}".trim()
+// `name` is the start of their address, and `full_name` is what their account says.
+pub fn joined_as(name: Str, full_name: Str) -> TestClient {
+  if not anyone_may_join { return invited(name).0 }
+  since = checkpoint()
+  _ = post_join(name, none, full_name)
+  as_user(name).with_login(post_join(name, mailed_code(name, since), full_name))
+}
+
+fn post_join(name: Str, code: Text?, full_name: Str = "Someone") -> Reply {
   anonymous().post_call(Server.account.join(full_name, "{name}@example.com", "a-password", code))
 }
 
