@@ -69,5 +69,6 @@ pub fn new_load(db: State, viewer: Viewer, now: Moment, driver: Name?) -> Load {
     driver: viewer.driver_name(db, driver),
     taken_at: now,
     status: :on_road,
+    is_for_boss: viewer.may_manage() and driver is none,
   }
 }

@@ -22,7 +22,8 @@ pub data Load {
   portions: List<Portion> = [],
   ticket: TicketNumber = "",
   is_corrected: Bool = false,
-  is_missed: Bool = false,  // It was added from its ticket, and not taken in the app.
+  is_missed: Bool = false,    // It was added from its ticket, and not taken in the app.
+  is_for_boss: Bool = false,  // The boss named nobody, so it isn't for a driver who has their name.
 }
 
 pub fn Load.pounds(self) -> Size { @portions.sum(portion => portion.pounds) }

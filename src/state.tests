@@ -282,6 +282,7 @@ test "a load's record is never changed quietly" {
     Load { ..corrected, taken_by: "ann" },
     Load { ..corrected, driver: "Gus" },
     Load { ..corrected, is_missed: true },
+    Load { ..corrected, is_for_boss: true },
     Load { ..corrected, taken_at: Moment.epoch() + 1h },
   ] {
     expect rule_against("ann", one_load_in(), quiet) == "a load's record is never changed quietly"
