@@ -28,4 +28,6 @@ fn Member.goes_by(self, name: Str) -> Bool {
   is_same_name(@account_name, name) or is_same_name(@crew_name, name)
 }
 
-fn is_same_name(one: Str, other: Str) -> Bool { unicode.name_key(one) == unicode.name_key(other) }
+pub fn is_same_name(one: Str, other: Str) -> Bool {
+  unicode.name_key(one) == unicode.name_key(other)
+}

@@ -109,6 +109,15 @@ pub State is saved_state.Stored {
     kept_one_out = tx.keeps_rule("a driver with a load on the road adds no other", one_at_a_time)
     proved require kept_one_out
 
+    // Otherwise one truck could count twice, if the boss took either of its loads.
+    one_per_driver = loads.all_changes(before.loads, (key, was, now) => {
+      was is not none or not before.is_second_load(key.0, opened(now else return true))
+    })
+
+    kept_one_each =
+      tx.keeps_rule("no load is taken for a driver who has one on the road", one_per_driver)
+    proved require kept_one_each
+
     are_marked = loads.all_changes(before.loads, (_, was, now) => {
       added = opened(now else return true)
       was is not none or added.is_missed == (added.status is :weighed)
@@ -261,6 +270,11 @@ fn State.is_boss_of(self, user_id: Str, field_id: Str) -> Bool {
 fn State.has_load_out(self, user_id: Str, field_id: Str) -> Bool {
   hauled = @loads_for(private_rows.read_as(field_id))
   hauled.any(it => it.status is :on_road and it.taken_by == user_id)
+}
+
+fn State.is_second_load(self, field_id: Str, added: Load) -> Bool {
+  crew_id = @fields.get(field_id)?.owner else return false
+  @load_doubled_by(private_rows.read_as(field_id), crew_id, added) is not none
 }
 
 // Whether a load that's listed under this driver is on the road, whoever took it.

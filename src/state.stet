@@ -186,6 +186,54 @@ pub fn State.load_on_road(self, reader: Reader, crew_id: Str, driver: Str) -> Lo
   copy @loads_for(reader).first_where(it => it.status is :on_road and aliases.has(it.driver))
 }
 
+// Whether the crew's driver who has this address is called `name`, on the Crew screen or on their
+// account. They needn't have one.
+pub fn State.goes_by(self, crew_id: Str, driver: Str, name: Str) -> Bool {
+  // The rules and the code both call this, so only this claim would notice a mistake in it.
+  claim result
+    == (@drivers.row((crew_id, driver)) is some(crew_name)
+      and (roster.is_same_name(crew_name, name) or any user_id: Text {
+        @addresses.row(user_id) == driver
+          and @names.row(user_id) is some(account_name)
+          and roster.is_same_name(account_name, name)
+      }))
+
+  crew_name = @drivers.get((crew_id, driver)) else return false
+  accounts = @addresses.all_with_key(it => it.address, driver).keys()
+  roster.is_same_name(crew_name, name) or accounts.any(user_id => {
+    @names.get(user_id) is some(account_name) and roster.is_same_name(account_name, name)
+  })
+}
+
+// Whether a load is on the road for the crew's driver who has this address. One that a driver took
+// is theirs alone, and one that the boss took is for every driver who goes by its name.
+pub fn State.is_out_for(self, crew_id: Str, driver: Str, hauled: Load) -> Bool {
+  hauled.status is :on_road
+    and if hauled.taken_by == crew_id {
+      not hauled.is_for_boss and @goes_by(crew_id, driver, hauled.driver)
+    } else {
+      @addresses.get(hauled.taken_by) == driver and @drivers.has((crew_id, driver))
+    }
+}
+
+// A load that's on the road for one of the crew's drivers whom `added` is for too.
+pub fn State.load_doubled_by(self, reader: Reader, crew_id: Str, added: Load) -> Load? {
+  // The rules and the code both call this, so only this claim would notice a mistake in it.
+  claim (result is none) == every driver: Text {
+    not @is_out_for(crew_id, driver, added)
+      or not @loads_for(reader).any(it => @is_out_for(crew_id, driver, it))
+  }
+
+  crew = @drivers.all().under(crew_id).keys()
+  keys = crew.filter(key => @is_out_for(crew_id, key.1, added))
+  prove every driver: Text {
+    keys.has((crew_id, driver)) == @is_out_for(crew_id, driver, added)
+  }
+
+  if keys.is_empty() { return none }
+  copy @loads_for(reader).first_where(it => keys.any(key => @is_out_for(crew_id, key.1, it)))
+}
+
 // Returns the loads' numbers, leaving out canceled ones. No load is found by a blank.
 pub fn State.loads_with_ticket(self, field_id: Str, ticket: Str) -> List<Int> {
   holders = @loads.all_with_key(it => it.ticket, (field_id, load.ticket_key(ticket)))

@@ -252,6 +252,20 @@ test "a driver with a load on the road adds no other, not even as a ticket" {
     == "a driver with a load on the road adds no other"
 }
 
+test "no load is taken for a driver who has one on the road, whoever takes either" {
+  rule = "no load is taken for a driver who has one on the road"
+  for_bo = Load { ..on_road(2, "ann", cys_share), driver: each("bo", "Bo Larsen") }
+  expect rule_against("ann", one_load_in(), for_bo) is none
+  expect rule_against("ann", one_load_out(), for_bo) == rule
+  expect may_save("ann", Load { ..for_bo, is_for_boss: true })
+
+  var before = one_load_in()
+  before.put_load("north", for_bo)
+  expect rule_against("bo", before, on_road(3, "bo", toms_share)) == rule
+  expect rule_against("ann", before, Load { ..on_road(3, "ann", toms_share), driver: "Bo" }) == rule
+  expect rule_against("ann", before, on_road(3, "ann", toms_share)) is none
+}
+
 test "a load that's added already weighed is marked as missed" {
   added = each(on_road(2, "bo", cys_share), missed(2, "bo"))
   expect rule_against("bo", one_load_in(), Load { ..added, is_missed: not added.is_missed })

@@ -146,6 +146,10 @@ fn Book.may_add(self, who: Person) -> Bool {
   who is :ann or (who is not :lena and not @lines.any(it => it.by == who and it.status is :on_road))
 }
 
+fn Book.is_out(self, driver: Str) -> Bool {
+  @lines.any(it => it.driver == driver and it.status is :on_road)
+}
+
 fn Book.is_new(self, stamp: Stamp, number: Int) -> Bool {
   holder = @lines.find_where(it => it.stamp.id == stamp.id and it.status is not :canceled)
   stamp is :blank or holder is none or holder == number - 1
@@ -159,13 +163,14 @@ fn Book.status_for(self, who: Person, pick: u8) -> Status? {
 
 fn Book.allows(self, who: Person, action: Action) -> Bool {
   match action {
-    :take_next(_, _) | :take_last(_, _) => @may_add(who) and not @is_finished
+    :take_next(_, called) | :take_last(_, called) => @may_add(who)
+      and not @is_finished
+      and not (called.driver_for(who) is "bo" | "cy" and @is_out(called.driver_for(who)))
     :weigh(pick, slip) => @status_for(who, pick) == :on_road and @is_new(slip.stamp, @number(pick))
     :correct(pick, slip) =>
       @status_for(who, pick) == :weighed and @is_new(slip.stamp, @number(pick))
-    :add_missed(slip, called) => @may_add(who)
-      and @is_new(slip.stamp, @lines.size + 1)
-      and not @lines.any(it => it.driver == called.driver_for(who) and it.status is :on_road)
+    :add_missed(slip, called) =>
+      @may_add(who) and @is_new(slip.stamp, @lines.size + 1) and not @is_out(called.driver_for(who))
     :cancel(pick) =>
       @status_for(who, pick) == :on_road or (who is :ann and @status_for(who, pick) == :weighed)
     :set_finished(_) | :set_lease(_) => who is :ann
