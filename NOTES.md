@@ -22,7 +22,7 @@
 5. Splitting the last load neither makes nor loses a pound, gives nothing to an owner who already has their share, puts nobody over theirs, and evens everyone up whenever one load can.
 6. No load is ever erased, and who took it and when never changes. A canceled one stays in the list, and counts for nobody.
 7. Nobody takes a load from a finished field.
-8. A missed ticket is never saved while the same driver has a load on the road from that field.
+8. No load is taken for a driver on the crew who already has one on the road from that field, whoever takes either. Nor is a missed ticket saved while the same driver has one.
 9. A ticket's earlier figures are never lost or altered, and never count.
 
 ### Settling
@@ -46,7 +46,8 @@
 - A field has 1 to 12 owners with different names. A share is typed as 1/3 or 40%, and is kept exactly, so 33.33% three times is refused.
 - The boss may change fractions at any time, and the change covers loads already hauled. So does a change to an owner's name. An owner whose name is on a load that counts can't be removed, and a field that has had a load can't be deleted.
 - The name is settled when the load is taken. If another driver got in first, it can differ from the one that was showing, and the driver is told.
-- A driver has one load on the road from a field at a time. The boss may have several, for drivers without a phone.
+- A load that a driver takes is theirs alone. One that the boss takes is for every driver on the crew who goes by its name, even one who hasn't joined yet, but only the boss can weigh or cancel it. A second load's refusal gives the first one's number and says who can enter its ticket, even in a finished field.
+- The boss may have several loads out for someone who isn't on the crew, or with a blank name. A blank one holds up no driver who has the boss's name, unless it was saved before those were marked.
 - A driver's estimate starts as the latest whole ticket among the loads that they entered from the field, or else the field's usual load, and they can change it.
 - The boss's estimate starts as the field's latest whole ticket of the driver whose name is typed, or else the usual load. A blank name means the boss. It follows the name until the boss types an estimate, and starts afresh for the next load.
 - An estimate counts until its load is weighed or canceled, however long that takes.

@@ -151,12 +151,21 @@ pub fn Viewer.load_on_road(self, db: State, driver: Str) -> Load? {
   db.load_on_road(@reader, @crew_id, driver)
 }
 
+pub fn Viewer.load_doubled_by(self, db: State, added: Load) -> Load? {
+  db.load_doubled_by(@reader, @crew_id, added)
+}
+
 pub fn Viewer.corrections(self, db: State, number: Int) -> List<Correction> {
   db.corrections_for(@reader, number)
 }
 
 // A load stops being a driver's own when they leave the crew, though they may still see it.
 pub fn Viewer.drives(self, hauled: Load) -> Bool { @may_haul() and hauled.taken_by == @user_id }
+
+// Whether the boss has this load on the road for the viewer, who may not weigh or cancel it.
+pub fn Viewer.was_given(self, db: State, hauled: Load) -> Bool {
+  @role is :driver and not @drives(hauled) and db.is_out_for(@crew_id, @address, hauled)
+}
 
 pub type LoadAction = weigh | correct | cancel
 
@@ -197,7 +206,8 @@ pub fn Viewer.load_to(self, db: State, number: Int, action: LoadAction) -> Load 
   saved
 }
 
-// The number of a load that keeps the viewer from taking another. The boss may have several out.
+// The number of a load that the viewer took, and has to weigh before entering another. The boss
+// may have several out.
 pub fn Viewer.load_to_weigh_first(self, loads: [Load]) -> Int? {
   if @role is :boss { return none }
   loads.first_where(it => it.status is :on_road and @drives(it))?.number

@@ -4,6 +4,7 @@ import ./access { LoadAction, Viewer }
 import ./estimate
 import ./field { Stage, Weight }
 import ./fields { Summary }
+import ./hauling
 import ./load { Load, Portion, Status }
 import ./owing { Debt }
 import ./settlements { ListedSettlement }
@@ -92,6 +93,9 @@ export query get(user: User, db: State, id: Text) -> Board {
     }
   }
 
+  // A load is offered to just those who could take one.
+  claim if succeeds { result.may_take == hauling.may_take(db, user.id, id, none) }
+
   // The page splits whichever load this names.
   claim if succeeds {
     db.field_at(id) is some(terms) and is_last_load(result.last_load, terms.stage, db.loads_at(id))
@@ -130,6 +134,8 @@ export query get(user: User, db: State, id: Text) -> Board {
   is_free = viewer.may_haul() and viewer.load_to_weigh_first(loads) is none
   settled = viewer.settlements(db)
   field = fields.summarize(db, viewer, loads, settled)
+  prove field.taken_for_you.is_empty() == not loads.any(it => viewer.was_given(db, it))
+  may_take = is_free and field.taken_for_you.is_empty() and not field.is_finished
   for_the_year = year_totals.of(db, user, viewer)
   proof year_totals.one_field_has_none(for_the_year, db, user.id, id)
   Board {
@@ -137,7 +143,7 @@ export query get(user: User, db: State, id: Text) -> Board {
     field,
     loads: loads.map(it => listed(viewer, it)),
     estimate: estimate.for_viewer(db, viewer, loads),
-    may_take: is_free and not viewer.field.is_finished(),
+    may_take,
     may_add_missed: is_free,
     last_load: last_load(viewer.field.stage, loads),
     settlements: List.filled_by(

@@ -8,6 +8,7 @@ import ./field { Field }
 import ./load { Load }
 import ./settlement { Settlement }
 import ./state { State }
+import ./ticket
 
 // An owner's standing. `stake` and `fair_share` count the trucks that are on the road. `stake`
 // also counts `settled`, which is negative if they've given up more than they've gained.
@@ -26,6 +27,9 @@ pub data Owner {
 // The pounds that they're over their fair share. It's negative if they're short.
 pub fn Owner.gap(self) -> Int { @stake.pounds - @fair_share }
 
+// A load on the road that the boss took for the user. `under` is none if it's to be split.
+pub data TakenForYou { key number: Int, under: Int? }
+
 pub data Summary {
   key id: Text,
   name: Text,
@@ -37,6 +41,7 @@ pub data Summary {
   loads_weighed: Int,
   loads_on_road: Int,
   has_your_load_out: Bool,
+  taken_for_you: List<TakenForYou>,
   may_haul: Bool,
   may_manage: Bool,
 }
@@ -103,6 +108,13 @@ pub fn summarize(db: State, viewer: Viewer, loads: [Load], settlements: [Settlem
     == (viewer.may_haul()
       and loads.any(it => it.status is :on_road and it.taken_by == viewer.user_id))
 
+  // A driver is told of each load that the boss has out for them, and of no name but its own.
+  spec given = loads.filter(it => viewer.was_given(db, it))
+  claim result.taken_for_you.size == given.size and every i, shown in result.taken_for_you {
+    shown.number == given[i].number
+      and (shown.under is none or (given[i].portions is [whole] and shown.under == whole.share_id))
+  }
+
   owners = standings(viewer, loads, settlements)
   Summary {
     id: viewer.field_id(),
@@ -115,6 +127,9 @@ pub fn summarize(db: State, viewer: Viewer, loads: [Load], settlements: [Settlem
     loads_weighed: loads.count(it => it.status is :weighed),
     loads_on_road: loads.count(it => it.status is :on_road),
     has_your_load_out: loads.any(it => it.status is :on_road and viewer.drives(it)),
+    taken_for_you: loads
+      .filter(it => viewer.was_given(db, it))
+      .map(it => TakenForYou { number: it.number, under: ticket.of(viewer.field, it).under }),
     may_haul: viewer.may_haul(),
     may_manage: viewer.may_manage(),
   }

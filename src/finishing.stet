@@ -33,12 +33,12 @@ export mutation take_last(
       and (old db).is_on_crew(user.id, id)
   }
 
-  claim if driver is none { succeeds == hauling.may_take(old db, user.id, id) }
+  claim succeeds == hauling.may_take(old db, user.id, id, driver)
 
   viewer = access.field_to_haul(db, user, id)
-  hauling.check_is_cutting(viewer.field)
+  started = hauling.leaving_load(db, viewer, tx.now, driver)
   portions = load.last_portions(viewer.field, viewer.loads(db), viewer.settlements(db), estimate)
-  last = Load { ..hauling.new_load(db, viewer, tx.now, driver), portions }
+  last = Load { ..started, portions }
   db.put_field(id, viewer.crew_id, Field { ..viewer.field, stage: :ended_by_load(last.number) })
   db.put_load(id, last)
 }

@@ -2,7 +2,8 @@
 import calls
 import server/backend { Tx, User }
 import ./access { Viewer }
-import ./field { Field, Weight }
+import ./account
+import ./field { Weight }
 import ./load { Load, Portion }
 import ./state { Name, State }
 
@@ -30,28 +31,41 @@ export mutation take_next(
       and result == load.next_share_id(terms, (old db).loads_at(id), (old db).settlements_at(id))
   }
 
-  claim if driver is none { succeeds == may_take(old db, user.id, id) }
+  claim succeeds == may_take(old db, user.id, id, driver)
 
   viewer = access.field_to_haul(db, user, id)
-  check_is_cutting(viewer.field)
+  started = leaving_load(db, viewer, tx.now, driver)
   share_id = load.next_share_id(viewer.field, viewer.loads(db), viewer.settlements(db))
   portions: List<Portion> = [Portion { share_id, pounds: estimate }]
-  db.put_load(id, Load { ..new_load(db, viewer, tx.now, driver), portions })
+  db.put_load(id, Load { ..started, portions })
   share_id
 }
 
-// What the claims mean by someone who may take a load now.
-pub spec fn may_take(db: State, user_id: Str, id: Str) -> Bool {
-  db.is_on_crew(user_id, id)
-    and db.field_at(id)?.stage == :cutting
-    and (db.boss_at(id) == user_id
-      or not db.loads_at(id).any(it => it.status is :on_road and it.taken_by == user_id))
+// What the claims mean by someone who may take a load now, for themselves or for whoever is
+// `named`.
+pub spec fn may_take(db: State, user_id: Str, id: Str, named: Name?) -> Bool {
+  (some(crew_id), some(own)) = (db.boss_at(id), db.addresses.row(user_id)) else return false
+  if not db.is_on_crew(user_id, id) or db.field_at(id)?.stage != :cutting { return false }
+  if user_id != crew_id { return named is none and is_back(db, id, crew_id, own) }
+  name = named else return true
+  every driver: Text {
+    not db.goes_by(crew_id, driver, name) or is_back(db, id, crew_id, driver)
+  }
 }
 
-pub fn check_is_cutting(field: Field) {
-  if field.is_finished() {
+spec fn is_back(db: State, id: Str, crew_id: Str, driver: Str) -> Bool {
+  not db.loads_at(id).any(it => db.is_out_for(crew_id, driver, it))
+}
+
+// Starts a load that's leaving the field now, whole or last.
+pub fn leaving_load(db: State, viewer: Viewer, now: Moment, driver: Name?) -> Load {
+  started = new_load(db, viewer, now, driver)
+  if viewer.load_doubled_by(db, started) is some(out) { fail still_on_road(db, viewer, out) }
+  if viewer.field.is_finished() {
     fail calls.invalid("This field is finished. If there's more to haul, the boss can reopen it.")
   }
+
+  started
 }
 
 // Starts a load, which isn't under anyone's name yet.
@@ -71,4 +85,17 @@ pub fn new_load(db: State, viewer: Viewer, now: Moment, driver: Name?) -> Load {
     status: :on_road,
     is_for_boss: viewer.may_manage() and driver is none,
   }
+}
+
+// The refusal of a load or a missed ticket that may be for the same truck as `out`.
+pub fn still_on_road(db: State, viewer: Viewer, out: Load) -> calls.CallError {
+  calls.invalid(
+    "{out.driver} still has load {out.number} on the road, and this may be the same truck. {who_may_weigh(db, viewer.crew_id, out)} can enter its ticket."
+  )
+}
+
+fn who_may_weigh(db: State, crew_id: Str, out: Load) -> Text {
+  boss = account.name_of(db, crew_id)
+  if not db.drives_for(out.taken_by, crew_id) { return "Only the boss, {boss}," }
+  "{account.name_of(db, out.taken_by)} or the boss, {boss},"
 }

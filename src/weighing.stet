@@ -2,7 +2,6 @@
 import calls { Edit, Seen }
 import server/backend { Tx, User }
 import ./access { Viewer }
-import ./account
 import ./board { ListedLoad }
 import ./correction
 import ./field { Field }
@@ -160,16 +159,7 @@ export mutation add_missed(
 fn check_driver_is_back(db: State, viewer: Viewer, driver: Str) {
   claim succeeds == (viewer.load_on_road(db, driver) is none)
 
-  out = viewer.load_on_road(db, driver) else return
-  fail calls.invalid(
-    "{out.driver} still has load {out.number} on the road, and this may be the same truck. {who_may_weigh(db, viewer.crew_id, out)} can enter its ticket."
-  )
-}
-
-fn who_may_weigh(db: State, crew_id: Str, out: Load) -> Text {
-  boss = account.name_of(db, crew_id)
-  if not db.drives_for(out.taken_by, crew_id) { return "Only the boss, {boss}," }
-  "{account.name_of(db, out.taken_by)} or the boss, {boss},"
+  if viewer.load_on_road(db, driver) is some(out) { fail hauling.still_on_road(db, viewer, out) }
 }
 
 export mutation cancel(user: User, edit db: State, id: Text, seen: Seen<ListedLoad>) {
