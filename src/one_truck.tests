@@ -1,6 +1,7 @@
 // A driver on the crew has one load on the road from a field, whoever takes it.
 import tasks
-import server/scenarios { TestClient }
+import test_tabs { css }
+import server/scenarios { TestClient, wait }
 import ./account { joined, joined_as }
 import ./board
 import ./crews
@@ -147,5 +148,65 @@ test "a driver is on the crew from when they're added until they're removed, joi
     expect take_own(joined("Dee", "Okafor"), id) fails e and e.message.contains("load 2")
     ann.send(Server.crews.remove_driver("dee@example.com"))
     take_for(ann, id, "Dee")
+  })
+}
+
+// ## Through the page
+
+const out_for_you =
+  "Load 1 is on the road for you. The boss took it, so only the boss can enter its ticket."
+
+test "a driver's screens show the boss's load for him, in place of the next name" with test_tabs {
+  play(() => {
+    Harvest { ann, bo, cy, id, .. } = start_corn_harvest()
+    (tab, home) = (bo.open_tab("/fields/{id}"), bo.open_tab("/"))
+    take_for(ann, id, "Bo")
+    wait(2s)
+    expect tab.texts(css(".placard > *")) == ["Deliver load 1 under", "Tom", "Farmers Co-op"]
+    expect tab.is_visible(out_for_you) and tab.texts(css(".big-name")) == ["Tom"]
+    expect tab.count(css(".panels button")) == 0 and tab.count(css(".trucks-out")) == 0
+    expect home.texts(css(".news")) == ["Load 1 is on the road for you, under Tom"]
+
+    cys = cy.open_tab("/fields/{id}")
+    expect cys.texts(css(".big-name")) == ["Lena"] and not cys.is_visible(out_for_you)
+    expect cys.texts(css(".trucks-out span")) == ["Bo, for Tom", "about 50,000 lb"]
+    cys.click("Take this load")
+
+    ann.send(Server.weighing.weigh(id, 1, toms(51_000)))
+    wait(2s)
+    expect home.texts(css(".news")) == ["Next load: Tom"] and not tab.is_visible(out_for_you)
+    tab.click("Take this load")
+    expect tab.texts(css(".placard > *")) == ["Deliver load 3 under", "Tom", "Farmers Co-op"]
+  })
+}
+
+test "from a screen that hasn't caught up, he's told who can enter the ticket" with test_tabs {
+  play(() => {
+    Harvest { ann, bo, id, .. } = start_corn_harvest()
+    tab = bo.open_tab("/fields/{id}")
+    if each(false, true) { tab.click("This is the field's last load, so split it") }
+    tab.set_network(:late_request(2s))
+    tab.click("Take this load")
+    take_for(ann, id, "Bo")
+    wait(5s)
+    expect tab.has_text(css("body"), only_ann) and tab.is_visible(out_for_you)
+    expect listed_drivers(ann, id) == ["Bo"]
+  })
+}
+
+test "if the boss's load for a driver is the last, he's told to ask for its split" with test_tabs {
+  play(() => {
+    Harvest { ann, bo, id, .. } = start_corn_harvest()
+    if each(false, true) {
+      ann.send(Server.finishing.take_last(id, 50_000, "Bo"))
+      expect bo.open_tab("/").texts(css(".news")) == ["Load 1 is on the road for you, to be split"]
+    } else {
+      take_for(ann, id, "Bo")
+      ann.send(Server.finishing.set_finished(id, true))
+    }
+
+    card = bo.open_tab("/fields/{id}").texts(css(".own-load"))[0].lower_ascii()
+    expect card.contains("split it") and card.contains("give the boss")
+    expect not card.contains("below")
   })
 }

@@ -26,7 +26,7 @@ view FieldScreen(id: Text) at "/fields/{id}" in Shell {
   </header>
   <div class="panels">
     <div class="stack">
-      for load in @board.loads if load.is_yours and load.status is :on_road {
+      for load in @board.loads if grain.is_in_your_truck(@field, load) {
         <OwnLoad field={@field} load={load} is_last={load.number == @board.last_load}/>
       }
 

@@ -22,6 +22,12 @@ pub fn name_of(field: Summary, share_id: Int) -> Text {
   field.owners.first_where(owner => owner.id == share_id)?.name else "A former owner"
 }
 
+// Whether this person has the load on the road, whether they took it or the boss did.
+pub fn is_in_your_truck(field: Summary, load: ListedLoad) -> Bool {
+  (load.is_yours and load.status is :on_road)
+    or field.taken_for_you.any(it => it.number == load.number)
+}
+
 // What this load adds to the owner's total.
 pub fn pounds_for(owner: Owner, load: ListedLoad) -> Int {
   if load.status is :canceled { return 0 }

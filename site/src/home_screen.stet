@@ -91,6 +91,15 @@ view FieldCard(field: Summary) {
 view News(field: Summary) {
   if field.has_your_load_out {
     <strong>"Enter your ticket"</strong>
+  } else if field.taken_for_you.first() is some(load) {
+    <span>
+      "Load {load.number} is on the road for you, "
+      if load.under is some(share_id) {
+        "under "<strong>{grain.name_of(field, share_id)}</strong>
+      } else {
+        "to be split"
+      }
+    </span>
   } else if not field.is_finished {
     <span>"Next load: "<strong>{field.owners[field.next_owner].name}</strong></span>
   } else {

@@ -1,4 +1,5 @@
-// A load that this person has on the road, with the name to give at the scale.
+// A load that this person has on the road, with the name to give at the scale. If the boss took it
+// for them, it has no form.
 import icons { Icon }
 import widgets/relative_time { RelativeTime }
 import ../../src/board { ListedLoad }
@@ -13,8 +14,14 @@ pub view OwnLoad(field: Summary, load: ListedLoad, is_last: Bool) {
       "{load.driver} · " <RelativeTime at={load.taken_at} is_past={true}/>
       " · counts as {grain.pounds(load.ticket.pounds)} until it's weighed"
     </p>
-    <WeighForm field={field} load={load}/>
-    <CancelButton field={field} load={load}/>
+    if load.is_yours {
+      <WeighForm field={field} load={load}/>
+      <CancelButton field={field} load={load}/>
+    } else {
+      <p role="status">
+        "Load {load.number} is on the road for you. The boss took it, so only the boss can enter its ticket."
+      </p>
+    }
   </div>
 }
 
@@ -32,7 +39,11 @@ view Placard(field: Summary, load: ListedLoad, is_last: Bool) {
       if is_last {
         <p role="status">
           <strong>"This is now the field's last load. "</strong>
-          "If it isn't weighed yet, choose “Split between owners” below, and read the pounds for each name to the scale house."
+          if load.is_yours {
+            "If it isn't weighed yet, choose “Split between owners” below, and read the pounds for each name to the scale house."
+          } else {
+            "If it isn't weighed yet, give the boss its net weight, and ask how to split it."
+          }
         </p>
       }
     </div>
@@ -40,7 +51,11 @@ view Placard(field: Summary, load: ListedLoad, is_last: Bool) {
     <div class="placard">
       <p class="eyebrow">"Deliver load {load.number}"</p>
       <h2 class="big-name">"Split it"</h2>
-      <p>"Enter the net weight below, and read the pounds for each name to the scale house."</p>
+      if load.is_yours {
+        <p>"Enter the net weight below, and read the pounds for each name to the scale house."</p>
+      } else {
+        <p>"Give the boss the net weight, and ask for the pounds for each name."</p>
+      }
     </div>
   }
 }
