@@ -1,13 +1,18 @@
 // What a ticket's form does when the field changes under the split that it has suggested.
-import calls { Edit }
+import calls { Edit, Seen }
+import random
 import test_tabs { BrowserTab, css }
 import server/scenarios { wait }
+import ./board
 import ./field_setup
 import ./finishing
-import ./harvest { Harvest, corn_field, lenas, start_corn_harvest, toms }
+import ./harvest { Harvest, corn_field, lenas, load_of, start_corn_harvest, toms, toms_share }
 import ./hauling
 import ./main { play }
-import ./uneven { owed }
+import ./settling
+import ./ticket_form { Form, open_split }
+import ./two_fields { add_hauled }
+import ./uneven { lena_to_tom, owed }
 import ./weighing
 
 with scenarios, test_tabs
@@ -96,5 +101,98 @@ test "the notice comes and goes with the fractions, and typed pounds get none" {
     tab.type("Pounds for Lena", "13340")
     weigh_cys(harvest)
     expect lines(tab) == ["36660", "13340"] and noticed(tab).is_empty()
+  })
+}
+
+// ## Whatever happens
+
+type Event =
+  | truck_leaves
+  | ticket_comes
+  | load_is_canceled
+  | pounds_are_carried_in
+  | fractions_change
+  | type_net
+  | clear_net
+  | type_line
+  | press_for_split
+
+// What evens up Tom and Lena, by the other loads and the settlements. `own` is the form's load.
+fn due(harvest: Harvest, own: Int?, pounds: Int) -> List<Int> {
+  shown = harvest.ann.send(Server.board.get(harvest.id))
+  (tom, lena) = (shown.field.owners[0], shown.field.owners[1])
+  others = shown.loads.filter(it => it.number != own and it.status is not :canceled)
+  portions = others.flat_map(it => copy it.portions)
+  has = portions.sum(it => if it.share_id == toms_share { it.pounds } else { 0 }) + tom.settled
+  (crop, whole) = (portions.sum(it => it.pounds) + pounds, tom.stake.parts + lena.stake.parts)
+  for_tom = ((2 * crop * tom.stake.parts + whole) / (2 * whole) - has).clamp(0, pounds)
+  [for_tom, pounds - for_tom]
+}
+
+test "a form's pounds change only when asked, and have a notice just when they're a stale suggestion" {
+  set_time_limit(5m)
+  play(() => {
+    (harvest, form) = (start_corn_harvest(), each(Form.all))
+    Harvest { ann, id, .. } = harvest
+    earlier = add_hauled(ann, corn_field(), [lenas(150_000)])
+    ann.send(Server.finishing.set_finished(earlier, true))
+    tab = open_split(harvest, form)
+    own: Int? = if form is :missed { none } else { 1 }
+    tab.type(net, "90000")
+    if form is :correcting { tab.click("Suggest a split instead") }
+
+    var dice = random.new(Int(form)), notices = 0
+    var weight = 90_000, has_net = true, is_suggested = true, pounds = due(harvest, own, weight)
+    for turn in 1..=70 {
+      newest = ann.send(Server.board.get(id)).loads
+        .last_where(it => { it.number != own and it.status is not :canceled })?.number
+      var is_asked = false
+      match Event.all[dice.below(Event.all.size)] {
+        :truck_leaves => _ = ann.send(Server.hauling.take_next(id, 20_000 + turn, "Ed"))
+        :ticket_comes => if newest is some(number) and load_of(ann, id, number).status is :on_road {
+          ann.send(Server.weighing.weigh(id, number, lenas(9_000 + turn)))
+        } else {
+          ann.send(Server.weighing.add_missed(id, toms(9_000 + turn), "Flo"))
+        }
+        :load_is_canceled => if newest is some(number) {
+          ann.send(Server.weighing.cancel(id, Seen.of(load_of(ann, id, number))))
+        }
+        :pounds_are_carried_in => ann.send(Server.settling.carry(earlier, lena_to_tom(turn), id))
+        :fractions_change =>
+          set_shares(harvest, if turn % 2 == 0 { ["3/4", "1/4"] } else { ["2/3", "1/3"] })
+        :type_net => {
+          (weight, has_net, is_asked) = (90_000 + turn, true, is_suggested)
+          tab.type(net, "{weight}")
+        }
+        :clear_net => {
+          tab.type(net, "")
+          has_net = false
+        }
+        // Half of the time, this types the very pounds that were suggested.
+        :type_line => {
+          (pounds[0], is_suggested) = (pounds[0] + turn % 2, false)
+          tab.type("Pounds for Tom", "{pounds[0]}")
+        }
+        :press_for_split => {
+          button = if is_suggested { take_new } else { "Suggest a split instead" }
+          is_asked = tab.is_visible(button) and (is_suggested or has_net)
+          if is_asked { tab.click(button) }
+        }
+      }
+
+      wait(2s)
+      right = due(harvest, own, weight)
+      if is_asked { (pounds, is_suggested) = (copy right, true) }
+      expect lines(tab) == pounds.map(it => "{it}")
+      if is_suggested and pounds != right {
+        expect noticed(tab)
+          == ["Tom {right[0].with_commas()} lb", "Lena {right[1].with_commas()} lb"]
+        notices += 1
+      } else {
+        expect noticed(tab).is_empty()
+      }
+    }
+
+    expect notices >= 5
   })
 }

@@ -10,7 +10,7 @@ import ./weighing
 
 with scenarios, test_tabs
 
-table Form   | save: Str {
+pub table Form   | save: Str {
   weighing   | "Save ticket"
   missed     | "Add ticket"
   correcting | "Save correction"
@@ -34,7 +34,7 @@ fn prepare(harvest: Harvest, form: Form) -> Text {
   "Change load {bo.send(Server.board.get(id)).loads.size}"
 }
 
-fn open_split(harvest: Harvest, form: Form) -> BrowserTab {
+pub fn open_split(harvest: Harvest, form: Form) -> BrowserTab {
   button = prepare(harvest, form)
   tab = harvest.ann.open_tab("/fields/{harvest.id}")
   tab.click(button)
