@@ -62,7 +62,7 @@ test "a ticket that comes in leaves the suggestion, with a notice whose pounds o
     weigh_cys(harvest)
     expect lines(tab) == ["36667", "13333"]
     expect noticed(tab) == ["Tom 44,667 lb", "Lena 5,333 lb"]
-    expect tab.has_text(css(".new-split"), "This split is out of date.")
+    expect tab.has_text(css(".new-split"), "The split below is out of date.")
 
     tab.click(take_new)
     expect lines(tab) == ["44667", "5333"] and noticed(tab).is_empty()

@@ -10,10 +10,10 @@ import ./weighing
 
 with scenarios, test_tabs
 
-pub table Form   | save: Str {
-  weighing   | "Save ticket"
-  missed     | "Add ticket"
-  correcting | "Save correction"
+pub table Form | save: Str {
+  weighing     | "Save ticket"
+  missed       | "Add ticket"
+  correcting   | "Save correction"
 }
 
 // Gives the form a load of Bo's if it needs one, and returns the button that opens it for the boss.

@@ -19,13 +19,11 @@ pub view TicketInputs(field: Summary, load: read ListedLoad?, edit draft: Draft<
   }
 
   fn suggest_split() {
-    pounds = @draft.pounds.value() else return
-    split = dividing.split_last_load(grain.stakes_without(field, load), pounds)
-    @draft.split.set(List.filled_by(split.size, i => SplitLine {
-      share_id: field.owners[i].id,
-      pounds: split[i],
-    }))
+    if @draft.pounds.value() is some(pounds) { suggest(split_for(field, load, pounds)) }
+  }
 
+  fn suggest(lines: [SplitLine]) {
+    @draft.split.set(lines)
     @is_suggested = true
   }
 
@@ -63,6 +61,11 @@ pub view TicketInputs(field: Summary, load: read ListedLoad?, edit draft: Draft<
     </select>
   </label>
   if not @draft.under.is_on() {
+    // A suggestion may have been read out already, so it doesn't follow the field by itself.
+    if @is_suggested and @draft.split.value() is some(suggested) {
+      due = split_for(field, load, @draft.pounds.value() else suggested.sum(line => line.pounds))
+      if due != suggested { <NewSplit field={field} lines={due} on.accept={suggest(due)}/> }
+    }
     for i, line in @draft.split {
       name = grain.name_of(field, line.share_id.value() else continue)
       <Input
@@ -77,6 +80,24 @@ pub view TicketInputs(field: Summary, load: read ListedLoad?, edit draft: Draft<
       <button type="button" on.click={suggest_split()}>"Suggest a split instead"</button>
     }
   }
+}
+
+view NewSplit(field: Summary, lines: List<SplitLine>, on.accept) {
+  <div class="alert warning new-split" role="alert">
+    <p><strong>"The split below is out of date. "</strong>"It should now be:"</p>
+    <ul>
+      for line in lines {
+        <li>"{grain.name_of(field, line.share_id)} "<strong>{grain.pounds(line.pounds)}</strong></li>
+      }
+    </ul>
+    <button type="button" on.click={on.accept()}>"Use the new split"</button>
+  </div>
+}
+
+// How `load` would be split as the field stands now, if it were the last and weighed `pounds`.
+fn split_for(field: Summary, load: read ListedLoad?, pounds: Size) -> List<SplitLine> {
+  split = dividing.split_last_load(grain.stakes_without(field, load), pounds)
+  List.filled_by(split.size, i => SplitLine { share_id: field.owners[i].id, pounds: split[i] })
 }
 
 // This catches a missing digit, bushels for pounds, and most gross weights.
