@@ -20,12 +20,12 @@ with scenarios, test_tabs
 const net = "Net weight (lb)"
 const take_new = "Use the new split"
 
-fn lines(tab: BrowserTab) -> List<Text> {
+pub fn lines(tab: BrowserTab) -> List<Text> {
   ["Tom", "Lena"].map(name => tab.value("Pounds for {name}"))
 }
 
 // The pounds that the notice gives. There are none if there's no notice.
-fn noticed(tab: BrowserTab) -> List<Text> { tab.texts(css("form .new-split li")) }
+pub fn noticed(tab: BrowserTab) -> List<Text> { tab.texts(css("form .new-split li")) }
 
 // Cy has load 2 out for Lena at 30,000 lb, and Bo has typed the last load's net weight.
 fn last_load_on_the_scale() -> (Harvest, BrowserTab) {
