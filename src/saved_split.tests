@@ -2,7 +2,10 @@
 import calls { Edit }
 import test_tabs { BrowserTab, css }
 import server/scenarios { wait }
-import ./harvest { Harvest, lenas_share, load_of, start_corn_harvest, toms, toms_share, totals }
+import ./field_setup { OwnerDetails }
+import ./harvest {
+  Harvest, corn_field, lenas_share, load_of, start_corn_harvest, toms, toms_share, totals,
+}
 import ./main { play }
 import ./stale_split { lines, noticed }
 import ./ticket { SplitLine, Ticket }
@@ -53,5 +56,82 @@ test "a split that's kept by “Use theirs” stays when the net weight changes"
     tab.type("Pounds for Lena", "20020")
     tab.click("Save correction")
     expect totals(bo, id) == [28_000, 20_020]
+  })
+}
+
+// ## However the two people's pounds meet
+
+// The field's only load weighs 48,000 lb, so this is what Ann's form suggests.
+const suggested: List<Text> = ["32000", "16000"]
+
+// Opens the load with a suggestion, as it stands once Bo has saved `first`.
+fn ask_for_split(harvest: Harvest, tab: BrowserTab, first: Ticket) {
+  bo_corrects(harvest, first)
+  tab.click("Change load 1")
+  tab.type("Name on the ticket", "Split between owners")
+  if not first.split.is_empty() { tab.click("Suggest a split instead") }
+  expect lines(tab) == suggested
+}
+
+// Bo saves both lines as they're suggested, or one of them, or neither.
+const corrections = [(32_000, 16_000), (32_000, 10_000), (20_000, 16_000), (28_000, 20_000)]
+
+test "a form's lines follow its net weight just when none of them is a saved one" {
+  set_time_limit(5m)
+  play(() => {
+    harvest = start_corn_harvest()
+    harvest.bo.send(Server.weighing.add_missed(harvest.id, toms(1)))
+    tab = harvest.ann.open_tab("/fields/{harvest.id}")
+    first = each(toms(48_000), split(10_000, 38_000))
+    for (tom, lena) in corrections {
+      for choices in 0..4 {
+        ask_for_split(harvest, tab, first)
+        bo_corrects(harvest, split(tom, lena))
+        tab.click("Save correction")
+        for question in 0..tab.count(css("dialog button", text: "Use theirs")) {
+          answer(tab, if (choices >> question) % 2 == 0 { "Use theirs" } else { "Keep mine" })
+        }
+
+        shown = lines(tab)
+        has_saved_pounds = shown != suggested or shown == ["{tom}", "{lena}"]
+        is_stale = not has_saved_pounds and tab.value(net) != "48000"
+        expect noticed(tab).is_empty() != is_stale
+        tab.type(net, "48030")
+        expect lines(tab) == if has_saved_pounds { shown } else { ["32020", "16010"] }
+        expect noticed(tab).is_empty()
+        tab.click("Close")
+      }
+    }
+  })
+}
+
+test "a suggestion that was asked for follows the net weight, even if it's what was saved" {
+  play(() => {
+    harvest = start_corn_harvest()
+    harvest.bo.send(Server.weighing.add_missed(harvest.id, toms(1)))
+    tab = harvest.ann.open_tab("/fields/{harvest.id}")
+    ask_for_split(harvest, tab, split(32_000, 16_000))
+    tab.type(net, "48030")
+    expect lines(tab) == ["32020", "16010"]
+  })
+}
+
+test "an owner who is added to a saved split, with no pounds, doesn't make a suggestion real" {
+  play(() => {
+    harvest = start_corn_harvest()
+    Harvest { ann, bo, id, .. } = harvest
+    bo.send(Server.weighing.add_missed(id, toms(1)))
+    tab = bo.open_tab("/fields/{id}")
+    ask_for_split(harvest, tab, each(split(10_000, 38_000), split(32_000, 16_000)))
+
+    var edited = corn_field()
+    edited.owners[1].share = "1/6"
+    edited.owners.push(OwnerDetails { id: 30, name: "Uma", share: "1/6" })
+    _ = ann.send(Server.field_setup.update(id, Edit.of(corn_field(), edited)))
+    wait(2s)
+    expect lines(tab) == suggested
+    expect noticed(tab) == ["Tom 32,000 lb", "Lena 8,000 lb", "Uma 8,000 lb"]
+    tab.click("Use the new split")
+    expect tab.value("Pounds for Uma") == "8000" and noticed(tab).is_empty()
   })
 }
