@@ -55,7 +55,7 @@
 - Grain is divided by the net pounds on the ticket, so moisture and dockage don't count. Bushels are only shown, at the crop's standard weight. There are no metric units.
 - A load weighs 1 to 200,000 lb.
 - A ticket records the name that the load was really delivered under, even if the app asked for another, and for a split load the pounds that the elevator really wrote.
-- A ticket's split starts as a suggestion, which follows its net weight. Once any of its pounds are typed or saved, they stay until the person asks for a new suggestion.
+- A ticket's split starts as a suggestion, which follows its net weight. Once any of its pounds are typed or saved, they stay until the person asks for a new suggestion. That includes pounds that someone else saves while the form is open, once they show in it.
 - Nothing else that happens changes a suggestion's pounds, since they may have been read out. While they differ from a fresh one, a notice above them gives the new pounds, and one tap takes those. The old ones can still be saved. If the net weight is blank or can't be read, the notice goes by the weight that was last split. Typed or saved pounds get no notice.
 - A ticket number is optional, and can be used once in a field, ignoring case.
 - A load that was hauled without being taken in the app can be added from its ticket, even to a finished field. It's dated when it's entered. While its driver has a load on the road from the field it's refused, whoever took that load and whoever enters the ticket. The refusal gives the load's number, and says who can enter its ticket.

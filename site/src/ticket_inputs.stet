@@ -7,9 +7,28 @@ import ../../src/ticket { SplitLine, Ticket }
 import ./grain
 import ./layout { Input }
 
+// The lines that a form last suggested, and those that its ticket had saved at the time.
+data Suggestion { lines: List<SplitLine>, saved_then: List<SplitLine> }
+
+// Someone else's save can bring its pounds into a form with no keystroke, so this goes by what the
+// lines say. If they've saved the very pounds that were suggested, those are real too.
+fn Suggestion.is_showing(self, shown: [SplitLine], saved: [SplitLine]) -> Bool {
+  have_same_pounds(shown, @lines)
+    and (have_same_pounds(saved, @saved_then) or not have_same_pounds(saved, @lines))
+}
+
+// A saved split gains a line of no pounds whenever the field gains an owner.
+fn have_same_pounds(one: [SplitLine], other: [SplitLine]) -> Bool {
+  one.all(it => it.pounds == 0 or other.has(it)) and other.all(it => it.pounds == 0 or one.has(it))
+}
+
 // `load` is the one that the ticket is for, unless that was missed.
 pub view TicketInputs(field: Summary, load: read ListedLoad?, edit draft: Draft<Ticket>) {
-  var is_suggested = false
+  var suggestion: Suggestion? = none
+  live saved = load?.ticket.split else []
+  live is_suggested = @suggestion is some(made)
+    and @draft.split.value() is some(shown)
+    and made.is_showing(shown, @saved)
 
   // Pounds that were typed or saved are the elevator's, so nothing replaces them unasked.
   live has_real_split = not @draft.split.is_empty() and not @is_suggested
@@ -24,7 +43,7 @@ pub view TicketInputs(field: Summary, load: read ListedLoad?, edit draft: Draft<
 
   fn suggest(lines: [SplitLine]) {
     @draft.split.set(lines)
-    @is_suggested = true
+    @suggestion = Suggestion { lines, saved_then: @saved }
   }
 
   fn follow_name() {
@@ -72,7 +91,7 @@ pub view TicketInputs(field: Summary, load: read ListedLoad?, edit draft: Draft<
         label="Pounds for {name}"
         inputmode="numeric"
         value={edit @draft.split[i].pounds}
-        on.input={@is_suggested = false}
+        on.input={@suggestion = none}
         required
       />
     }
