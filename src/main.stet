@@ -4,6 +4,7 @@
 import cores
 import settings
 import system
+import unicode
 import server/backend
 import server/built_page
 import server/compression
@@ -13,14 +14,19 @@ import server/http
 import server/private_rows
 import server/saved_state
 import ./access
+import ./load
 import ./people
 import ./privacy
 import ./routes
+import ./spelling
 import ./state { database }
 
 // No query can look inside a saved field, load, correction or settlement, unless
 // access.field_to_see has let its user in.
 claim never uses private_rows.read_as except [access.field_to_see, state.State.rules]
+
+// So no two parts of the program can disagree on which names are the same.
+claim never uses unicode.name_key except [spelling.key, load.ticket_key]
 
 fn main() {
   system.private_file_modes()  // so that this machine's other users can't read what it saves
