@@ -43,7 +43,9 @@
 - A driver may leave a crew. One who leaves or is removed loses the crew's fields at once, and only watches any in which they have a share. Their loads stay, and the boss can weigh them.
 - Nobody has to accept a crew or a share, and there's no limit on fields. Anyone may hide a crew that they don't run, and show it again. Its fields, present and future, are then neither shown on their first screen nor sent to it. That lasts even if they lose their place or their shares with the crew, and get them back. It changes nobody's shares or access, and the boss isn't told.
 - The screen for hiding is at /crews, and fetches no fields. It lists each crew that someone drives for or has a share with, apart from their own, by its name, its boss's name, and how many of its fields they may see.
-- A field has 1 to 12 owners with different names. A share is typed as 1/3 or 40%, and is kept exactly, so 33.33% three times is refused.
+- Owners' and drivers' names are compared as README.md says under "Matching by name", and are shown as they were typed.
+- A field has 1 to 12 owners with different names. One that was saved with two spellings of a name can still be edited, so long as both are left as they are or made different. A copy of it has to tell them apart.
+- A share is typed as 1/3 or 40%, and is kept exactly, so 33.33% three times is refused.
 - The boss may change fractions at any time, and the change covers loads already hauled. So does a change to an owner's name. An owner whose name is on a load that counts can't be removed, and a field that has had a load can't be deleted.
 - The name is settled when the load is taken. If another driver got in first, it can differ from the one that was showing, and the driver is told.
 - A load that a driver takes is theirs alone. One that the boss takes is for every driver on the crew who goes by its name, even one who hasn't joined yet, but only the boss can weigh or cancel it. A second load's refusal gives the first one's number and says who can enter its ticket, even in a finished field.
@@ -59,7 +61,7 @@
 - Nothing else that happens changes a suggestion's pounds, since they may have been read out. While they differ from a fresh one, a notice above them gives the new pounds, and one tap takes those. The old ones can still be saved. If the net weight is blank or can't be read, the notice goes by the weight that was last split. Typed or saved pounds get no notice.
 - A ticket number is optional, and can be used once in a field, ignoring case.
 - A load that was hauled without being taken in the app can be added from its ticket, even to a finished field. It's dated when it's entered. While its driver has a load on the road from the field it's refused, whoever took that load and whoever enters the ticket. The refusal gives the load's number, and says who can enter its ticket.
-- Loads have the same driver if they're listed under the same name, ignoring case and spaces at the ends. Someone's account name and their name on the Crew screen are the same driver, for as long as they're on the crew. If that screen calls two people "Bo", then "Bo" matches both, but their account names don't match each other.
+- Loads have the same driver if they're listed under the same name. Someone's account name and their name on the Crew screen are the same driver, for as long as they're on the crew. If that screen calls two people "Bo", then "Bo" matches both, but their account names don't match each other.
 - A driver's two names count as one from the moment that the boss enters their address. So a boss may test a guess at the account name behind an address, by which estimate is suggested or which missed ticket is refused. The name itself is never sent for this.
 - Taking the last load finishes the field, and canceling that load reopens it. If the boss finishes a field, the last load is the newest uncanceled one that was taken in the app, and only if there's none is it the newest uncanceled missed ticket. Loads that were saved before missed tickets were marked count as taken in the app. If the last load is still on the road, it keeps its name, and its driver is told to split it unless it has already been weighed.
 - If the last load is too small to even everyone up, owners who are over get none of it, the rest share it by how short they are, and the field says who is still over or short.
@@ -73,7 +75,7 @@
 - Once a field is finished with no load on the road, everyone who sees it is told who owes whom, in pounds and bushels. In the owners' listed order, the first who's over owes the first who's short as much as evens either, and so on.
 - While anything is owed, the page never says that the last load was split just as it should be. If it also offers a rewrite of the last ticket, it says not to do both for the same pounds. Once an owner has settled pounds, a rewrite is offered only if it would lessen what's owed.
 - The boss records a settlement only in such a field. It goes from any owner who's over to any who's short, for whole pounds, from 1 up to the smaller of their two gaps as they stand when it's saved. The form starts from a line of what's owed, and a refusal says why.
-- A settlement is either paid, with an optional note of up to 100 characters, or carried to another field. That field has to be the same crew's, have the same crop and not be finished. Both owners have to be in it under the same names, ignoring case and spaces at the ends, and neither may have two different email addresses in the two fields. The boss is offered only fields that qualify.
+- A settlement is either paid, with an optional note of up to 100 characters, or carried to another field. That field has to be the same crew's, have the same crop and not be finished. Both owners have to be in it under the same names, and neither may have two different email addresses in the two fields. The boss is offered only fields that qualify.
 - In the field that it settles, its pounds come off the owner who owed, and go to the other. A carry does the opposite in the field that receives it.
 - Settlements count in who's over or short, the bars, whose load is next, the last load's split and what's owed. Fair shares are fractions of what was hauled from that field. Weighed pounds, bushels and the download are the tickets' own, and each owner's settled pounds are shown beside them on the field's screen. On a bar, pounds that settling added are a block, and those that it took off move the mark along.
 - Everyone who sees a field can read its settlements, oldest first, with the kind, owners, pounds, note, and who recorded each and when. A carry is listed in both fields.

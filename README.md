@@ -12,6 +12,11 @@ Those need Node 22.15 or later. Create an account with the code that's mailed to
 
 A site needs no admin. If it has any, they and their staff manage accounts, and see no more fields than anyone else. Admins can demote or disable each other.
 
+## Matching by name
+Owners are matched between fields by name, and so are drivers when the boss enters a load or a ticket for one. Two names are the same if they differ only in case, in spaces at the ends, in how many spaces are between words, or in the apostrophes ', ‘ and ’. Any blank, such as a no-break space, counts as a space, and it doesn't matter how an accented letter was typed. Nothing else is guessed, so "Lena OBrien" isn't "Lena O'Brien".
+
+A field from an earlier release may have two spellings of one name as two owners. Each keeps her own tickets. Other fields match whichever is listed first, unless she has a different email address from theirs. The other then has no year's total or carry with those fields.
+
 ## What's proved
 Here a load is someone's own if they entered it. So one that the boss takes for Bo is the boss's, though it's listed under Bo. An owner's fair share is their fraction of what was hauled, and their gap is how far they're over or short of it.
 

@@ -1,6 +1,5 @@
 // How a boss enters a field and its owners.
 import calls { Edit, Seen }
-import unicode
 import server/backend { Tx, User }
 import server/private_rows { Private }
 import ../share/crops { Crop }
@@ -10,6 +9,7 @@ import ./address { TypedAddress }
 import ./field { Directions, Field, Share, Weight, max_owners }
 import ./load { Load }
 import ./settlement { Settlement }
+import ./spelling
 import ./state { Name, State }
 
 pub data OwnerDetails {
@@ -77,7 +77,7 @@ export mutation update(user: User, edit db: State, id: Text, change: Edit<Detail
   }
 
   viewer = access.field_to_manage(db, user, id)
-  edited = field_from(change.over(details_of(viewer.field)))
+  edited = field_from(change.over(details_of(viewer.field)), viewer.field.shares)
   check_no_grain_is_stranded(viewer.field, edited, viewer.loads(db))
   check_settlements_stand(viewer.field, edited, viewer.settlements(db))
   db.put_field(id, viewer.crew_id, Field { ..edited, stage: viewer.field.stage })
@@ -140,15 +140,16 @@ fn details_of(saved: Field) -> Details {
   Details { name: saved.name, crop: saved.crop, usual_load: saved.usual_load, owners }
 }
 
-fn field_from(entered: Details) -> Field {
+// `saved` has the field's present shares, if it isn't new.
+fn field_from(entered: Details, saved: [Share] = []) -> Field {
   Details { name, crop, usual_load, owners } = entered
-  Field { name, crop, usual_load, shares: shares_from(owners) }
+  Field { name, crop, usual_load, shares: shares_from(owners, saved) }
 }
 
-fn shares_from(owners: [OwnerDetails]) -> List<Share> {
+fn shares_from(owners: [OwnerDetails], saved: [Share]) -> List<Share> {
   claim if succeeds { are_as_typed(result, owners) }
 
-  check_owners(owners)
+  check_owners(owners, saved)
   typed = owners.map(owner => fractions.parse(owner.share) else panic("its type says it's a share"))
   parts = fractions.to_parts(typed) catch misfit { fail calls.invalid(misfit.message()) }
   prove every i in 0..owners.size { fractions.means(owners[i].share, parts[i], parts.sum()) } by {
@@ -164,19 +165,20 @@ fn shares_from(owners: [OwnerDetails]) -> List<Share> {
   })
 }
 
-fn check_owners(owners: [OwnerDetails]) {
+fn check_owners(owners: [OwnerDetails], saved: [Share]) {
   if not (1 <= owners.size <= max_owners) {
     fail calls.invalid("A field has from 1 to {max_owners} owners.")
   }
 
-  var names = Set<Text>(), ids = Set<Int>()
-  for owner in owners {
-    name = unicode.name_key(owner.name)
-    if names.has(name) or ids.has(owner.id) {
+  for i, owner in owners {
+    if owners[..i].any(it => it.id == owner.id or is_newly_doubled(it, owner, saved)) {
       fail calls.invalid("{owner.name} is listed twice, and drivers have to tell the names apart.")
     }
-
-    names.add(name)
-    ids.add(owner.id)
   }
+}
+
+// An earlier release took some spellings of a name for two, and its fields can still be edited.
+fn is_newly_doubled(one: OwnerDetails, other: OwnerDetails, saved: [Share]) -> Bool {
+  spelling.is_same(one.name, other.name)
+    and not [one, other].all(owner => saved.any(it => it.id == owner.id and it.name == owner.name))
 }

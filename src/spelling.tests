@@ -98,12 +98,12 @@ test "a ticket's number isn't a name, so its spaces and apostrophes count" {
 // ## Every spelling, everywhere
 
 // Each choice of how to type a name has an id, which is the same for those that make no difference.
-table Gap   | text: Str  | id: Int {
-  one       | " "        | 0
-  three     | "   "      | 0
-  pasted    | "\u{a0} "  | 0
-  run_on    | ""         | 1
-  hyphen    | "-"        | 2
+table Gap | text: Str | id: Int {
+  one     | " "       | 0
+  three   | "   "     | 0
+  pasted  | "\u{a0} " | 0
+  run_on  | ""        | 1
+  hyphen  | "-"       | 2
 }
 
 table Mark | text: Str | id: Int {

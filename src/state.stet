@@ -15,6 +15,7 @@ import ./load { Load }
 import ./roles { Role }
 import ./roster { Member }
 import ./settlement { Place, Settlement }
+import ./spelling
 
 // A form shows the message that follows each `where`.
 pub type Name = Text
@@ -192,16 +193,16 @@ pub fn State.goes_by(self, crew_id: Str, driver: Str, name: Str) -> Bool {
   // The rules and the code both call this, so only this claim would notice a mistake in it.
   claim result
     == (@drivers.row((crew_id, driver)) is some(crew_name)
-      and (roster.is_same_name(crew_name, name) or any user_id: Text {
+      and (spelling.is_same(crew_name, name) or any user_id: Text {
         @addresses.row(user_id) == driver
           and @names.row(user_id) is some(account_name)
-          and roster.is_same_name(account_name, name)
+          and spelling.is_same(account_name, name)
       }))
 
   crew_name = @drivers.get((crew_id, driver)) else return false
   accounts = @addresses.all_with_key(it => it.address, driver).keys()
-  roster.is_same_name(crew_name, name) or accounts.any(user_id => {
-    @names.get(user_id) is some(account_name) and roster.is_same_name(account_name, name)
+  spelling.is_same(crew_name, name) or accounts.any(user_id => {
+    @names.get(user_id) is some(account_name) and spelling.is_same(account_name, name)
   })
 }
 

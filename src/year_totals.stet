@@ -22,7 +22,7 @@ pub spec fn are_due(totals: [YearTotal], db: State, user_id: Str, id: Str) -> Bo
         all[i].adds_up(
           share,
           year,
-          ids.map(other => part_from(db, user_id, other, terms, year, share)),
+          ids.map(other => part_from(db, user_id, other, id, year, share)),
         )
       }
   }
@@ -34,14 +34,14 @@ spec fn YearTotal.adds_up(self, share: Share, year: Int, parts: [Int?]) -> Bool 
     and @pounds == parts.sum(it => it else 0)
 }
 
-// What field `id` adds to the total of a share in `terms`, or none if that doesn't cover it.
-spec fn part_from(db: State, user_id: Str, id: Str, terms: Field, year: Int, share: Share) -> Int? {
-  other = try db.field_at(id)
+// What field `id` adds to the total of a share in field `own_id`, or none if that doesn't cover it.
+spec fn part_from(db: State, user_id: Str, id: Str, own_id: Str, year: Int, share: Share) -> Int? {
+  (other, terms) = (try db.field_at(id), try db.field_at(own_id))
   if not db.may_see(user_id, id) or other.crop != terms.crop or db.year_at(id) != year {
     return none
   }
 
-  theirs = try other.shares.first_where(it => carrying.is_same_owner(share, it))
+  theirs = if id == own_id { share } else { try carrying.counterpart(terms, share, other) }
   load.ticketed(db.loads_at(id), theirs.id)
 }
 
@@ -51,18 +51,18 @@ pub fn of(db: State, user: User, viewer: Viewer) -> List<YearTotal> {
   proved require db.boss_at(viewer.field_id()) == viewer.crew_id
   claim are_due(result, db, user.id, viewer.field_id())
 
-  terms = viewer.field
+  (own_id, terms) = (viewer.field_id(), viewer.field)
   year = year_of(db, viewer) else return []
   ids = db.field_ids(viewer.crew_id)
-  by_field = ids.map(id => weighed_in(db, user, id, terms, year))
+  by_field = ids.map(id => weighed_in(db, user, id, own_id, terms, year))
   totals =
     List.filled_by(terms.shares.size, i => add_up(terms.shares[i], year, by_field.map(it => it[i])))
   prove every i, share in terms.shares {
-    totals[i].adds_up(share, year, ids.map(id => part_from(db, user.id, id, terms, year, share)))
+    totals[i].adds_up(share, year, ids.map(id => part_from(db, user.id, id, own_id, year, share)))
   } by {
     prove identical(
       by_field.map(it => it[i]),
-      ids.map(id => part_from(db, user.id, id, terms, year, share)),
+      ids.map(id => part_from(db, user.id, id, own_id, year, share)),
     )
   }
 
@@ -82,20 +82,23 @@ fn year_of(db: State, viewer: Viewer) -> Int? {
 
 // What each of the owners in `terms` has had weighed in field `id`, or none if their total doesn't
 // cover it. No total covers a field that the user may not see, as that would give away its tickets.
-fn weighed_in(db: State, user: User, id: Str, terms: Field, year: Int) -> List<Int?> {
+fn weighed_in(db: State, user: User, id: Str, own_id: Str, terms: Field, year: Int) -> List<Int?> {
+  proved require db.field_at(own_id) is some(saved) and identical(saved, terms)
   claim result.size == terms.shares.size
   claim every i, share in terms.shares {
-    result[i] == part_from(db, user.id, id, terms, year, share)
+    result[i] == part_from(db, user.id, id, own_id, year, share)
   }
 
   uncovered = List<Int?>.filled(terms.shares.size, none)
   other = access.field_to_see(db, user, id) catch _ { return uncovered }
   if other.field.crop != terms.crop or year_of(db, other) != year { return uncovered }
   loads = other.loads(db)
-  terms.shares.map(share => {
-    theirs = try carrying.same_owner_in(other.field, share)
-    load.weighed_under(loads, theirs.id)
-  })
+  if id == own_id {
+    return terms.shares.map(it => some(load.weighed_under(loads, it.id)))
+  }
+
+  carrying.counterparts(terms, other.field)
+    .map(theirs => load.weighed_under(loads, (try theirs).id))
 }
 
 // No total is due to someone who may see no other field.
@@ -109,16 +112,10 @@ pub proof fn one_field_has_none(totals: [YearTotal], db: State, user_id: Str, id
         and db.year_at(id) is some(year) {
       ids = db.field_ids(crew_id)
       prove every share in terms.shares {
-        ids
-            .map(other => part_from(db, user_id, other, terms, year, share))
-            .count(it => it is not none)
+        ids.map(other => part_from(db, user_id, other, id, year, share)).count(it => it is not none)
           <= 1
       } by {
-        only_one_counts(
-          ids,
-          id,
-          ids.map(other => part_from(db, user_id, other, terms, year, share)),
-        )
+        only_one_counts(ids, id, ids.map(other => part_from(db, user_id, other, id, year, share)))
       }
     }
   }
