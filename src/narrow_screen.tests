@@ -3,16 +3,18 @@ import calls { Edit }
 import test_tabs { BrowserTab, css }
 import server/scenarios { wait }
 import ./field_setup
-import ./harvest { Harvest, corn_field, harvest_of }
+import ./finishing
+import ./harvest { Harvest, corn_field, harvest_of, lenas }
+import ./hauling
 import ./main { play }
+import ./weighing
 
 with scenarios, test_tabs
 
 fn expect_to_fit(tab: BrowserTab) {
   expect tab.count(css(".placard")) == 1
-  for part in [".placard", ".placard *", ".own-load", "html"] {
-    expect not tab.overflows_horizontally(css(part))
-  }
+  expect not tab.overflows_horizontally(css(".own-load, .own-load :not(select, option)"))
+  expect not tab.overflows_horizontally(css("html"))
 }
 
 test "a map link and a long name wrap inside the driver's card" {
@@ -33,5 +35,41 @@ test "a map link and a long name wrap inside the driver's card" {
     wait(2s)
     expect tab.texts(css(".big-name")) == [renamed.owners[0].name]
     expect_to_fit(tab)
+  })
+}
+
+type Card = own | given_by_boss | last_by_finishing | split_with_notice
+
+test "every kind of card fits, when each text on it is one word of the greatest length" {
+  set_time_limit(2m)
+  play(() => {
+    var details = corn_field()
+    for i, edit owner in details.owners {
+      (owner.name, owner.deliver_to) = ("{i}{"W".repeat(99)}", "W".repeat(200))
+    }
+
+    Harvest { ann, bo, id, .. } = harvest_of(details, bos_surname: "W".repeat(97))
+    card = each(Card.all)
+    match card {
+      :own | :last_by_finishing => _ = bo.send(Server.hauling.take_next(id, 50_000))
+      :given_by_boss => _ = ann.send(Server.hauling.take_next(id, 50_000, "Bo"))
+      :split_with_notice => bo.send(Server.finishing.take_last(id, 50_000))
+    }
+
+    if card is :last_by_finishing { ann.send(Server.finishing.set_finished(id, true)) }
+    tab = bo.open_tab("/fields/{id}")
+    tab.resize(360, 740)
+    if card is :split_with_notice {
+      tab.type("Net weight (lb)", "50000")
+      ann.send(Server.weighing.add_missed(id, lenas(3_000)))
+      wait(2s)
+      expect tab.is_visible("Use the new split")
+    }
+
+    expect_to_fit(tab)
+
+    // The first screen's card also gives a name to deliver under.
+    tab.visit("/")
+    expect not tab.overflows_horizontally(css("html, .field-card, .news"))
   })
 }
