@@ -9,4 +9,8 @@
 }
 .placard > * { margin: 0; color: inherit }
 .directions { display: flex; align-items: center; gap: .375rem }
+.directions > :global(svg) { flex: none }
+
+/* A name or a link may be one long word. Unlike break-word, this keeps it from widening a grid. */
+.own-load { overflow-wrap: anywhere }
 .own-load > :global(button) { width: 100% }

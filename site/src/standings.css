@@ -1,5 +1,6 @@
 .standings { --gap: 1.25rem }
 .standing { display: grid; gap: .5rem }
+.standing h3 { overflow-wrap: anywhere }
 .balance { font-weight: 600 }
 .totals { text-align: start; white-space: normal }
 .totals:has(+ .year-total) { margin-block-end: -.375rem }
