@@ -1,7 +1,7 @@
 # Notes
 
 ## Open questions
-- **May an owner's screen count fields that they can't see in a year's total?** The ticket has it cover the crew's fields, for everyone who sees one. But Lena could then work out from Tom's line that he has other fields, and each ticket from them, and an owner sees only the fields in which they have a share. We kept that rule, so a line covers only the fields that its reader may see. An owner can therefore read a smaller total than the crew does, even under their own name if a field lacks their address.
+None.
 
 ## Rules that always hold
 
@@ -35,7 +35,7 @@
 ### A year's total
 15. It counts each weighed ticket in the fields that it covers once, and nothing else.
 16. It has no effect on who's over or short, whose load is next, the last load's split or what's owed.
-17. It covers no field that its reader may not see.
+17. It covers no field that its reader may not see. An owner can therefore read a smaller total than the crew does, even under their own name if a field lacks their address.
 
 ## Other rules that a user would notice
 - Anyone with an account may run one crew, and may also drive for others and own shares.
