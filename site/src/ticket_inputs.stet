@@ -41,7 +41,7 @@ pub view TicketInputs(field: Summary, load: read ListedLoad?, edit draft: Draft<
     if @draft.pounds.value() is some(pounds) { suggest(split_for(field, load, pounds)) }
   }
 
-  fn suggest(lines: [SplitLine]) {
+  fn suggest(take lines: List<SplitLine>) {
     @draft.split.set(lines)
     @suggestion = Suggestion { lines, saved_then: @saved }
   }
@@ -83,7 +83,9 @@ pub view TicketInputs(field: Summary, load: read ListedLoad?, edit draft: Draft<
     // A suggestion may have been read out already, so it doesn't follow the field by itself.
     if @is_suggested and @draft.split.value() is some(suggested) {
       due = split_for(field, load, @draft.pounds.value() else suggested.sum(line => line.pounds))
-      if due != suggested { <NewSplit field={field} lines={due} on.accept={suggest(due)}/> }
+      if due != suggested {
+        <NewSplit field={field} lines={due} on.accept={suggest(due)}/>
+      }
     }
     for i, line in @draft.split {
       name = grain.name_of(field, line.share_id.value() else continue)
@@ -106,7 +108,9 @@ view NewSplit(field: Summary, lines: List<SplitLine>, on.accept) {
     <p><strong>"The split below is out of date. "</strong>"It should now be:"</p>
     <ul>
       for line in lines {
-        <li>"{grain.name_of(field, line.share_id)} "<strong>{grain.pounds(line.pounds)}</strong></li>
+        <li>
+          "{grain.name_of(field, line.share_id)} "<strong>{grain.pounds(line.pounds)}</strong>
+        </li>
       }
     </ul>
     <button type="button" on.click={on.accept()}>"Use the new split"</button>

@@ -4,7 +4,9 @@ import ../../src/board { Board }
 import ./grain
 
 pub view TrucksOut(board: Board) {
-  live loads = board.loads.filter(load => load.status is :on_road and not grain.is_in_your_truck(board.field, load))
+  live loads = board.loads.filter(load => {
+    load.status is :on_road and not grain.is_in_your_truck(board.field, load)
+  })
 
   if @loads.is_empty() { return }
   <div class="card stack trucks-out">
