@@ -20,6 +20,7 @@ export mutation take_last(
   claim if succeeds {
     db.load_at(id, number) is some(taken)
       and taken.status is :on_road
+      and hauling.is_listed_truly(taken, old db, user.id, id, driver)
       and taken.portions.sum(portion => portion.pounds) == estimate
       and db.field_at(id)?.stage == :ended_by_load(taken.number)
       and db.changed_only_load(old db, id, number)

@@ -22,6 +22,7 @@ export mutation take_next(
   claim if succeeds {
     db.load_at(id, number) is some(taken)
       and taken.status is :on_road
+      and is_listed_truly(taken, old db, user.id, id, driver)
       and taken.portions == [Portion { share_id: result, pounds: estimate }]
       and db.changed_only_load(old db, id, number)
   }
@@ -55,6 +56,13 @@ pub spec fn may_take(db: State, user_id: Str, id: Str, named: Name?) -> Bool {
 
 spec fn is_back(db: State, id: Str, crew_id: Str, driver: Str) -> Bool {
   not db.loads_at(id).any(it => db.is_out_for(crew_id, driver, it))
+}
+
+// What the claims mean by a load that says whom it's for, and so will hold up their next.
+pub spec fn is_listed_truly(taken: Load, db: State, user_id: Str, id: Str, named: Name?) -> Bool {
+  taken.taken_by == user_id
+    and taken.is_for_boss == (db.boss_at(id) == user_id and named is none)
+    and (named is none or named == taken.driver)
 }
 
 // Starts a load that's leaving the field now, whole or last.

@@ -209,6 +209,21 @@ pub fn State.goes_by(self, crew_id: Str, driver: Str, name: Str) -> Bool {
 // Whether a load is on the road for the crew's driver who has this address. One that a driver took
 // is theirs alone, and one that the boss took is for every driver who goes by its name.
 pub fn State.is_out_for(self, crew_id: Str, driver: Str, hauled: Load) -> Bool {
+  // The rules and the code both call this, so only these claims would notice a mistake in it.
+  claim if result {
+    hauled.status is :on_road and @drivers.row((crew_id, driver)) is not none
+  }
+
+  claim if hauled.status is :on_road and @drivers.row((crew_id, driver)) is not none {
+    is_named = not hauled.is_for_boss and @goes_by(crew_id, driver, hauled.driver)
+    result
+      == if hauled.taken_by == crew_id {
+        is_named
+      } else {
+        @addresses.row(hauled.taken_by) == driver
+      }
+  }
+
   hauled.status is :on_road
     and if hauled.taken_by == crew_id {
       not hauled.is_for_boss and @goes_by(crew_id, driver, hauled.driver)
