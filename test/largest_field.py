@@ -1,5 +1,6 @@
 #!/usr/bin/env python3
 """Eight phones haul 2,000 loads at once from a field with 12 owners, through the built server.
+Next they all take one for the same driver, on a crew of 200, and just one of those is saved.
 Then they record 2,000 settlements at once in another, and carry half of them to the first.
 Last, they add 1,000 fields with a ticket each, which the first one's totals for the year cover."""
 import fcntl
@@ -8,11 +9,13 @@ import os
 import subprocess
 import tempfile
 import time
+import urllib.error
 import urllib.request
 import uuid
 from concurrent.futures import ThreadPoolExecutor
 
 LOADS = 2_000
+DRIVERS = 200
 SETTLEMENTS = 2_000
 FIELDS = 1_000
 POUNDS = 50_000
@@ -56,6 +59,20 @@ def haul(site, field):
     return [owner["stake"]["pounds"] for owner in owners_of(site, field)]
 
 
+def race_for_one_driver(site, field):
+    for n in range(DRIVERS):
+        call(site, "crews/add_driver", name=f"Driver {n}", email=f"driver{n}@example.com")
+
+    def refusal(_):
+        try:
+            call(site, "hauling/take_next", id=field, estimate=POUNDS, driver=f"driver  {DRIVERS - 1}")
+        except urllib.error.HTTPError as refused:
+            return json.loads(refused.read())["message"]
+
+    with ThreadPoolExecutor(8) as phones:
+        return [why for why in phones.map(refusal, range(8)) if why]
+
+
 def settle(site, receiving):
     field = add_field(site)
     call(site, "weighing/add_missed", id=field, entered={"pounds": POUNDS, "under": 1})
@@ -95,6 +112,7 @@ with tempfile.TemporaryDirectory() as data:
         call(url, "crews/start", name="Big Crew")
         section = add_field(url)
         totals = haul(url, section)
+        refusals = race_for_one_driver(url, section)
         settled, received = settle(url, section)
         year = fill_year(url, section)
     finally:
@@ -104,6 +122,7 @@ with tempfile.TemporaryDirectory() as data:
 assert sum(totals) == LOADS * POUNDS, totals
 for parts, pounds in zip(PARTS, totals, strict=True):
     assert abs(pounds - LOADS * POUNDS * parts / sum(PARTS)) < POUNDS, totals
+assert len(refusals) == 7 and all(f"still has load {LOADS + 1} " in why for why in refusals), refusals
 assert settled == [-SETTLEMENTS] + [0] * 10 + [SETTLEMENTS], settled
 assert received == [SETTLEMENTS // 2] + [0] * 10 + [-SETTLEMENTS // 2], received
 assert year == [(FIELDS + 2, pounds) for pounds in [POUNDS] + [0] * 10 + [FIELDS * POUNDS]], year
