@@ -48,7 +48,7 @@ None.
 - A share is typed as 1/3 or 40%, and is kept exactly, so 33.33% three times is refused.
 - The boss may change fractions at any time, and the change covers loads already hauled. So does a change to an owner's name. An owner whose name is on a load that counts can't be removed, and a field that has had a load can't be deleted.
 - The name is settled when the load is taken. If another driver got in first, it can differ from the one that was showing, and the driver is told.
-- A load that a driver takes is theirs alone. One that the boss takes is for every driver on the crew who goes by its name, even one who hasn't joined yet, but only the boss can weigh or cancel it. A second load's refusal gives the first one's number and says who can enter its ticket, even in a finished field.
+- A driver is on the crew from when they're added, even before they join. A load that the boss takes for one holds them up, but only the boss can weigh or cancel it. A second load's refusal gives the first one's number and says who can enter its ticket, even in a finished field.
 - While the boss has a load out for a driver, that driver's field screen and first screen give its number and the name to deliver under, in place of the next name. If it's to be split, they're told to ask the boss for the pounds.
 - The boss may have several loads out for someone who isn't on the crew, or with a blank name. A blank one holds up no driver who has the boss's name, unless it was saved before those were marked.
 - A driver's estimate starts as the latest whole ticket among the loads that they entered from the field, or else the field's usual load, and they can change it.
@@ -61,8 +61,8 @@ None.
 - Nothing else that happens changes a suggestion's pounds, since they may have been read out. While they differ from a fresh one, a notice above them gives the new pounds, and one tap takes those. The old ones can still be saved. If the net weight is blank or can't be read, the notice goes by the weight that was last split. Typed or saved pounds get no notice.
 - A ticket number is optional, and can be used once in a field, ignoring case.
 - A load that was hauled without being taken in the app can be added from its ticket, even to a finished field. It's dated when it's entered. While its driver has a load on the road from the field it's refused, whoever took that load and whoever enters the ticket. The refusal gives the load's number, and says who can enter its ticket.
-- Loads have the same driver if they're listed under the same name. Someone's account name and their name on the Crew screen are the same driver, for as long as they're on the crew. If that screen calls two people "Bo", then "Bo" matches both, but their account names don't match each other.
-- A driver's two names count as one from the moment that the boss enters their address. So a boss may test a guess at the account name behind an address, by which estimate is suggested or which missed ticket is refused. The name itself is never sent for this.
+- For a missed ticket or an estimate, loads have the same driver if they're listed under the same name. Someone's account name and their name on the Crew screen are the same driver, for as long as they're on the crew. If that screen calls two people "Bo", then "Bo" matches both, but their account names don't match each other.
+- A driver's two names count as one from the moment that the boss enters their address. So a boss may test a guess at the account name behind an address, by which estimate is suggested or which load or missed ticket is refused. The name itself is never sent for this.
 - Taking the last load finishes the field, and canceling that load reopens it. If the boss finishes a field, the last load is the newest uncanceled one that was taken in the app, and only if there's none is it the newest uncanceled missed ticket. Loads that were saved before missed tickets were marked count as taken in the app. If the last load is still on the road, it keeps its name, and its driver is told to split it unless it has already been weighed.
 - If the last load is too small to even everyone up, owners who are over get none of it, the rest share it by how short they are, and the field says who is still over or short.
 - The last load's split counts other trucks at their estimates. If their tickets then differ, the field says how to rewrite the last one.

@@ -8,21 +8,26 @@ A field's screen also gives each owner's total for that crop and year, over the 
     stet test           # runs the tests
     stet prove          # proves the claims
 
-Those need Node 22.15 or later. Create an account with the code that's mailed to you, which `stet run` prints instead. Then start a crew, add a field, and add drivers on the Crew screen. Drivers and owners join with the email address that you entered for them. Anyone can enter anyone's address, so “Hide or show crews”, at /crews, keeps a crew's fields off your first screen.
+Those need Node 22.15 or later, and the tests need Chromium. Create an account with the code that's mailed to you, which `stet run` prints instead. Then start a crew, add a field, and add drivers on the Crew screen. Drivers and owners join with the email address that you entered for them. Anyone can enter anyone's address, so “Hide or show crews”, at /crews, keeps a crew's fields off your first screen.
 
 A site needs no admin. If it has any, they and their staff manage accounts, and see no more fields than anyone else. Admins can demote or disable each other.
 
 ## Matching by name
 Owners are matched between fields by name, and so are drivers when the boss enters a load or a ticket for one. Two names are the same if they differ only in case, in spaces at the ends, in how many spaces are between words, or in the apostrophes ', ‘ and ’. Any blank, such as a no-break space, counts as a space, and it doesn't matter how an accented letter was typed. Nothing else is guessed, so "Lena OBrien" isn't "Lena O'Brien".
 
+A driver on the crew goes by their name on the Crew screen and by their account's. That has limits:
+- A load that the boss takes under any other name, such as "Bobby" for "Bo", isn't known to be his. He can then take another, and the truck counts twice.
+- If two drivers go by one name, a load that the boss takes under it is shown to both and holds up both, and the boss can't take one while either is out. Different names on the Crew screen tell them apart. Loads that they take themselves never hold each other up.
+
 A field from an earlier release may have two spellings of one name as two owners. Each keeps her own tickets. Other fields match whichever is listed first, unless she has a different email address from theirs. The other then has no year's total or carry with those fields.
 
 ## What's proved
-Here a load is someone's own if they entered it. So one that the boss takes for Bo is the boss's, though it's listed under Bo. An owner's fair share is their fraction of what was hauled, and their gap is how far they're over or short of it.
+Here a load is someone's own if they entered it. So one that the boss takes for Bo is the boss's own, though it's for Bo. Which spellings are the same name is only tested. An owner's fair share is their fraction of what was hauled, and their gap is how far they're over or short of it.
 
 For every change that the server can make:
 - A whole load is taken only under the name of the owner who is furthest below their fraction, counting settlements and trucks on the road, and so never for an owner who is over. The load that finishes a field is split at its estimate, as described below. A missed ticket goes under whatever names are on it.
 - No load is taken from a finished field, and a driver who has a load of their own on the road adds no other to that field.
+- No load is taken for a driver on the crew who already has one on the road from that field, whole or last, whoever takes either. A load is for the driver who took it, or for each who goes by the name that the boss typed.
 - A missed ticket is refused while a load that's listed under the same driver is on the road from that field, no matter who entered the load or the ticket. A crew member's account name and their name on the Crew screen are the same driver.
 - No load is erased, none goes back to being an estimate, and who took it and when never changes. A ticket that's changed is marked as corrected.
 - Each correction keeps the ticket number and the pounds under each name that it replaced, with who corrected it and when. Those earlier figures are never removed or altered, and nothing else adds any.
@@ -33,7 +38,7 @@ For every change that the server can make:
 - No settlement is erased or edited, though it may be undone once. A field that lists one can't be deleted, and while a carry counts, its fields can't change their crop. That a settlement's owners can't be removed while it counts is only tested.
 
 For what each request saves:
-- Taking a load adds just that one, at the driver's estimate, and a whole one is under the name that they're told. While a field is being cut, the boss can always take a load, and so can a driver who has none of their own out.
+- Taking a load adds just that one, at the driver's estimate, and a whole one is under the name that they're told. While a field is being cut, a driver can always take a load if none is out for them. So can the boss, unless the name that's typed is that of a driver on the crew who has one out.
 - Weighing puts the ticket in the estimate's place and touches no other load, so each owner's total moves by just the difference. A whole ticket under an owner's name is always accepted from the boss, or from a driver for their own load, unless its number is found on another load.
 - A ticket that's weighed, corrected or added as missed credits exactly its net weight, and each name with the pounds that the ticket gives it.
 - Saving a ticket with the number and pounds that it already has changes nothing.
@@ -44,10 +49,11 @@ For what each request saves:
 
 For the figures that the server sends, and how a load is split:
 - The next name that the server shows is the one that it would save, if nothing changed first.
+- A load is offered to just those who could take one. A driver is sent the number of each load that the boss has out for them, and no name for it but the one that it's saved under.
 - The name on a driver's card is the one that their load is saved under. A load is shown as someone's own only if they took it and are still on the crew.
 - Totals count each saved load once, and leave out canceled loads and a corrected ticket's earlier figures. Fair shares are each within a pound of the exact fraction of what was hauled.
 - An owner's standing is their loads plus the settlements that aren't undone, and their weighed pounds are their tickets' alone.
-- An owner's total for the year counts their pounds on each weighed ticket once, and nothing else. It covers the crew's fields of that crop and year that the reader may see, and that have the same owner. That means the same name, and not two different email addresses. It's sent whenever it covers more than one field, and never otherwise.
+- An owner's total for the year counts their pounds on each weighed ticket once, and nothing else. It covers the crew's fields of that crop and year that the reader may see, and that have the same owner. That means the same name, and not two different email addresses. Two owners of one field never match the same owner in another, and each has her own tickets in her own field. It's sent whenever it covers more than one field, and never otherwise.
 - Standings, the next name and what's owed come from the field's own loads and settlements, and so never from a year's total.
 - What's owed is listed only once a field is finished with no load on the road. It goes from those who are over to those who are short, in their listed order, and would make everyone exactly even.
 - A last load's split adds up to that load, gives nothing to an owner who already has their share, and puts nobody over. It evens everyone up unless someone is already past their share. Then those who are short divide it by how short they are, to within a pound. All of that is for the totals at the moment when it's worked out, with other trucks at their estimates.
@@ -65,14 +71,14 @@ For who sees what:
 ### Where the proofs stop
 They cover requests that finish, and not ones that panic, which save nothing. They trust Stet's store, and that sign-in found the right person. They say nothing of rows that another release saved, or of how long a reply takes. On the page they cover the split's and the bars' arithmetic, and that shares aren't approved while one can't be read, but not what's drawn or sent.
 
-They don't say that the split in a ticket's form is up to date. It's worked out when the net weight is typed, and doesn't follow a ticket that comes in afterward, so it can put an owner over.
+They don't say that the split in a ticket's form is up to date. The notice that says so when it isn't is only tested, and needs a signal. A driver can still save the old pounds, which can put an owner over.
 
 They can't tell that two entries are the same truck, so one truck can count twice:
-- The boss and a driver can each take a load for it, even under the same driver's name.
+- The boss can take a second load for it with a blank name, or with one that no driver on the crew goes by.
 - It can be entered again as a missed ticket, unless its number gives it away, or it's still on the road under the same driver's name. Another nickname gets past that check, and two drivers with one name wait for each other.
 - Its ticket can be entered in two fields, even with the same number, and a year's total then counts both.
 
-A boss can test a guess at the account name behind an email address. Entering the address as a driver's needs no consent, and the two names then match, which shows in the estimate that's suggested and the missed tickets that are refused. The name itself isn't sent.
+A boss can test a guess at the account name behind an email address. Entering the address as a driver's needs no consent, and the two names then match, which shows in the estimate that's suggested and the loads and missed tickets that are refused. The name itself isn't sent.
 
 Someone who sees two fields can tell from a year's total that two owners with one name have different addresses there, but not what those are.
 
@@ -81,16 +87,17 @@ The server checks on every change that each pound is under one of the field's ow
 
 The rest is only tested. That includes:
 - that other valid requests are accepted, such as a split ticket, a percentage, shares that add up, a carry or an undo
-- writing shares back out for the edit form, and matching addresses, drivers' names and ticket numbers whatever their case
+- writing shares back out for the edit form, matching addresses and ticket numbers whatever their case, and matching names as described above
 - that a person's list has all of their other fields, which crews they're offered to hide and with what counts, and that a boss can't tell who has hidden theirs
 - that other replies and refused changes give away no counts or addresses, nor whether a field exists
-- which driver a load is listed under, and that a missed ticket's refusal names the load and who can weigh it
+- which driver a load is listed under if no name was typed, or if it was missed, and that a refusal for a driver who is on the road names the load and who can weigh it
 - which of a crew's fields are offered for a carry, what a refused settlement is told, and who is saved as recording one, and when
 - that nothing else that's sent gives away a carry's other field, and that carries can't grow too large to count
-- that a field's owners have different names, which a year's total relies on, and that its line keeps up to date on an open screen
+- that a field's owners are given different names, that one which already lists a name twice can be edited, and that a year's line keeps up to date on an open screen
 - when the page asks for the last ticket to be rewritten, and says not to settle the same pounds too
 - that earlier figures reserve no ticket number, and stay out of the download
-- that a ticket's form keeps the pounds that were typed for each name
+- that a ticket's form keeps the pounds that were typed or saved for each name, and gives a notice just when its suggestion is out of date
+- that long words wrap inside the driver's card, which is tried in Chromium at 360 pixels
 - that the last load's driver is told to split it, the suggested estimates, bushels, and everything that the page shows
 
 The tests compare generated days with a plain tally book for two owners, with and without settlements. They also have drivers acting at once, stale screens, lost replies, crashes, and 2,000 loads, 2,000 settlements and 1,000 fields through the built server.
@@ -100,7 +107,7 @@ Taking a load needs a signal. Without one, haul it under your best guess and add
 ## Reading the code
 - share/dividing.stet is the arithmetic, and src/load.stet is how loads add up.
 - src/state.stet is what's saved, src/rules.stet what every change must follow, and src/access.stet who may see and do what.
-- src/roster.stet says which names are the same driver, and src/correction.stet what's kept of a corrected ticket.
+- src/spelling.stet says which names are the same, src/roster.stet which are the same driver, and src/correction.stet what's kept of a corrected ticket.
 - src/owing.stet works out who owes whom. src/settlement.stet is what's saved of a settlement, src/settling.stet records and undoes one, src/carrying.stet says where one may be carried, and src/settlements.stet lists them.
 - src/year_totals.stet adds up an owner's year, and matches owners as src/carrying.stet does.
 - src/contents.stet has the terms that claims use for what's saved, and src/privacy.stet is the proof about refusals.
