@@ -14,12 +14,14 @@ pub fn aliases(members: [Member], name: Str) -> Aliases {
         or any member in members { member.goes_by(name) and member.goes_by(other) })
   }
 
-  namesakes = members.filter(member => member.goes_by(name))
-  Aliases {
-    keys: [spelling.key(name)]
-      + namesakes.map(it => spelling.key(it.account_name))
-      + namesakes.map(it => spelling.key(it.crew_name)),
+  var keys: List<Text> = [spelling.key(name)]
+  for member in members {
+    if member.goes_by(name) {
+      keys += [spelling.key(member.account_name), spelling.key(member.crew_name)]
+    }
   }
+
+  Aliases { keys }
 }
 
 pub fn Aliases.has(self, name: Str) -> Bool { @keys.has(spelling.key(name)) }
