@@ -50,7 +50,7 @@ None.
 - The name is settled when the load is taken. If another driver got in first, it can differ from the one that was showing, and the driver is told.
 - A driver is on the crew from when they're added, even before they join. A load that the boss takes for one holds them up, but only the boss can weigh or cancel it. A second load's refusal gives the first one's number and says who can enter its ticket, even in a finished field.
 - While the boss has a load out for a driver, that driver's field screen and first screen give its number and the name to deliver under, in place of the next name. If it's to be split, they're told to ask the boss for the pounds.
-- The boss may have several loads out for someone who isn't on the crew, or with a blank name. A blank one holds up no driver who has the boss's name, unless it was saved before those were marked.
+- The boss may have several loads out for someone who isn't on the crew, or with a blank name. A blank one doesn't stop a driver who has the boss's name from taking a load, unless it was saved before those were marked. It does hold up that driver's missed ticket.
 - A driver's estimate starts as the latest whole ticket among the loads that they entered from the field, or else the field's usual load, and they can change it.
 - The boss's estimate starts as the field's latest whole ticket of the driver whose name is typed, or else the usual load. A blank name means the boss. It follows the name until the boss types an estimate, and starts afresh for the next load.
 - An estimate counts until its load is weighed or canceled, however long that takes.

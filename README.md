@@ -17,7 +17,7 @@ Owners are matched between fields by name, and so are drivers when the boss ente
 
 A driver on the crew goes by their name on the Crew screen and by their account's. That has limits:
 - A load that the boss takes under any other name, such as "Bobby" for "Bo", isn't known to be his. He can then take another, and the truck counts twice.
-- If two drivers go by one name, a load that the boss takes under it is shown to both and holds up both, and the boss can't take one while either is out. Different names on the Crew screen tell them apart. Loads that they take themselves never hold each other up.
+- If two drivers go by one name, a load that the boss takes under it is shown to both and holds up both, and the boss can't take one while either is out. Different names on the Crew screen tell them apart when a load is taken, and loads that they take themselves never stop the other from taking one. A missed ticket goes by names alone, so either's waits for a load that's on the road under the name that they share.
 
 A field from an earlier release may have two spellings of one name as two owners. Each keeps her own tickets. Other fields match whichever is listed first, unless she has a different email address from theirs. The other then has no year's total or carry with those fields.
 
