@@ -7,14 +7,14 @@ import ./account { joined, signed_in }
 import ./crews
 import ./field_setup { Details }
 import ./finishing
-import ./harvest { Harvest, load_of, lenas, north_quarter, start_harvest, toms_share }
 import ./hauling
+import ./helpers/harvest { Harvest, load_of, lenas, north_quarter, start_harvest, toms_share }
+import ./helpers/uneven { east, lena_to_tom, north, uneven_north }
 import ./hiding
 import ./main { play }
 import ./people { invited }
 import ./settling
 import ./ticket { Ticket }
-import ./uneven { east, lena_to_tom, north, uneven_north }
 import ./weighing
 
 // This fails if a user can see or change what's another's, or use what's only for staff. It finds

@@ -1,7 +1,7 @@
 import test_tabs { css }
 import server/scenarios { becomes_true }
-import ./harvest { Harvest, start_harvest }
 import ./hauling
+import ./helpers/harvest { Harvest, start_harvest }
 import ./main { play }
 
 with scenarios

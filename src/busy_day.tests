@@ -1,18 +1,18 @@
 // A realistic day, with three owners and trucks of two sizes.
 import calls { Edit }
 import server/scenarios { wait }
+import ./board
 import ./field_setup { Details, OwnerDetails }
-import ./harvest { Harvest, load_of, north_quarter, start_harvest, totals }
 import ./hauling
+import ./helpers/harvest { Harvest, load_of, north_quarter, start_harvest, totals }
 import ./main { play }
 import ./ticket { Ticket }
 import ./weighing
-import ./board
 
 const net_weights = [53_420, 31_180, 54_060, 30_540, 52_880, 32_020, 55_140, 29_860, 53_700, 31_440]
 
 // Bo and Cy take turns, each leaving before the other has weighed. Bo's load 11 is still out.
-pub fn haul_all_day() -> Harvest {
+fn haul_all_day() -> Harvest {
   harvest = start_harvest()
   Harvest { ann, bo, cy, id, .. } = harvest
   _ = ann.send(Server.field_setup.update(id, Edit.of(north_quarter(), with_three_owners())))
@@ -33,7 +33,7 @@ pub fn haul_all_day() -> Harvest {
   harvest
 }
 
-pub fn with_three_owners() -> Details {
+fn with_three_owners() -> Details {
   owners: List<OwnerDetails> = [
     OwnerDetails {
       id: 1,

@@ -7,12 +7,12 @@ import ./crews
 import ./field_setup { Details }
 import ./fields
 import ./finishing
-import ./harvest { Harvest, load_of }
 import ./hauling
+import ./helpers/harvest { Harvest, gaps, load_of, owed }
+import ./helpers/uneven { add_west, east, lena_to_tom, north, south, uneven_north }
 import ./main { play }
 import ./settling
 import ./ticket { Ticket }
-import ./uneven { add_west, east, gaps, lena_to_tom, north, owed, south, uneven_north }
 import ./weighing
 
 with scenarios

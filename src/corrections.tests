@@ -5,10 +5,10 @@ import test_tabs { css }
 import server/scenarios { TestClient, kill, start, wait }
 import ./field_setup { OwnerDetails }
 import ./finishing
-import ./harvest {
+import ./hauling
+import ./helpers/harvest {
   Harvest, corn_field, lenas, lenas_share, load_of, start_corn_harvest, toms, toms_share, totals,
 }
-import ./hauling
 import ./main { play }
 import ./ticket { SplitLine, Ticket }
 import ./weighing

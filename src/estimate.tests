@@ -3,8 +3,8 @@ import random
 import test_tabs { css }
 import server/scenarios
 import ./board
-import ./harvest { Harvest, lenas_share, load_of, start_corn_harvest, toms, toms_share }
 import ./hauling
+import ./helpers/harvest { Harvest, lenas_share, load_of, start_corn_harvest, toms, toms_share }
 import ./main { play }
 import ./ticket { SplitLine, Ticket }
 import ./weighing

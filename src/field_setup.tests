@@ -1,11 +1,11 @@
 import test_tabs { css }
 import server/scenarios { anonymous }
 import ./account { joined, signed_in }
-import ./fields
-import ./harvest { Harvest, north_quarter, start_harvest }
-import ./main { play }
 import ./board
 import ./crews
+import ./fields
+import ./helpers/harvest { Harvest, north_quarter, start_harvest }
+import ./main { play }
 
 with scenarios
 

@@ -3,8 +3,8 @@ import server/scenarios
 import ./crews
 import ./field_setup { Details }
 import ./finishing
-import ./harvest { Harvest, load_of, north_quarter, start_harvest, toms_share }
 import ./hauling
+import ./helpers/harvest { Harvest, load_of, north_quarter, start_harvest, toms_share }
 import ./main { play }
 import ./ticket { Ticket }
 import ./weighing

@@ -3,12 +3,12 @@ import random
 import tasks
 import test_tabs { css }
 import server/scenarios { TestClient }
+import ./board
 import ./field_setup { Details }
-import ./harvest { Harvest, load_of, north_quarter, start_harvest, toms_share, totals }
+import ./helpers/harvest { Harvest, load_of, north_quarter, start_harvest, toms_share, totals }
 import ./main { play }
 import ./ticket { Ticket }
 import ./weighing
-import ./board
 
 with scenarios
 

@@ -1,7 +1,7 @@
 import tasks
 import server/scenarios { kill, start, wait }
 import ./account { joined }
-import ./harvest { Harvest, lenas_share, start_harvest, toms_share, totals }
+import ./helpers/harvest { Harvest, lenas_share, start_harvest, toms_share, totals }
 import ./main { play }
 
 with scenarios

@@ -7,8 +7,8 @@ import ./board
 import ./crews
 import ./field_setup { Details }
 import ./fields
-import ./harvest { Harvest, corn_field, start_corn_harvest }
 import ./hauling
+import ./helpers/harvest { Harvest, corn_field, start_corn_harvest }
 import ./main { play }
 
 with scenarios

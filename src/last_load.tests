@@ -3,8 +3,8 @@ import calls { Seen }
 import test_tabs { css }
 import server/scenarios
 import ./finishing
-import ./harvest { Harvest, lenas_share, load_of, start_corn_harvest, toms }
 import ./hauling
+import ./helpers/harvest { Harvest, lenas_share, load_of, start_corn_harvest, toms }
 import ./main { play }
 import ./weighing
 

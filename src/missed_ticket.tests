@@ -7,10 +7,10 @@ import ./board
 import ./crews
 import ./field_setup
 import ./finishing
-import ./harvest {
+import ./hauling
+import ./helpers/harvest {
   Harvest, corn_field, lenas, load_of, start_corn_harvest, toms, toms_share, totals,
 }
-import ./hauling
 import ./main { play }
 import ./weighing
 

@@ -4,8 +4,8 @@ import test_tabs { BrowserTab, css }
 import server/scenarios { wait }
 import ./field_setup
 import ./finishing
-import ./harvest { Harvest, corn_field, harvest_of, lenas }
 import ./hauling
+import ./helpers/harvest { Harvest, corn_field, harvest_of, lenas }
 import ./main { play }
 import ./weighing
 

@@ -7,8 +7,8 @@ import ./board
 import ./crews
 import ./field_setup
 import ./finishing
-import ./harvest { Harvest, corn_field, lenas_share, start_corn_harvest, toms, toms_share }
 import ./hauling
+import ./helpers/harvest { Harvest, corn_field, lenas_share, start_corn_harvest, toms, toms_share }
 import ./main { play }
 import ./weighing
 

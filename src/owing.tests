@@ -1,8 +1,8 @@
 import test_tabs { css }
 import server/scenarios
-import ./harvest { Harvest, toms }
+import ./helpers/harvest { Harvest, toms }
+import ./helpers/uneven { add_west, north_with_last_load_out, uneven_north }
 import ./main { play }
-import ./uneven { add_west, north_with_last_load_out, uneven_north }
 import ./weighing
 
 fn lines_for(gaps: [Int]) -> List<(Int, Int, Int)> {

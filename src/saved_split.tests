@@ -3,17 +3,15 @@ import calls { Edit }
 import test_tabs { BrowserTab, css }
 import server/scenarios { wait }
 import ./field_setup { OwnerDetails }
-import ./harvest {
+import ./helpers/harvest {
   Harvest, corn_field, lenas_share, load_of, start_corn_harvest, toms, toms_share, totals,
 }
+import ./helpers/split_form { lines, net, noticed }
 import ./main { play }
-import ./stale_split { lines, noticed }
 import ./ticket { SplitLine, Ticket }
 import ./weighing
 
 with scenarios, test_tabs
-
-const net = "Net weight (lb)"
 
 fn split(tom: Int, lena: Int) -> Ticket {
   both: List<SplitLine> = [

@@ -1,10 +1,10 @@
 import calls { Edit }
 import test_tabs { css }
 import server/scenarios { wait }
-import ./harvest { Harvest, lenas, load_of }
+import ./helpers/harvest { Harvest, lenas, load_of }
+import ./helpers/uneven { add_west, lena_to_tom, paid_north, uneven_north }
 import ./main { play }
 import ./settling { Transfer }
-import ./uneven { add_west, lena_to_tom, paid_north, uneven_north }
 import ./weighing
 
 with scenarios, test_tabs

@@ -3,10 +3,10 @@ import test_tabs { css }
 import server/scenarios { kill, start }
 import ./board
 import ./finishing
-import ./harvest { Harvest, lenas_share, toms, toms_share }
 import ./hauling
+import ./helpers/harvest { Harvest, gaps, lenas_share, owed, toms, toms_share }
+import ./helpers/uneven { add_west, lena_to_tom, north_with_last_load_out, uneven_north }
 import ./main { play }
-import ./uneven { add_west, gaps, lena_to_tom, north_with_last_load_out, owed, uneven_north }
 import ./weighing
 
 with scenarios

@@ -6,12 +6,13 @@ import ./crews
 import ./estimate
 import ./field_setup { Details }
 import ./finishing
-import ./harvest { Harvest, corn_field, lenas, start_corn_harvest, toms }
 import ./hauling
+import ./helpers/harvest {
+  Harvest, add_hauled, corn_field, gaps, lenas, owed, start_corn_harvest, toms,
+}
+import ./helpers/uneven { lena_to_tom }
 import ./main { play }
 import ./settling
-import ./two_fields { add_hauled }
-import ./uneven { gaps, lena_to_tom, owed }
 import ./weighing
 
 with scenarios

@@ -6,26 +6,19 @@ import server/scenarios { wait }
 import ./board
 import ./field_setup
 import ./finishing
-import ./harvest { Harvest, corn_field, lenas, load_of, start_corn_harvest, toms, toms_share }
 import ./hauling
+import ./helpers/harvest {
+  Harvest, add_hauled, corn_field, lenas, load_of, owed, start_corn_harvest, toms, toms_share,
+}
+import ./helpers/split_form { Form, lines, net, noticed, open_split }
+import ./helpers/uneven { lena_to_tom }
 import ./main { play }
 import ./settling
-import ./ticket_form { Form, open_split }
-import ./two_fields { add_hauled }
-import ./uneven { lena_to_tom, owed }
 import ./weighing
 
 with scenarios, test_tabs
 
-const net = "Net weight (lb)"
 const take_new = "Use the new split"
-
-pub fn lines(tab: BrowserTab) -> List<Text> {
-  ["Tom", "Lena"].map(name => tab.value("Pounds for {name}"))
-}
-
-// The pounds that the notice gives. There are none if there's no notice.
-pub fn noticed(tab: BrowserTab) -> List<Text> { tab.texts(css("form .new-split li")) }
 
 // Cy has load 2 out for Lena at 30,000 lb, and Bo has typed the last load's net weight.
 fn last_load_on_the_scale() -> (Harvest, BrowserTab) {

@@ -6,15 +6,15 @@ import ./board
 import ./corrections
 import ./field_setup
 import ./finishing
-import ./harvest {
-  Harvest, corn_field, lenas, lenas_share, load_of, start_corn_harvest, toms_share,
-}
 import ./hauling
+import ./helpers/harvest {
+  Harvest, corn_field, gaps, lenas, lenas_share, load_of, start_corn_harvest, toms_share,
+}
+import ./helpers/uneven { lena_to_tom }
 import ./load { Status }
 import ./main { play }
 import ./settling { Transfer }
 import ./ticket { SplitLine, Ticket }
-import ./uneven { gaps, lena_to_tom }
 import ./weighing
 
 type Person = ann | bo | cy | lena

@@ -2,8 +2,8 @@
 import calls { Seen }
 import test_tabs { BrowserTab, css }
 import server/scenarios
-import ./harvest { Harvest, lenas_share, load_of, start_harvest, toms_share, totals }
 import ./hauling
+import ./helpers/harvest { Harvest, lenas_share, load_of, start_harvest, toms_share, totals }
 import ./main { play }
 import ./weighing
 

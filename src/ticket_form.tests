@@ -1,46 +1,11 @@
 // Filling in a ticket's form, in whatever order a person does it.
 import test_tabs { BrowserTab }
 import server/scenarios { wait }
-import ./board
-import ./harvest { Harvest, lenas_share, start_harvest, toms_share, totals }
-import ./hauling
+import ./helpers/harvest { Harvest, lenas_share, start_harvest, toms_share, totals }
+import ./helpers/split_form { Form, open_split, prepare }
 import ./main { play }
-import ./ticket { SplitLine, Ticket }
-import ./weighing
 
 with scenarios, test_tabs
-
-pub table Form | save: Str {
-  weighing     | "Save ticket"
-  missed       | "Add ticket"
-  correcting   | "Save correction"
-}
-
-// Gives the form a load of Bo's if it needs one, and returns the button that opens it for the boss.
-// A ticket that's to be corrected has 10,000 lb for Tom and 30,000 for Lena.
-fn prepare(harvest: Harvest, form: Form) -> Text {
-  Harvest { bo, id, .. } = harvest
-  split: List<SplitLine> = [
-    SplitLine { share_id: toms_share, pounds: 10_000 },
-    SplitLine { share_id: lenas_share, pounds: 30_000 },
-  ]
-  match form {
-    :weighing => _ = bo.send(Server.hauling.take_next(id, 30_000))
-    :missed => return "Missed ticket"
-    :correcting =>
-      bo.send(Server.weighing.add_missed(id, Ticket { pounds: 40_000, under: none, split }))
-  }
-
-  "Change load {bo.send(Server.board.get(id)).loads.size}"
-}
-
-pub fn open_split(harvest: Harvest, form: Form) -> BrowserTab {
-  button = prepare(harvest, form)
-  tab = harvest.ann.open_tab("/fields/{harvest.id}")
-  tab.click(button)
-  tab.type("Name on the ticket", "Split between owners")
-  tab
-}
 
 test "mending the net weight keeps the pounds that were typed for each name" {
   play(() => {

@@ -2,7 +2,9 @@ import tasks
 import test_tabs { css }
 import server/scenarios { TestClient, wait }
 import ./field_setup
-import ./harvest { Harvest, lenas_share, load_of, north_quarter, start_harvest, toms_share, totals }
+import ./helpers/harvest {
+  Harvest, lenas_share, load_of, north_quarter, start_harvest, toms_share, totals,
+}
 import ./main { play }
 import ./ticket { SplitLine }
 

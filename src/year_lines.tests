@@ -7,13 +7,13 @@ import ./account { signed_in }
 import ./crews
 import ./field_setup { Details }
 import ./finishing
-import ./harvest { Harvest, lenas, load_of, toms }
 import ./hauling
+import ./helpers/harvest { Harvest, add_hauled, lenas, load_of, owed, toms }
+import ./helpers/two_fields { north_and_south, other_lenas_east }
+import ./helpers/uneven { lena_to_tom, north }
 import ./main { play }
 import ./settling
 import ./ticket { Ticket }
-import ./two_fields { add_hauled, north_and_south, other_lenas_east }
-import ./uneven { lena_to_tom, north, owed }
 import ./weighing
 
 with scenarios

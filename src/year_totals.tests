@@ -1,16 +1,16 @@
 import calls { Seen }
 import server/scenarios { TestClient }
+import ./account
 import ./board
 import ./crews
-import ./harvest { Harvest, load_of, toms }
 import ./hauling
+import ./helpers/harvest { Harvest, add_hauled, load_of, toms }
+import ./helpers/two_fields { north_and_south, other_lenas_east }
+import ./helpers/uneven { north, south }
 import ./hiding
 import ./main { play }
 import ./ticket { Ticket }
-import ./two_fields { add_hauled, north_and_south, other_lenas_east }
-import ./uneven { north, south }
 import ./weighing
-import ./account
 
 with scenarios
 

@@ -1,13 +1,12 @@
 // The fields that the scenes about settling up start from.
 import server/scenarios { TestClient }
-import ./board
-import ./field_setup { Details, OwnerDetails }
-import ./finishing
+import ../field_setup { Details, OwnerDetails }
+import ../finishing
+import ../hauling
+import ../settling { Transfer }
+import ../ticket { Ticket }
+import ../weighing
 import ./harvest { Harvest, corn_field, harvest_of, lenas, lenas_share, toms, toms_share }
-import ./hauling
-import ./settling { Transfer }
-import ./ticket { Ticket }
-import ./weighing
 
 pub fn north() -> Details { Details { ..corn_field(), name: "North" } }
 
@@ -66,17 +65,6 @@ pub fn add_west(boss: TestClient) -> Text {
 
 pub fn lena_to_tom(pounds: Int) -> Transfer {
   Transfer { debtor: lenas_share, creditor: toms_share, pounds }
-}
-
-// The pounds that each owner is over, which are negative if they're short.
-pub fn gaps(person: TestClient, id: Str) -> List<Int> {
-  person.send(Server.board.get(id)).field.owners.map(it => it.gap())
-}
-
-pub fn owed(person: TestClient, id: Str) -> List<Text> {
-  shown = person.send(Server.board.get(id))
-  names = shown.field.owners.map(it => it.name)
-  shown.owed.map(it => "{names[it.debtor]} owes {names[it.creditor]} {it.pounds}")
 }
 
 // North, once Lena has paid 4,000 lb and then the other 6,000.

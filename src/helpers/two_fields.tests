@@ -1,10 +1,10 @@
 // The fields that the scenes about a year's totals start from.
 import server/scenarios { TestClient }
-import ./field_setup { Details, OwnerDetails }
-import ./harvest { Harvest, harvest_of, lenas, toms }
-import ./ticket { SplitLine, Ticket }
+import ../field_setup { Details, OwnerDetails }
+import ../ticket { SplitLine, Ticket }
+import ../weighing
+import ./harvest { Harvest, add_hauled, harvest_of, lenas, toms }
 import ./uneven { north }
-import ./weighing
 
 // Tom has 70,000 lb in North and 55,000 in South, and Lena has 50,000 and 35,000. Returns North's
 // harvest and South's id.
@@ -36,10 +36,4 @@ pub fn other_lenas_east() -> Details {
   ]
 
   Details { ..north(), name: "East", owners }
-}
-
-pub fn add_hauled(boss: TestClient, details: Details, tickets: [Ticket]) -> Text {
-  id = boss.send(Server.field_setup.add(details))
-  for entered in tickets { boss.send(Server.weighing.add_missed(id, entered)) }
-  id
 }

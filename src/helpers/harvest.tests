@@ -1,10 +1,11 @@
-// The people and the field that most scenes start from.
+// The people, the field and the tickets that most scenes start from, and the steps that they share.
 import server/scenarios { TestClient }
-import ./account { joined }
-import ./board { ListedLoad }
-import ./crews
-import ./field_setup { Details, OwnerDetails }
-import ./ticket { Ticket }
+import ../account { joined }
+import ../board { ListedLoad }
+import ../crews
+import ../field_setup { Details, OwnerDetails }
+import ../ticket { Ticket }
+import ../weighing
 
 // Ann is the boss, and Bo and Cy drive. Tom farms the field for two thirds of its crop, and Lena
 // owns the land.
@@ -40,6 +41,8 @@ pub fn north_quarter() -> Details {
 
 pub fn corn_field() -> Details { Details { ..north_quarter(), crop: :corn } }
 
+// ## Tickets
+
 pub fn toms(pounds: Int, number: Str = "") -> Ticket {
   Ticket { pounds, under: toms_share, number }
 }
@@ -48,6 +51,17 @@ pub fn lenas(pounds: Int, number: Str = "") -> Ticket {
   Ticket { pounds, under: lenas_share, number }
 }
 
+// ## What people do
+
+// Adds a field with these missed tickets, and returns its id.
+pub fn add_hauled(boss: TestClient, details: Details, tickets: [Ticket]) -> Text {
+  id = boss.send(Server.field_setup.add(details))
+  for entered in tickets { boss.send(Server.weighing.add_missed(id, entered)) }
+  id
+}
+
+// ## What they're sent
+
 // The pounds under each owner's name, counting the trucks on the road.
 pub fn totals(person: TestClient, id: Str) -> List<Int> {
   person.send(Server.board.get(id)).field.owners.map(owner => Int(owner.stake.pounds))
@@ -55,4 +69,15 @@ pub fn totals(person: TestClient, id: Str) -> List<Int> {
 
 pub fn load_of(person: TestClient, id: Str, number: Int) -> ListedLoad {
   copy person.send(Server.board.get(id)).loads[number - 1]
+}
+
+// The pounds that each owner is over, which are negative if they're short.
+pub fn gaps(person: TestClient, id: Str) -> List<Int> {
+  person.send(Server.board.get(id)).field.owners.map(it => it.gap())
+}
+
+pub fn owed(person: TestClient, id: Str) -> List<Text> {
+  shown = person.send(Server.board.get(id))
+  names = shown.field.owners.map(it => it.name)
+  shown.owed.map(it => "{names[it.debtor]} owes {names[it.creditor]} {it.pounds}")
 }
