@@ -8,7 +8,7 @@ import ./crews
 import ./field_setup { Details }
 import ./finishing
 import ./hauling
-import ./helpers/harvest { Harvest, load_of, lenas, north_quarter, start_harvest, toms_share }
+import ./helpers/harvest { Harvest, lenas, load_of, north_quarter, start_harvest, toms }
 import ./helpers/uneven { east, lena_to_tom, north, uneven_north }
 import ./hiding
 import ./main { play }
@@ -52,7 +52,7 @@ test "an owner can't tell what's hauled from a field in which they have no share
       () => bo.post_call(Server.hauling.take_next(other, 51_234)),
     )
 
-    made_up = Ticket { pounds: 100, under: toms_share }
+    made_up = toms(100)
     _ = lena.post_call(Server.weighing.weigh(other, 1, made_up))
     _ = lena.post_call(Server.weighing.add_missed(other, made_up))
     _ = lena.post_call(Server.field_setup.delete(other, Seen.of(owned_by("max"))))
@@ -94,7 +94,7 @@ test "only the boss can tell what an owner's email address is" with scenarios {
       () => ann.post_call(Server.field_setup.update(id, Edit.of(north_quarter(), second))),
     )
 
-    _ = bo.post_call(Server.weighing.add_missed(id, Ticket { pounds: 100, under: toms_share }))
+    _ = bo.post_call(Server.weighing.add_missed(id, toms(100)))
     _ = bo.post_call(Server.field_setup.update(id, Edit.of(first, first)))
     _ = bo.post_call(Server.field_setup.delete(id, Seen.of(first)))
   })
@@ -203,7 +203,7 @@ fn set_up_mistaken_field(boss: TestClient, name: Str) {
 
 // Leaves the field with a corrected load, a missed one, a canceled one and one on the road.
 fn set_up_loads(boss: TestClient, name: Str, id: Str) {
-  entered = Ticket { pounds: 48_000, under: toms_share }
+  entered = toms(48_000)
   _ = boss.send(Server.hauling.take_next(id, 50_000))
   boss.send(Server.weighing.weigh(id, 1, entered))
   numbered = Edit.of(load_of(boss, id, 1).ticket, Ticket { ..entered, number: name })

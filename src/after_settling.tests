@@ -4,10 +4,10 @@ import test_tabs { css }
 import server/scenarios { TestClient }
 import ./board
 import ./field_setup { Details }
-import ./helpers/harvest { Harvest, gaps, lenas, load_of, owed }
-import ./helpers/uneven { lena_to_tom, north, paid_north, south, uneven_north }
+import ./helpers/harvest { Harvest, lenas, load_of, owed }
+import ./helpers/uneven { lena_to_tom, paid_north, south, uneven_north }
 import ./main { play }
-import ./settling { Transfer }
+import ./settling
 import ./weighing
 
 with scenarios

@@ -7,10 +7,11 @@ import ./field_setup { OwnerDetails }
 import ./finishing
 import ./hauling
 import ./helpers/harvest {
-  Harvest, corn_field, lenas, lenas_share, load_of, start_corn_harvest, toms, toms_share, totals,
+  Harvest, corn_field, lenas, lenas_share, load_of, split_ticket, start_corn_harvest, toms,
+  toms_share, totals,
 }
 import ./main { play }
-import ./ticket { SplitLine, Ticket }
+import ./ticket { Ticket }
 import ./weighing
 
 with scenarios
@@ -70,16 +71,8 @@ test "an owner reads what each correction replaced, and none of it counts" with 
 // Bo's load 1 is split, and its ticket lists the owners in another order than the field does.
 fn one_split_load() -> Harvest {
   harvest = start_corn_harvest()
-  split: List<SplitLine> = [
-    SplitLine { share_id: lenas_share, pounds: 30_000 },
-    SplitLine { share_id: toms_share, pounds: 10_000 },
-  ]
-  harvest.bo.send(Server.weighing.add_missed(harvest.id, Ticket {
-    pounds: 40_000,
-    under: none,
-    split,
-  }))
-
+  lena_first = split_ticket([(lenas_share, 30_000), (toms_share, 10_000)])
+  harvest.bo.send(Server.weighing.add_missed(harvest.id, lena_first))
   harvest
 }
 

@@ -4,9 +4,8 @@ import test_tabs { css }
 import server/scenarios
 import ./board
 import ./hauling
-import ./helpers/harvest { Harvest, lenas_share, load_of, start_corn_harvest, toms, toms_share }
+import ./helpers/harvest { Harvest, load_of, start_corn_harvest, toms, toms_and_lenas }
 import ./main { play }
-import ./ticket { SplitLine, Ticket }
 import ./weighing
 
 with scenarios
@@ -66,14 +65,6 @@ type Step =
   | boss_adds_split
   | bo_adds_whole
 
-fn split_ticket(pounds: Int) -> Ticket {
-  split: List<SplitLine> = [
-    SplitLine { share_id: toms_share, pounds: pounds - 1 },
-    SplitLine { share_id: lenas_share, pounds: 1 },
-  ]
-  Ticket { pounds, under: none, split }
-}
-
 test "whatever happens, the boss's estimate is the one typed, or else the named truck's"
     with test_tabs {
   set_time_limit(5m)
@@ -107,7 +98,7 @@ test "whatever happens, the boss's estimate is the one typed, or else the named 
           latest[other.truck] = pounds
         }
         :boss_adds_split =>
-          ann.send(Server.weighing.add_missed(id, split_ticket(pounds), others_name))
+          ann.send(Server.weighing.add_missed(id, toms_and_lenas(pounds - 1, 1), others_name))
         :bo_adds_whole => {
           bo.send(Server.weighing.add_missed(id, toms(pounds)))
           latest["bo"] = pounds

@@ -4,9 +4,8 @@ import ./crews
 import ./field_setup { Details }
 import ./finishing
 import ./hauling
-import ./helpers/harvest { Harvest, load_of, north_quarter, start_harvest, toms_share }
+import ./helpers/harvest { Harvest, load_of, north_quarter, start_harvest, toms }
 import ./main { play }
-import ./ticket { Ticket }
 import ./weighing
 
 test "the first screen has each field's bushels, and what it's waiting for"
@@ -15,7 +14,7 @@ test "the first screen has each field's bushels, and what it's waiting for"
     Harvest { ann, bo, lena, id, .. } = start_harvest()
     corn =
       ann.send(Server.field_setup.add(Details { ..north_quarter(), name: "Pivot", crop: :corn }))
-    ann.send(Server.weighing.add_missed(corn, Ticket { pounds: 42_000, under: toms_share }))
+    ann.send(Server.weighing.add_missed(corn, toms(42_000)))
     ann.send(Server.finishing.set_finished(corn, true))
     _ = bo.send(Server.hauling.take_next(id, 50_000))
 
@@ -50,7 +49,7 @@ test "a driver who holds shares sees the field once, and only watches it after l
 
     bo.send(Server.crews.leave(bo.send(Server.crews.employers())[0].id))
     expect bo.send(Server.fields.list()).map(it => it.name) == ["Bo's Eighty"]
-    weighing = Server.weighing.weigh(id, 1, Ticket { pounds: 42_000, under: toms_share })
+    weighing = Server.weighing.weigh(id, 1, toms(42_000))
     expect bo.send(weighing) fails e and e.kind is :forbidden
     ann.send(weighing)
   })

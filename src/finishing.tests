@@ -5,9 +5,10 @@ import test_tabs { css }
 import server/scenarios { TestClient }
 import ./board
 import ./field_setup { Details }
-import ./helpers/harvest { Harvest, load_of, north_quarter, start_harvest, toms_share, totals }
+import ./helpers/harvest {
+  Harvest, load_of, north_quarter, start_harvest, toms, toms_share, totals,
+}
 import ./main { play }
-import ./ticket { Ticket }
 import ./weighing
 
 with scenarios
@@ -48,7 +49,7 @@ test "a finished field takes tickets and edits, but no new load until the boss r
     Harvest { ann, bo, id, .. } = start_harvest()
     _ = bo.send(Server.hauling.take_next(id, 50_000))
     ann.send(Server.finishing.set_finished(id, true))
-    bo.send(Server.weighing.weigh(id, 1, Ticket { pounds: 48_000, under: toms_share }))
+    bo.send(Server.weighing.weigh(id, 1, toms(48_000)))
     renamed = Details { ..north_quarter(), name: "North 160" }
     _ = ann.send(Server.field_setup.update(id, Edit.of(north_quarter(), renamed)))
 
@@ -75,11 +76,7 @@ test "if the boss finishes a field, its last load is the newest that counts" {
 // Tom has one load of 50,000 lb.
 fn one_load_in() -> Harvest {
   harvest = start_harvest()
-  harvest.bo.send(Server.weighing.add_missed(harvest.id, Ticket {
-    pounds: 50_000,
-    under: toms_share,
-  }))
-
+  harvest.bo.send(Server.weighing.add_missed(harvest.id, toms(50_000)))
   harvest
 }
 
@@ -166,7 +163,7 @@ test "if an earlier ticket differs from its estimate, owners see how to rewrite 
     expect tab.is_visible("Load 2 was split just as it should be.")
     expect tab.texts(css(".last-load strong")) == ["10,000 lb", "30,000 lb"]
 
-    bo.send(Server.weighing.weigh(id, 1, Ticket { pounds: 44_000, under: toms_share }))
+    bo.send(Server.weighing.weigh(id, 1, toms(44_000)))
     tab.reload()
     expect tab.is_visible("To even up, ask the elevator to rewrite load 2 like this.")
     expect tab.texts(css(".last-load strong")) == ["12,000 lb", "28,000 lb"]

@@ -5,7 +5,7 @@ import server/backend { fake_user }
 import server/saved_state { fake_tx }
 import ./board
 import ./field { Field, Share }
-import ./field_setup { Details, OwnerDetails }
+import ./field_setup { Details }
 import ./finishing
 import ./settling { Transfer }
 import ./state { Crew, State }

@@ -4,23 +4,14 @@ import test_tabs { BrowserTab, css }
 import server/scenarios { wait }
 import ./field_setup { OwnerDetails }
 import ./helpers/harvest {
-  Harvest, corn_field, lenas_share, load_of, start_corn_harvest, toms, toms_share, totals,
+  Harvest, corn_field, load_of, start_corn_harvest, toms, toms_and_lenas, totals,
 }
 import ./helpers/split_form { lines, net, noticed }
 import ./main { play }
-import ./ticket { SplitLine, Ticket }
+import ./ticket { Ticket }
 import ./weighing
 
 with scenarios, test_tabs
-
-fn split(tom: Int, lena: Int) -> Ticket {
-  both: List<SplitLine> = [
-    SplitLine { share_id: toms_share, pounds: tom },
-    SplitLine { share_id: lenas_share, pounds: lena },
-  ]
-
-  Ticket { pounds: tom + lena, under: none, split: both }
-}
 
 fn bo_corrects(harvest: Harvest, corrected: Ticket) {
   Harvest { bo, id, .. } = harvest
@@ -42,7 +33,7 @@ test "a split that's kept by “Use theirs” stays when the net weight changes"
     tab = ann.open_tab("/fields/{id}")
     tab.click("Change load 1")
     tab.type("Name on the ticket", "Split between owners")
-    bo_corrects(harvest, split(28_000, 20_000))
+    bo_corrects(harvest, toms_and_lenas(28_000, 20_000))
     tab.click("Save correction")
     expect tab.has_text(css("dialog"), "this has changed since you opened it")
     for _ in 0..2 { answer(tab, "Use theirs") }
@@ -80,11 +71,11 @@ test "a form's lines follow its net weight just when none of them is a saved one
     harvest = start_corn_harvest()
     harvest.bo.send(Server.weighing.add_missed(harvest.id, toms(1)))
     tab = harvest.ann.open_tab("/fields/{harvest.id}")
-    first = each(toms(48_000), split(10_000, 38_000))
+    first = each(toms(48_000), toms_and_lenas(10_000, 38_000))
     for (tom, lena) in corrections {
       for choices in 0..4 {
         ask_for_split(harvest, tab, first)
-        bo_corrects(harvest, split(tom, lena))
+        bo_corrects(harvest, toms_and_lenas(tom, lena))
         tab.click("Save correction")
         for question in 0..tab.count(css("dialog button", text: "Use theirs")) {
           answer(tab, if (choices >> question) % 2 == 0 { "Use theirs" } else { "Keep mine" })
@@ -108,7 +99,7 @@ test "a suggestion that was asked for follows the net weight, even if it's what 
     harvest = start_corn_harvest()
     harvest.bo.send(Server.weighing.add_missed(harvest.id, toms(1)))
     tab = harvest.ann.open_tab("/fields/{harvest.id}")
-    ask_for_split(harvest, tab, split(32_000, 16_000))
+    ask_for_split(harvest, tab, toms_and_lenas(32_000, 16_000))
     tab.type(net, "48030")
     expect lines(tab) == ["32020", "16010"]
   })
@@ -120,7 +111,11 @@ test "an owner who is added to a saved split, with no pounds, doesn't make a sug
     Harvest { ann, bo, id, .. } = harvest
     bo.send(Server.weighing.add_missed(id, toms(1)))
     tab = bo.open_tab("/fields/{id}")
-    ask_for_split(harvest, tab, each(split(10_000, 38_000), split(32_000, 16_000)))
+    ask_for_split(
+      harvest,
+      tab,
+      each(toms_and_lenas(10_000, 38_000), toms_and_lenas(32_000, 16_000)),
+    )
 
     var edited = corn_field()
     edited.owners[1].share = "1/6"

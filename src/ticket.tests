@@ -3,7 +3,7 @@ import calls { Seen }
 import test_tabs { BrowserTab, css }
 import server/scenarios
 import ./hauling
-import ./helpers/harvest { Harvest, lenas_share, load_of, start_harvest, toms_share, totals }
+import ./helpers/harvest { Harvest, load_of, start_harvest, toms, toms_and_lenas, totals }
 import ./main { play }
 import ./weighing
 
@@ -14,7 +14,7 @@ fn three_loads() -> Harvest {
   harvest = start_harvest()
   Harvest { bo, cy, id, .. } = harvest
   _ = bo.send(Server.hauling.take_next(id, 50_000))
-  bo.send(Server.weighing.weigh(id, 1, Ticket { pounds: 47_150, under: toms_share, number: "A7" }))
+  bo.send(Server.weighing.weigh(id, 1, toms(47_150, "A7")))
   _ = bo.send(Server.hauling.take_next(id, 45_000))
   bo.send(Server.weighing.cancel(id, Seen.of(load_of(bo, id, 2))))
   _ = cy.send(Server.hauling.take_next(id, 9_430))
@@ -77,11 +77,7 @@ test "the boss weighs one driver's load, corrects another's and adds a missed on
 test "the download has a row for each name on each ticket, and no estimates" with test_tabs {
   play(() => {
     Harvest { ann, lena, id, .. } = three_loads()
-    split: List<SplitLine> = [
-      SplitLine { share_id: toms_share, pounds: 600 },
-      SplitLine { share_id: lenas_share, pounds: 90 },
-    ]
-    ann.send(Server.weighing.add_missed(id, Ticket { pounds: 690, under: none, split }, "Gus"))
+    ann.send(Server.weighing.add_missed(id, toms_and_lenas(600, 90), "Gus"))
     tab = lena.open_tab("/fields/{id}")
     tab.click("Download tickets")
     expect tab.downloads()[0].text().replace("\"", "").lines()[1..] == [

@@ -1,7 +1,7 @@
 // Filling in a ticket's form, in whatever order a person does it.
 import test_tabs { BrowserTab }
 import server/scenarios { wait }
-import ./helpers/harvest { Harvest, lenas_share, start_harvest, toms_share, totals }
+import ./helpers/harvest { start_harvest, totals }
 import ./helpers/split_form { Form, open_split, prepare }
 import ./main { play }
 

@@ -3,10 +3,10 @@ import test_tabs { css }
 import server/scenarios { TestClient, wait }
 import ./field_setup
 import ./helpers/harvest {
-  Harvest, lenas_share, load_of, north_quarter, start_harvest, toms_share, totals,
+  Harvest, lenas, load_of, north_quarter, start_harvest, toms, toms_and_lenas, totals,
 }
 import ./main { play }
-import ./ticket { SplitLine }
+import ./ticket
 
 with scenarios
 
@@ -17,8 +17,6 @@ fn one_load_out() -> Harvest {
   harvest
 }
 
-fn for_tom(pounds: Int, number: Str = "") -> Ticket { Ticket { pounds, under: toms_share, number } }
-
 fn cancel_first(person: TestClient, id: Str) {
   person.send(Server.weighing.cancel(id, Seen.of(load_of(person, id, 1))))
 }
@@ -26,9 +24,9 @@ fn cancel_first(person: TestClient, id: Str) {
 test "a real weight replaces its estimate, under the name that's on the ticket" {
   play(() => {
     Harvest { bo, id, .. } = one_load_out()
-    bo.send(Server.weighing.weigh(id, 1, Ticket { pounds: 47_120, under: lenas_share }))
+    bo.send(Server.weighing.weigh(id, 1, lenas(47_120)))
     expect totals(bo, id) == [0, 47_120]
-    expect bo.send(Server.weighing.weigh(id, 1, for_tom(47_120))) fails e
+    expect bo.send(Server.weighing.weigh(id, 1, toms(47_120))) fails e
       and e.message == "That load has already been weighed."
   })
 }
@@ -36,7 +34,7 @@ test "a real weight replaces its estimate, under the name that's on the ticket" 
 test "a driver's next estimate is their own latest ticket" {
   play(() => {
     Harvest { bo, cy, id, .. } = one_load_out()
-    bo.send(Server.weighing.weigh(id, 1, for_tom(31_000)))
+    bo.send(Server.weighing.weigh(id, 1, toms(31_000)))
     expect bo.send(Server.board.get(id)).estimate == 31_000
     expect cy.send(Server.board.get(id)).estimate == 50_000
   })
@@ -45,7 +43,7 @@ test "a driver's next estimate is their own latest ticket" {
 test "if the driver and the boss enter a ticket at once, it counts once" {
   play(() => {
     Harvest { ann, bo, id, .. } = one_load_out()
-    (both, weighing) = ([copy ann, bo], Server.weighing.weigh(id, 1, for_tom(47_120)))
+    (both, weighing) = ([copy ann, bo], Server.weighing.weigh(id, 1, toms(47_120)))
     replies = simulate(only: [], () => tasks.map_index(2, i => both[i].post_call(weighing)))
     expect replies.count(reply => reply.status() == 200) == 1
     expect totals(ann, id) == [47_120, 0]
@@ -56,12 +54,12 @@ test "another driver or an owner can't weigh, correct or cancel a load" {
   play(() => {
     Harvest { bo, cy, lena, id, .. } = one_load_out()
     other = if each(true, false) { cy } else { copy lena }
-    expect other.send(Server.weighing.weigh(id, 1, for_tom(1))) fails e and e.kind is :forbidden
+    expect other.send(Server.weighing.weigh(id, 1, toms(1))) fails e and e.kind is :forbidden
     expect cancel_first(other, id) fails e and e.kind is :forbidden
-    bo.send(Server.weighing.weigh(id, 1, for_tom(47_120)))
-    change = Edit.of(load_of(bo, id, 1).ticket, for_tom(1))
+    bo.send(Server.weighing.weigh(id, 1, toms(47_120)))
+    change = Edit.of(load_of(bo, id, 1).ticket, toms(1))
     expect other.send(Server.weighing.correct(id, 1, change)) fails e and e.kind is :forbidden
-    expect lena.send(Server.weighing.add_missed(id, for_tom(1))) fails e and e.kind is :forbidden
+    expect lena.send(Server.weighing.add_missed(id, toms(1))) fails e and e.kind is :forbidden
   })
 }
 
@@ -69,12 +67,12 @@ test "only the boss cancels a weighed load, and not from a screen that still has
   play(() => {
     Harvest { ann, bo, id, .. } = one_load_out()
     on_road = Seen.of(load_of(ann, id, 1))
-    bo.send(Server.weighing.weigh(id, 1, for_tom(47_120)))
+    bo.send(Server.weighing.weigh(id, 1, toms(47_120)))
     expect ann.send(Server.weighing.cancel(id, on_road)) fails e and e.code == "changed_elsewhere"
     expect cancel_first(bo, id) fails e and e.message == "Only the boss can cancel a weighed load."
     cancel_first(ann, id)
     expect totals(ann, id) == [0, 0]
-    expect bo.send(Server.weighing.weigh(id, 1, for_tom(47_120))) fails e
+    expect bo.send(Server.weighing.weigh(id, 1, toms(47_120))) fails e
       and e.message == "That load has been canceled."
   })
 }
@@ -82,10 +80,10 @@ test "only the boss cancels a weighed load, and not from a screen that still has
 test "a correction replaces a ticket, unless someone else has corrected it meanwhile" {
   play(() => {
     Harvest { ann, bo, id, .. } = one_load_out()
-    bo.send(Server.weighing.weigh(id, 1, for_tom(4_712, "A7")))
+    bo.send(Server.weighing.weigh(id, 1, toms(4_712, "A7")))
     mistyped = load_of(bo, id, 1).ticket
-    _ = ann.send(Server.weighing.correct(id, 1, Edit.of(mistyped, for_tom(47_120, "A7"))))
-    expect bo.send(Server.weighing.correct(id, 1, Edit.of(mistyped, for_tom(47_000)))) fails e
+    _ = ann.send(Server.weighing.correct(id, 1, Edit.of(mistyped, toms(47_120, "A7"))))
+    expect bo.send(Server.weighing.correct(id, 1, Edit.of(mistyped, toms(47_000)))) fails e
       and e.code == "changed_elsewhere"
     expect totals(ann, id) == [47_120, 0] and load_of(ann, id, 1).is_corrected
   })
@@ -94,10 +92,10 @@ test "a correction replaces a ticket, unless someone else has corrected it meanw
 test "a missed ticket can't repeat a number, or double a load that's on the road" {
   play(() => {
     Harvest { ann, bo, cy, id, .. } = one_load_out()
-    expect bo.send(Server.weighing.add_missed(id, for_tom(47_120))) fails e
+    expect bo.send(Server.weighing.add_missed(id, toms(47_120))) fails e
       and e.message.starts_with("Your load 1 is still on the road.")
-    bo.send(Server.weighing.weigh(id, 1, for_tom(47_120, "A7")))
-    again = Server.weighing.add_missed(id, for_tom(40_000, " a7"))
+    bo.send(Server.weighing.weigh(id, 1, toms(47_120, "A7")))
+    again = Server.weighing.add_missed(id, toms(40_000, " a7"))
     expect cy.send(again) fails e and e.message.starts_with("Ticket a7 is already on load 1.")
     cancel_first(ann, id)
     cy.send(again)
@@ -108,9 +106,9 @@ test "a missed ticket can't repeat a number, or double a load that's on the road
 test "a ticket isn't counted twice for an accented capital, or a space that was pasted with it" {
   play(() => {
     Harvest { bo, id, .. } = one_load_out()
-    bo.send(Server.weighing.weigh(id, 1, for_tom(47_120, "Coopérative 7")))
+    bo.send(Server.weighing.weigh(id, 1, toms(47_120, "Coopérative 7")))
     again = each("COOPÉRATIVE 7", "Coopérative 7\u{a0}", "Coope\u{301}rative 7")
-    expect bo.send(Server.weighing.add_missed(id, for_tom(47_120, again))) fails e
+    expect bo.send(Server.weighing.add_missed(id, toms(47_120, again))) fails e
       and e.message.contains("is already on load 1.")
   })
 }
@@ -118,22 +116,15 @@ test "a ticket isn't counted twice for an accented capital, or a space that was 
 test "a split ticket has to add up, and a ticket has to name the field's owners" {
   play(() => {
     Harvest { bo, id, .. } = one_load_out()
-    split: List<SplitLine> = [
-      SplitLine { share_id: toms_share, pounds: 30_000 },
-      SplitLine { share_id: lenas_share, pounds: 10_000 },
-    ]
-    expect bo.send(Server.weighing.weigh(id, 1, Ticket {
-      pounds: 41_000,
-      under: none,
-      split,
-    })) fails e
+    right = toms_and_lenas(30_000, 10_000)
+    expect bo.send(Server.weighing.weigh(id, 1, Ticket { ..right, pounds: 41_000 })) fails e
       and e.message == "The owners' pounds add up to 40,000, but the net weight is 41,000."
     expect bo.send(Server.weighing.weigh(id, 1, Ticket { pounds: 40_000, under: 99 })) fails e
       and e.message.starts_with("The field's owners have changed.")
-    twice = Ticket { pounds: 80_000, under: none, split: split + split }
+    twice = Ticket { ..right, pounds: 80_000, split: right.split + right.split }
     expect bo.send(Server.weighing.weigh(id, 1, twice)) fails e
       and e.message.starts_with("The field's owners have changed.")
-    bo.send(Server.weighing.weigh(id, 1, Ticket { pounds: 40_000, under: none, split }))
+    bo.send(Server.weighing.weigh(id, 1, right))
     expect totals(bo, id) == [30_000, 10_000]
   })
 }

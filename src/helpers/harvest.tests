@@ -4,7 +4,7 @@ import ../account { joined }
 import ../board { ListedLoad }
 import ../crews
 import ../field_setup { Details, OwnerDetails }
-import ../ticket { Ticket }
+import ../ticket { SplitLine, Ticket }
 import ../weighing
 
 // Ann is the boss, and Bo and Cy drive. Tom farms the field for two thirds of its crop, and Lena
@@ -49,6 +49,16 @@ pub fn toms(pounds: Int, number: Str = "") -> Ticket {
 
 pub fn lenas(pounds: Int, number: Str = "") -> Ticket {
   Ticket { pounds, under: lenas_share, number }
+}
+
+// Each of the `lines` is a share's id and its pounds.
+pub fn split_ticket(lines: [(Int, Int)]) -> Ticket {
+  split = lines.map(((share_id, pounds)) => SplitLine { share_id, pounds })
+  Ticket { pounds: split.sum(line => line.pounds), under: none, split }
+}
+
+pub fn toms_and_lenas(tom: Int, lena: Int) -> Ticket {
+  split_ticket([(toms_share, tom), (lenas_share, lena)])
 }
 
 // ## What people do

@@ -2,9 +2,8 @@
 import test_tabs { BrowserTab, css }
 import ../board
 import ../hauling
-import ../ticket { SplitLine, Ticket }
 import ../weighing
-import ./harvest { Harvest, lenas_share, toms_share }
+import ./harvest { Harvest, toms_and_lenas }
 
 pub const net = "Net weight (lb)"
 
@@ -18,15 +17,10 @@ pub table Form | save: Str {
 // A ticket that's to be corrected has 10,000 lb for Tom and 30,000 for Lena.
 pub fn prepare(harvest: Harvest, form: Form) -> Text {
   Harvest { bo, id, .. } = harvest
-  split: List<SplitLine> = [
-    SplitLine { share_id: toms_share, pounds: 10_000 },
-    SplitLine { share_id: lenas_share, pounds: 30_000 },
-  ]
   match form {
     :weighing => _ = bo.send(Server.hauling.take_next(id, 30_000))
     :missed => return "Missed ticket"
-    :correcting =>
-      bo.send(Server.weighing.add_missed(id, Ticket { pounds: 40_000, under: none, split }))
+    :correcting => bo.send(Server.weighing.add_missed(id, toms_and_lenas(10_000, 30_000)))
   }
 
   "Change load {bo.send(Server.board.get(id)).loads.size}"

@@ -1,9 +1,9 @@
 // The fields that the scenes about a year's totals start from.
 import server/scenarios { TestClient }
 import ../field_setup { Details, OwnerDetails }
-import ../ticket { SplitLine, Ticket }
+import ../ticket { Ticket }
 import ../weighing
-import ./harvest { Harvest, add_hauled, harvest_of, lenas, toms }
+import ./harvest { Harvest, add_hauled, harvest_of, lenas, split_ticket, toms }
 import ./uneven { north }
 
 // Tom has 70,000 lb in North and 55,000 in South, and Lena has 50,000 and 35,000. Returns North's
@@ -12,12 +12,7 @@ pub fn north_and_south() -> (Harvest, Text) {
   harvest = harvest_of(north(), bos_surname: "")
   Harvest { ann, id, .. } = harvest
   for entered in [toms(70_000), lenas(50_000)] { ann.send(Server.weighing.add_missed(id, entered)) }
-  split: List<SplitLine> = [
-    SplitLine { share_id: 1, pounds: 35_000 },
-    SplitLine { share_id: 2, pounds: 5_000 },
-  ]
-
-  tickets = [Ticket { pounds: 50_000, under: 2 }, Ticket { pounds: 40_000, under: none, split }]
+  tickets = [Ticket { pounds: 50_000, under: 2 }, split_ticket([(1, 35_000), (2, 5_000)])]
   south_id = add_hauled(ann, lenas_south(), tickets)
   (harvest, south_id)
 }
