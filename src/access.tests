@@ -8,7 +8,10 @@ import ./crews
 import ./field_setup { Details }
 import ./finishing
 import ./hauling
-import ./helpers/harvest { Harvest, lenas, load_of, north_quarter, start_harvest, toms }
+import ./helpers/harvest {
+  Harvest, cancel_load, correct_load, delete_field, edit_field, lenas, load_of, north_quarter,
+  start_harvest, toms,
+}
 import ./helpers/uneven { east, lena_to_tom, north, uneven_north }
 import ./hiding
 import ./main { play }
@@ -195,10 +198,9 @@ fn owned_by(landlord: Str) -> Details {
 }
 
 fn set_up_mistaken_field(boss: TestClient, name: Str) {
-  (entered, edited) = (owned_by(name), Details { ..owned_by(name), crop: :corn })
-  id = boss.send(Server.field_setup.add(entered))
-  _ = boss.send(Server.field_setup.update(id, Edit.of(entered, edited)))
-  boss.send(Server.field_setup.delete(id, Seen.of(edited)))
+  id = boss.send(Server.field_setup.add(owned_by(name)))
+  edit_field(boss, id, details => { details.crop = :corn })
+  delete_field(boss, id)
 }
 
 // Leaves the field with a corrected load, a missed one, a canceled one and one on the road.
@@ -206,11 +208,10 @@ fn set_up_loads(boss: TestClient, name: Str, id: Str) {
   entered = toms(48_000)
   _ = boss.send(Server.hauling.take_next(id, 50_000))
   boss.send(Server.weighing.weigh(id, 1, entered))
-  numbered = Edit.of(load_of(boss, id, 1).ticket, Ticket { ..entered, number: name })
-  _ = boss.send(Server.weighing.correct(id, 1, numbered))
+  correct_load(boss, id, 1, Ticket { ..entered, number: name })
   boss.send(Server.weighing.add_missed(id, entered, "helper-{name}"))
   boss.send(Server.finishing.take_last(id, 30_000))
-  boss.send(Server.weighing.cancel(id, Seen.of(load_of(boss, id, 3))))
+  cancel_load(boss, id, 3)
   _ = boss.send(Server.hauling.take_next(id, 50_000))
 }
 

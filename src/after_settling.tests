@@ -1,32 +1,15 @@
 // What later changes to a field do to its settlements.
-import calls { Edit, Seen }
 import test_tabs { css }
 import server/scenarios { TestClient }
 import ./board
-import ./field_setup { Details }
-import ./helpers/harvest { Harvest, lenas, load_of, owed }
+import ./field_setup
+import ./helpers/harvest { Harvest, cancel_load, delete_field, edit_field, keep_only, lenas, owed }
 import ./helpers/uneven { lena_to_tom, paid_north, south, uneven_north }
 import ./main { play }
 import ./settling
 import ./weighing
 
 with scenarios
-
-fn edit_field(boss: TestClient, id: Str, make_edit: fn(edit Details)) {
-  saved = boss.send(Server.field_setup.details(id))
-  var edited = copy saved
-  make_edit(edit edited)
-  _ = boss.send(Server.field_setup.update(id, Edit.of(saved, edited)))
-}
-
-fn keep_only(edit details: Details, position: Int) {
-  details.owners = [copy details.owners[position]]
-  details.owners[0].share = "100%"
-}
-
-fn delete_field(boss: TestClient, id: Str) {
-  boss.send(Server.field_setup.delete(id, Seen.of(boss.send(Server.field_setup.details(id)))))
-}
 
 test "a carry holds its fields' owners and crops until it's undone, and follows a new name"
     with test_tabs {
@@ -94,9 +77,7 @@ test "changes to tickets and terms leave settlements as they were recorded" {
     expect owed(ann, id) == ["Tom owes Lena 18500"]
 
     // With no ticket left, Lena is below zero, and is owed all that she paid.
-    for number in [2, 4, 1] {
-      ann.send(Server.weighing.cancel(id, Seen.of(load_of(ann, id, number))))
-    }
+    for number in [2, 4, 1] { cancel_load(ann, id, number) }
 
     expect owed(ann, id) == ["Tom owes Lena 20000"]
     expect edit_field(ann, id, details => keep_only(edit details, 0)) fails e

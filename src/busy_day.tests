@@ -1,10 +1,9 @@
 // A realistic day, with three owners and trucks of two sizes.
-import calls { Edit }
 import server/scenarios { wait }
 import ./board
 import ./field_setup { Details, OwnerDetails }
 import ./hauling
-import ./helpers/harvest { Harvest, load_of, north_quarter, start_harvest, totals }
+import ./helpers/harvest { Harvest, edit_field, load_of, north_quarter, start_harvest, totals }
 import ./main { play }
 import ./ticket { Ticket }
 import ./weighing
@@ -15,7 +14,7 @@ const net_weights = [53_420, 31_180, 54_060, 30_540, 52_880, 32_020, 55_140, 29_
 fn haul_all_day() -> Harvest {
   harvest = start_harvest()
   Harvest { ann, bo, cy, id, .. } = harvest
-  _ = ann.send(Server.field_setup.update(id, Edit.of(north_quarter(), with_three_owners())))
+  edit_field(ann, id, details => { details = with_three_owners() })
   drivers = [(bo, 54_000), (cy, 31_000)]
   _ = bo.send(Server.hauling.take_next(id, 54_000))
   for i, pounds in net_weights {

@@ -1,5 +1,5 @@
 // What a ticket said before it was corrected.
-import calls { Edit, Seen }
+import calls { Edit }
 import tasks
 import test_tabs { css }
 import server/scenarios { TestClient, kill, start, wait }
@@ -7,18 +7,13 @@ import ./field_setup { OwnerDetails }
 import ./finishing
 import ./hauling
 import ./helpers/harvest {
-  Harvest, corn_field, lenas, lenas_share, load_of, split_ticket, start_corn_harvest, toms,
-  toms_share, totals,
+  Harvest, cancel_load, correct_load, edit_field, lenas, lenas_share, load_of, split_ticket,
+  start_corn_harvest, toms, toms_share, totals,
 }
 import ./main { play }
-import ./ticket { Ticket }
 import ./weighing
 
 with scenarios
-
-fn correct_first(person: TestClient, id: Str, entered: Ticket) {
-  _ = person.send(Server.weighing.correct(id, 1, Edit.of(load_of(person, id, 1).ticket, entered)))
-}
 
 // The lines that someone finds for load 1, from the list of loads.
 fn earlier_figures(person: TestClient, id: Str) -> List<Text> {
@@ -39,7 +34,7 @@ test "an owner reads what each correction replaced, and none of it counts" with 
       (ann, lenas(50_020, "101")),
     ] {
       wait(1h)
-      correct_first(person, id, entered)
+      correct_load(person, id, 1, entered)
     }
 
     both: List<Text> = [
@@ -61,9 +56,8 @@ test "an owner reads what each correction replaced, and none of it counts" with 
     expect earlier_figures(lena, id) == both
 
     // Uma may be given a new line of the form, or Tom's.
-    var sold = corn_field()
-    sold.owners[0] = OwnerDetails { id: each(30, toms_share), name: "Uma", share: "2/3" }
-    _ = ann.send(Server.field_setup.update(id, Edit.of(corn_field(), sold)))
+    uma = OwnerDetails { id: each(30, toms_share), name: "Uma", share: "2/3" }
+    edit_field(ann, id, details => { details.owners[0] = uma })
     expect earlier_figures(lena, id) == both
   })
 }
@@ -83,7 +77,7 @@ test "a split ticket that's saved unchanged has no earlier figures" with test_ta
     tab.click("Change load 1")
     tab.click("Save correction")
     expect not tab.is_visible("Close") and not tab.is_visible("Earlier figures for load 1")
-    correct_first(bo, id, load_of(bo, id, 1).ticket)
+    correct_load(bo, id, 1, load_of(bo, id, 1).ticket)
     expect bo.send(Server.corrections.list(id, 1)).is_empty()
   })
 }
@@ -91,8 +85,8 @@ test "a split ticket that's saved unchanged has no earlier figures" with test_ta
 test "a canceled load's earlier figures can still be read" with test_tabs {
   play(() => {
     Harvest { ann, bo, cy, lena, id } = one_split_load()
-    correct_first(bo, id, toms(40_000))
-    ann.send(Server.weighing.cancel(id, Seen.of(load_of(ann, id, 1))))
+    correct_load(bo, id, 1, toms(40_000))
+    cancel_load(ann, id, 1)
     for person in [ann, cy, lena] {
       expect earlier_figures(person, id) == [
         "No ticket number: 30,000 lb for Lena, 10,000 lb for Tom",

@@ -4,7 +4,7 @@ import ./account { joined, signed_in }
 import ./board
 import ./crews
 import ./fields
-import ./helpers/harvest { Harvest, north_quarter, start_harvest }
+import ./helpers/harvest { Harvest, corn_field, edit_field, north_quarter, start_harvest }
 import ./main { play }
 
 with scenarios
@@ -37,9 +37,7 @@ test "a stranger and the site's admin see no field" {
 test "an owner whose address is taken off, and a driver who is removed, lose the field" {
   play(() => {
     Harvest { ann, bo, lena, id, .. } = start_harvest()
-    var edited = north_quarter()
-    edited.owners[1].email = none
-    _ = ann.send(Server.field_setup.update(id, Edit.of(north_quarter(), edited)))
+    edit_field(ann, id, details => { details.owners[1].email = none })
     ann.send(Server.crews.remove_driver("bo@example.com"))
     for leaver in [lena, bo] {
       expect leaver.send(Server.fields.list()).is_empty()
@@ -63,6 +61,15 @@ test "only the boss enters, reads the addresses of, edits or deletes a field" {
 
     ann.send(Server.field_setup.delete(id, Seen.of(saved)))
     expect ann.send(Server.fields.list()).is_empty()
+  })
+}
+
+test "the edit form is sent a field just as it was entered" {
+  play(() => {
+    ann = start_harvest().ann
+    entered = each(north_quarter(), corn_field())
+    expect ann.send(Server.field_setup.details(ann.send(Server.field_setup.add(entered))))
+      == entered
   })
 }
 

@@ -1,12 +1,10 @@
-import calls { Edit, Seen }
 import random
 import tasks
 import test_tabs { css }
 import server/scenarios { TestClient }
 import ./board
-import ./field_setup { Details }
 import ./helpers/harvest {
-  Harvest, load_of, north_quarter, start_harvest, toms, toms_share, totals,
+  Harvest, cancel_load, edit_field, load_of, start_harvest, toms, toms_share, totals,
 }
 import ./main { play }
 import ./weighing
@@ -37,9 +35,9 @@ test "canceling the last load reopens the field, but canceling another doesn't" 
     Harvest { bo, cy, id, .. } = start_harvest()
     _ = bo.send(Server.hauling.take_next(id, 50_000))
     cy.send(Server.finishing.take_last(id, 40_000))
-    bo.send(Server.weighing.cancel(id, Seen.of(load_of(bo, id, 1))))
+    cancel_load(bo, id, 1)
     expect bo.send(Server.board.get(id)).last_load == 2
-    cy.send(Server.weighing.cancel(id, Seen.of(load_of(cy, id, 2))))
+    cancel_load(cy, id, 2)
     expect bo.send(Server.hauling.take_next(id, 50_000)) == toms_share
   })
 }
@@ -50,8 +48,7 @@ test "a finished field takes tickets and edits, but no new load until the boss r
     _ = bo.send(Server.hauling.take_next(id, 50_000))
     ann.send(Server.finishing.set_finished(id, true))
     bo.send(Server.weighing.weigh(id, 1, toms(48_000)))
-    renamed = Details { ..north_quarter(), name: "North 160" }
-    _ = ann.send(Server.field_setup.update(id, Edit.of(north_quarter(), renamed)))
+    edit_field(ann, id, details => { details.name = "North 160" })
 
     expect bo.send(Server.hauling.take_next(id, 50_000)) fails e
       and e.message.starts_with("This field is finished.")
@@ -65,7 +62,7 @@ test "if the boss finishes a field, its last load is the newest that counts" {
   play(() => {
     Harvest { ann, id, .. } = start_harvest()
     for _ in 0..3 { _ = ann.send(Server.hauling.take_next(id, 50_000)) }
-    ann.send(Server.weighing.cancel(id, Seen.of(load_of(ann, id, 3))))
+    cancel_load(ann, id, 3)
     ann.send(Server.finishing.set_finished(id, true))
     expect ann.send(Server.board.get(id)).last_load == 2
   })
@@ -194,7 +191,7 @@ type Event = bo_takes | bo_takes_last | bo_cancels | cy_takes | cy_cancels | fin
 fn cancel_own_load(driver: TestClient, id: Str) {
   loads = driver.send(Server.board.get(id)).loads
   own = loads.first_where(it => it.is_yours and it.status is :on_road) else return
-  driver.send(Server.weighing.cancel(id, Seen.of(own)))
+  cancel_load(driver, id, own.number)
 }
 
 // Taking a load may be refused, and then nothing happens.

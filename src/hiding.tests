@@ -1,5 +1,4 @@
 // Keeping a crew's fields off one's first screen.
-import calls { Seen }
 import test_tabs { BrowserTab, css }
 import server/scenarios { TestClient, kill, start }
 import ./account { joined }
@@ -8,7 +7,7 @@ import ./crews
 import ./field_setup { Details }
 import ./fields
 import ./hauling
-import ./helpers/harvest { Harvest, corn_field, start_corn_harvest }
+import ./helpers/harvest { Harvest, corn_field, delete_field, start_corn_harvest }
 import ./main { play }
 
 with scenarios
@@ -113,11 +112,7 @@ test "whatever a boss does, the crews and fields that someone is sent follow the
       match step {
         :add_field(shares) =>
           added.push((max.send(Server.field_setup.add(field_with(shares))), shares))
-        :delete_newest => if added.pop() is some((newest, _)) {
-          max.send(
-            Server.field_setup.delete(newest, Seen.of(max.send(Server.field_setup.details(newest))))
-          )
-        }
+        :delete_newest => if added.pop() is some((newest, _)) { delete_field(max, newest) }
         :hire => if not drives {
           max.send(Server.crews.add_driver("Lena", "lena@example.com"))
         }

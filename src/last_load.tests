@@ -1,10 +1,9 @@
 // Which load is to be split in a field that the boss has finished.
-import calls { Seen }
 import test_tabs { css }
 import server/scenarios
 import ./finishing
 import ./hauling
-import ./helpers/harvest { Harvest, lenas_share, load_of, start_corn_harvest, toms }
+import ./helpers/harvest { Harvest, cancel_load, lenas_share, start_corn_harvest, toms }
 import ./main { play }
 import ./weighing
 
@@ -38,12 +37,12 @@ test "a missed ticket doesn't take over as the last load" with test_tabs {
 test "a missed ticket is the last load once all that were taken are canceled" with test_tabs {
   play(() => {
     Harvest { ann, lena, id, .. } = finished_with_a_missed_ticket(false)
-    ann.send(Server.weighing.cancel(id, Seen.of(load_of(ann, id, 2))))
+    cancel_load(ann, id, 2)
     tab = lena.open_tab("/fields/{id}")
     expect tab.is_visible("To even up, ask the elevator to rewrite load 1 like this.")
     expect tab.texts(css(".last-load strong")) == ["33,000 lb", "18,000 lb"]
 
-    ann.send(Server.weighing.cancel(id, Seen.of(load_of(ann, id, 1))))
+    cancel_load(ann, id, 1)
     tab.reload()
     expect tab.is_visible("To even up, ask the elevator to rewrite load 3 like this.")
     expect tab.texts(css(".last-load strong")) == ["2,000 lb", "1,000 lb"]

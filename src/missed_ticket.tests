@@ -1,5 +1,4 @@
 // A missed ticket mustn't count beside the estimate for the same truck.
-import calls { Seen }
 import tasks
 import test_tabs { css }
 import server/scenarios
@@ -9,7 +8,7 @@ import ./field_setup
 import ./finishing
 import ./hauling
 import ./helpers/harvest {
-  Harvest, corn_field, lenas, load_of, start_corn_harvest, toms, toms_share, totals,
+  Harvest, cancel_load, corn_field, lenas, start_corn_harvest, toms, toms_share, totals,
 }
 import ./main { play }
 import ./weighing
@@ -75,7 +74,7 @@ test "a canceled load, another field's load or another crew's name holds up no t
     cy.send(Server.crews.add_driver("Ed", "bo@example.com"))
     for driver in ["Bo", "Ed"] { _ = ann.send(Server.hauling.take_next(id, 50_000, driver)) }
     bo.send(Server.weighing.add_missed(ann.send(Server.field_setup.add(corn_field())), toms(900)))
-    ann.send(Server.weighing.cancel(id, Seen.of(load_of(ann, id, 1))))
+    cancel_load(ann, id, 1)
     bo.send(Server.weighing.add_missed(id, toms(900)))
     expect totals(ann, id) == [900, 50_000]
   })

@@ -1,11 +1,9 @@
 // What a driver reads on a phone that's 360 pixels wide. These tests run in Chromium.
-import calls { Edit }
 import test_tabs { BrowserTab, css }
 import server/scenarios { wait }
-import ./field_setup
 import ./finishing
 import ./hauling
-import ./helpers/harvest { Harvest, corn_field, harvest_of, lenas }
+import ./helpers/harvest { Harvest, corn_field, edit_field, harvest_of, lenas }
 import ./main { play }
 import ./weighing
 
@@ -29,11 +27,10 @@ test "a map link and a long name wrap inside the driver's card" {
     expect tab.texts(css(".directions")) == [details.owners[0].deliver_to]
     expect_to_fit(tab)
 
-    var renamed = copy details
-    renamed.owners[0].name = "Hendrickson Family Irrevocable Trust, c/o FirstNationalBankOfNebraska"
-    _ = ann.send(Server.field_setup.update(id, Edit.of(details, renamed)))
+    long_name = "Hendrickson Family Irrevocable Trust, c/o FirstNationalBankOfNebraska"
+    edit_field(ann, id, edited => { edited.owners[0].name = long_name })
     wait(2s)
-    expect tab.texts(css(".big-name")) == [renamed.owners[0].name]
+    expect tab.texts(css(".big-name")) == [long_name]
     expect_to_fit(tab)
   })
 }

@@ -1,10 +1,9 @@
 // What a ticket's form does with pounds that someone else saves while it's open.
-import calls { Edit }
 import test_tabs { BrowserTab, css }
 import server/scenarios { wait }
 import ./field_setup { OwnerDetails }
 import ./helpers/harvest {
-  Harvest, corn_field, load_of, start_corn_harvest, toms, toms_and_lenas, totals,
+  Harvest, correct_load, edit_field, start_corn_harvest, toms, toms_and_lenas, totals,
 }
 import ./helpers/split_form { lines, net, noticed }
 import ./main { play }
@@ -12,12 +11,6 @@ import ./ticket { Ticket }
 import ./weighing
 
 with scenarios, test_tabs
-
-fn bo_corrects(harvest: Harvest, corrected: Ticket) {
-  Harvest { bo, id, .. } = harvest
-  _ = bo.send(Server.weighing.correct(id, 1, Edit.of(load_of(bo, id, 1).ticket, corrected)))
-  wait(2s)
-}
 
 // Answers the first question about a part that both people have changed.
 fn answer(tab: BrowserTab, label: Str) {
@@ -33,7 +26,8 @@ test "a split that's kept by “Use theirs” stays when the net weight changes"
     tab = ann.open_tab("/fields/{id}")
     tab.click("Change load 1")
     tab.type("Name on the ticket", "Split between owners")
-    bo_corrects(harvest, toms_and_lenas(28_000, 20_000))
+    correct_load(bo, id, 1, toms_and_lenas(28_000, 20_000))
+    wait(2s)
     tab.click("Save correction")
     expect tab.has_text(css("dialog"), "this has changed since you opened it")
     for _ in 0..2 { answer(tab, "Use theirs") }
@@ -55,7 +49,8 @@ const suggested: List<Text> = ["32000", "16000"]
 
 // Opens the load with a suggestion, as it stands once Bo has saved `first`.
 fn ask_for_split(harvest: Harvest, tab: BrowserTab, first: Ticket) {
-  bo_corrects(harvest, first)
+  correct_load(harvest.bo, harvest.id, 1, first)
+  wait(2s)
   tab.click("Change load 1")
   tab.type("Name on the ticket", "Split between owners")
   if not first.split.is_empty() { tab.click("Suggest a split instead") }
@@ -75,7 +70,8 @@ test "a form's lines follow its net weight just when none of them is a saved one
     for (tom, lena) in corrections {
       for choices in 0..4 {
         ask_for_split(harvest, tab, first)
-        bo_corrects(harvest, toms_and_lenas(tom, lena))
+        correct_load(harvest.bo, harvest.id, 1, toms_and_lenas(tom, lena))
+        wait(2s)
         tab.click("Save correction")
         for question in 0..tab.count(css("dialog button", text: "Use theirs")) {
           answer(tab, if (choices >> question) % 2 == 0 { "Use theirs" } else { "Keep mine" })
@@ -117,10 +113,11 @@ test "an owner who is added to a saved split, with no pounds, doesn't make a sug
       each(toms_and_lenas(10_000, 38_000), toms_and_lenas(32_000, 16_000)),
     )
 
-    var edited = corn_field()
-    edited.owners[1].share = "1/6"
-    edited.owners.push(OwnerDetails { id: 30, name: "Uma", share: "1/6" })
-    _ = ann.send(Server.field_setup.update(id, Edit.of(corn_field(), edited)))
+    edit_field(ann, id, details => {
+      details.owners[1].share = "1/6"
+      details.owners.push(OwnerDetails { id: 30, name: "Uma", share: "1/6" })
+    })
+
     wait(2s)
     expect lines(tab) == suggested
     expect noticed(tab) == ["Tom 32,000 lb", "Lena 8,000 lb", "Uma 8,000 lb"]

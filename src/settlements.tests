@@ -1,11 +1,9 @@
-import calls { Edit }
 import test_tabs { css }
 import server/scenarios { wait }
-import ./helpers/harvest { Harvest, lenas, load_of }
+import ./helpers/harvest { Harvest, correct_load, lenas }
 import ./helpers/uneven { add_west, lena_to_tom, paid_north, uneven_north }
 import ./main { play }
 import ./settling { Transfer }
-import ./weighing
 
 with scenarios, test_tabs
 
@@ -67,7 +65,7 @@ test "the bars of owners who have settled up end at their marks" {
 test "after a correction, the boss may rewrite a ticket or undo a settlement" {
   play(() => {
     Harvest { ann, id, .. } = paid_north()
-    _ = ann.send(Server.weighing.correct(id, 2, Edit.of(load_of(ann, id, 2).ticket, lenas(47_000))))
+    correct_load(ann, id, 2, lenas(47_000))
     tab = ann.open_tab("/fields/{id}")
     expect tab.texts(css(".owed span")) == ["Tom owes Lena 2,000 lb, or 36 bu"]
     expect tab.texts(css(".last-load strong")) == ["18,000 lb", "2,000 lb"]

@@ -1,14 +1,14 @@
 // What a ticket's form does when the field changes under the split that it has suggested.
-import calls { Edit, Seen }
 import random
 import test_tabs { BrowserTab, css }
 import server/scenarios { wait }
 import ./board
-import ./field_setup
+import ./field_setup { OwnerDetails }
 import ./finishing
 import ./hauling
 import ./helpers/harvest {
-  Harvest, add_hauled, corn_field, lenas, load_of, owed, start_corn_harvest, toms, toms_share,
+  Harvest, add_hauled, cancel_load, corn_field, edit_field, lenas, load_of, owed,
+  start_corn_harvest, toms, toms_share,
 }
 import ./helpers/split_form { Form, lines, net, noticed, open_split }
 import ./helpers/uneven { lena_to_tom }
@@ -39,14 +39,11 @@ fn weigh_cys(harvest: Harvest) {
   wait(2s)
 }
 
-fn set_shares(harvest: Harvest, shares: [Str]) {
-  Harvest { ann, id, .. } = harvest
-  var edited = corn_field()
-  for i, share in shares { edited.owners[i].share = share }
-  _ = ann.send(
-    Server.field_setup.update(id, Edit.of(ann.send(Server.field_setup.details(id)), edited))
-  )
-  wait(2s)
+// Tom and Lena, with other fractions than the 2/3 and 1/3 that they start with.
+fn three_to_one() -> List<OwnerDetails> {
+  var owners = corn_field().owners
+  (owners[0].share, owners[1].share) = ("3/4", "1/4")
+  owners
 }
 
 test "a ticket that comes in leaves the suggestion, with a notice whose pounds one tap takes" {
@@ -85,9 +82,11 @@ test "a new net weight brings a fresh suggestion, and no notice" {
 test "the notice comes and goes with the fractions, and typed pounds get none" {
   play(() => {
     (harvest, tab) = last_load_on_the_scale()
-    set_shares(harvest, ["3/4", "1/4"])
+    edit_field(harvest.ann, harvest.id, details => { details.owners = three_to_one() })
+    wait(2s)
     expect noticed(tab) == ["Tom 47,500 lb", "Lena 2,500 lb"]
-    set_shares(harvest, ["2/3", "1/3"])
+    edit_field(harvest.ann, harvest.id, details => { details.owners = corn_field().owners })
+    wait(2s)
     expect lines(tab) == ["36667", "13333"] and noticed(tab).is_empty()
 
     tab.type("Pounds for Tom", "36660")
@@ -147,12 +146,11 @@ test "a form's pounds change only when asked, and have a notice just when they'r
         } else {
           ann.send(Server.weighing.add_missed(id, toms(9_000 + turn), "Flo"))
         }
-        :load_is_canceled => if newest is some(number) {
-          ann.send(Server.weighing.cancel(id, Seen.of(load_of(ann, id, number))))
-        }
+        :load_is_canceled => if newest is some(number) { cancel_load(ann, id, number) }
         :pounds_are_carried_in => ann.send(Server.settling.carry(earlier, lena_to_tom(turn), id))
-        :fractions_change =>
-          set_shares(harvest, if turn % 2 == 0 { ["3/4", "1/4"] } else { ["2/3", "1/3"] })
+        :fractions_change => edit_field(ann, id, details => {
+          details.owners = if turn % 2 == 0 { three_to_one() } else { corn_field().owners }
+        })
         :type_net => {
           (weight, has_net, is_asked) = (90_000 + turn, true, is_suggested)
           tab.type(net, "{weight}")

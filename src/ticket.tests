@@ -1,9 +1,8 @@
 // The list of loads, and the tickets that are entered from it.
-import calls { Seen }
 import test_tabs { BrowserTab, css }
 import server/scenarios
 import ./hauling
-import ./helpers/harvest { Harvest, load_of, start_harvest, toms, toms_and_lenas, totals }
+import ./helpers/harvest { Harvest, cancel_load, start_harvest, toms, toms_and_lenas, totals }
 import ./main { play }
 import ./weighing
 
@@ -16,7 +15,7 @@ fn three_loads() -> Harvest {
   _ = bo.send(Server.hauling.take_next(id, 50_000))
   bo.send(Server.weighing.weigh(id, 1, toms(47_150, "A7")))
   _ = bo.send(Server.hauling.take_next(id, 45_000))
-  bo.send(Server.weighing.cancel(id, Seen.of(load_of(bo, id, 2))))
+  cancel_load(bo, id, 2)
   _ = cy.send(Server.hauling.take_next(id, 9_430))
   harvest
 }
@@ -94,7 +93,7 @@ test "a load's dialog closes if its driver cancels it meanwhile" with test_tabs 
     tab = ann.open_tab("/fields/{id}")
     tab.click("Change load 3")
     expect tab.is_visible("Save ticket")
-    cy.send(Server.weighing.cancel(id, Seen.of(load_of(cy, id, 3))))
+    cancel_load(cy, id, 3)
     expect scenarios.becomes_true(2s, () => not tab.is_visible("Close"))
   })
 }

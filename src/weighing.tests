@@ -1,9 +1,9 @@
 import tasks
 import test_tabs { css }
 import server/scenarios { TestClient, wait }
-import ./field_setup
 import ./helpers/harvest {
-  Harvest, lenas, load_of, north_quarter, start_harvest, toms, toms_and_lenas, totals,
+  Harvest, cancel_load, correct_load, delete_field, edit_field, keep_only, lenas, load_of,
+  start_harvest, toms, toms_and_lenas, totals,
 }
 import ./main { play }
 import ./ticket
@@ -15,10 +15,6 @@ fn one_load_out() -> Harvest {
   harvest = start_harvest()
   _ = harvest.bo.send(Server.hauling.take_next(harvest.id, 50_000))
   harvest
-}
-
-fn cancel_first(person: TestClient, id: Str) {
-  person.send(Server.weighing.cancel(id, Seen.of(load_of(person, id, 1))))
 }
 
 test "a real weight replaces its estimate, under the name that's on the ticket" {
@@ -55,10 +51,9 @@ test "another driver or an owner can't weigh, correct or cancel a load" {
     Harvest { bo, cy, lena, id, .. } = one_load_out()
     other = if each(true, false) { cy } else { copy lena }
     expect other.send(Server.weighing.weigh(id, 1, toms(1))) fails e and e.kind is :forbidden
-    expect cancel_first(other, id) fails e and e.kind is :forbidden
+    expect cancel_load(other, id, 1) fails e and e.kind is :forbidden
     bo.send(Server.weighing.weigh(id, 1, toms(47_120)))
-    change = Edit.of(load_of(bo, id, 1).ticket, toms(1))
-    expect other.send(Server.weighing.correct(id, 1, change)) fails e and e.kind is :forbidden
+    expect correct_load(other, id, 1, toms(1)) fails e and e.kind is :forbidden
     expect lena.send(Server.weighing.add_missed(id, toms(1))) fails e and e.kind is :forbidden
   })
 }
@@ -69,8 +64,9 @@ test "only the boss cancels a weighed load, and not from a screen that still has
     on_road = Seen.of(load_of(ann, id, 1))
     bo.send(Server.weighing.weigh(id, 1, toms(47_120)))
     expect ann.send(Server.weighing.cancel(id, on_road)) fails e and e.code == "changed_elsewhere"
-    expect cancel_first(bo, id) fails e and e.message == "Only the boss can cancel a weighed load."
-    cancel_first(ann, id)
+    expect cancel_load(bo, id, 1) fails e
+      and e.message == "Only the boss can cancel a weighed load."
+    cancel_load(ann, id, 1)
     expect totals(ann, id) == [0, 0]
     expect bo.send(Server.weighing.weigh(id, 1, toms(47_120))) fails e
       and e.message == "That load has been canceled."
@@ -97,7 +93,7 @@ test "a missed ticket can't repeat a number, or double a load that's on the road
     bo.send(Server.weighing.weigh(id, 1, toms(47_120, "A7")))
     again = Server.weighing.add_missed(id, toms(40_000, " a7"))
     expect cy.send(again) fails e and e.message.starts_with("Ticket a7 is already on load 1.")
-    cancel_first(ann, id)
+    cancel_load(ann, id, 1)
     cy.send(again)
     expect totals(ann, id) == [40_000, 0]
   })
@@ -132,14 +128,11 @@ test "a split ticket has to add up, and a ticket has to name the field's owners"
 test "an owner with grain can't be removed, nor a field with loads deleted" {
   play(() => {
     Harvest { ann, id, .. } = one_load_out()
-    var sold = north_quarter()
-    _ = sold.owners.remove(0)
-    sold.owners[0].share = "100%"
-    removing = Server.field_setup.update(id, Edit.of(north_quarter(), sold))
-    expect ann.send(removing) fails e and e.message.starts_with("Tom's name is on load 1")
-    cancel_first(ann, id)
-    _ = ann.send(removing)
-    expect ann.send(Server.field_setup.delete(id, Seen.of(sold))) fails e
+    expect edit_field(ann, id, details => keep_only(edit details, 1)) fails e
+      and e.message.starts_with("Tom's name is on load 1")
+    cancel_load(ann, id, 1)
+    edit_field(ann, id, details => keep_only(edit details, 1))
+    expect delete_field(ann, id) fails e
       and e.message.starts_with("A field that has had loads can't be deleted")
   })
 }

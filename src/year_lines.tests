@@ -1,5 +1,4 @@
 // What a field's screen says of each owner's year.
-import calls { Edit, Seen }
 import test_tabs { BrowserTab, css }
 import time
 import server/scenarios { TestClient, becomes_true }
@@ -8,7 +7,9 @@ import ./crews
 import ./field_setup { Details }
 import ./finishing
 import ./hauling
-import ./helpers/harvest { Harvest, add_hauled, lenas, load_of, owed, toms }
+import ./helpers/harvest {
+  Harvest, add_hauled, cancel_load, correct_load, edit_field, lenas, owed, toms,
+}
 import ./helpers/two_fields { north_and_south, other_lenas_east }
 import ./helpers/uneven { lena_to_tom, north }
 import ./main { play }
@@ -68,14 +69,13 @@ test "an open screen follows another field's tickets, and not its estimates" wit
       () => lines(tab) == [toms_year, "2027 corn, 2 fields: 126,000 lb · 2,250 bu"],
     )
 
-    change = Edit.of(load_of(ann, south_id, 3).ticket, Ticket { ..weighed, pounds: 27_000 })
-    _ = ann.send(Server.weighing.correct(south_id, 3, change))
+    correct_load(ann, south_id, 3, Ticket { ..weighed, pounds: 27_000 })
     expect becomes_true(
       2s,
       () => lines(tab) == [toms_year, "2027 corn, 2 fields: 112,000 lb · 2,000 bu"],
     )
 
-    ann.send(Server.weighing.cancel(south_id, Seen.of(load_of(ann, south_id, 3))))
+    cancel_load(ann, south_id, 3)
     expect becomes_true(2s, () => lines(tab) == [toms_year, lenas_year])
   })
 }
@@ -131,19 +131,12 @@ test "a field counts from its first load, for the owners who are the same" with 
   })
 }
 
-fn rename(boss: TestClient, id: Str, position: Int, name: Str) {
-  saved = boss.send(Server.field_setup.details(id))
-  var edited = copy saved
-  edited.owners[position].name = name
-  _ = boss.send(Server.field_setup.update(id, Edit.of(saved, edited)))
-}
-
 test "a renamed owner has no line until their names match again" with test_tabs {
   play(() => {
     (Harvest { ann, id, .. }, south_id) = north_and_south()
-    rename(ann, south_id, 0, "Lena Berg")
+    edit_field(ann, south_id, details => { details.owners[0].name = "Lena Berg" })
     expect lines_in(ann, id) == [toms_year, ""] and lines_in(ann, south_id) == ["", toms_year]
-    rename(ann, id, 1, "lena berg")
+    edit_field(ann, id, details => { details.owners[1].name = "lena berg" })
     expect_first_lines(ann, id, south_id)
   })
 }

@@ -1,10 +1,9 @@
-import calls { Seen }
 import server/scenarios { TestClient }
 import ./account
 import ./board
 import ./crews
 import ./hauling
-import ./helpers/harvest { Harvest, add_hauled, load_of, toms }
+import ./helpers/harvest { Harvest, add_hauled, cancel_load, toms }
 import ./helpers/two_fields { north_and_south, other_lenas_east }
 import ./helpers/uneven { north, south }
 import ./hiding
@@ -78,7 +77,7 @@ test "a field's year is its first load's, in UTC, even if that was canceled" {
     boss = account.signed_in("Ann")
     _ = boss.send(Server.hauling.take_next(late, 50_000))
     scenarios.wait(1m)
-    boss.send(Server.weighing.cancel(late, Seen.of(load_of(boss, late, 1))))
+    cancel_load(boss, late, 1)
     boss.send(Server.weighing.add_missed(late, toms(10)))
     boss.send(Server.weighing.add_missed(early, toms(100)))
     _ = add_hauled(boss, north(), [toms(1_000)])

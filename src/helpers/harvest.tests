@@ -1,4 +1,5 @@
 // The people, the field and the tickets that most scenes start from, and the steps that they share.
+import calls { Edit, Seen }
 import server/scenarios { TestClient }
 import ../account { joined }
 import ../board { ListedLoad }
@@ -41,6 +42,12 @@ pub fn north_quarter() -> Details {
 
 pub fn corn_field() -> Details { Details { ..north_quarter(), crop: :corn } }
 
+// Gives the whole crop to one of the owners, and removes the rest.
+pub fn keep_only(edit details: Details, position: Int) {
+  details.owners = [copy details.owners[position]]
+  details.owners[0].share = "100%"
+}
+
 // ## Tickets
 
 pub fn toms(pounds: Int, number: Str = "") -> Ticket {
@@ -62,12 +69,34 @@ pub fn toms_and_lenas(tom: Int, lena: Int) -> Ticket {
 }
 
 // ## What people do
+// These act on what's saved now. To race, or to act from a screen that's behind, send the call
+// itself.
 
 // Adds a field with these missed tickets, and returns its id.
 pub fn add_hauled(boss: TestClient, details: Details, tickets: [Ticket]) -> Text {
   id = boss.send(Server.field_setup.add(details))
   for entered in tickets { boss.send(Server.weighing.add_missed(id, entered)) }
   id
+}
+
+pub fn edit_field(boss: TestClient, id: Str, make_edit: fn(edit Details)) {
+  saved = boss.send(Server.field_setup.details(id))
+  var edited = copy saved
+  make_edit(edit edited)
+  _ = boss.send(Server.field_setup.update(id, Edit.of(saved, edited)))
+}
+
+pub fn delete_field(boss: TestClient, id: Str) {
+  boss.send(Server.field_setup.delete(id, Seen.of(boss.send(Server.field_setup.details(id)))))
+}
+
+pub fn correct_load(person: TestClient, id: Str, number: Int, corrected: Ticket) {
+  change = Edit.of(load_of(person, id, number).ticket, corrected)
+  _ = person.send(Server.weighing.correct(id, number, change))
+}
+
+pub fn cancel_load(person: TestClient, id: Str, number: Int) {
+  person.send(Server.weighing.cancel(id, Seen.of(load_of(person, id, number))))
 }
 
 // ## What they're sent
