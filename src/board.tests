@@ -1,8 +1,11 @@
 import test_tabs { css }
 import server/scenarios { becomes_true }
+import ./field_setup { Details, OwnerDetails }
+import ./finishing
 import ./hauling
-import ./helpers/harvest { Harvest, start_harvest }
+import ./helpers/harvest { Harvest, corn_field, harvest_of, start_harvest }
 import ./main { play }
+import ./weighing
 
 with scenarios
 
@@ -57,5 +60,31 @@ test "an owner sees which share is theirs, and no buttons" with test_tabs {
     expect tab.texts(css(".standing.owner-1 .badge")) == ["You"]
       and tab.count(css(".standing .badge")) == 1
     expect not tab.is_visible("Take this load") and not tab.is_visible("Edit")
+  })
+}
+
+test "the seventh owner has the first's color, wherever it's shown" with test_tabs {
+  play(() => {
+    owners = List.filled_by(7, i => OwnerDetails { id: i + 1, name: "No. {i + 1}", share: "1/7" })
+    Harvest { ann, bo, id, .. } =
+      harvest_of(Details { ..corn_field(), owners }, bos_surname: "Larsen")
+    for under in 1..=6 {
+      ann.send(Server.weighing.add_missed(id, Ticket { pounds: 35_000, under }))
+    }
+
+    tab = bo.open_tab("/fields/{id}")
+    expect tab.texts(css(".standing.owner-0 .owner-name.owner-0")) == ["No. 1", "No. 7"]
+    expect tab.texts(css(".standing.owner-5 .owner-name.owner-5")) == ["No. 6"]
+    expect tab.texts(css(".standing.owner-0 .balance")) == ["5,000 lb over", "30,000 lb short"]
+    expect tab.texts(css(".next-load.owner-0 .big-name")) == ["No. 7"]
+
+    tab.click("Take this load")
+    expect tab.texts(css(".placard.owner-0 > *")) == ["Deliver load 7 under", "No. 7"]
+    tab.click("Cancel load 7")
+    tab.click("Cancel it")
+
+    ann.send(Server.weighing.add_missed(id, Ticket { pounds: 7_000, under: 1 }))
+    ann.send(Server.finishing.set_finished(id, true))
+    expect ann.open_tab("/").texts(css(".news")) == ["31,000 lb to even up"]
   })
 }

@@ -134,6 +134,20 @@ test "a boss changes a field's shares, and then deletes it" with test_tabs {
   })
 }
 
+test "where to deliver has up to 200 characters, however many bytes those take" with test_tabs {
+  play(() => {
+    Harvest { ann, id, .. } = start_harvest()
+    tab = ann.open_tab("/fields/{id}/edit")
+    tab.type("Deliver to, for owner 1", "é".repeat(201))
+    tab.click("Save field")
+    expect tab.is_visible("Keep this to 200 characters.")
+    expect ann.send(Server.field_setup.details(id)) == north_quarter()
+    tab.type("Deliver to, for owner 1", "é".repeat(200))
+    tab.click("Save field")
+    expect ann.send(Server.field_setup.details(id)).owners[0].deliver_to == "é".repeat(200)
+  })
+}
+
 test "a new field can start with another's owners" with test_tabs {
   play(() => {
     Harvest { ann, lena, id, .. } = start_harvest()

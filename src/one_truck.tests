@@ -122,11 +122,16 @@ test "their names on the Crew screen tell two drivers with one name apart" {
   })
 }
 
-test "the boss's own loads don't hold up a driver who has the boss's name" {
+// She's "Ann" on her account and on the Crew screen.
+fn add_niece(boss: TestClient) -> TestClient {
+  boss.send(Server.crews.add_driver("Ann", "niece@example.com"))
+  joined_as("niece", "Ann")
+}
+
+test "the boss's own loads don't stop a driver who has the boss's name from taking one" {
   play(() => {
     Harvest { ann, id, .. } = start_corn_harvest()
-    ann.send(Server.crews.add_driver("Ann", "niece@example.com"))
-    niece = joined_as("niece", "Ann")
+    niece = add_niece(ann)
     for person in [ann, niece, ann] { take_own(person, id) }
     expect take_for(ann, id, "Ann") fails e and e.message.contains("load 2")
 
@@ -148,6 +153,54 @@ test "a driver is on the crew from when they're added until they're removed, joi
     expect take_own(joined("Dee", "Okafor"), id) fails e and e.message.contains("load 2")
     ann.send(Server.crews.remove_driver("dee@example.com"))
     take_for(ann, id, "Dee")
+  })
+}
+
+// ## Where a missed ticket differs from a new load
+
+test "a missed ticket waits for a namesake's load, though a new load doesn't" {
+  play(() => {
+    Harvest { ann, id, .. } = start_corn_harvest()
+    (big, little) = add_mikes(ann, ["Big Mike", "Little Mike"])
+    take_own(big, id)
+    why = "Mike still has load 1 on the road, and this may be the same truck. Mike or the boss, Ann, can enter its ticket."
+    expect little.send(Server.weighing.add_missed(id, toms(50_000))) fails e and e.message == why
+    expect ann.send(Server.weighing.add_missed(id, toms(50_000), "Little Mike")) fails e
+      and e.message == why
+    expect little.send(Server.hauling.take_next(id, 50_000)) == lenas_share
+    expect listed_drivers(ann, id) == ["Mike", "Mike"]
+  })
+}
+
+test "the boss's own load holds up the missed ticket of a driver who has the boss's name" {
+  play(() => {
+    Harvest { ann, id, .. } = start_corn_harvest()
+    niece = add_niece(ann)
+    take_own(ann, id)
+    why = "Ann still has load 1 on the road, and this may be the same truck. Only the boss, Ann, can enter its ticket."
+    expect niece.send(Server.weighing.add_missed(id, toms(50_000))) fails e and e.message == why
+    for person in [niece, ann] { take_own(person, id) }
+    expect ann.send(Server.board.get(id)).loads.map(it => it.is_yours) == [true, false, true]
+  })
+}
+
+test "a request with several reasons to be refused is told the one that comes first" {
+  play(() => {
+    Harvest { ann, bo, cy, id, .. } = start_corn_harvest()
+    ann.send(Server.weighing.add_missed(id, toms(50_000, "101"), "Ed"))
+    take_own(bo, id)
+    take_for(ann, id, "Cy")
+    ann.send(Server.finishing.set_finished(id, true))
+    again = Server.weighing.add_missed(id, toms(50_000, "101"))
+
+    bos_own = "Your load 2 is still on the road. Enter its ticket or cancel it first."
+    expect take_own(bo, id) fails e and e.message == bos_own
+    expect bo.send(again) fails e and e.message == bos_own
+
+    for_cy = "Cy still has load 3 on the road, and this may be the same truck. Only the boss, Ann, can enter its ticket."
+    expect take_own(cy, id) fails e and e.message == for_cy
+    used = "Ticket 101 is already on load 1. If this one is from another elevator, add its name."
+    expect cy.send(again) fails e and e.message == used
   })
 }
 

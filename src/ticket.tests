@@ -2,7 +2,10 @@
 import test_tabs { BrowserTab, css }
 import server/scenarios
 import ./hauling
-import ./helpers/harvest { Harvest, cancel_load, start_harvest, toms, toms_and_lenas, totals }
+import ./helpers/harvest {
+  Harvest, cancel_load, edit_field, lenas, start_corn_harvest, start_harvest, toms, toms_and_lenas,
+  totals,
+}
 import ./main { play }
 import ./weighing
 
@@ -83,6 +86,25 @@ test "the download has a row for each name on each ticket, and no estimates" wit
       "1,2027-03-01,A7,Bo,Tom,47150,785.83",
       "4,2027-03-01,,Gus,Tom,600,10.00",
       "4,2027-03-01,,Gus,Lena,90,1.50",
+    ]
+  })
+}
+
+test "half a bushel rounds up, and the download keeps odd names and numbers as text"
+    with test_tabs {
+  play(() => {
+    Harvest { ann, bo, id, .. } = start_corn_harvest()
+    edit_field(ann, id, details => { details.owners[0].name = `Smith, Tom "Red"` })
+    for entered in [toms(28, "=1+1"), lenas(27, "007")] {
+      bo.send(Server.weighing.add_missed(id, entered))
+    }
+
+    tab = bo.open_tab("/fields/{id}")
+    expect tab.texts(css(".totals")) == ["28 lb · 1 bu", "27 lb · 0 bu"]
+    tab.click("Download tickets")
+    expect tab.downloads()[0].text().lines()[1..] == [
+      `"1","2027-03-01","'=1+1","Bo Larsen","Smith, Tom ""Red""","28","0.50"`,
+      `"2","2027-03-01","'007","Bo Larsen","Lena","27","0.48"`,
     ]
   })
 }

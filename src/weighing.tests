@@ -3,7 +3,7 @@ import test_tabs { css }
 import server/scenarios { TestClient, wait }
 import ./helpers/harvest {
   Harvest, cancel_load, correct_load, delete_field, edit_field, keep_only, lenas, load_of,
-  start_harvest, toms, toms_and_lenas, totals,
+  start_corn_harvest, start_harvest, toms, toms_and_lenas, totals,
 }
 import ./main { play }
 import ./ticket
@@ -156,6 +156,32 @@ test "a driver enters their ticket, and is warned of a weight that looks wrong" 
     expect tab.texts(css(".totals")) == ["47,150 lb · 786 bu", "0 lb · 0 bu"]
     expect tab.texts(css(".stats dd")) == ["47,150 lb", "786 bu", "1", "0"]
     expect tab.texts(css(".big-name")) == ["Lena"] and tab.value("Estimate (lb)") == "47150"
+  })
+}
+
+test "the warning is for a weight that's more than a third away from the estimate" with test_tabs {
+  play(() => {
+    Harvest { bo, id, .. } = start_corn_harvest()
+    _ = bo.send(Server.hauling.take_next(id, 48_000))
+    tab = bo.open_tab("/fields/{id}")
+    for (typed, is_far) in [("31999", true), ("32000", false), ("64000", false), ("64001", true)] {
+      tab.type("Net weight (lb)", typed)
+      expect tab.has_text(css(".own-load"), "That's far from the estimate.") == is_far
+    }
+  })
+}
+
+test "a ticket's number has up to 40 characters, however many bytes those take" with test_tabs {
+  play(() => {
+    Harvest { bo, id, .. } = one_load_out()
+    tab = bo.open_tab("/fields/{id}")
+    tab.type("Net weight (lb)", "50000")
+    tab.type("Ticket number", "é".repeat(41))
+    tab.click("Save ticket")
+    expect tab.is_visible("Keep this to 40 characters.") and load_of(bo, id, 1).status is :on_road
+    tab.type("Ticket number", "é".repeat(40))
+    tab.click("Save ticket")
+    expect load_of(bo, id, 1).ticket.number == "é".repeat(40)
   })
 }
 
