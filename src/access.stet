@@ -7,6 +7,7 @@ import ./address { Address }
 import ./correction { Correction }
 import ./field { Field, Share }
 import ./load { Load, Status }
+import ./loads_out
 import ./settlement { Settlement }
 import ./state { Crew, Name, State }
 
@@ -147,14 +148,6 @@ pub fn Viewer.first_load(self, db: State) -> Load? {
   copy (stored.read(@reader) else panic("a load is private to its own field"))
 }
 
-pub fn Viewer.load_on_road(self, db: State, driver: Str) -> Load? {
-  db.load_on_road(@reader, @crew_id, driver)
-}
-
-pub fn Viewer.load_doubled_by(self, db: State, added: Load) -> Load? {
-  db.load_doubled_by(@reader, @crew_id, added)
-}
-
 pub fn Viewer.corrections(self, db: State, number: Int) -> List<Correction> {
   db.corrections_for(@reader, number)
 }
@@ -164,7 +157,7 @@ pub fn Viewer.drives(self, hauled: Load) -> Bool { @may_haul() and hauled.taken_
 
 // Whether the boss has this load on the road for the viewer, who may not weigh or cancel it.
 pub fn Viewer.was_given(self, db: State, hauled: Load) -> Bool {
-  @role is :driver and not @drives(hauled) and db.is_out_for(@crew_id, @address, hauled)
+  @role is :driver and not @drives(hauled) and loads_out.is_out_for(db, @crew_id, @address, hauled)
 }
 
 pub type LoadAction = weigh | correct | cancel

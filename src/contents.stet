@@ -14,12 +14,6 @@ pub spec fn State.is_on_crew(self, user_id: Str, field_id: Str) -> Bool {
   user_id == boss or @drivers.row((boss, own)) is not none
 }
 
-// Someone's two names, if they have an account and drive for this crew.
-pub spec fn State.member_at(self, crew_id: Str, user_id: Str) -> Member? {
-  crew_name = try @drivers.row((crew_id, try @addresses.row(user_id)))
-  Member { account_name: try @names.row(user_id), crew_name }
-}
-
 pub spec fn State.may_see(self, user_id: Str, field_id: Str) -> Bool {
   (some(own), some(terms)) = (@addresses.row(user_id), @field_at(field_id)) else return false
   @is_on_crew(user_id, field_id) or any share in terms.shares { share.address == own }

@@ -21,7 +21,7 @@ pub fn for_viewer(db: State, viewer: Viewer, loads: [Load]) -> Weight {
 }
 
 fn by_name(db: State, viewer: Viewer, loads: [Load], driver: Str) -> Weight {
-  aliases = roster.aliases(db.roster(viewer.crew_id), driver)
+  aliases = roster.aliases(roster.members(db, viewer.crew_id), driver)
   latest_whole(viewer, loads, it => aliases.has(it.driver))
 }
 

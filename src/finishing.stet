@@ -37,8 +37,9 @@ export mutation take_last(
   claim succeeds == hauling.may_take(old db, user.id, id, driver)
 
   viewer = access.field_to_haul(db, user, id)
-  started = hauling.leaving_load(db, viewer, tx.now, driver)
-  portions = load.last_portions(viewer.field, viewer.loads(db), viewer.settlements(db), estimate)
+  loads = viewer.loads(db)
+  started = hauling.leaving_load(db, viewer, loads, tx.now, driver)
+  portions = load.last_portions(viewer.field, loads, viewer.settlements(db), estimate)
   last = Load { ..started, portions }
   db.put_field(id, viewer.crew_id, Field { ..viewer.field, stage: :ended_by_load(last.number) })
   db.put_load(id, last)

@@ -2,9 +2,10 @@
 import calls
 import server/backend { Tx, User }
 import ./access { Viewer }
-import ./account
 import ./field { Weight }
 import ./load { Load, Portion }
+import ./loads_out
+import ./roster
 import ./state { Name, State }
 
 // Returns the id of the share that the load goes to. That's chosen here and not on the page, so two
@@ -35,8 +36,9 @@ export mutation take_next(
   claim succeeds == may_take(old db, user.id, id, driver)
 
   viewer = access.field_to_haul(db, user, id)
-  started = leaving_load(db, viewer, tx.now, driver)
-  share_id = load.next_share_id(viewer.field, viewer.loads(db), viewer.settlements(db))
+  loads = viewer.loads(db)
+  started = leaving_load(db, viewer, loads, tx.now, driver)
+  share_id = load.next_share_id(viewer.field, loads, viewer.settlements(db))
   portions: List<Portion> = [Portion { share_id, pounds: estimate }]
   db.put_load(id, Load { ..started, portions })
   share_id
@@ -50,12 +52,12 @@ pub spec fn may_take(db: State, user_id: Str, id: Str, named: Name?) -> Bool {
   if user_id != crew_id { return named is none and is_back(db, id, crew_id, own) }
   name = named else return true
   every driver: Text {
-    not db.goes_by(crew_id, driver, name) or is_back(db, id, crew_id, driver)
+    not roster.goes_by(db, crew_id, driver, name) or is_back(db, id, crew_id, driver)
   }
 }
 
 spec fn is_back(db: State, id: Str, crew_id: Str, driver: Str) -> Bool {
-  not db.loads_at(id).any(it => db.is_out_for(crew_id, driver, it))
+  not db.loads_at(id).any(it => loads_out.is_out_for(db, crew_id, driver, it))
 }
 
 // What the claims mean by a load that says whom it's for, and so will hold up their next.
@@ -66,9 +68,10 @@ pub spec fn is_listed_truly(taken: Load, db: State, user_id: Str, id: Str, named
 }
 
 // Starts a load that's leaving the field now, whole or last.
-pub fn leaving_load(db: State, viewer: Viewer, now: Moment, driver: Name?) -> Load {
+pub fn leaving_load(db: State, viewer: Viewer, loads: [Load], now: Moment, driver: Name?) -> Load {
+  loads_out.check_none_entered_by(viewer, loads)
   started = new_load(db, viewer, now, driver)
-  if viewer.load_doubled_by(db, started) is some(out) { fail still_on_road(db, viewer, out) }
+  loads_out.check_none_for_same_driver(db, viewer, loads, started)
   if viewer.field.is_finished() {
     fail calls.invalid("This field is finished. If there's more to haul, the boss can reopen it.")
   }
@@ -78,13 +81,6 @@ pub fn leaving_load(db: State, viewer: Viewer, now: Moment, driver: Name?) -> Lo
 
 // Starts a load, which isn't under anyone's name yet.
 pub fn new_load(db: State, viewer: Viewer, now: Moment, driver: Name?) -> Load {
-  // This stops a second tap, or a second phone, from counting one truck twice.
-  if viewer.load_to_weigh_first(viewer.loads(db)) is some(number) {
-    fail calls.invalid(
-      "Your load {number} is still on the road. Enter its ticket or cancel it first."
-    )
-  }
-
   Load {
     number: db.next_load_number(viewer.field_id()),
     taken_by: viewer.user_id,
@@ -93,17 +89,4 @@ pub fn new_load(db: State, viewer: Viewer, now: Moment, driver: Name?) -> Load {
     status: :on_road,
     is_for_boss: viewer.may_manage() and driver is none,
   }
-}
-
-// The refusal of a load or a missed ticket that may be for the same truck as `out`.
-pub fn still_on_road(db: State, viewer: Viewer, out: Load) -> calls.CallError {
-  calls.invalid(
-    "{out.driver} still has load {out.number} on the road, and this may be the same truck. {who_may_weigh(db, viewer.crew_id, out)} can enter its ticket."
-  )
-}
-
-fn who_may_weigh(db: State, crew_id: Str, out: Load) -> Text {
-  boss = account.name_of(db, crew_id)
-  if not db.drives_for(out.taken_by, crew_id) { return "Only the boss, {boss}," }
-  "{account.name_of(db, out.taken_by)} or the boss, {boss},"
 }

@@ -274,13 +274,15 @@ fn State.has_load_out(self, user_id: Str, field_id: Str) -> Bool {
 
 fn State.is_second_load(self, field_id: Str, added: Load) -> Bool {
   crew_id = @fields.get(field_id)?.owner else return false
-  @load_doubled_by(private_rows.read_as(field_id), crew_id, added) is not none
+  hauled = @loads_for(private_rows.read_as(field_id))
+  loads_out.for_same_driver(self, crew_id, hauled, added) is not none
 }
 
 // Whether a load that's listed under this driver is on the road, whoever took it.
-pub fn State.is_on_road(self, driver: Str, field_id: Str) -> Bool {
+fn State.is_on_road(self, driver: Str, field_id: Str) -> Bool {
   crew_id = @fields.get(field_id)?.owner else return false
-  @load_on_road(private_rows.read_as(field_id), crew_id, driver) is not none
+  hauled = @loads_for(private_rows.read_as(field_id))
+  loads_out.under_same_name(self, crew_id, hauled, driver) is not none
 }
 
 // A driver changes only a field's stage, and `may_move_stage` says when.

@@ -12,10 +12,9 @@ import ./address { Address }
 import ./correction { Correction }
 import ./field { Field, Stage, Weight }
 import ./load { Load }
+import ./loads_out
 import ./roles { Role }
-import ./roster { Member }
 import ./settlement { Place, Settlement }
-import ./spelling
 
 // A form shows the message that follows each `where`.
 pub type Name = Text
@@ -113,54 +112,6 @@ pub fn State.drives_for(self, user_id: Str, crew_id: Str) -> Bool {
   @addresses.get(user_id) is some(driver) and @drivers.has((crew_id, driver))
 }
 
-// The two names of each of a crew's drivers who has an account.
-pub fn State.roster(self, crew_id: Str) -> List<Member> {
-  // The rules and the code both call this, so only these claims would notice a mistake in it.
-  claim every user_id: Text {
-    if @member_at(crew_id, user_id) is some(member) { result.has(member) }
-  }
-
-  claim every member in result {
-    any user_id: Text { @member_at(crew_id, user_id) == member }
-  }
-
-  keys = @drivers.all().under(crew_id).keys()
-  var found = List<Member>()
-  for done, key in keys {
-    invariant every member in found {
-      any user_id: Text { @member_at(crew_id, user_id) == member }
-    }
-
-    invariant every user_id: Text {
-      if @addresses.row(user_id) is some(own)
-          and keys[..done].has((crew_id, own))
-          and @member_at(crew_id, user_id) is some(member) {
-        found.has(member)
-      }
-    }
-
-    found += @members_with(crew_id, key.1)
-  }
-
-  found
-}
-
-fn State.members_with(self, crew_id: Str, driver: Str) -> List<Member> {
-  claim every user_id: Text {
-    if @addresses.row(user_id) == driver and @member_at(crew_id, user_id) is some(member) {
-      result.has(member)
-    }
-  }
-
-  claim every member in result {
-    any user_id: Text { @member_at(crew_id, user_id) == member }
-  }
-
-  crew_name = @drivers.get((crew_id, driver)) else return []
-  accounts = @addresses.all_with_key(it => it.address, driver).keys()
-  accounts.filter_map(user_id => Member { account_name: try @names.get(user_id), crew_name })
-}
-
 // The loads of the field that `reader` is for, oldest first.
 pub fn State.loads_for(self, reader: Reader) -> List<Load> {
   claim result.size == @loads.count_under(reader.owner)
@@ -174,80 +125,6 @@ pub fn State.loads_for(self, reader: Reader) -> List<Load> {
     stored = @loads.get((reader.owner, i + 1)) else panic("loads are numbered in order")
     copy (stored.read(reader) else panic("a load is private to its own field"))
   })
-}
-
-// A load that's on the road under either of a driver's names, from the field that `reader` is for.
-pub fn State.load_on_road(self, reader: Reader, crew_id: Str, driver: Str) -> Load? {
-  // The rules and the code both call this, so only this claim would notice a mistake in it.
-  claim (result is none) == every hauled in @loads_for(reader) {
-    hauled.status is not :on_road or not roster.aliases(@roster(crew_id), driver).has(hauled.driver)
-  }
-
-  aliases = roster.aliases(@roster(crew_id), driver)
-  copy @loads_for(reader).first_where(it => it.status is :on_road and aliases.has(it.driver))
-}
-
-// Whether the crew's driver who has this address is called `name`, on the Crew screen or on their
-// account. They needn't have one.
-pub fn State.goes_by(self, crew_id: Str, driver: Str, name: Str) -> Bool {
-  // The rules and the code both call this, so only this claim would notice a mistake in it.
-  claim result
-    == (@drivers.row((crew_id, driver)) is some(crew_name)
-      and (spelling.is_same(crew_name, name) or any user_id: Text {
-        @addresses.row(user_id) == driver
-          and @names.row(user_id) is some(account_name)
-          and spelling.is_same(account_name, name)
-      }))
-
-  crew_name = @drivers.get((crew_id, driver)) else return false
-  accounts = @addresses.all_with_key(it => it.address, driver).keys()
-  spelling.is_same(crew_name, name) or accounts.any(user_id => {
-    @names.get(user_id) is some(account_name) and spelling.is_same(account_name, name)
-  })
-}
-
-// Whether a load is on the road for the crew's driver who has this address. One that a driver took
-// is theirs alone, and one that the boss took is for every driver who goes by its name.
-pub fn State.is_out_for(self, crew_id: Str, driver: Str, hauled: Load) -> Bool {
-  // The rules and the code both call this, so only these claims would notice a mistake in it.
-  claim if result {
-    hauled.status is :on_road and @drivers.row((crew_id, driver)) is not none
-  }
-
-  claim if hauled.status is :on_road and @drivers.row((crew_id, driver)) is not none {
-    is_named = not hauled.is_for_boss and @goes_by(crew_id, driver, hauled.driver)
-    result
-      == if hauled.taken_by == crew_id {
-        is_named
-      } else {
-        @addresses.row(hauled.taken_by) == driver
-      }
-  }
-
-  hauled.status is :on_road
-    and if hauled.taken_by == crew_id {
-      not hauled.is_for_boss and @goes_by(crew_id, driver, hauled.driver)
-    } else {
-      @addresses.get(hauled.taken_by) == driver and @drivers.has((crew_id, driver))
-    }
-}
-
-// A load that's on the road for one of the crew's drivers whom `added` is for too.
-pub fn State.load_doubled_by(self, reader: Reader, crew_id: Str, added: Load) -> Load? {
-  // The rules and the code both call this, so only this claim would notice a mistake in it.
-  claim (result is none) == every driver: Text {
-    not @is_out_for(crew_id, driver, added)
-      or not @loads_for(reader).any(it => @is_out_for(crew_id, driver, it))
-  }
-
-  crew = @drivers.all().under(crew_id).keys()
-  keys = crew.filter(key => @is_out_for(crew_id, key.1, added))
-  prove every driver: Text {
-    keys.has((crew_id, driver)) == @is_out_for(crew_id, driver, added)
-  }
-
-  if keys.is_empty() { return none }
-  copy @loads_for(reader).first_where(it => keys.any(key => @is_out_for(crew_id, key.1, it)))
 }
 
 // Returns the loads' numbers, leaving out canceled ones. No load is found by a blank.

@@ -7,6 +7,7 @@ import ./correction
 import ./field { Field }
 import ./hauling
 import ./load { Load }
+import ./loads_out
 import ./state { Name, State }
 import ./ticket { Ticket }
 
@@ -145,21 +146,17 @@ export mutation add_missed(
 
   // Its driver had no load on the road, whose estimate it might have doubled.
   claim if succeeds and db.load_at(id, number) is some(added) {
-    not (old db).is_on_road(added.driver, id)
+    (old db).boss_at(id) is some(crew_id)
+      and loads_out.under_same_name(old db, crew_id, (old db).loads_at(id), added.driver) is none
   }
 
   viewer = access.field_to_haul(db, user, id)
+  loads = viewer.loads(db)
+  loads_out.check_none_entered_by(viewer, loads)
   started = Load { ..hauling.new_load(db, viewer, tx.now, driver), is_missed: true }
   missed = with_ticket(db, viewer, started, entered)
-  check_driver_is_back(db, viewer, missed.driver)
+  loads_out.check_none_under_same_name(db, viewer, loads, missed.driver)
   db.put_load(id, missed)
-}
-
-// If the driver has a load on the road, the ticket may be for that, and both would count.
-fn check_driver_is_back(db: State, viewer: Viewer, driver: Str) {
-  claim succeeds == (viewer.load_on_road(db, driver) is none)
-
-  if viewer.load_on_road(db, driver) is some(out) { fail hauling.still_on_road(db, viewer, out) }
 }
 
 export mutation cancel(user: User, edit db: State, id: Text, seen: Seen<ListedLoad>) {
