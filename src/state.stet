@@ -2,6 +2,12 @@
 // the reply is sent.
 part contents
 part rules
+part rules/people
+part rules/fields
+part rules/loads
+part rules/loads_out
+part rules/corrections
+part rules/settlements
 
 import time
 import server/members
