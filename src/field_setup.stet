@@ -8,8 +8,8 @@ import ./access
 import ./address { TypedAddress }
 import ./field { Directions, Field, Share, Weight, max_owners }
 import ./load { Load }
+import ./matching
 import ./settlement { Settlement }
-import ./spelling
 import ./state { Name, State }
 
 pub data OwnerDetails {
@@ -171,14 +171,9 @@ fn check_owners(owners: [OwnerDetails], saved: [Share]) {
   }
 
   for i, owner in owners {
-    if owners[..i].any(it => it.id == owner.id or is_newly_doubled(it, owner, saved)) {
+    earlier = owners[..i]
+    if earlier.any(it => it.id == owner.id or matching.is_newly_listed_twice(it, owner, saved)) {
       fail calls.invalid("{owner.name} is listed twice, and drivers have to tell the names apart.")
     }
   }
-}
-
-// An earlier release took some spellings of a name for two, and its fields can still be edited.
-fn is_newly_doubled(one: OwnerDetails, other: OwnerDetails, saved: [Share]) -> Bool {
-  spelling.is_same(one.name, other.name)
-    and not [one, other].all(owner => saved.any(it => it.id == owner.id and it.name == owner.name))
 }

@@ -5,6 +5,7 @@ import ./access { Viewer }
 import ./carrying
 import ./field { Field, Share }
 import ./load
+import ./matching
 import ./owing { Pounds }
 import ./settlement { Kind, Note, Party, Place, Settlement }
 import ./settlements { NamedField }
@@ -99,8 +100,8 @@ export mutation carry(
       and (old db).field_at(id) is some(settled)
       and (old db).field_at(to_id) is some(receiving)
       and carrying.may_receive(receiving, settled)
-      and carrying.are_one_owner(settled, entered.debtor, receiving, half.debtor.share_id)
-      and carrying.are_one_owner(settled, entered.creditor, receiving, half.creditor.share_id)
+      and matching.are_one_owner(settled, entered.debtor, receiving, half.debtor.share_id)
+      and matching.are_one_owner(settled, entered.creditor, receiving, half.creditor.share_id)
   }
 
   // No ticket changes.
