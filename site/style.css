@@ -8,7 +8,7 @@
 .short-form { max-width: 30rem }
 .input-pair { display: grid; grid-auto-flow: column; grid-auto-columns: 1fr; gap: .75rem }
 
-/* Each of a field's owners has a color, by their place in its list. */
+/* Each of a field's owners has a color, by their place in its list. src/grain.stet picks it. */
 .owner-0 { --owner: light-dark(#2f6b3c, #7cc48c) }
 .owner-1 { --owner: light-dark(#265d9c, #86b6ee) }
 .owner-2 { --owner: light-dark(#a23e2a, #f09b87) }

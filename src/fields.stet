@@ -1,31 +1,15 @@
 // What a crew and the owners see of a field's totals.
 import server/backend { User }
 import ../share/crops { Crop }
-import ../share/dividing { Stake }
+import ../share/dividing
 import ../share/fractions
+import ../share/standing { Owner }
 import ./access { Viewer }
 import ./field { Field }
 import ./load { Load }
 import ./settlement { Settlement }
 import ./state { State }
 import ./ticket
-
-// An owner's standing. `stake` and `fair_share` count the trucks that are on the road. `stake`
-// also counts `settled`, which is negative if they've given up more than they've gained.
-pub data Owner {
-  key id: Int,
-  name: Text,
-  share: Text,
-  deliver_to: Text,
-  is_you: Bool,
-  stake: Stake,
-  weighed: Int,
-  settled: Int,
-  fair_share: Int,
-}
-
-// The pounds that they're over their fair share. It's negative if they're short.
-pub fn Owner.gap(self) -> Int { @stake.pounds - @fair_share }
 
 // A load on the road that the boss took for the user. `under` is none if it's to be split.
 pub data TakenForYou { key number: Int, under: Int? }

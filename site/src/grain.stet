@@ -1,8 +1,9 @@
 // How weights and owners are shown, wherever they appear.
 import ../../share/crops { Crop }
 import ../../share/dividing { Stake }
+import ../../share/standing { Owner }
 import ../../src/board { ListedLoad }
-import ../../src/fields { Owner, Summary }
+import ../../src/fields { Summary }
 
 pub fn pounds(amount: Int) -> Text { "{amount.with_commas()} lb" }
 
@@ -56,7 +57,13 @@ pub fn stakes_without(field: Summary, load: read ListedLoad?) -> List<Stake> {
   })
 }
 
-// An owner's name, after the color that stands for them. `position` is their place in the field.
-pub view OwnerName(owner: Owner, position: Int) {
-  <span class="owner-name owner-{position % 6}">{owner.name}</span>
+// The colors in style.css, which start again after the last.
+const colors: List<Literal> = ["owner-0", "owner-1", "owner-2", "owner-3", "owner-4", "owner-5"]
+
+// The class that gives an owner's color. `position` is their place in the field.
+pub fn color(position: Size) -> Literal { colors[position % colors.size] }
+
+// An owner's name, after the color that stands for them.
+pub view OwnerName(owner: Owner, position: Size) {
+  <span class="owner-name {color(position)}">{owner.name}</span>
 }

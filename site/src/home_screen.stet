@@ -103,7 +103,7 @@ view News(field: Summary) {
   } else if not field.is_finished {
     <span>"Next load: "<strong>{field.owners[field.next_owner].name}</strong></span>
   } else {
-    owed = field.owners.sum(owner => max(0, owner.fair_share - owner.stake.pounds))
+    owed = field.owners.sum(owner => max(0, -owner.gap()))
     <span>
       if field.loads_on_road > 0 {
         "Waiting for tickets"

@@ -79,7 +79,7 @@ view Outcome(field: Summary, last: ListedLoad, is_anything_owed: Bool) {
 // A split puts nobody over, so this is the only way for it to lessen what's owed.
 fn takes_from_anyone_over(field: Summary, as_written: [Size], split: [Size]) -> Bool {
   for i, owner in field.owners {
-    if owner.stake.pounds > owner.fair_share and split[i] < as_written[i] { return true }
+    if owner.gap() > 0 and split[i] < as_written[i] { return true }
   }
 
   false

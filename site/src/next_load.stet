@@ -8,12 +8,13 @@ import ../../src/fields { Summary }
 import ../../src/finishing
 import ../../src/hauling
 import ../../src/crews { Name }
+import ./grain
 import ./layout { Input }
 
 pub view NextLoad(board: Board) {
   live next = board.field.owners[board.field.next_owner]
 
-  <div class="card stack next-load owner-{board.field.next_owner % 6}">
+  <div class="card stack next-load {grain.color(board.field.next_owner)}">
     <hgroup>
       <p class="eyebrow">"The next load goes to"</p>
       <h2 class="big-name">{@next.name}</h2>

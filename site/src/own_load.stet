@@ -28,7 +28,7 @@ pub view OwnLoad(field: Summary, load: ListedLoad, is_last: Bool) {
 view Placard(field: Summary, load: ListedLoad, is_last: Bool) {
   if field.owners.find_where(owner => owner.id == load.ticket.under) is some(position) {
     owner = field.owners[position]
-    <div class="placard owner-{position % 6}">
+    <div class="placard {grain.color(position)}">
       <p class="eyebrow">"Deliver load {load.number} under"</p>
       <h2 class="big-name">{owner.name}</h2>
       if not owner.deliver_to.is_blank() {

@@ -69,15 +69,15 @@ view OwnerSelect(label: Str, field: Summary, is_over: Bool, edit chosen: Draft<I
       {label}
       <select value={edit @chosen}>
         for owner in field.owners {
-          over = owner.stake.pounds - owner.fair_share
-          if (if is_over { over > 0 } else { over < 0 }) or owner.id == @chosen.value() {
+          is_offered = if is_over { owner.gap() > 0 } else { owner.gap() < 0 }
+          if is_offered or owner.id == @chosen.value() {
             <option value="{owner.id}">{owner.name}</option>
           }
         }
       </select>
     </label>
     if field.owners.first_where(it => it.id == @chosen.value()) is some(owner) {
-      <small class="muted">{grain.balance(owner.stake.pounds - owner.fair_share)}</small>
+      <small class="muted">{grain.balance(owner.gap())}</small>
     }
   </div>
 }

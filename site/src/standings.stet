@@ -1,7 +1,8 @@
 // Each owner's total, beside their fair share.
 import ../../share/crops { Crop }
+import ../../share/standing { Owner }
 import ../../src/board { ListedLoad }
-import ../../src/fields { Owner, Summary }
+import ../../src/fields { Summary }
 import ../../src/year_totals { YearTotal }
 import ./grain { OwnerName }
 
@@ -12,7 +13,7 @@ pub view Standings(field: Summary, loads: List<ListedLoad>, year_totals: List<Ye
   <div class="card stack standings">
     <h2>"Who has what"</h2>
     for position, owner in field.owners {
-      <div class="standing owner-{position % 6}">
+      <div class="standing {grain.color(position)}">
         <Heading owner={owner} position={position}/>
         <LoadBar owner={owner} loads={loads} scale={@scale}/>
         <Totals owner={owner} crop={field.crop}/>
@@ -35,15 +36,15 @@ pub view Standings(field: Summary, loads: List<ListedLoad>, year_totals: List<Ye
   </div>
 }
 
-view Heading(owner: Owner, position: Int) {
-  live over = owner.stake.pounds - owner.fair_share
+view Heading(owner: Owner, position: Size) {
+  live gap = owner.gap()
 
   <div class="row">
     <h3>
       <OwnerName owner={owner} position={position}/>" "<span class="muted">{owner.share}</span>
     </h3>
     if owner.is_you { <span class="badge primary">"You"</span> }
-    <span class="balance end number" class.muted={@over >= 0}>{grain.balance(@over)}</span>
+    <span class="balance end number" class.muted={@gap >= 0}>{grain.balance(@gap)}</span>
   </div>
 }
 
