@@ -1,55 +1,26 @@
-// The inputs for a scale ticket.
+// The inputs for a scale ticket. split_suggestion.stet decides when its split is a suggestion.
 import editing { Draft }
-import ../../share/dividing
 import ../../src/board { ListedLoad }
 import ../../src/fields { Summary }
 import ../../src/ticket { SplitLine, Ticket }
 import ./grain
 import ./layout { Input }
-
-// The lines that a form last suggested, and those that its ticket had saved at the time.
-data Suggestion { lines: List<SplitLine>, saved_then: List<SplitLine> }
-
-// Someone else's save can bring its pounds into a form with no keystroke, so this goes by what the
-// lines say. If they've saved the very pounds that were suggested, those are real too.
-fn Suggestion.is_showing(self, shown: [SplitLine], saved: [SplitLine]) -> Bool {
-  have_same_pounds(shown, @lines)
-    and (have_same_pounds(saved, @saved_then) or not have_same_pounds(saved, @lines))
-}
-
-// A saved split gains a line of no pounds whenever the field gains an owner.
-fn have_same_pounds(one: [SplitLine], other: [SplitLine]) -> Bool {
-  one.all(it => it.pounds == 0 or other.has(it)) and other.all(it => it.pounds == 0 or one.has(it))
-}
+import ./split_suggestion { Suggestion }
 
 // `load` is the one that the ticket is for, unless that was missed.
 pub view TicketInputs(field: Summary, load: read ListedLoad?, edit draft: Draft<Ticket>) {
-  var suggestion: Suggestion? = none
-  live saved = load?.ticket.split else []
-  live is_suggested = @suggestion is some(made)
-    and @draft.split.value() is some(shown)
-    and made.is_showing(shown, @saved)
+  var latest: Suggestion? = none
 
-  // Pounds that were typed or saved are the elevator's, so nothing replaces them unasked.
-  live has_real_split = not @draft.split.is_empty() and not @is_suggested
-
-  fn update_suggestion() {
-    if not @draft.under.is_on() and not @has_real_split { suggest_split() }
+  fn show(take offered: Suggestion?) {
+    suggestion = offered else return
+    @draft.split.set(suggestion.lines)
+    @latest = suggestion
   }
 
-  fn suggest_split() {
-    if @draft.pounds.value() is some(pounds) { suggest(split_for(field, load, pounds)) }
-  }
+  fn follow_net_weight() { show(split_suggestion.unasked(@latest, @draft, field, load)) }
 
-  fn suggest(take lines: List<SplitLine>) {
-    @draft.split.set(lines)
-    @suggestion = Suggestion { lines, saved_then: @saved }
-  }
-
-  fn follow_name() {
-    if not @draft.under.is_on() { return update_suggestion() }
-
-    // A draft is read whole, so a line that's now hidden would stop the form if it didn't fit.
+  // A draft is read whole, so a line that's hidden would stop the form if it didn't fit.
+  fn mend_hidden_lines() {
     for i in 0..@draft.split.size {
       if @draft.split[i].pounds.value() is none { @draft.split[i].pounds.set(0) }
     }
@@ -60,7 +31,7 @@ pub view TicketInputs(field: Summary, load: read ListedLoad?, edit draft: Draft<
       label="Net weight (lb)"
       inputmode="numeric"
       value={edit @draft.pounds}
-      on.input={update_suggestion()}
+      on.input={follow_net_weight()}
       required
     />
     <Input label="Ticket number" placeholder="Optional" value={edit @draft.number}/>
@@ -74,18 +45,17 @@ pub view TicketInputs(field: Summary, load: read ListedLoad?, edit draft: Draft<
   }
   <label>
     "Name on the ticket"
-    <select value={edit @draft.under} on.change={follow_name()}>
+    <select
+      value={edit @draft.under}
+      on.change={if @draft.under.is_on() { mend_hidden_lines() } else { follow_net_weight() }}
+    >
       for owner in field.owners { <option value="{owner.id}">{owner.name}</option> }
       <option value="">"Split between owners"</option>
     </select>
   </label>
   if not @draft.under.is_on() {
-    // A suggestion may have been read out already, so it doesn't follow the field by itself.
-    if @is_suggested and @draft.split.value() is some(suggested) {
-      due = split_for(field, load, @draft.pounds.value() else suggested.sum(line => line.pounds))
-      if due != suggested {
-        <NewSplit field={field} lines={due} on.accept={suggest(due)}/>
-      }
+    if split_suggestion.newer(@latest, @draft, field, load) is some(due) {
+      <NewSplit field={field} lines={due.lines} on.accept={show(due)}/>
     }
     for i, line in @draft.split {
       name = grain.name_of(field, line.share_id.value() else continue)
@@ -93,12 +63,14 @@ pub view TicketInputs(field: Summary, load: read ListedLoad?, edit draft: Draft<
         label="Pounds for {name}"
         inputmode="numeric"
         value={edit @draft.split[i].pounds}
-        on.input={@suggestion = none}
+        on.input={@latest = none}
         required
       />
     }
-    if @has_real_split {
-      <button type="button" on.click={suggest_split()}>"Suggest a split instead"</button>
+    if split_suggestion.is_real(@latest, @draft, load) {
+      <button type="button" on.click={show(split_suggestion.asked_for(@draft, field, load))}>
+        "Suggest a split instead"
+      </button>
     }
   }
 }
@@ -115,12 +87,6 @@ view NewSplit(field: Summary, lines: List<SplitLine>, on.accept) {
     </ul>
     <button type="button" on.click={on.accept()}>"Use the new split"</button>
   </div>
-}
-
-// How `load` would be split as the field stands now, if it were the last and weighed `pounds`.
-fn split_for(field: Summary, load: read ListedLoad?, pounds: Size) -> List<SplitLine> {
-  split = dividing.split_last_load(grain.stakes_without(field, load), pounds)
-  List.filled_by(split.size, i => SplitLine { share_id: field.owners[i].id, pounds: split[i] })
 }
 
 // This catches a missing digit, bushels for pounds, and most gross weights.
