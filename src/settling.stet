@@ -177,8 +177,18 @@ export mutation undo(user: User, edit db: State, edit tx: Tx, id: Text, number: 
   // Just this one is undone, with its other half if it has one, and no ticket changes.
   claim if succeeds {
     (old db).settlement_at(id, number) is some(was)
+      and was.counts()
       and db.settlement_at(id, number) == Settlement { ..was, undone_at: tx.now }
       and db.changed_only_settlements(old db, Place { field_id: id, number }, was.other_half())
+  }
+
+  // A carry's halves agreed, and both are now undone.
+  claim if succeeds
+      and (old db).settlement_at(id, number) is some(was)
+      and was.kind is :carried_out(there) | :carried_in(there) {
+    (old db).settlement_at(there.field_id, there.number) is some(half)
+      and was.pairs_with(Place { field_id: id, number }, half)
+      and db.settlement_at(there.field_id, there.number) == Settlement { ..half, undone_at: tx.now }
   }
 
   claim identical(db, State { ..old db, settlements: db.settlements })
