@@ -110,7 +110,7 @@ test "two drivers with one name take their own loads, but the boss's may be for 
   })
 }
 
-test "their names on the Crew screen tell two drivers with one name apart" {
+test "for a new load, their names on the Crew screen tell two drivers with one name apart" {
   play(() => {
     Harvest { ann, id, .. } = start_corn_harvest()
     (big, little) = add_mikes(ann, ["Big Mike", "Little Mike"])
